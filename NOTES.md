@@ -1,0 +1,31 @@
+# Notes
+
+## Open questions
+SPEC.md is a brief, so these were decided without the owner.
+
+1. **Does land outside a qualifying group earn credit?** It doesn't. Its owner's credit or debt
+   waits, unchanged, and never expires. If it earned, land could pile up a claim on deer in seasons
+   when nobody could hunt there.
+2. **Who is charged for a group's tag?** One owner in the group, the one next in line, is charged
+   the whole tag. So partners take turns, and each leaves a group with a balance of their own.
+3. **How much does damage count?** A hectare of damaged young trees counts twice, unless the season
+   sets another bonus. Damage never counts toward the minimum area.
+4. **Is rotation equal, or by land?** By land, in the long run. Rotation changes who goes first
+   among those who are owed a coveted tag, and not how much anyone earns.
+5. **Is an unused tag refunded?** Only if it's handed back at midseason and another group takes it.
+   A turn at the coveted kinds is spent either way, or one owner could block the line every year.
+6. **Does credit go with land that's sold?** No, it stays with the owner. Nothing transfers it.
+7. **May a holding be in two partnerships?** No, the season is refused. Merging the two would put
+   owners together who never agreed to it.
+
+## Rules that must always hold
+1. No more tags are issued in a class than its quota, even after midseason.
+2. A group gets tags only if its land is connected and meets the minimum area.
+3. No holding is counted twice.
+4. Changing groups never erases my credit or debt. It changes only by what I earn and the tags that
+   I hold.
+5. Credit isn't made or lost: in each class, a season's owners earn exactly the tags that it issues.
+6. No group gets a coveted tag ahead of one that's owed it and has waited longer.
+7. Midseason never takes away a tag that I didn't hand back.
+
+## Other rules

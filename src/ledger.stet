@@ -73,10 +73,7 @@ pub fn Ledger.of(awards: [Award]) -> Ledger fails HistoryTooLarge {
     if turnover > max_turnover { fail HistoryTooLarge {} }
     ledger.balances.get_or_insert((award.owner, award.class), 0) += award.earned
       - Credit(award.tags)
-    if award.had_turn {
-      edit last_turn = ledger.last_turns.get_or_insert(award.owner, award.year)
-      last_turn = max(last_turn, award.year)
-    }
+    if award.had_turn { ledger.record_turn(award.owner, award.year) }
   }
 
   ledger
@@ -89,3 +86,8 @@ pub fn Ledger.credit(self, owner: Text, class: Class) -> Credit {
 
 // The latest season in which the owner was given a coveted tag of any class.
 pub fn Ledger.last_turn(self, owner: Str) -> Year? { @last_turns.get(owner) }
+
+pub fn Ledger.record_turn(edit self, owner: Str, year: Year) {
+  edit last_turn = @last_turns.get_or_insert(owner, year)
+  last_turn = max(last_turn, year)
+}

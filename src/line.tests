@@ -1,0 +1,72 @@
+import ./ledger { Award, Earned }
+import ./shares { Weight }
+
+fn share(group: Str, owner: Str, earned: Earned, weight: Weight = 1) -> Share {
+  Share { seat: Seat { group, owner }, weight, earned }
+}
+
+fn turn(owner: Str, year: Year) -> Award {
+  Award { year, owner, class: :yearling_male, had_turn: true }
+}
+
+// Returns who gets each of `count` tags.
+fn served(shares: [Share], earlier: [Award], is_coveted: Bool, count: Int) -> Text {
+  var ledger = Ledger.of(earlier)
+  var line = Line(:adult_male, is_coveted, shares, [], ledger)
+  var seats = List<Text>()
+  for _ in 0..count {
+    seat = shares[line.serve(edit ledger, 2027) else break].seat
+    seats.push("{seat.group}/{seat.owner}")
+  }
+
+  seats.join(" ")
+}
+
+test "the group that's owed most goes first, though each of its owners is owed less" {
+  shares = [share("A", "Ann", 0.3), share("A", "Bo", 0.4), share("C", "Cy", 0.6)]
+  expect served(shares, [], false, 2) == "A/Bo C/Cy"
+}
+
+test "a tie goes to the earlier name" {
+  shares = [share("A", "Ann", 0.5), share("A", "Bo", 0.5), share("C", "Cy", 1)]
+  expect served(shares, [], each(false, true), 1) == "A/Ann"
+}
+
+test "an owner's credit is divided among their groups" {
+  shares = [share("A", "Ann", 0, 1), share("B", "Ann", 0, 3), share("C", "Cy", 0.7)]
+  earlier = [Award { year: 2026, owner: "Ann", class: :adult_male, earned: 1 }]
+  expect served(shares, earlier, false, 3) == "B/Ann C/Cy A/Ann"
+}
+
+test "a coveted tag goes to whoever has waited longest" {
+  shares = [share("A", "Ann", 2.5), share("B", "Bo", 0.4), share("C", "Cy", 0.1)]
+  earlier = [turn("Ann", 2026), turn("Bo", 2020)]
+  expect served(shares, earlier, true, 3) == "C/Cy B/Bo A/Ann"
+  expect served(shares, earlier, false, 3) == "A/Ann A/Ann A/Ann"
+}
+
+test "waiting doesn't help someone in debt" {
+  shares = [share("A", "Ann", 0.6), share("B", "Bo", 0.4)]
+  earlier = [turn("Ann", 2026), Award { year: 2001, owner: "Bo", class: :adult_male, tags: 1 }]
+  expect served(shares, earlier, true, 1) == "A/Ann"
+}
+
+test "a new partner doesn't hide a recent turn, but goes first within the group" {
+  shares = [share("A", "Ann", 1), share("A", "New", 0.5), share("B", "Bo", 0.5)]
+  expect served(shares, [turn("Ann", 2026), turn("Bo", 2025)], true, 2) == "B/Bo A/New"
+}
+
+test "an owner with two groups doesn't get two turns running" {
+  shares = [share("A", "Ann", 0.9), share("B", "Ann", 0.9), share("C", "Cy", 0.2)]
+  expect served(shares, [], true, 2) == "A/Ann C/Cy"
+}
+
+test "tags already held count, and a removed group gets none" {
+  shares = [share("A", "Ann", 1.2), share("B", "Bo", 0.5), share("C", "Cy", 0.3)]
+  var ledger = Ledger.of([])
+  var line = Line(:adult_male, false, shares, [shares[0].seat], ledger)
+  line.remove_groups(Set.of<Text>(["B"]))
+  expect line.serve(edit ledger, 2027) == 2
+  line.remove_groups(Set.of<Text>(["A", "C"]))
+  expect line.serve(edit ledger, 2027) is none
+}

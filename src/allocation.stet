@@ -1,0 +1,101 @@
+// One season's groups and tags.
+
+import json { Json }
+import ./groups { Grouping, form_groups, qualifies, times_counted }
+import ./land { Area, Land }
+import ./ledger { Award, Class, Ledger, Year, credit_in }
+import ./pool { Pool, Quota }
+import ./shares { Percent, is_seat_in, share_out }
+
+pub data Season is Json {
+  year: Year,
+  minimum_hectares: Area,
+  damage_bonus_percent: Percent = 100,  // At 100, a damaged hectare counts twice.
+  quotas: List<Quota>,                  // They're dealt in this order.
+  land: Land,
+}
+
+pub data RepeatedQuota { class: Class }
+
+pub RepeatedQuota is Shown {
+  fn text(self) -> Text { "there are two quotas for {@class.name}" }
+}
+
+pub type Allocation {
+  pub readonly year: Year,
+  pub readonly grouping: Grouping,
+  pub readonly pools: List<Pool>,
+}
+  // allow(slow-guard): there are six classes, so the test ends by the seventh pool.
+  claim every i in 0..@pools.size {
+    every j in 0..i { @pools[i].quota.class != @pools[j].quota.class }
+  },
+    "has two quotas for one class"
+
+pub Allocation is Json
+
+// Every tag is held by an owner of land in a qualifying group.
+pub spec fn Allocation.has_qualified_holders(self) -> Bool {
+  every pool in @pools {
+    every tag in pool.tags { is_seat_in(@grouping.qualified, tag.holder) }
+  }
+}
+
+// Forms the season's groups and gives out its tags, given the awards of all earlier seasons.
+pub fn allocate(season: Season, earlier: [Award]) -> Allocation {
+  claim if succeeds {
+    result.year == season.year and result.has_qualified_holders()
+  }
+
+  claim if succeeds {
+    every group in result.grouping.qualified {
+      qualifies(group, season.land, season.minimum_hectares)
+    }
+  }
+
+  claim if succeeds {
+    every name: Text { times_counted(result.grouping.qualified, name) <= 1 }
+  }
+
+  // Each quota is issued exactly, unless no group qualifies.
+  claim if succeeds {
+    result.pools.size == season.quotas.size and every i, pool in result.pools {
+      pool.quota == season.quotas[i]
+        and pool.tags.size == if result.grouping.qualified.is_empty() { 0 } else { pool.quota.tags }
+    }
+  }
+
+  grouping = form_groups(season.land, season.minimum_hectares)
+  var ledger = Ledger.of(earlier), pools = List<Pool>()
+  for quota in season.quotas {
+    if pools.any(pool => pool.quota.class == quota.class) {
+      fail RepeatedQuota { class: quota.class }
+    }
+
+    shares = share_out(grouping.qualified, season.damage_bonus_percent, quota.tags)
+    pools.push(Pool.deal(quota, shares, edit ledger, season.year))
+  }
+
+  Allocation { year: season.year, grouping, pools }
+}
+
+// What the owner earned this season, less a whole tag for each that they hold, in millionths.
+pub spec fn Allocation.gain(self, owner: Text, class: Class) -> Int {
+  @pools.sum(pool => pool.gain(owner, class))
+}
+
+// Returns this season's lines for the association's history.
+pub fn Allocation.awards(self) -> List<Award> {
+  claim every owner: Text, class: Class { credit_in(result, owner, class) == @gain(owner, class) }
+
+  var awards = List<Award>()
+  for at, pool in @pools {
+    invariant every owner: Text, class: Class {
+      credit_in(awards, owner, class) == @pools[..at].sum(done => done.gain(owner, class))
+    }
+
+    awards.append(pool.awards(@year))
+  }
+
+  awards
+}

@@ -1,10 +1,12 @@
 // One season's groups and tags.
 
+part midseason
+
 import json { Json }
 import ./groups { Grouping, form_groups, qualifies, times_counted }
 import ./land { Area, Land }
 import ./ledger { Award, Class, Ledger, Year, credit_in }
-import ./pool { Pool, Quota }
+import ./pool { Pool, Quota, has_seat }
 import ./shares { Percent, is_seat_in, share_out }
 
 pub data Season is Json {
@@ -25,6 +27,7 @@ pub type Allocation {
   pub readonly year: Year,
   pub readonly grouping: Grouping,
   pub readonly pools: List<Pool>,
+  pub readonly is_reassigned: Bool = false,
 }
   // allow(slow-guard): there are six classes, so the test ends by the seventh pool.
   claim every i in 0..@pools.size {

@@ -49,3 +49,69 @@ test "over a hundred seasons, one tag a year goes round in proportion to land" {
   expect ["Ann", "Bo", "Cy", "Di", "Ed"].map(owner => winners.count(winner => winner == owner))
     == [50, 18, 12, 20, 0]
 }
+
+// The tags are held by Ann, Bo, Ann and Di.
+fn four_hinds() -> Allocation {
+  allocate(valley([Quota { class: :adult_female, tags: 4 }]), [])
+}
+
+fn hinds(numbers: [Int]) -> Report {
+  Report { year: 2027, unused: numbers.map(number => TagId { class: :adult_female, number }) }
+}
+
+test "an unused tag goes to the next in line, and its charge goes with it" {
+  var allocation = four_hinds()
+  allocation.reassign(hinds([3, 3]), [])
+  expect holders(allocation.pools[0]) == "Ann Bo Cy Di"
+
+  ledger = Ledger.of(allocation.awards())
+  expect ledger.credit("Ann", :adult_female) == 1
+  expect ledger.credit("Cy", :adult_female) == -0.52
+  expect ledger.last_turn("Ann") is none
+}
+
+test "a group that declines gets no more" {
+  var allocation = four_hinds()
+  allocation.reassign(Report { ..hinds([1, 3]), declined: ["Birch"] }, [])
+  expect holders(allocation.pools[0]) == "Di Bo Di Di"
+}
+
+test "a tag that nobody can take stays with its holder, who is still charged" {
+  var allocation = four_hinds()
+  allocation.reassign(hinds([1, 2, 4]), [])
+  expect holders(allocation.pools[0]) == "Ann Bo Ann Di"
+  expect allocation.awards() == four_hinds().awards()
+}
+
+test "a coveted tag goes on round the rotation, and uses both owners' turns" {
+  var allocation = allocate(
+    valley([
+      Quota { class: :adult_male, tags: 1, coveted: true },
+      Quota { class: :yearling_male, tags: 1, coveted: true },
+    ]),
+    [],
+  )
+  allocation.reassign(Report { year: 2027, unused: [TagId { class: :adult_male, number: 1 }] }, [])
+  expect allocation.pools.map(holders) == ["Di", "Bo"]
+
+  ledger = Ledger.of(allocation.awards())
+  expect ledger.credit("Ann", :adult_male) == 0.5
+  expect ledger.last_turn("Ann") == 2027 and ledger.last_turn("Di") == 2027
+}
+
+test "a mistaken report is refused, and so is a second midseason" {
+  var allocation = four_hinds()
+  expect allocation.reassign(Report { ..hinds([1]), year: 2026 }, []) fails :wrong_year(2027)
+  expect allocation.reassign(hinds([1, each(0, 5)]), []) fails :unknown_tag(_)
+  expect allocation.reassign(
+    Report { year: 2027, unused: [TagId { class: :male_calf, number: 1 }] },
+    [],
+  ) fails :unknown_tag(_)
+  expect allocation.reassign(Report { ..hinds([1]), declined: ["Elm"] }, []) fails :unknown_group(
+    "Elm"
+  )
+  expect allocation == four_hinds()
+
+  allocation.reassign(hinds([1]), [])
+  expect allocation.reassign(hinds([1]), []) fails :already_reassigned
+}

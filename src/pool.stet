@@ -8,7 +8,10 @@ import ./shares { Seat, Share }
 pub data Quota is Json { class: Class, tags: TagCount, coveted: Bool = false }
 
 // The tag is for the seat's group's land, and is charged to the seat's owner.
-pub data Tag is Json { holder: Seat }
+pub data Tag is Json {
+  holder: Seat,
+  handed_back_by: Seat? = none,  // This is the holder too, if no other group could take the tag.
+}
 
 // A tag's number is its position in `tags`, counting from 1.
 pub type Pool {
@@ -46,6 +49,36 @@ pub fn Pool.deal(quota: Quota, shares: [Share], edit ledger: Ledger, year: Year)
   Pool { quota, shares, tags }
 }
 
+// Passes the tags with these numbers to the groups that are next in line. A group that hands one
+// back takes none, and if nobody can take a tag, it stays where it is.
+pub fn Pool.reassign(
+  edit self,
+  unused: Set<Int>,
+  declined: Set<Text>,
+  edit ledger: Ledger,
+  year: Year,
+) {
+  claim @quota == old @quota and @shares == old @shares and @tags.size == old @tags.size
+  claim every at, tag in @tags { tag == (old @tags)[at] or unused.has(at + 1) }
+  claim every at, tag in @tags {
+    tag.holder == (old @tags)[at].holder or has_seat(@shares, tag.holder)
+  }
+
+  var line = Line(@quota.class, @quota.coveted, @shares, @tags.map(tag => tag.holder), ledger)
+  var passing = copy declined
+  for at, tag in @tags {
+    if unused.has(at + 1) { passing.add(tag.holder.group) }
+  }
+
+  line.remove_groups(passing)
+
+  for at in 0..@tags.size {
+    if not unused.has(at + 1) { continue }
+    @tags[at].handed_back_by = @tags[at].holder
+    if line.serve(edit ledger, year) is some(next) { @tags[at].holder = @shares[next].seat }
+  }
+}
+
 // What the owner earned here, less a whole tag for each that they hold, in millionths.
 pub spec fn Pool.gain(self, owner: Text, class: Class) -> Int {
   if class != @quota.class { return 0 }
@@ -72,5 +105,14 @@ pub fn Pool.awards(self, year: Year) -> List<Award> {
     had_turn: @quota.coveted,
   })
 
-  earnings + charges
+  // Whoever handed back a coveted tag isn't charged for it, but has had their turn.
+  spent_turns = @tags
+    .filter_map(tag => if @quota.coveted { tag.handed_back_by } else { none })
+    .map(seat => Award { year, owner: seat.owner, class: @quota.class, had_turn: true })
+  prove every owner: Text, class: Class { credit_in(spent_turns, owner, class) == 0 }
+  prove every owner: Text, class: Class {
+    credit_in(earnings + charges, owner, class) == @gain(owner, class)
+  }
+
+  earnings + charges + spent_turns
 }

@@ -1,0 +1,134 @@
+// The association's record from season to season. Callers of the library start here.
+
+import json { Json }
+import unicode
+import ./allocation { Allocation, Report, Season, allocate }
+import ./ledger { Award, Class, Credit, Ledger, Year, credit_in }
+
+// `earlier` has the awards of every season before the current one.
+pub type Book { pub readonly earlier: List<Award>, pub readonly current: Allocation? = none }
+
+pub Book is Json { is_saved = true }
+
+pub type BookError = no_season | not_later(last: Year) | similar_owners(Text, Text)
+
+pub BookError is Shown {
+  fn text(self) -> Text {
+    match self {
+      :no_season => "no season has been opened"
+      :not_later(last) => "the book already goes up to {last}, so the season has to be later"
+      :similar_owners(known, other) => "the owner '{other}' is also spelled '{known}'"
+    }
+  }
+}
+
+// Starts a book with any awards that the association made before it kept one.
+pub fn Book.new(earlier: [Award]) -> Book {
+  claim if succeeds { result.earlier == earlier and result.current is none }
+
+  // A history that can't be added up is refused now, and not at each later use.
+  _ = Ledger.of(earlier)
+  check_spelling(earlier.map(award => award.owner))
+  Book { earlier }
+}
+
+// All that the owner has earned in a class, less all the tags that they've held, in millionths.
+pub spec fn Book.credit(self, owner: Text, class: Class) -> Int {
+  credit_in(@earlier, owner, class)
+    + if @current is some(season) { season.gain(owner, class) } else { 0 }
+}
+
+// Returns the awards of every season, including the current one.
+pub fn Book.awards(self) -> List<Award> {
+  claim @earlier.is_prefix_of(result)
+  claim every owner: Text, class: Class { credit_in(result, owner, class) == @credit(owner, class) }
+
+  if @current is some(season) { @earlier + season.awards() } else { @earlier }
+}
+
+// Closes the current season, and allocates the next.
+pub fn Book.open_season(edit self, season: Season) {
+  claim if fails { self == old self }
+  claim if succeeds { @current == allocate(season, @earlier) }
+
+  // However the groups have changed, everyone starts with the credit or debt that they had.
+  claim (old @earlier).is_prefix_of(@earlier)
+  claim if succeeds {
+    every owner: Text, class: Class {
+      credit_in(@earlier, owner, class) == (old self).credit(owner, class)
+    }
+  }
+
+  if @last_year() is some(last) and season.year <= last { fail BookError.not_later(last) }
+
+  earlier = @awards()
+  check_spelling(
+    earlier.map(award => award.owner) + season.land.holdings.map(holding => holding.owner)
+  )
+  current = allocate(season, earlier)
+  self = Book { earlier, current }
+}
+
+// Reassigns the current season's unused tags.
+pub fn Book.reassign(edit self, report: Report) {
+  claim if fails { self == old self }
+  claim @earlier == old @earlier
+
+  edit season = @current else fail BookError.no_season
+  season.reassign(report, @earlier)
+}
+
+fn Book.last_year(self) -> Year? {
+  if @current is some(season) { season.year } else { @earlier.map(award => award.year).max() }
+}
+
+// Credit is kept by name, so "ann" typed for "Ann" would leave her balance behind.
+fn check_spelling(owners: [Text]) fails BookError {
+  var spellings = Map<Text, Text>()
+  for owner in Set.of(owners) {
+    known = spellings.get_or_insert(unicode.name_key(owner), owner)
+    if known != owner { fail :similar_owners(known, owner) }
+  }
+}
+
+// One owner's account in one class. `earned` and `tags` are the current season's.
+pub data Balance {
+  owner: Text,
+  class: Class,
+  brought: Credit,
+  earned: Credit,
+  tags: Int,
+  carried: Credit,
+}
+
+// Returns a balance for each owner and class that has credit, debt or an award this season, in
+// order of owner and then class. An owner who has no land now is still listed.
+pub fn Book.statement(self) -> List<Balance> {
+  claim if succeeds {
+    every row in result { row.carried.units == @credit(row.owner, row.class) }
+  }
+
+  awards = @awards()
+  before = Ledger.of(@earlier)
+  after = Ledger.of(awards)
+  this_season = awards[@earlier.size..].group_by(award => (award.owner, award.class))
+
+  var rows = List<Balance>()
+  for owner in Set.of(awards.map(award => award.owner)).keys().sorted() {
+    for class in Class.all {
+      own = this_season.get((owner, class)) else []
+      carried = after.credit(owner, class)
+      if own.is_empty() and carried == 0 { continue }
+      rows.push(Balance {
+        owner,
+        class,
+        brought: before.credit(owner, class),
+        earned: own.sum(award => Credit.units(award.earned.units)),
+        tags: own.sum(award => Int(award.tags)),
+        carried,
+      })
+    }
+  }
+
+  rows
+}

@@ -1,0 +1,74 @@
+import ./allocation { TagId }
+import ./ledger { HistoryTooLarge }
+import ./pool { Quota }
+import ./samples { valley }
+
+fn one_hind(year: Year) -> Season {
+  Season { ..valley([Quota { class: :adult_female, tags: 1 }]), year }
+}
+
+fn carried(book: Book) -> Text {
+  book.statement()
+    .map(row => "{row.owner} {row.carried.text().without_trailing_zeros()}")
+    .join(", ")
+}
+
+test "credit and debt wait for owners whose partnership ends, or who sell up" {
+  var book = Book([])
+  book.open_season(one_hind(2027))
+  book.open_season(one_hind(2028))
+  expect carried(book) == "Ann 0, Bo -0.64, Cy 0.24, Di 0.4"
+
+  var apart = one_hind(2029)
+  apart.land.partnerships.clear()
+  apart.land.holdings[3].owner = "Flo"
+  apart.land.holdings[3].hectares = 50
+  book.open_season(apart)
+  expect carried(book) == "Ann -0.5, Bo -0.64, Cy 0.24, Di 0.4, Flo 0.5"
+
+  var regrouped = one_hind(2030)
+  regrouped.land.partnerships = [["Ash", "Birch"], ["Cedar", "Dell"]]
+  book.open_season(regrouped)
+  expect carried(book) == "Ann 0, Bo -0.46, Cy 0.36, Di -0.4, Flo 0.5"
+}
+
+test "awards from before the book count, and midseason shows in the statement" {
+  var book = Book([Award { year: 2020, owner: "Di", class: :adult_female, earned: 0.75 }])
+  book.open_season(one_hind(2027))
+  di = Balance {
+    owner: "Di",
+    class: :adult_female,
+    brought: 0.75,
+    earned: 0.2,
+    tags: 1,
+    carried: -0.05,
+  }
+
+  expect book.statement().last() == di
+
+  book.reassign(Report { year: 2027, unused: [TagId { class: :adult_female, number: 1 }] })
+  expect book.statement().last() == Balance { ..di, tags: 0, carried: 0.95 }
+  expect json.decode_saved<Book>(json.encode(book)) == book
+}
+
+test "a season can't be allocated twice, or out of order" {
+  var book =
+    Book([2026, 2020].map(year => Award { year: Year(year), owner: "Di", class: :male_calf }))
+  expect book.open_season(one_hind(2026)) fails :not_later(2026)
+  expect book.reassign(Report { year: 2026, unused: [] }) fails :no_season
+
+  book.open_season(Season { ..valley([]), year: 2028 })
+  expect book.open_season(one_hind(each(2027, 2028))) fails :not_later(2028)
+}
+
+test "a debt can't be dropped by spelling a name differently" {
+  debt = Award { year: 2026, owner: each("ANN", "Ann "), class: :adult_female, tags: 1 }
+  var book = Book([debt])
+  expect book.open_season(one_hind(2027)) fails :similar_owners(_, "Ann")
+  expect Book([debt, Award { ..debt, owner: "Ann" }]) fails :similar_owners(_, "Ann")
+}
+
+test "a book can't start with a history that would overflow" {
+  award = Award { year: 2025, owner: "Ann", class: :adult_male, earned: 4_000_000_000 }
+  expect Book(List.filled(251, award)) fails HistoryTooLarge {}
+}

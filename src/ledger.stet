@@ -5,14 +5,13 @@ import json { Json }
 import ./land { Name }
 
 // The sex and age of the animal that a tag is for.
-pub table Class   | title: Str {
-  adult_male      | "adult male"
-  adult_female    | "adult female"
-  yearling_male   | "yearling male"
-  yearling_female | "yearling female"
-  male_calf       | "male calf"
-  female_calf     | "female calf"
-}
+pub type Class =
+  | adult_male
+  | adult_female
+  | yearling_male
+  | yearling_female
+  | male_calf
+  | female_calf
 
 // The year in which a season opens.
 pub type Year = u16

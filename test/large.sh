@@ -1,0 +1,35 @@
+#!/bin/sh
+# Runs two seasons of an association far larger than a real one: 100,000 holdings in a row, half of
+# them in one partnership, with 3,000 tags a season.
+set -eu
+
+season() {
+  awk -v year="$1" -v count=100000 'BEGIN {
+    printf "{\"year\": %d, \"minimum_hectares\": 4, \"quotas\": [", year
+    printf "{\"class\": \"adult_male\", \"tags\": 100, \"coveted\": true},"
+    printf "{\"class\": \"adult_female\", \"tags\": 2900}], \"land\": {\"holdings\": ["
+    for (i = 0; i < count; i++)
+      printf "%s{\"name\": \"h%d\", \"owner\": \"o%d\", \"hectares\": %d}", i ? "," : "", i, i / 2, 1 + i % 7
+    printf "], \"borders\": ["
+    for (i = 1; i < count; i++) printf "%s[\"h%d\", \"h%d\"]", (i > 1 ? "," : ""), i - 1, i
+    printf "], \"partnerships\": [["
+    for (i = 0; i < count / 2; i++) printf "%s\"h%d\"", i ? "," : "", i
+    print "]]}}"
+  }'
+}
+
+season 2027 > 2027.json
+season 2028 > 2028.json
+echo '{"year": 2027, "unused": [{"class": "adult_female", "number": 1}]}' > report.json
+
+"$PROGRAM" start book.json > out
+"$PROGRAM" allocate book.json 2027.json > out
+"$PROGRAM" reassign book.json report.json > out
+grep -q 'handed back by' out
+"$PROGRAM" allocate book.json 2028.json > out
+grep -q 'adult_male (coveted): 100 of 100 issued' out
+grep -q 'adult_female: 2900 of 2900 issued' out
+"$PROGRAM" show book.json | cmp - out
+
+# Everyone's credit and debt cancel exactly.
+awk '$2 ~ /^adult_/ { sub(/\./, "", $6); total += $6; rows++ } END { exit total != 0 || rows < 90000 }' out

@@ -1,6 +1,7 @@
 // The members' land in one season: who owns what, which holdings adjoin, and who agreed to partner.
 
 import json { Json }
+import unicode
 
 // Exact to a square metre.
 pub type Hectares = Decimal(4)
@@ -71,9 +72,10 @@ pub fn Land.links(self) -> List<Border> fails LandError {
 
 // Returns each holding's side, by the holding's name.
 fn Land.sides(self) -> Map<Text, Side> fails LandError {
-  var sides = Map<Text, Side>(), total: Hectares = 0
+  var sides = Map<Text, Side>(), spellings = Set<Text>(), total: Hectares = 0
   for holding in @holdings {
-    if sides.has(holding.name) { fail :repeated_holding(holding.name) }
+    // "Ash" and "ash " are one holding that was entered twice.
+    if not spellings.add(unicode.name_key(holding.name)) { fail :repeated_holding(holding.name) }
     sides[holding.name] = :owner(holding.owner)
     total += holding.hectares
     if total > max_hectares { fail :too_much_land }

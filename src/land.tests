@@ -35,6 +35,12 @@ test "land that contradicts itself is refused" {
   }.links() fails :two_partnerships("Birch")
 }
 
+test "a holding can't be listed again under another spelling" {
+  var land = three_holdings()
+  land.holdings.push(Holding { name: "ash ", owner: "Ann", hectares: 10 })
+  expect land.links() fails :repeated_holding("ash ")
+}
+
 test "more land than the arithmetic holds is refused" {
   var land = Land { holdings: [Holding { name: "All", owner: "Ann", hectares: max_hectares }] }
   expect land.links().is_empty()

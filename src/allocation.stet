@@ -37,10 +37,11 @@ pub type Allocation {
 
 pub Allocation is Json
 
-// Every tag is held by an owner of land in a qualifying group.
+// Only owners of land in a qualifying group earn a share or hold a tag.
 pub spec fn Allocation.has_qualified_holders(self) -> Bool {
   every pool in @pools {
-    every tag in pool.tags { is_seat_in(@grouping.qualified, tag.holder) }
+    (every share in pool.shares { is_seat_in(@grouping.qualified, share.seat) })
+      and every tag in pool.tags { is_seat_in(@grouping.qualified, tag.holder) }
   }
 }
 

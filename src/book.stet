@@ -73,6 +73,9 @@ pub fn Book.open_season(edit self, season: Season) {
 pub fn Book.reassign(edit self, report: Report) {
   claim if fails { self == old self }
   claim @earlier == old @earlier
+  claim if (old @current) is some(before) {
+    @current is some(after) and after.follows(before, report)
+  }
 
   edit season = @current else fail BookError.no_season
   season.reassign(report, @earlier)

@@ -34,6 +34,8 @@ pub spec fn qualifies(group: Group, land: Land, minimum: Area) -> Bool {
 }
 
 pub spec fn times_counted(groups: [Group], name: Text) -> Int {
+  claim result >= 0
+
   groups.sum(group => group.holdings.count(holding => holding.name == name))
 }
 
@@ -52,16 +54,31 @@ pub fn form_groups(land: Land, minimum: Area) -> Grouping fails LandError {
     every name: Text { times_counted(result.qualified, name) <= 1 }
   }
 
+  // No holding is left out.
+  claim if succeeds {
+    every holding in land.holdings {
+      times_counted(result.qualified, holding.name) + times_counted(result.too_small, holding.name)
+        == 1
+    }
+  }
+
   neighbors = neighbors_by_name(land)
   var unplaced = Map<Text, Holding>()
   for holding in land.holdings { unplaced[holding.name] = holding }
 
   var grouping = Grouping { qualified: [], too_small: [] }
-  for name in unplaced.keys().sorted() {
+  spec all = unplaced
+  names = unplaced.keys().sorted()
+  prove every holding in land.holdings { all.has(holding.name) and names.has(holding.name) }
+  for at, name in names {
+    invariant every done in names[..at] { not unplaced.has(done) }
     invariant are_from(unplaced, land)
     invariant every group in grouping.qualified { qualifies(group, land, minimum) }
     invariant every other: Text {
-      times_counted(grouping.qualified, other) + one_if(unplaced.has(other)) <= 1
+      times_counted(grouping.qualified, other)
+          + times_counted(grouping.too_small, other)
+          + one_if(unplaced.has(other))
+        == one_if(all.has(other))
     }
 
     first = unplaced.swap_remove(name) else continue
@@ -122,6 +139,7 @@ fn grow_group(
 
   claim is_connected(result.holdings, land.borders), are_from(unplaced, land)
   claim every holding in result.holdings { land.holdings.has(holding) }
+  claim every name, _ in unplaced { (old unplaced).has(name) }
   claim every name: Text {
     copies(result.holdings, unplaced, name) == copies([first], old unplaced, name)
   }

@@ -33,8 +33,7 @@ pub fn Allocation.reassign(edit self, report: Report, earlier: [Award]) {
   claim if fails { self == old self }
   claim if old @is_reassigned { fails }
   claim if succeeds { @is_reassigned }
-  claim @year == old @year and @grouping == old @grouping and @pools.size == old @pools.size
-  claim every at, pool in @pools { only_unused_moved((old @pools)[at], pool, report) }
+  claim @follows(old self, report)
 
   @check(report)
   var ledger = Ledger.of(earlier)
@@ -54,9 +53,17 @@ pub fn Allocation.reassign(edit self, report: Report, earlier: [Award]) {
   @is_reassigned = true
 }
 
+// The groups are as they were before, and so is every tag that the report doesn't list.
+pub spec fn Allocation.follows(self, before: Allocation, report: Report) -> Bool {
+  @year == before.year
+    and @grouping == before.grouping
+    and @pools.size == before.pools.size
+    and every at, pool in @pools { only_unused_moved(before.pools[at], pool, report) }
+}
+
 // No tag was added or removed, and one that moved was handed back, and went to one of the pool's
 // seats.
-pub spec fn only_unused_moved(before: Pool, after: Pool, report: Report) -> Bool {
+spec fn only_unused_moved(before: Pool, after: Pool, report: Report) -> Bool {
   after.quota == before.quota
     and after.shares == before.shares
     and after.tags.size == before.tags.size

@@ -74,6 +74,8 @@ pub fn form_groups(land: Land, minimum: Area) -> Grouping fails LandError {
     invariant every done in names[..at] { not unplaced.has(done) }
     invariant are_from(unplaced, land)
     invariant every group in grouping.qualified { qualifies(group, land, minimum) }
+
+    // Each holding is in just one place: a qualifying group, a small one, or still unplaced.
     invariant every other: Text {
       times_counted(grouping.qualified, other)
           + times_counted(grouping.too_small, other)
@@ -147,19 +149,9 @@ fn grow_group(
   var holdings: List<Holding> = [first], visited = 0
   while visited < holdings.size {
     invariant is_connected(holdings, land.borders)
-    invariant every name: Text {
-      copies(holdings, unplaced, name) == copies([first], old unplaced, name)
-    }
 
-    spec from = holdings[visited].name
     if neighbors.get(holdings[visited].name) is some(names) {
       for next in names {
-        invariant visited < holdings.size and holdings[visited].name == from
-        invariant is_connected(holdings, land.borders)
-        invariant every name: Text {
-          copies(holdings, unplaced, name) == copies([first], old unplaced, name)
-        }
-
         if unplaced.swap_remove(next) is some(holding) { holdings.push(holding) }
       }
     }

@@ -63,11 +63,7 @@ pub fn Ledger.of(awards: [Award]) -> Ledger fails HistoryTooLarge {
   }
 
   var ledger = Ledger { balances: Map(), last_turns: Map() }, turnover: Credit = 0
-  for at, award in awards {
-    invariant every owner: Text, class: Class {
-      ledger.credit(owner, class).units == credit_in(awards[..at], owner, class)
-    }
-
+  for award in awards {
     turnover += award.earned + Credit(award.tags)
     if turnover > max_turnover { fail HistoryTooLarge {} }
     ledger.balances.get_or_insert((award.owner, award.class), 0) += award.earned

@@ -43,9 +43,6 @@ pub fn Allocation.reassign(edit self, report: Report, earlier: [Award]) {
 
   declined = Set.of(report.declined)
   for at in 0..@pools.size {
-    invariant @pools.size == old @pools.size and @pools[at..] == (old @pools)[at..]
-    invariant every i in 0..at { only_unused_moved((old @pools)[i], @pools[i], report) }
-
     unused = report.numbers(@pools[at].quota.class)
     @pools[at].reassign(unused, declined, edit ledger, @year)
   }

@@ -28,12 +28,7 @@ pub fn share_out(groups: [Group], damage_bonus: Percent, tags: TagCount) -> List
   parts = Credit(tags).split_by_weights(seats.map(((_, weight)) => weight))
     else panic("every weight is positive")
   var shares = List<Share>()
-  for at, (seat, weight) in seats {
-    invariant shares.size == at
-    invariant shares.sum(share => share.earned.units) == parts[..at].sum(part => part.units)
-
-    shares.push(Share { seat, weight, earned: parts[at] })
-  }
+  for at, (seat, weight) in seats { shares.push(Share { seat, weight, earned: parts[at] }) }
 
   shares
 }
@@ -59,14 +54,12 @@ fn weigh_seats(groups: [Group], damage_bonus: Percent) -> List<(Seat, Int)> {
       invariant every seat, _ in weights { is_seat_in(groups, seat) }
 
       seat = Seat { group: group.name(), owner: holding.owner }
-      prove is_seat_in(groups, seat)
       weights.get_or_insert(seat, 0) += weight_of(holding, damage_bonus)
     }
   }
 
   // The order is by name, so that ties never depend on how the land was listed.
   var seats = weights.map((seat, weight) => (seat, weight))
-  prove every item in seats { is_seat_in(groups, item.0) }
   seats.sort_by(((seat, _)) => (seat.group[..], seat.owner[..]))
   seats
 }

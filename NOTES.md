@@ -11,7 +11,8 @@ SPEC.md is a brief, so these were decided without the owner.
 3. **How much does damage count?** A hectare of damaged young trees counts twice, unless the season
    sets another bonus. Damage never counts toward the minimum area.
 4. **Is rotation equal, or by land?** By land, in the long run. Rotation changes who goes first
-   among those who are owed a coveted tag, and not how much anyone earns.
+   among those who are owed a coveted tag, and not how much anyone earns. So a large group may wait
+   several seasons behind small ones, and then get several tags at once.
 5. **Is an unused tag refunded?** Only if it's handed back at midseason and another group takes it.
    A turn at the coveted kinds is spent either way, or one owner could block the line every year.
 6. **Does credit go with land that's sold?** No, it stays with the owner. Nothing transfers it.
@@ -29,3 +30,18 @@ SPEC.md is a brief, so these were decided without the owner.
 7. Midseason never takes away a tag that I didn't hand back.
 
 ## Other rules
+- A group is named after its first holding. Names sort by their bytes, so capitals come first.
+- Two owners, or two holdings, whose names differ only in case, in surrounding spaces or in how an
+  accent is encoded are refused. Any other new spelling of an owner is a new owner, with no credit.
+- Each season lists all of its land and damage afresh, and its year has to be later than any in the
+  book. Years may be skipped.
+- Credit is kept for each class, and can't be spent in another.
+- Quotas are dealt in the order listed, so list the most coveted first.
+- If no group qualifies, no tag is issued and nobody earns.
+- If no group in line is owed a coveted tag, it goes to the one with the least debt.
+- Earlier awards needn't add up, and one counts in the rotation only if it says `had_turn`.
+- A repeated border, or a tag that's listed twice in a report, counts once.
+- An unknown field in an input is refused, and `start` never replaces a file.
+- So that sums stay exact in 64 bits, these are refused: an area finer than a square metre, over ten
+  billion hectares in all, a year or a damage bonus over 65,535, a quota over 4,294,967,295, and a
+  history whose earnings and tags add up to over a trillion.

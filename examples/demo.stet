@@ -20,7 +20,13 @@ fn main() {
 
   var book = Book([])
   for year in 2027..2031 {
-    book.open_season(Season { year: u16(year), minimum_hectares: 20, quotas: [stag], land })
+    book.open_season(Season {
+      year: u16(year),
+      minimum_hectares: 20,
+      quotas: [stag],
+      land: copy land,
+    })
+
     season = book.current else panic("a season was just opened")
     for tag in season.pools[0].tags { Console.print("{year}: {tag.holder.owner}") }
   }

@@ -1,10 +1,11 @@
 // Runs generated seasons through a Book, and compares it with a slow model of README.md's rules.
 // The model uses the library's data types, but calls none of its functions.
 
+import json
 import ./allocation { Report, Season, TagId }
 import ./book { Book }
 import ./land { Hectares, Holding, Land }
-import ./ledger { Class, Credit }
+import ./ledger { Award, Class, Credit, Year }
 import ./pool { Quota }
 import ./shares { Seat }
 
@@ -12,17 +13,47 @@ import ./shares { Seat }
 type Small = Int where 0 <= it <= 3
 data Plot { owner: Small, size: Small, damage: Small, partnership: Small }
 
+// Quotas are listed in order of rank, and one of rank 3 is left out.
+data PlannedQuota { rank: Small, tags: Small, coveted: Bool }
+
 data Plan {
   plots: [Plot; 6],
   borders: [[Bool; 6]; 6],
   minimum: Small,
   bonus: Small,
-  quotas: [(Small, Bool); 2],
-  unused: [[Bool; 3]; 2],
+  quotas: [PlannedQuota; 3],
+  unused: [[Bool; 3]; 3],
   declined: [Bool; 6],
 }
 
-const classes: [Class; 2] = [:adult_male, :female_calf]
+const classes: [Class; 3] = [:adult_male, :yearling_female, :female_calf]
+
+// An award from before the book. These come in any order and needn't add up, and o4 has no land.
+type PastOwner = Int where 0 <= it <= 4
+type PastClass = Int where 0 <= it <= 2
+
+data Past {
+  year: Small,
+  owner: PastOwner,
+  class: PastClass,
+  earned: Small,
+  tags: Small,
+  had_turn: Bool,
+}
+
+const past_years: [Year; 4] = [2026, 2025, 2001, 0]
+const past_earnings: [Credit; 4] = [0, 0.5, 1.000001, 3]
+
+fn award_of(past: Past) -> Award {
+  Award {
+    year: past_years[past.year],
+    owner: "o{past.owner}",
+    class: classes[past.class],
+    earned: past_earnings[past.earned],
+    tags: u32(past.tags),
+    had_turn: past.had_turn,
+  }
+}
 
 fn season_of(plan: Plan, year: u16) -> Season {
   var land = Land { holdings: [], partnerships: [[], []] }
@@ -40,14 +71,15 @@ fn season_of(plan: Plan, year: u16) -> Season {
     }
   }
 
+  listed = [0, 1, 2].filter(at => plan.quotas[at].rank < 3).sorted_by(at => plan.quotas[at].rank)
   Season {
     year,
     minimum_hectares: Hectares.units(140_002 * plan.minimum),
     damage_bonus_percent: u16(plan.bonus * 50),
-    quotas: [0, 1].map(at => Quota {
+    quotas: listed.map(at => Quota {
       class: classes[at],
-      tags: u32(plan.quotas[at].0),
-      coveted: plan.quotas[at].1,
+      tags: u32(plan.quotas[at].tags),
+      coveted: plan.quotas[at].coveted,
     }),
     land,
   }
@@ -97,6 +129,16 @@ fn Model.add(edit self, owner: Text, class: Class, amount: Credit) {
   @credit.get_or_insert((owner, class), 0) += amount
 }
 
+fn Model.new(earlier: [Award]) -> Model {
+  var model = Model {}
+  for award in earlier.sorted_by(award => award.year) {
+    model.add(award.owner, award.class, award.earned - Credit(award.tags))
+    if award.had_turn { model.turns[award.owner] = award.year }
+  }
+
+  model
+}
+
 // Credits the owners with a quota, and returns what each seat is then owed.
 fn Model.earn(edit self, season: Season, quota: Quota) -> List<Stake> {
   var stakes = model_stakes(season)
@@ -129,7 +171,7 @@ fn Model.choose(self, candidates: [List<Stake>], coveted: Bool) -> List<Stake>? 
 fn owed(stakes: [Stake]) -> Int { stakes.sum(stake => stake.owed.units) }
 
 fn Model.last_turn(self, stakes: [Stake]) -> Int {
-  stakes.filter_map(stake => @turns.get(stake.seat.owner)).max() else 0
+  stakes.filter_map(stake => @turns.get(stake.seat.owner)).max() else -1
 }
 
 fn Model.give(edit self, edit stakes: List<Stake>, quota: Quota, year: Int) -> Seat? {
@@ -144,7 +186,7 @@ fn Model.give(edit self, edit stakes: List<Stake>, quota: Quota, year: Int) -> S
   seat
 }
 
-fn expect_same(book: Book, model: Model, holders: [List<Seat>]) {
+fn expect_same(book: Book, model: Model, holders: [List<Seat>], total: Int) {
   current = book.current else panic("a season is open")
   expect current.pools.map(pool => pool.tags.map(tag => tag.holder)) == holders
 
@@ -155,24 +197,27 @@ fn expect_same(book: Book, model: Model, holders: [List<Seat>]) {
   }
 
   expect rows.all(row => row.carried == row.brought + row.earned - Credit(row.tags))
-  expect rows.sum(row => row.carried.units) == 0
+  expect rows.sum(row => row.carried.units) == total
+  expect json.decode_saved<Book>(json.encode(book)) == book
 }
 
-test "a book agrees with the model, however the land changes" (plans: [Plan; 4]) {
-  var book = Book([]), model = Model {}
+// Runs a season and a midseason for each plan, in both a book and the model.
+fn compare_histories(earlier: [Award], plans: [Plan]) {
+  var book = Book(earlier), model = Model(earlier)
+  opening_total = earlier.sum(award => (award.earned - Credit(award.tags)).units)
   for at, plan in plans {
     season = season_of(plan, u16(2027 + at))
     book.open_season(season)
 
     var stakes = season.quotas.map(quota => model.earn(season, quota))
-    var holders: List<List<Seat>> = [[], []]
+    var holders = season.quotas.map(_ => List<Seat>())
     for index, quota in season.quotas {
       for _ in 0..quota.tags {
         holders[index].push(model.give(edit stakes[index], quota, season.year) else break)
       }
     }
 
-    expect_same(book, model, holders)
+    expect_same(book, model, holders, opening_total)
 
     groups = model_stakes(season).map(stake => Text(stake.seat.group))
     var report = Report { year: season.year, unused: [] }
@@ -193,8 +238,19 @@ test "a book agrees with the model, however the land changes" (plans: [Plan; 4])
     }
 
     book.reassign(report)
-    expect_same(book, model, holders)
+    expect_same(book, model, holders, opening_total)
   }
+}
+
+test "a book agrees with the model, however the land changes" (plans: [Plan; 4]) {
+  compare_histories([], plans)
+}
+
+test "a book agrees with the model, whatever was awarded before it" (
+  earlier: [Past; 10],
+  plans: [Plan; 2],
+) {
+  compare_histories(earlier.map(award_of), plans)
 }
 
 test "the order in which land is listed changes nobody's tags or credit" (plan: Plan) {

@@ -49,6 +49,50 @@ pub LandError is Shown {
   }
 }
 
+pub spec fn Land.has_holding(self, name: Text) -> Bool {
+  any holding in @holdings { holding.name == name }
+}
+
+// The land doesn't contradict itself, and isn't too large.
+pub spec fn Land.is_valid(self) -> Bool {
+  @has_valid_holdings() and @has_valid_partnerships() and @has_valid_borders()
+}
+
+spec fn Land.has_valid_holdings(self) -> Bool {
+  @holdings.sum(holding => holding.hectares.units) <= max_hectares.units
+    and every i in 0..@holdings.size {
+      every j in 0..i {
+        unicode.name_key(@holdings[i].name) != unicode.name_key(@holdings[j].name)
+      }
+    }
+}
+
+spec fn Land.has_valid_partnerships(self) -> Bool {
+  every i, names in @partnerships {
+    every name in names {
+      @has_holding(name) and every j in 0..i { not @partnerships[j].has(name) }
+    }
+  }
+}
+
+spec fn Land.has_valid_borders(self) -> Bool {
+  every border in @borders {
+    @has_holding(border.0) and @has_holding(border.1) and border.0 != border.1
+  }
+}
+
+spec fn Land.is_partnered(self, name: Text) -> Bool {
+  any names in @partnerships { names.has(name) }
+}
+
+// The two are in the same partnership, or they have the same owner and neither is in one.
+pub spec fn Land.agreed(self, first: Holding, second: Holding) -> Bool {
+  (any names in @partnerships { names.has(first.name) and names.has(second.name) })
+    or (first.owner == second.owner
+      and not @is_partnered(first.name)
+      and not @is_partnered(second.name))
+}
+
 // Holdings on the same side may be hunted together. A holding is on its partnership's side if it
 // has one, and otherwise on its owner's, so that partners never get land that wasn't in their
 // agreement.
@@ -56,8 +100,18 @@ type Side = partnership(Int) | owner(Text)
 
 // Returns the borders that join two holdings into one group. Fails if the land contradicts itself.
 pub fn Land.links(self) -> List<Border> fails LandError {
+  claim succeeds == @is_valid()
   claim if succeeds {
     every link in result { @borders.has(link) }
+  }
+
+  claim if succeeds {
+    every first in @holdings {
+      every second in @holdings {
+        result.has((first.name, second.name))
+          == (@borders.has((first.name, second.name)) and @agreed(first, second))
+      }
+    }
   }
 
   sides = @sides()
@@ -70,10 +124,48 @@ pub fn Land.links(self) -> List<Border> fails LandError {
   @borders.filter(((first, second)) => sides.get(first) == sides.get(second))
 }
 
+spec fn is_side_of(side: Side, holding: Holding, partnerships: [List<Name>]) -> Bool {
+  match side {
+    :partnership(number) => 0 <= number < partnerships.size
+      and every i, names in partnerships { names.has(holding.name) == (i == number) }
+    :owner(owner) => owner == holding.owner
+      and every names in partnerships { not names.has(holding.name) }
+  }
+}
+
 // Returns each holding's side, by the holding's name.
 fn Land.sides(self) -> Map<Text, Side> fails LandError {
+  claim succeeds == (@has_valid_holdings() and @has_valid_partnerships())
+  claim if succeeds {
+    every name: Text { result.has(name) == @has_holding(name) }
+  }
+
+  claim if succeeds {
+    every holding in @holdings { is_side_of(result[holding.name], holding, @partnerships) }
+  }
+
   var sides = Map<Text, Side>(), spellings = Set<Text>(), total: Hectares = 0
-  for holding in @holdings {
+  for at, holding in @holdings {
+    invariant total.units == @holdings[..at].sum(done => done.hectares.units)
+    invariant total <= max_hectares
+    invariant every key: Text {
+      spellings.has(key) == any i in 0..at { unicode.name_key(@holdings[i].name) == key }
+    }
+
+    invariant every i in 0..at {
+      every j in 0..i {
+        unicode.name_key(@holdings[i].name) != unicode.name_key(@holdings[j].name)
+      }
+    }
+
+    invariant every name: Text {
+      sides.has(name) == any i in 0..at { @holdings[i].name == name }
+    }
+
+    invariant every i in 0..at {
+      sides[@holdings[i].name] is :owner(owner) and owner == @holdings[i].owner
+    }
+
     // "Ash" and "ash " are one holding that was entered twice.
     if not spellings.add(unicode.name_key(holding.name)) { fail :repeated_holding(holding.name) }
     sides[holding.name] = :owner(holding.owner)
@@ -82,7 +174,35 @@ fn Land.sides(self) -> Map<Text, Side> fails LandError {
   }
 
   for number, names in @partnerships {
-    for name in names {
+    invariant every name: Text { sides.has(name) == @has_holding(name) }
+    invariant every i in 0..number {
+      every name in @partnerships[i] { sides.get(name) is some(:partnership(n)) and n == i }
+    }
+
+    invariant every holding in @holdings {
+      match sides[holding.name] {
+        :partnership(n) => 0 <= n < number and @partnerships[n].has(holding.name)
+        :owner(owner) => owner == holding.owner
+      }
+    }
+
+    for at, name in names {
+      invariant every other: Text { sides.has(other) == @has_holding(other) }
+      invariant every i in 0..number {
+        every other in @partnerships[i] { sides.get(other) is some(:partnership(n)) and n == i }
+      }
+
+      invariant every other in names[..at] {
+        sides.get(other) is some(:partnership(n)) and n == number
+      }
+
+      invariant every holding in @holdings {
+        match sides[holding.name] {
+          :partnership(n) => 0 <= n <= number and @partnerships[n].has(holding.name)
+          :owner(owner) => owner == holding.owner
+        }
+      }
+
       edit side = sides.get(name) else fail :unknown_holding(name)
       if side is :partnership(other) and other != number { fail :two_partnerships(name) }
       side = :partnership(number)

@@ -3,7 +3,7 @@
 part midseason
 
 import json { Json }
-import ./groups { Grouping, form_groups, qualifies, times_counted }
+import ./groups { Grouping, form_groups, times_counted }
 import ./land { Area, Land }
 import ./ledger { Award, Class, Ledger, Year, credit_in }
 import ./pool { Pool, Quota, has_seat }
@@ -52,9 +52,7 @@ pub fn allocate(season: Season, earlier: [Award]) -> Allocation {
   }
 
   claim if succeeds {
-    every group in result.grouping.qualified {
-      qualifies(group, season.land, season.minimum_hectares)
-    }
+    result.grouping.divides(season.land, season.minimum_hectares)
   }
 
   claim if succeeds {

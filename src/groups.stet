@@ -1,7 +1,11 @@
 // Combines adjoining holdings into groups, and finds those that are large enough to qualify.
 
+part proofs/groups
+
 import json { Json }
-import ./land { Area, Border, Hectares, Holding, Land, LandError }
+import ./land {
+  Area, Border, Hectares, Holding, Land, LandError, agreement_is_shared, names_are_unique,
+}
 
 // One connected piece of land. Each holding after the first adjoins one that's listed before it.
 pub data Group is Json { holdings: List<Holding> } where holdings.size > 0
@@ -39,27 +43,55 @@ pub spec fn times_counted(groups: [Group], name: Text) -> Int {
   groups.sum(group => group.holdings.count(holding => holding.name == name))
 }
 
+// The two adjoin, and their owners agreed to hunt them together.
+pub spec fn belong_together(land: Land, first: Holding, second: Holding) -> Bool {
+  adjoin(land.borders, first.name, second.name) and land.agreed(first, second)
+}
+
+// Nobody here is put with someone that they never agreed to.
+pub spec fn all_agreed(holdings: [Holding], land: Land) -> Bool {
+  every first in holdings {
+    every second in holdings { land.agreed(first, second) }
+  }
+}
+
+// No other holding belongs with one of these.
+pub spec fn is_complete(holdings: [Holding], land: Land) -> Bool {
+  every inside in holdings {
+    every other in land.holdings {
+      not belong_together(land, inside, other) or holdings.has(other)
+    }
+  }
+}
+
+// The group is one whole piece of a partnership's land, or of an owner's.
+pub spec fn is_piece_of(group: Group, land: Land) -> Bool {
+  opaque
+  is_connected(group.holdings, land.borders)
+    and all_agreed(group.holdings, land)
+    and is_complete(group.holdings, land)
+    and every holding in group.holdings { land.holdings.has(holding) }
+}
+
+// The land is divided into its pieces, and just those that meet the minimum qualify.
+pub spec fn Grouping.divides(self, land: Land, minimum: Area) -> Bool {
+  (every group in @qualified { is_piece_of(group, land) and qualifies(group, land, minimum) })
+    and (every group in @too_small {
+      is_piece_of(group, land)
+        and group.holdings.sum(holding => holding.hectares.units) < minimum.units
+    })
+    and every holding in land.holdings {
+      times_counted(@qualified, holding.name) + times_counted(@too_small, holding.name) == 1
+    }
+}
+
 // Puts each holding in exactly one group. If a partnership's land is in several pieces, each piece
 // is a group, and has to meet the minimum by itself.
 pub fn form_groups(land: Land, minimum: Area) -> Grouping fails LandError {
-  claim if succeeds {
-    every group in result.qualified { qualifies(group, land, minimum) }
-  }
-
-  claim if succeeds {
-    every group in result.too_small { group.hectares() < minimum }
-  }
-
+  claim succeeds == land.is_valid()
+  claim if succeeds { result.divides(land, minimum) }
   claim if succeeds {
     every name: Text { times_counted(result.qualified, name) <= 1 }
-  }
-
-  // No holding is left out.
-  claim if succeeds {
-    every holding in land.holdings {
-      times_counted(result.qualified, holding.name) + times_counted(result.too_small, holding.name)
-        == 1
-    }
   }
 
   neighbors = neighbors_by_name(land)
@@ -73,7 +105,15 @@ pub fn form_groups(land: Land, minimum: Area) -> Grouping fails LandError {
   for at, name in names {
     invariant every done in names[..at] { not unplaced.has(done) }
     invariant are_from(unplaced, land)
-    invariant every group in grouping.qualified { qualifies(group, land, minimum) }
+    invariant has_whole_pieces(unplaced, land)
+    invariant every group in grouping.qualified {
+      is_piece_of(group, land) and qualifies(group, land, minimum)
+    }
+
+    invariant every group in grouping.too_small {
+      is_piece_of(group, land)
+        and group.holdings.sum(holding => holding.hectares.units) < minimum.units
+    }
 
     // Each holding is in just one place: a qualifying group, a small one, or still unplaced.
     invariant every other: Text {
@@ -83,8 +123,15 @@ pub fn form_groups(land: Land, minimum: Area) -> Grouping fails LandError {
         == one_if(all.has(other))
     }
 
+    spec before = unplaced
     first = unplaced.swap_remove(name) else continue
     group = grow_group(first, neighbors, edit unplaced, proof_only(land))
+    prove every other: Text {
+      group.holdings.count(holding => holding.name == other) + one_if(unplaced.has(other))
+        == one_if(before.has(other))
+    }
+
+    proof takes_a_piece(group, before, unplaced, land)
     if group.hectares() >= minimum {
       grouping.qualified.push(group)
     } else {
@@ -95,38 +142,23 @@ pub fn form_groups(land: Land, minimum: Area) -> Grouping fails LandError {
   grouping
 }
 
-spec fn one_if(condition: Bool) -> Int {
-  if condition { 1 } else { 0 }
-}
-
-spec fn are_from(unplaced: Map<Text, Holding>, land: Land) -> Bool {
-  every name, holding in unplaced { holding.name == name and land.holdings.has(holding) }
-}
-
-spec fn all_adjoin(neighbors: Map<Text, List<Text>>, borders: [Border]) -> Bool {
-  every name, others in neighbors {
-    every other in others { adjoin(borders, name, other) }
-  }
-}
-
 // Returns the holdings that each one is directly joined to.
 fn neighbors_by_name(land: Land) -> Map<Text, List<Text>> fails LandError {
-  claim if succeeds { all_adjoin(result, land.borders) }
+  claim succeeds == land.is_valid()
+  claim if succeeds { are_neighbors_in(result, land) }
 
+  links = land.links()
   var neighbors = Map<Text, List<Text>>()
-  for (first, second) in land.links() {
-    invariant all_adjoin(neighbors, land.borders)
+  for at, (first, second) in links {
+    invariant every name: Text, other: Text {
+      lists(neighbors, name, other) == adjoin(links[..at], name, other)
+    }
 
     neighbors.get_or_insert(first, []).push(second)
     neighbors.get_or_insert(second, []).push(first)
   }
 
   neighbors
-}
-
-// How many times a holding of this name is among those placed and those left.
-spec fn copies(placed: [Holding], unplaced: Map<Text, Holding>, name: Text) -> Int {
-  placed.count(holding => holding.name == name) + one_if(unplaced.has(name))
 }
 
 // Makes a group of `first` and all that's joined to it, and takes those out of `unplaced`.
@@ -136,11 +168,15 @@ fn grow_group(
   edit unplaced: Map<Text, Holding>,
   land: ProofOnly<Land>,
 ) -> Group {
-  proved require all_adjoin(neighbors, land.borders)
+  proved require land.is_valid(), are_neighbors_in(neighbors, land)
   proved require are_from(unplaced, land), land.holdings.has(first)
 
   claim is_connected(result.holdings, land.borders), are_from(unplaced, land)
-  claim every holding in result.holdings { land.holdings.has(holding) }
+  claim result.holdings[0] == first, is_exhausted(result.holdings, unplaced, land)
+  claim every holding in result.holdings {
+    land.holdings.has(holding) and land.agreed(first, holding)
+  }
+
   claim every name, _ in unplaced { (old unplaced).has(name) }
   claim every name: Text {
     copies(result.holdings, unplaced, name) == copies([first], old unplaced, name)
@@ -148,11 +184,30 @@ fn grow_group(
 
   var holdings: List<Holding> = [first], visited = 0
   while visited < holdings.size {
-    invariant is_connected(holdings, land.borders)
+    invariant is_connected(holdings, land.borders), are_from(unplaced, land)
+    invariant visited <= holdings.size, holdings.size > 0, holdings[0] == first
+    invariant is_exhausted(holdings[..visited], unplaced, land)
+    invariant every holding in holdings {
+      land.holdings.has(holding) and land.agreed(first, holding)
+    }
 
+    spec current = holdings[visited]
     if neighbors.get(holdings[visited].name) is some(names) {
-      for next in names {
-        if unplaced.swap_remove(next) is some(holding) { holdings.push(holding) }
+      for at, next in names {
+        invariant is_connected(holdings, land.borders), are_from(unplaced, land)
+        invariant visited < holdings.size, holdings[visited] == current, holdings[0] == first
+        invariant is_exhausted(holdings[..visited], unplaced, land)
+        invariant every holding in holdings {
+          land.holdings.has(holding) and land.agreed(first, holding)
+        }
+
+        invariant every done in names[..at] { not unplaced.has(done) }
+
+        if unplaced.swap_remove(next) is some(holding) {
+          prove belong_together(land, current, holding)
+          proof agreement_is_shared(land, current, first, holding)
+          holdings.push(holding)
+        }
       }
     }
 

@@ -6,8 +6,8 @@ import json { Json }
 import ./groups { Grouping, form_groups, times_counted }
 import ./land { Area, Land }
 import ./ledger { Award, Class, Ledger, Year, credit_in }
-import ./pool { Pool, Quota, has_seat }
-import ./shares { Percent, is_seat_in, share_out }
+import ./pool { Pool, Quota }
+import ./shares { Percent, follow_land, has_seat, is_seat_in, share_out }
 
 pub data Season is Json {
   year: Year,
@@ -64,6 +64,14 @@ pub fn allocate(season: Season, earlier: [Award]) -> Allocation {
     result.pools.size == season.quotas.size and every i, pool in result.pools {
       pool.quota == season.quotas[i]
         and pool.tags.size == if result.grouping.qualified.is_empty() { 0 } else { pool.quota.tags }
+    }
+  }
+
+  claim if succeeds {
+    every pool in result.pools {
+      follow_land(
+        pool.shares, result.grouping.qualified, season.damage_bonus_percent, pool.quota.tags,
+      )
     }
   }
 

@@ -3,7 +3,7 @@
 import json { Json }
 import ./ledger { Award, Class, Ledger, TagCount, Year, credit_in }
 import ./line { Line }
-import ./shares { Seat, Share }
+import ./shares { Seat, Share, has_seat }
 
 pub data Quota is Json { class: Class, tags: TagCount, coveted: Bool = false }
 
@@ -24,10 +24,6 @@ pub type Pool {
     "has shares that don't add up to its tags"
 
 pub Pool is Json
-
-pub spec fn has_seat(shares: [Share], seat: Seat) -> Bool {
-  any share in shares { share.seat == seat }
-}
 
 // Issues the whole quota, unless there's nobody to issue it to. Coveted turns go in the ledger.
 pub fn Pool.deal(quota: Quota, shares: [Share], edit ledger: Ledger, year: Year) -> Pool {

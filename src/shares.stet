@@ -15,12 +15,67 @@ pub data Share is Json { seat: Seat, weight: Weight, earned: Earned }
 
 pub type Percent = u16
 
+// `part` is less than one unit away from the fraction `weight / total` of `whole`.
+pub spec fn is_proportional(part: Int, whole: Int, weight: Int, total: Int) -> Bool {
+  whole * weight - total < part * total < whole * weight + total
+}
+
+// A holding's area, and the bonus percentage of its damaged area. This is in a Weight's units.
+spec fn counted_area(holding: Holding, damage_bonus: Percent) -> Int {
+  100 * holding.hectares.units + damage_bonus * holding.damaged_hectares.units
+}
+
+spec fn total_area(groups: [Group], damage_bonus: Percent) -> Int {
+  groups.sum(group => group.holdings.sum(holding => counted_area(holding, damage_bonus)))
+}
+
+spec fn area_of(seat: Seat, groups: [Group], damage_bonus: Percent) -> Int {
+  groups.sum(group => area_within(seat, group.holdings[0].name, group.holdings, damage_bonus))
+}
+
+spec fn area_within(seat: Seat, group: Text, holdings: [Holding], damage_bonus: Percent) -> Int {
+  holdings.sum(holding => {
+    if seat.group == group and seat.owner == holding.owner {
+      counted_area(holding, damage_bonus)
+    } else {
+      0
+    }
+  })
+}
+
+pub spec fn has_distinct_seats(shares: [Share]) -> Bool { shares.all_distinct(share => share.seat) }
+
+// Each owner in each group has one share, which is their land's part of the tags, to a millionth.
+pub spec fn follow_land(
+  shares: [Share],
+  groups: [Group],
+  damage_bonus: Percent,
+  tags: TagCount,
+) -> Bool {
+  has_distinct_seats(shares)
+    and (every seat: Seat { has_seat(shares, seat) == is_seat_in(groups, seat) })
+    and every share in shares {
+      share.weight == area_of(share.seat, groups, damage_bonus)
+        and is_proportional(
+          share.earned.units,
+          tags * 1_000_000,
+          share.weight,
+          total_area(groups, damage_bonus),
+        )
+    }
+}
+
+pub spec fn has_seat(shares: [Share], seat: Seat) -> Bool {
+  any share in shares { share.seat == seat }
+}
+
 // Divides `tags` among the groups' owners, in proportion to their weights. The shares are in order
 // of group and then of owner, and there are none if there are no groups.
 pub fn share_out(groups: [Group], damage_bonus: Percent, tags: TagCount) -> List<Share> {
   claim result.is_empty() == groups.is_empty()
   claim result.is_empty() or result.sum(share => share.earned.units) == tags * 1_000_000
   claim every share in result { is_seat_in(groups, share.seat) }
+  claim follow_land(result, groups, damage_bonus, tags)
 
   seats = weigh_seats(groups, damage_bonus)
   if seats.is_empty() { return [] }
@@ -28,7 +83,16 @@ pub fn share_out(groups: [Group], damage_bonus: Percent, tags: TagCount) -> List
   parts = Credit(tags).split_by_weights(seats.map(((_, weight)) => weight))
     else panic("every weight is positive")
   var shares = List<Share>()
-  for at, (seat, weight) in seats { shares.push(Share { seat, weight, earned: parts[at] }) }
+  for at, (seat, weight) in seats {
+    invariant shares.size == at
+    invariant every i, share in shares {
+      share.seat == seats[i].0 and share.weight == seats[i].1 and share.earned == parts[i]
+    }
+
+    shares.push(Share { seat, weight, earned: parts[at] })
+  }
+
+  prove seats.map(((_, weight)) => weight).sum() == total_area(groups, damage_bonus)
 
   shares
 }
@@ -43,15 +107,41 @@ pub spec fn is_seat_in(groups: [Group], seat: Seat) -> Bool {
 
 fn weigh_seats(groups: [Group], damage_bonus: Percent) -> List<(Seat, Int)> {
   claim result.is_empty() == groups.is_empty()
-  claim every item in result { is_seat_in(groups, item.0) }
+  claim every seat: Seat {
+    (any item in result { item.0 == seat }) == is_seat_in(groups, seat)
+  }
+
+  claim every item in result { item.1 == area_of(item.0, groups, damage_bonus) }
+  claim result.sum(item => item.1) == total_area(groups, damage_bonus)
+  claim result.all_distinct(item => item.0)
 
   var weights = Map<Seat, Int>()
   for at, group in groups {
     invariant weights.is_empty() == (at == 0)
-    invariant every seat, _ in weights { is_seat_in(groups, seat) }
+    invariant every seat: Seat { weights.has(seat) == is_seat_in(groups[..at], seat) }
+    invariant every seat: Seat {
+      (weights.get(seat) else 0) == area_of(seat, groups[..at], damage_bonus)
+    }
 
-    for holding in group.holdings {
-      invariant every seat, _ in weights { is_seat_in(groups, seat) }
+    invariant weights.values().sum() == total_area(groups[..at], damage_bonus)
+
+    for index, holding in group.holdings {
+      invariant every seat: Seat {
+        weights.has(seat)
+          == (is_seat_in(groups[..at], seat)
+            or (seat.group == group.holdings[0].name
+              and any done in group.holdings[..index] { done.owner == seat.owner }))
+      }
+
+      invariant every seat: Seat {
+        (weights.get(seat) else 0)
+          == area_of(seat, groups[..at], damage_bonus)
+            + area_within(seat, group.holdings[0].name, group.holdings[..index], damage_bonus)
+      }
+
+      invariant weights.values().sum()
+        == total_area(groups[..at], damage_bonus)
+          + group.holdings[..index].sum(done => counted_area(done, damage_bonus))
 
       seat = Seat { group: group.name(), owner: holding.owner }
       weights.get_or_insert(seat, 0) += weight_of(holding, damage_bonus)

@@ -5,7 +5,7 @@ part midseason
 import json { Json }
 import ./groups { Grouping, form_groups, times_counted }
 import ./land { Area, Land }
-import ./ledger { Award, Class, Ledger, Year, credit_in }
+import ./ledger { Award, Class, Ledger, Turn, Year, credit_in, turns_in }
 import ./pool { Pool, Quota }
 import ./shares { Percent, follow_land, has_seat, is_seat_in, share_out }
 
@@ -94,12 +94,18 @@ pub spec fn Allocation.gain(self, owner: Text, class: Class) -> Int {
   @pools.sum(pool => pool.gain(owner, class))
 }
 
+pub spec fn turns_of(pools: [Pool], year: Year) -> [Turn] {
+  pools.flat_map(pool => pool.turns(year))
+}
+
 // Returns this season's lines for the association's history.
 pub fn Allocation.awards(self) -> List<Award> {
   claim every owner: Text, class: Class { credit_in(result, owner, class) == @gain(owner, class) }
+  claim turns_in(result) == turns_of(@pools, @year)
 
   var awards = List<Award>()
   for at, pool in @pools {
+    invariant turns_in(awards) == turns_of(@pools[..at], @year)
     invariant every owner: Text, class: Class {
       credit_in(awards, owner, class) == @pools[..at].sum(done => done.gain(owner, class))
     }

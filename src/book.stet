@@ -2,8 +2,8 @@
 
 import json { Json }
 import unicode
-import ./allocation { Allocation, Report, Season, allocate }
-import ./ledger { Award, Class, Credit, Ledger, Year, credit_in }
+import ./allocation { Allocation, Report, Season, allocate, turns_of }
+import ./ledger { Award, Class, Credit, Ledger, Turn, Year, credit_in, turns_in }
 
 // `earlier` has the awards of every season before the current one.
 pub type Book { pub readonly earlier: List<Award>, pub readonly current: Allocation? = none }
@@ -38,9 +38,16 @@ pub spec fn Book.credit(self, owner: Text, class: Class) -> Int {
     + if @current is some(season) { season.gain(owner, class) } else { 0 }
 }
 
+// Every turn that anyone has had at a coveted tag.
+pub spec fn Book.turns(self) -> [Turn] {
+  turns_in(@earlier)
+    + if @current is some(season) { turns_of(season.pools, season.year) } else { [] }
+}
+
 // Returns the awards of every season, including the current one.
 pub fn Book.awards(self) -> List<Award> {
   claim @earlier.is_prefix_of(result)
+  claim turns_in(result) == @turns()
   claim every owner: Text, class: Class { credit_in(result, owner, class) == @credit(owner, class) }
 
   if @current is some(season) { @earlier + season.awards() } else { @earlier }
@@ -58,6 +65,9 @@ pub fn Book.open_season(edit self, season: Season) {
       credit_in(@earlier, owner, class) == (old self).credit(owner, class)
     }
   }
+
+  // They keep their place in the rotation too.
+  claim if succeeds { turns_in(@earlier) == (old self).turns() }
 
   if @last_year() is some(last) and season.year <= last { fail BookError.not_later(last) }
 

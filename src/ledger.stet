@@ -43,6 +43,27 @@ pub spec fn credit_in(awards: [Award], owner: Text, class: Class) -> Int {
   })
 }
 
+// An owner was given a coveted tag.
+pub data Turn { owner: Text, year: Year }
+
+// The last turn of someone who has never had one, which is before every Year.
+pub const no_turn: i32 = -1
+
+pub spec fn turns_in(awards: [Award]) -> [Turn] {
+  awards.filter(award => award.had_turn).map(award => Turn { owner: award.owner, year: award.year })
+}
+
+// The year of the owner's latest turn.
+pub spec fn last_turn_in(turns: [Turn], owner: Text) -> Int {
+  claim result >= no_turn
+  claim every turn in turns { turn.owner != owner or turn.year <= result }
+  claim result == no_turn or any turn in turns { turn.owner == owner and turn.year == result }
+
+  last = turns.last() else return no_turn
+  before = last_turn_in(turns[..turns.size - 1], owner)
+  if last.owner == owner { max(before, Int(last.year)) } else { before }
+}
+
 // With a history below this, any sum of balances fits in 64 bits.
 const max_turnover: Credit = 1_000_000_000_000
 
@@ -52,7 +73,15 @@ pub HistoryTooLarge is Shown {
   fn text(self) -> Text { "the awards add up to more than a trillion tags" }
 }
 
-pub type Ledger { balances: Map<(Text, Class), Credit>, last_turns: Map<Text, Year> }
+pub type Ledger {
+  balances: Map<(Text, Class), Credit>,
+  last_turns: Map<Text, Year>,
+  pub readonly turns: ProofOnly<List<Turn>>,
+}
+  claim every owner: Text {
+    last_turn_in(@turns, owner)
+      == if @last_turns.get(owner) is some(year) { Int(year) } else { Int(no_turn) }
+  }
 
 // The awards may be in any order.
 pub fn Ledger.of(awards: [Award]) -> Ledger fails HistoryTooLarge {
@@ -62,8 +91,13 @@ pub fn Ledger.of(awards: [Award]) -> Ledger fails HistoryTooLarge {
     }
   }
 
-  var ledger = Ledger { balances: Map(), last_turns: Map() }, turnover: Credit = 0
-  for award in awards {
+  claim if succeeds { result.turns == turns_in(awards) }
+
+  var ledger = Ledger { balances: Map(), last_turns: Map(), turns: proof_only([]) }
+  var turnover: Credit = 0
+  for at, award in awards {
+    invariant ledger.turns == turns_in(awards[..at])
+
     turnover += award.earned + Credit(award.tags)
     if turnover > max_turnover { fail HistoryTooLarge {} }
     ledger.balances.get_or_insert((award.owner, award.class), 0) += award.earned
@@ -83,6 +117,10 @@ pub fn Ledger.credit(self, owner: Text, class: Class) -> Credit {
 pub fn Ledger.last_turn(self, owner: Str) -> Year? { @last_turns.get(owner) }
 
 pub fn Ledger.record_turn(edit self, owner: Str, year: Year) {
+  claim @turns == old @turns + [Turn { owner, year }]
+  claim identical(@balances, old @balances)
+
   edit last_turn = @last_turns.get_or_insert(owner, year)
   last_turn = max(last_turn, year)
+  @turns = proof_only(@turns + [Turn { owner, year }])
 }

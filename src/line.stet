@@ -1,13 +1,10 @@
 // Decides who gets the next tag of one class: first the group, and then the owner within it.
 
-import ./ledger { Class, Credit, Ledger, Year }
+import ./ledger { Class, Credit, Ledger, Year, no_turn }
 import ./shares { Seat, Share }
 
 // How strong a group's or an owner's claim is.
 data Standing { owed: Credit, last_turn: i32 }
-
-// The last turn of someone who has never had one, which is before every Year.
-const no_turn: i32 = -1
 
 // Returns the position of the one who goes next, and the earliest of those that tie.
 fn first_in_line(standings: [Standing], is_coveted: Bool) -> Int? {

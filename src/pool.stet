@@ -1,7 +1,7 @@
 // One class's tags in one season: who earned them, and who holds them.
 
 import json { Json }
-import ./ledger { Award, Class, Ledger, TagCount, Year, credit_in }
+import ./ledger { Award, Class, Ledger, TagCount, Turn, Year, credit_in, turns_in }
 import ./line { Line }
 import ./shares { Seat, Share, has_seat }
 
@@ -82,9 +82,21 @@ pub spec fn Pool.gain(self, owner: Text, class: Class) -> Int {
     - @tags.sum(tag => if tag.holder.owner == owner { 1_000_000 } else { 0 })
 }
 
+// The turns that these seats use up, by being given a tag of this quota.
+pub spec fn Quota.turns(self, seats: [Seat], year: Year) -> [Turn] {
+  if @coveted { seats.map(seat => Turn { owner: seat.owner, year }) } else { [] }
+}
+
+// Everyone who holds a coveted tag has had a turn, and so has everyone who handed one back.
+pub spec fn Pool.turns(self, year: Year) -> [Turn] {
+  @quota.turns(@tags.map(tag => tag.holder), year)
+    + @quota.turns(@tags.filter_map(tag => tag.handed_back_by), year)
+}
+
 // Returns this pool's lines for the association's history.
 pub fn Pool.awards(self, year: Year) -> List<Award> {
   claim every owner: Text, class: Class { credit_in(result, owner, class) == @gain(owner, class) }
+  claim turns_in(result) == @turns(year)
 
   earnings = @shares.map(share => Award {
     year,
@@ -110,5 +122,8 @@ pub fn Pool.awards(self, year: Year) -> List<Award> {
     credit_in(earnings + charges, owner, class) == @gain(owner, class)
   }
 
+  prove turns_in(earnings) == []
+  prove turns_in(charges) == @quota.turns(@tags.map(tag => tag.holder), year)
+  prove turns_in(spent_turns) == @quota.turns(@tags.filter_map(tag => tag.handed_back_by), year)
   earnings + charges + spent_turns
 }

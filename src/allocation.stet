@@ -1,13 +1,14 @@
 // One season's groups and tags.
 
-part midseason
+part audit, midseason, proofs/allocation
 
 import json { Json }
-import ./groups { Grouping, form_groups, times_counted }
-import ./land { Area, Land }
+import unicode
+import ./groups { Group, Grouping, form_groups, times_counted }
+import ./land { Area, Holding, Land }
 import ./ledger { Award, Class, Ledger, Turn, Year, credit_in, turns_in }
 import ./pool { Pool, Quota }
-import ./shares { Percent, follow_land, has_seat, is_seat_in, share_out }
+import ./shares { Percent, Seat, follow_land, has_distinct_seats, has_seat, is_seat_in, share_out }
 
 pub data Season is Json {
   year: Year,
@@ -48,7 +49,7 @@ pub spec fn Allocation.has_qualified_holders(self) -> Bool {
 // Forms the season's groups and gives out its tags, given the awards of all earlier seasons.
 pub fn allocate(season: Season, earlier: [Award]) -> Allocation {
   claim if succeeds {
-    result.year == season.year and result.has_qualified_holders()
+    result.year == season.year and result.has_qualified_holders() and result.is_sound()
   }
 
   claim if succeeds {
@@ -76,6 +77,7 @@ pub fn allocate(season: Season, earlier: [Award]) -> Allocation {
   }
 
   grouping = form_groups(season.land, season.minimum_hectares)
+  proof division_counts_once(grouping, season.land, season.minimum_hectares)
   var ledger = Ledger.of(earlier), pools = List<Pool>()
   for quota in season.quotas {
     if pools.any(pool => pool.quota.class == quota.class) {

@@ -2,13 +2,25 @@
 
 import json { Json }
 import unicode
-import ./allocation { Allocation, Report, Season, allocate, turns_of }
+import ./allocation { Allocation, Flaw, Report, Season, allocate, turns_of }
 import ./ledger { Award, Class, Credit, Ledger, Turn, Year, credit_in, turns_in }
 
 // `earlier` has the awards of every season before the current one.
 pub type Book { pub readonly earlier: List<Award>, pub readonly current: Allocation? = none }
+  // A book that's read is tested against the first claim, which is the quick way to test the
+  // second.
+  claim if @current is some(season) { season.flaw() is none }
+  claim if @current is some(season) { season.is_sound() }
 
 pub Book is Json { is_saved = true }
+
+data Unaudited is Json { current: Allocation }
+
+// Explains why a book's JSON can't be read, if that's because its season has a flaw.
+pub fn flaw_in_json(contents: [u8]) -> Flaw? {
+  book = try json.try_decode<Unaudited>(try contents.utf8())
+  book.current.flaw()
+}
 
 pub type BookError = no_season | not_later(last: Year) | similar_owners(Text, Text)
 

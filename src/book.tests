@@ -2,6 +2,7 @@ import ./allocation { TagId }
 import ./ledger { HistoryTooLarge }
 import ./pool { Quota }
 import ./samples { valley }
+import ./shares { Seat }
 
 fn one_hind(year: Year) -> Season {
   Season { ..valley([Quota { class: :adult_female, tags: 1 }]), year }
@@ -71,4 +72,40 @@ test "a debt can't be dropped by spelling a name differently" {
 test "a book can't start with a history that would overflow" {
   award = Award { year: 2025, owner: "Ann", class: :adult_male, earned: 4_000_000_000 }
   expect Book(List.filled(251, award)) fails HistoryTooLarge {}
+}
+
+// Changes some of the JSON of a book in which Ann handed her tag back and Bo took it. Returns why
+// that can't be read.
+fn flaw_after_edit(from: Str, to: Str) -> Text {
+  var book = Book([])
+  book.open_season(one_hind(2027))
+  book.reassign(Report { year: 2027, unused: [TagId { class: :adult_female, number: 1 }] })
+  saved = json.encode(book)
+  expect saved.count(from) == 1 and flaw_in_json(saved) is none
+
+  edited = saved.replace(from, to)
+  expect json.try_decode<Book>(edited) is none
+  if flaw_in_json(edited) is some(flaw) { "{flaw}" } else { "no flaw" }
+}
+
+test "a book can't be read if a tag names someone without a share in that group" {
+  (group, owner) = each(("Nowhere", "Bo"), ("Birch", "Zed"), ("Ash", "Bo"), ("Elm", "Ed"))
+  from = each(`"holder":{"group":"Birch","owner":"Bo"}`, `back_by":{"group":"Ash","owner":"Ann"}`)
+  to = "{from.cut(':').0}:{json.encode(Seat { group, owner })}"
+  expect flaw_after_edit(from, to)
+    == "a tag names '{owner}', who has no share in a group named '{group}'"
+}
+
+test "a book can't be read if a share is repeated, or isn't in a qualifying group" {
+  di = `"seat":{"group":"Dell","owner":"Di"}`
+  expect flaw_after_edit(di, `"seat":{"group":"Elm","owner":"Ed"}`)
+    == "'Ed' has a share, but no land in a qualifying group named 'Elm'"
+  expect flaw_after_edit(di, `"seat":{"group":"Ash","owner":"Ann"}`)
+    == "'Ann' has two shares in the group 'Ash'"
+}
+
+test "a book can't be read if a holding is in it twice, under any spelling" {
+  name = each("Ash", "ash ", "Birch")
+  expect flaw_after_edit(each(`"name":"Cedar"`, `"name":"Elm"`), `"name":"` + name + `"`)
+    == "the holding '{name}' is counted twice"
 }

@@ -4,7 +4,7 @@ import io
 import json { Json }
 import system
 import ./allocation { Report, Season }
-import ./book { Book }
+import ./book { Book, flaw_in_json }
 import ./ledger { Award }
 import ./summary { summarize }
 
@@ -34,7 +34,8 @@ fn read_input<T: Json + Owned>(file: cli.File) -> T {
 
 fn decode_book(path: Path, contents: [u8]) -> Book {
   json.decode_saved<Book>(contents) catch e {
-    fail BadFile { message: "{path} isn't a valid book: {e}" }
+    reason = if flaw_in_json(contents) is some(flaw) { "{flaw}" } else { "{e}" }
+    fail BadFile { message: "{path} isn't a valid book: {reason}" }
   }
 }
 

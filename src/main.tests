@@ -67,6 +67,23 @@ test "a book that was edited to exceed a quota is refused" with scenarios {
   })
 }
 
+test "a book whose tag was given to a stranger is refused by every command" with scenarios {
+  command = each("show book", "reassign book report", "allocate book 2028", "allocate book 2028 -n")
+  with_open_season(() => {
+    saved = json.encode(decode_book("book", read_file("book") else panic("it was saved")))
+    edited = saved.replace(
+      `"holder":{"group":"Dell Wood","owner":"Di"}`,
+      `"holder":{"group":"Nowhere","owner":"Zed"}`,
+    )
+    write_file("book", edited)
+    expect run_command(command) == refusal(
+      2,
+      "book isn't a valid book: a tag names 'Zed', who has no share in a group named 'Nowhere'",
+    )
+    expect read_file("book") == edited
+  })
+}
+
 table Concurrent | arguments: Str {
   start          | "start other"
   allocate       | "allocate book 2028"

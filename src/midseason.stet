@@ -34,6 +34,7 @@ pub fn Allocation.reassign(edit self, report: Report, earlier: [Award]) {
   claim if old @is_reassigned { fails }
   claim if succeeds { @is_reassigned }
   claim @follows(old self, report)
+  claim if (old self).is_sound() { @is_sound() }
 
   @check(report)
   var ledger = Ledger.of(earlier)

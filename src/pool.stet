@@ -25,6 +25,14 @@ pub type Pool {
 
 pub Pool is Json
 
+// Whoever holds a tag, or handed one back, has a share.
+pub spec fn Pool.has_seated_tags(self) -> Bool {
+  every tag in @tags {
+    has_seat(@shares, tag.holder)
+      and if tag.handed_back_by is some(seat) { has_seat(@shares, seat) } else { true }
+  }
+}
+
 // Issues the whole quota, unless there's nobody to issue it to. Coveted turns go in the ledger.
 pub fn Pool.deal(quota: Quota, shares: [Share], edit ledger: Ledger, year: Year) -> Pool {
   proved require shares.is_empty()
@@ -32,7 +40,7 @@ pub fn Pool.deal(quota: Quota, shares: [Share], edit ledger: Ledger, year: Year)
 
   claim result.quota == quota and result.shares == shares
   claim result.tags.size == if shares.is_empty() { 0 } else { quota.tags }
-  claim every tag in result.tags { has_seat(shares, tag.holder) }
+  claim result.has_seated_tags()
 
   if shares.is_empty() { return Pool { quota, shares, tags: [] } }
 
@@ -59,6 +67,8 @@ pub fn Pool.reassign(
   claim every at, tag in @tags {
     tag.holder == (old @tags)[at].holder or has_seat(@shares, tag.holder)
   }
+
+  claim if (old self).has_seated_tags() { @has_seated_tags() }
 
   var line = Line(@quota.class, @quota.coveted, @shares, @tags.map(tag => tag.holder), ledger)
   var passing = copy declined

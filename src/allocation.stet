@@ -4,8 +4,10 @@ part audit, midseason, proofs/allocation
 
 import json { Json }
 import unicode
-import ./groups { Group, Grouping, form_groups, times_counted }
-import ./land { Area, Holding, Land }
+import ./groups {
+  Group, Grouping, form_groups, is_connected, neighbors_over, lists, adjoin, times_counted,
+}
+import ./land { Area, Border, Holding, Land }
 import ./ledger { Award, Class, Ledger, Turn, Year, credit_in, turns_in }
 import ./pool { Pool, Quota }
 import ./shares { Percent, Seat, follow_land, has_distinct_seats, has_seat, is_seat_in, share_out }
@@ -24,11 +26,15 @@ pub RepeatedQuota is Shown {
   fn text(self) -> Text { "there are two quotas for {@class.name}" }
 }
 
+// What a group had to meet to qualify. It's saved so that the groups can be checked again.
+pub data Terms is Json { minimum_hectares: Area, borders: List<Border> }
+
 pub type Allocation {
   pub readonly year: Year,
   pub readonly grouping: Grouping,
   pub readonly pools: List<Pool>,
   pub readonly is_reassigned: Bool = false,
+  pub readonly terms: Terms? = none,  // Only books from before these were saved have none.
 }
   // allow(slow-guard): there are six classes, so the test ends by the seventh pool.
   claim every i in 0..@pools.size {
@@ -60,6 +66,11 @@ pub fn allocate(season: Season, earlier: [Award]) -> Allocation {
     every name: Text { times_counted(result.grouping.qualified, name) <= 1 }
   }
 
+  claim if succeeds {
+    result.terms
+      == Terms { minimum_hectares: season.minimum_hectares, borders: season.land.borders }
+  }
+
   // Each quota is issued exactly, unless no group qualifies.
   claim if succeeds {
     result.pools.size == season.quotas.size and every i, pool in result.pools {
@@ -88,7 +99,8 @@ pub fn allocate(season: Season, earlier: [Award]) -> Allocation {
     pools.push(Pool.deal(quota, shares, edit ledger, season.year))
   }
 
-  Allocation { year: season.year, grouping, pools }
+  terms = Terms { minimum_hectares: season.minimum_hectares, borders: season.land.borders }
+  Allocation { year: season.year, grouping, pools, terms }
 }
 
 // What the owner earned this season, less a whole tag for each that they hold, in millionths.

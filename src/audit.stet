@@ -3,12 +3,20 @@
 
 part of allocation
 
-pub type Flaw = repeated_holding(Text) | repeated_share(Seat) | stray_share(Seat) | stray_tag(Seat)
+pub type Flaw =
+  | repeated_holding(Text)
+  | too_small(Text)
+  | cut_off(Text)
+  | repeated_share(Seat)
+  | stray_share(Seat)
+  | stray_tag(Seat)
 
 pub Flaw is Shown {
   fn text(self) -> Text {
     match self {
       :repeated_holding(name) => "the holding '{name}' is counted twice"
+      :too_small(group) => "the group '{group}' qualifies with less than the minimum area"
+      :cut_off(name) => "the holding '{name}' adjoins none that's listed before it in its group"
       :repeated_share(seat) => "'{seat.owner}' has two shares in the group '{seat.group}'"
       :stray_share(seat) =>
         "'{seat.owner}' has a share, but no land in a qualifying group named '{seat.group}'"
@@ -18,9 +26,19 @@ pub Flaw is Shown {
   }
 }
 
-// No holding is counted twice, and only owners in qualifying groups have shares and tags.
+// No holding is counted twice, the qualifying groups meet the terms, and only their owners have
+// shares and tags.
 pub spec fn Allocation.is_sound(self) -> Bool {
-  counts_once(@grouping) and every pool in @pools { is_within(pool, @grouping.qualified) }
+  counts_once(@grouping)
+    and (if @terms is some(terms) { terms.are_met_by(@grouping.qualified) } else { true })
+    and every pool in @pools { is_within(pool, @grouping.qualified) }
+}
+
+spec fn Terms.are_met_by(self, groups: [Group]) -> Bool {
+  every group in groups {
+    is_connected(group.holdings, @borders)
+      and group.holdings.sum(holding => holding.hectares.units) >= @minimum_hectares.units
+  }
 }
 
 spec fn holdings_of(grouping: Grouping) -> [Holding] {
@@ -42,6 +60,7 @@ pub fn Allocation.flaw(self) -> Flaw? {
   claim (result is none) == @is_sound()
 
   if repeated_holding(@grouping) is some(name) { return :repeated_holding(name) }
+  if @terms is some(terms) and terms.flaw_in(@grouping.qualified) is some(flaw) { return flaw }
   seats = seats_in(@grouping.qualified)
   for pool in @pools {
     if flaw_in_pool(pool, seats, proof_only(@grouping.qualified)) is some(flaw) { return flaw }
@@ -62,6 +81,53 @@ fn repeated_holding(grouping: Grouping) -> Text? {
     }
 
     if not spellings.add(unicode.name_key(holding.name)) { return holding.name }
+  }
+
+  none
+}
+
+fn Terms.flaw_in(self, groups: [Group]) -> Flaw? {
+  claim (result is none) == @are_met_by(groups)
+
+  neighbors = neighbors_over(@borders)
+  for group in groups {
+    // An edited book may have more land than 64 bits can add up.
+    area = group.holdings.sum(holding => i128(holding.hectares.units))
+    if area < @minimum_hectares.units { return :too_small(group.name()) }
+    if first_cut_off(group.holdings, neighbors, proof_only(@borders)) is some(name) {
+      return :cut_off(name)
+    }
+  }
+
+  none
+}
+
+fn first_cut_off(
+  holdings: [Holding],
+  neighbors: Map<Text, List<Text>>,
+  borders: ProofOnly<List<Border>>,
+) -> Text? {
+  proved require every name: Text, other: Text {
+    lists(neighbors, name, other) == adjoin(borders, name, other)
+  }
+
+  claim (result is none) == is_connected(holdings, borders)
+
+  var reached = Set<Text>()
+  for at, holding in holdings {
+    invariant is_connected(holdings[..at], borders)
+    invariant every name: Text {
+      reached.has(name) == any i in 0..at { holdings[i].name == name }
+    }
+
+    is_reached = neighbors.get(holding.name) is some(names) and names.any(name => reached.has(name))
+    prove every i in 0..at {
+      adjoin(borders, holdings[i].name, holding.name)
+        == lists(neighbors, holding.name, holdings[i].name)
+    }
+
+    if at > 0 and not is_reached { return holding.name }
+    reached.add(holding.name)
   }
 
   none

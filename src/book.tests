@@ -109,3 +109,22 @@ test "a book can't be read if a holding is in it twice, under any spelling" {
   expect flaw_after_edit(each(`"name":"Cedar"`, `"name":"Elm"`), `"name":"` + name + `"`)
     == "the holding '{name}' is counted twice"
 }
+
+test "a book can't be read if a qualifying group is too small or in pieces" {
+  expect flaw_after_edit(`"owner":"Di","hectares":20.0000`, `"owner":"Di","hectares":19.9999`)
+    == "the group 'Dell' qualifies with less than the minimum area"
+
+  cut_off = "adjoins none that's listed before it in its group"
+  expect flaw_after_edit(`["Birch","Cedar"],`, "") == "the holding 'Cedar' {cut_off}"
+  expect flaw_after_edit(`"name":"Cedar"`, `"name":"Fir"`) == "the holding 'Fir' {cut_off}"
+}
+
+const book_without_terms: Str = embed "../test/data/book_without_terms.json"
+
+test "a book that was saved without its terms is still read, and goes on" {
+  var book = json.decode_saved<Book>(book_without_terms)
+  expect book.current?.year == 2027 and book.current?.terms is none
+  book.reassign(Report { year: 2027, unused: [TagId { class: :adult_female, number: 1 }] })
+  book.open_season(one_hind(2028))
+  expect book.current?.terms is not none
+}

@@ -147,7 +147,17 @@ fn neighbors_by_name(land: Land) -> Map<Text, List<Text>> fails LandError {
   claim succeeds == land.is_valid()
   claim if succeeds { are_neighbors_in(result, land) }
 
-  links = land.links()
+  neighbors_over(land.links())
+}
+
+pub spec fn lists(neighbors: Map<Text, List<Text>>, name: Text, other: Text) -> Bool {
+  neighbors.get(name) is some(others) and others.has(other)
+}
+
+// Returns the holdings that each one reaches over one of these borders.
+pub fn neighbors_over(links: [Border]) -> Map<Text, List<Text>> {
+  claim every name: Text, other: Text { lists(result, name, other) == adjoin(links, name, other) }
+
   var neighbors = Map<Text, List<Text>>()
   for at, (first, second) in links {
     invariant every name: Text, other: Text {

@@ -55,6 +55,7 @@ pub fn Allocation.reassign(edit self, report: Report, earlier: [Award]) {
 pub spec fn Allocation.follows(self, before: Allocation, report: Report) -> Bool {
   @year == before.year
     and @grouping == before.grouping
+    and @terms == before.terms
     and @pools.size == before.pools.size
     and every at, pool in @pools { only_unused_moved(before.pools[at], pool, report) }
 }

@@ -78,7 +78,3 @@ spec fn are_neighbors_in(neighbors: Map<Text, List<Text>>, land: Land) -> Bool {
     }
   }
 }
-
-spec fn lists(neighbors: Map<Text, List<Text>>, name: Text, other: Text) -> Bool {
-  neighbors.get(name) is some(others) and others.has(other)
-}

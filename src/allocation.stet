@@ -87,10 +87,32 @@ pub fn allocate(season: Season, earlier: [Award]) -> Allocation {
     }
   }
 
+  // Nobody is passed over. The turns are the earlier awards', and those of the classes dealt
+  // before.
+  claim if succeeds {
+    every at, pool in result.pools {
+      pool.is_dealt_in_turn(
+        earlier,
+        turns_in(earlier) + turns_of(result.pools[..at], season.year),
+        season.year,
+      )
+    }
+  }
+
   grouping = form_groups(season.land, season.minimum_hectares)
   proof division_counts_once(grouping, season.land, season.minimum_hectares)
   var ledger = Ledger.of(earlier), pools = List<Pool>()
   for quota in season.quotas {
+    invariant ledger.awards == earlier,
+      ledger.turns == turns_in(earlier) + turns_of(pools, season.year)
+    invariant every at, pool in pools {
+      pool.is_dealt_in_turn(
+        earlier,
+        turns_in(earlier) + turns_of(pools[..at], season.year),
+        season.year,
+      )
+    }
+
     if pools.any(pool => pool.quota.class == quota.class) {
       fail RepeatedQuota { class: quota.class }
     }

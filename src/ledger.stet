@@ -76,8 +76,12 @@ pub HistoryTooLarge is Shown {
 pub type Ledger {
   balances: Map<(Text, Class), Credit>,
   last_turns: Map<Text, Year>,
+  pub readonly awards: ProofOnly<List<Award>>,  // Those that it was made from.
   pub readonly turns: ProofOnly<List<Turn>>,
 }
+  claim every owner: Text, class: Class {
+    (@balances.get((owner, class)) else 0).units == credit_in(@awards, owner, class)
+  }
   claim every owner: Text {
     last_turn_in(@turns, owner)
       == if @last_turns.get(owner) is some(year) { Int(year) } else { Int(no_turn) }
@@ -91,17 +95,24 @@ pub fn Ledger.of(awards: [Award]) -> Ledger fails HistoryTooLarge {
     }
   }
 
-  claim if succeeds { result.turns == turns_in(awards) }
+  claim if succeeds { result.awards == awards and result.turns == turns_in(awards) }
 
-  var ledger = Ledger { balances: Map(), last_turns: Map(), turns: proof_only([]) }
+  var ledger = Ledger {
+    balances: Map(),
+    last_turns: Map(),
+    awards: proof_only([]),
+    turns: proof_only([]),
+  }
+
   var turnover: Credit = 0
   for at, award in awards {
-    invariant ledger.turns == turns_in(awards[..at])
+    invariant ledger.awards == awards[..at], ledger.turns == turns_in(awards[..at])
 
     turnover += award.earned + Credit(award.tags)
     if turnover > max_turnover { fail HistoryTooLarge {} }
     ledger.balances.get_or_insert((award.owner, award.class), 0) += award.earned
       - Credit(award.tags)
+    ledger.awards = proof_only(awards[..at + 1])
     if award.had_turn { ledger.record_turn(award.owner, award.year) }
   }
 
@@ -118,7 +129,7 @@ pub fn Ledger.last_turn(self, owner: Str) -> Year? { @last_turns.get(owner) }
 
 pub fn Ledger.record_turn(edit self, owner: Str, year: Year) {
   claim @turns == old @turns + [Turn { owner, year }]
-  claim identical(@balances, old @balances)
+  claim @awards == old @awards
 
   edit last_turn = @last_turns.get_or_insert(owner, year)
   last_turn = max(last_turn, year)

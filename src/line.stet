@@ -1,7 +1,13 @@
 // Decides who gets the next tag of one class: first the group, and then the owner within it.
 
-import ./ledger { Class, Credit, Ledger, Year, no_turn }
-import ./shares { Seat, Share }
+part proofs/line
+
+import ./ledger { Award, Class, Credit, Ledger, Turn, Year, credit_in, last_turn_in, no_turn }
+import ./round {
+  Place, Round, groups_where, is_brought_from, is_divided, is_passed_over, latest,
+  positions_of_group, positions_of_owner,
+}
+import ./shares { Seat, Share, has_distinct_seats, is_proportional }
 
 // How strong a group's or an owner's claim is.
 data Standing { owed: Credit, last_turn: i32 }
@@ -10,8 +16,9 @@ data Standing { owed: Credit, last_turn: i32 }
 fn first_in_line(standings: [Standing], is_coveted: Bool) -> Int? {
   claim (result is none) == standings.is_empty()
   claim if result is some(at) {
-    0 <= at < standings.size
-      and every other in standings { not is_passed_over(other, standings[at], is_coveted) }
+    0 <= at < standings.size and every other in standings {
+      not is_passed_over(other.place(), standings[at].place(), is_coveted)
+    }
   }
 
   standings.find_min_by(standing => {
@@ -22,21 +29,13 @@ fn first_in_line(standings: [Standing], is_coveted: Bool) -> Int? {
   })
 }
 
-// It would wrong `other` to give the tag to `chosen`.
-spec fn is_passed_over(other: Standing, chosen: Standing, is_coveted: Bool) -> Bool {
-  if other.owed > 0 and chosen.owed <= 0 { return true }
-  if is_coveted {
-    other.owed > 0 and other.last_turn < chosen.last_turn
-  } else {
-    other.owed > chosen.owed
-  }
-}
-
 // `share` is a position in the shares that the line was made from.
 data Member { share: Size, owner: Text, owed: Credit }
 data Party { group: Text, members: List<Member> }
 
-pub type Line { is_coveted: Bool, parties: List<Party> }
+pub type Line { is_coveted: Bool, parties: List<Party>, pub readonly round: ProofOnly<Round> }
+  claim @is_coveted == @round.is_coveted, has_distinct_seats(@round.shares)
+  claim stand_for(@parties, @round)
 
 // Each seat is owed its part of its owner's credit in the ledger, and what it earned this season,
 // less a tag for each time that it's in `holders`.
@@ -47,54 +46,185 @@ pub fn Line.new(
   holders: [Seat],
   ledger: Ledger,
 ) -> Line {
+  proved require has_distinct_seats(shares)
+
+  claim result.round
+    == Round { is_coveted, shares, brought: result.round.brought, holders, passing: [] }
+  claim is_brought_from(result.round.brought, shares, ledger.awards, class)
+
   brought = credit_brought(class, shares, ledger)
   var held = Map<Seat, Int>()
-  for seat in holders { held.increment(seat) }
+  for at, seat in holders {
+    invariant every other: Seat { (held.get(other) else 0) == holders[..at].count_of(other) }
 
+    held.increment(seat)
+  }
+
+  spec round = Round { is_coveted, shares, brought, holders, passing: [] }
   var members = Map<Text, List<Member>>()
   for at, share in shares {
+    invariant every group: Text {
+      are_members(
+        members.get(group) else [],
+        range_list(0, at).filter(i => shares[i].seat.group == group),
+        round,
+      )
+    }
+
+    invariant every _, list in members { list.size > 0 }
+    invariant every done in shares[..at] { members.has(done.seat.group) }
+
     owed = brought[at] + share.earned - Credit(held.get(share.seat) else 0)
     members.get_or_insert(share.seat.group, [])
       .push(Member { share: at, owner: share.seat.owner, owed })
   }
 
-  Line { is_coveted, parties: members.map((group, list) => Party { group, members: list }) }
+  parties = members.map((group, list) => Party { group, members: list })
+  Line { is_coveted, parties, round: proof_only(round) }
 }
 
 // Returns the earlier credit that goes with each share. An owner who is in several groups brings a
 // part to each, by weight, so that it isn't counted twice.
 fn credit_brought(class: Class, shares: [Share], ledger: Ledger) -> List<Credit> {
-  var positions = Map<Text, List<Int>>()
-  for at, share in shares { positions.get_or_insert(share.seat.owner, []).push(at) }
+  claim is_brought_from(result, shares, ledger.awards, class)
 
+  var positions = Map<Text, List<Int>>()
+  for at, share in shares {
+    invariant every owner: Text {
+      (positions.get(owner) else []) == range_list(0, at).filter(i => shares[i].seat.owner == owner)
+    }
+
+    invariant every done in shares[..at] { positions.has(done.seat.owner) }
+
+    positions.get_or_insert(share.seat.owner, []).push(at)
+  }
+
+  prove every owner, own in positions { own == positions_of_owner(shares, owner) }
   var brought = List.filled(shares.size, Credit(0))
   for owner, own in positions {
+    invariant brought.size == shares.size
+    invariant every other, _ in positions {
+      _rest.has(other)
+        or is_divided(
+          credit_in(ledger.awards, other, class),
+          positions_of_owner(shares, other),
+          brought,
+          shares,
+        )
+    }
+
     parts = ledger.credit(owner, class).split_by_weights(own.map(at => shares[at].weight))
       else panic("every weight is positive")
-    for index, at in own { brought[at] = parts[index] }
+    spec before = brought
+    prove own.all_distinct(at => at)
+    prove every at in own { 0 <= at < shares.size and shares[at].seat.owner == owner }
+    for index, at in own {
+      invariant brought.size == shares.size
+      invariant every i in 0..index { brought[own[i]] == parts[i] }
+      invariant every i in 0..shares.size {
+        shares[i].seat.owner == owner or brought[i] == before[i]
+      }
+
+      brought[at] = parts[index]
+    }
+
+    prove own.map(at => brought[at]) == parts
+    prove own.sum(at => brought[at].units) == parts.sum(part => part.units)
+    prove own.sum(at => shares[at].weight) == own.map(at => shares[at].weight).sum()
+    spec credit = credit_in(ledger.awards, owner, class)
+    spec total = own.sum(at => shares[at].weight)
+    prove every i in 0..own.size {
+      is_proportional(parts[i].units, credit, shares[own[i]].weight, total)
+    }
+
+    prove every at in own {
+      is_proportional(brought[at].units, credit, shares[at].weight, total)
+    }
+
+    prove own.sum(at => brought[at].units) == credit
+    prove is_divided(credit_in(ledger.awards, owner, class), own, brought, shares)
+    proof others_stay_divided(owner, before, brought, shares, ledger.awards, class)
   }
 
   brought
 }
 
 pub fn Line.remove_groups(edit self, names: Set<Text>) {
+  claim @round == Round {
+    ..old @round,
+    passing: old @round.passing + groups_where(old @round.shares, name => names.has(name)),
+  }
+
+  spec removed = groups_where(@round.shares, name => names.has(name))
   @parties.retain(party => not names.has(party.group))
+  @round = proof_only(Round { ..@round, passing: @round.passing + removed })
 }
 
 // Gives out one tag, and returns the position of the share that holds it, or none if no group is in
 // line. A coveted tag is recorded in the ledger as its holder's turn.
 pub fn Line.serve(edit self, edit ledger: Ledger, year: Year) -> Size? {
-  groups = @parties.map(party => party.standing(ledger))
-  edit members = @parties[try first_in_line(groups, @is_coveted)].members
-  owners = members.map(member => member.standing(ledger))
-  edit holder = members[first_in_line(owners, @is_coveted) else panic("a group has an owner")]
+  claim ledger.awards == old ledger.awards
+  claim match result {
+    some(at) => at < @round.shares.size
+      and (old @round).is_next(@round.shares[at].seat, old ledger.turns)
+      and @round == Round { ..old @round, holders: old @round.holders + [@round.shares[at].seat] }
+      and ledger.turns
+        == old ledger.turns
+          + if @round.is_coveted {
+            [Turn { owner: @round.shares[at].seat.owner, year }]
+          } else {
+            []
+          }
+    none => @round == old @round
+      and ledger.turns == old ledger.turns
+      and every share in @round.shares { @round.passing.has(share.seat.group) }
+  }
 
+  (party, member) = try @next(ledger)
+  spec before = @parties
+  edit holder = @parties[party].members[member]
   holder.owed -= 1
   if @is_coveted { ledger.record_turn(holder.owner, year) }
-  holder.share
+  at = holder.share
+  spec served = Round { ..@round, holders: @round.holders + [@round.shares[at].seat] }
+  proof charge_keeps_parties(before, @parties, party, member, @round, served)
+  @round = proof_only(served)
+  at
+}
+
+// Returns the position of the party that goes next, and of the member within it.
+fn Line.next(self, ledger: Ledger) -> (Int, Int)? {
+  claim match result {
+    some((party, member)) => 0 <= party < @parties.size
+      and 0 <= member < @parties[party].members.size
+      and @round.is_next(@round.shares[@parties[party].members[member].share].seat, ledger.turns)
+    none => @parties.is_empty()
+  }
+
+  groups = @parties.map(party => party.standing(ledger))
+  prove every i, party in @parties {
+    groups[i].place() == @round.group_place(party.group, ledger.turns)
+  } by {
+    place_of_party(party, @round, ledger.turns)
+  }
+
+  party = try first_in_line(groups, @is_coveted)
+  members = @parties[party].members
+  owners = members.map(member => member.standing(ledger))
+  member = first_in_line(owners, @is_coveted) else panic("a group has an owner")
+  prove every i, own in members {
+    owners[i].place() == @round.seat_place(own.share, ledger.turns)
+  }
+
+  proof positions_are_exact(@round.shares, @parties[party].group)
+  prove @round.shares[members[member].share].seat.group == @parties[party].group
+  prove @round.wrongs_nobody(members[member].share, @parties[party].group, ledger.turns)
+  (party, member)
 }
 
 fn Member.standing(self, ledger: Ledger) -> Standing {
+  claim result.owed == @owed and result.last_turn == last_turn_in(ledger.turns, @owner)
+
   Standing {
     owed: @owed,
     last_turn: if ledger.last_turn(@owner) is some(year) { i32(year) } else { no_turn },
@@ -103,8 +233,15 @@ fn Member.standing(self, ledger: Ledger) -> Standing {
 
 // A group's last turn is the latest of any of its owners, so regrouping can't jump the line.
 fn Party.standing(self, ledger: Ledger) -> Standing {
+  claim result.owed.units == @members.sum(member => member.owed.units)
+  claim result.last_turn == latest(@members.map(member => last_turn_in(ledger.turns, member.owner)))
+
   var total = Standing { owed: 0, last_turn: no_turn }
-  for member in @members {
+  for at, member in @members {
+    invariant total.owed.units == @members[..at].sum(done => done.owed.units)
+    invariant total.last_turn
+      == latest(@members[..at].map(done => last_turn_in(ledger.turns, done.owner)))
+
     own = member.standing(ledger)
     total = Standing { owed: total.owed + own.owed, last_turn: max(total.last_turn, own.last_turn) }
   }

@@ -1,4 +1,4 @@
-import ./ledger { Award, Earned }
+import ./ledger { Earned }
 import ./shares { Weight }
 
 fn share(group: Str, owner: Str, earned: Earned, weight: Weight = 1) -> Share {

@@ -30,11 +30,13 @@ pub ReportError is Shown {
 
 // `earlier` is the same awards that `allocate` was given.
 pub fn Allocation.reassign(edit self, report: Report, earlier: [Award]) {
+  proved require @is_sound()
+
   claim if fails { self == old self }
   claim if old @is_reassigned { fails }
   claim if succeeds { @is_reassigned }
   claim @follows(old self, report)
-  claim if (old self).is_sound() { @is_sound() }
+  claim @is_sound()
 
   @check(report)
   var ledger = Ledger.of(earlier)

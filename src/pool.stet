@@ -3,7 +3,8 @@
 import json { Json }
 import ./ledger { Award, Class, Ledger, TagCount, Turn, Year, credit_in, turns_in }
 import ./line { Line }
-import ./shares { Seat, Share, has_seat }
+import ./round { Round, is_brought_from }
+import ./shares { Seat, Share, has_distinct_seats, has_seat }
 
 pub data Quota is Json { class: Class, tags: TagCount, coveted: Bool = false }
 
@@ -33,23 +34,62 @@ pub spec fn Pool.has_seated_tags(self) -> Bool {
   }
 }
 
+// Each tag went to the seat that was next, given the credit in the earlier awards, the turns that
+// were had before this class was dealt, and the tags that came before it.
+pub spec fn Pool.is_dealt_in_turn(self, earlier: [Award], turns: [Turn], year: Year) -> Bool {
+  opaque
+  @shares.is_empty() or any start: Round {
+    starts_from(start, @quota, @shares, earlier)
+      and start.holders.is_empty()
+      and start.passing.is_empty()
+      and are_in_turn(@tags.map(tag => tag.holder), start, @quota, turns, year)
+  }
+}
+
+// The round is for these shares, and their owners bring the credit that the earlier awards left.
+// That settles each seat's part to a millionth, and exactly if the owner is in just one group.
+spec fn starts_from(start: Round, quota: Quota, shares: [Share], earlier: [Award]) -> Bool {
+  start.is_coveted == quota.coveted
+    and start.shares == shares
+    and is_brought_from(start.brought, shares, earlier, quota.class)
+}
+
+// Each of the seats was next, once those before it had been given their tags.
+spec fn are_in_turn(seats: [Seat], start: Round, quota: Quota, turns: [Turn], year: Year) -> Bool {
+  every at, seat in seats {
+    start.after(seats[..at]).is_next(seat, turns + quota.turns(seats[..at], year))
+  }
+}
+
 // Issues the whole quota, unless there's nobody to issue it to. Coveted turns go in the ledger.
 pub fn Pool.deal(quota: Quota, shares: [Share], edit ledger: Ledger, year: Year) -> Pool {
+  proved require has_distinct_seats(shares)
   proved require shares.is_empty()
     or shares.sum(share => share.earned.units) == quota.tags * 1_000_000
 
   claim result.quota == quota and result.shares == shares
   claim result.tags.size == if shares.is_empty() { 0 } else { quota.tags }
   claim result.has_seated_tags()
+  claim result.is_dealt_in_turn(old ledger.awards, old ledger.turns, year)
+  claim ledger.awards == old ledger.awards, ledger.turns == old ledger.turns + result.turns(year)
 
   if shares.is_empty() { return Pool { quota, shares, tags: [] } }
 
   var line = Line(quota.class, quota.coveted, shares, [], ledger), tags = List<Tag>()
-  for _ in 0..quota.tags {
+  spec start = line.round
+  for count in 0..quota.tags {
+    invariant tags.size == count, ledger.awards == old ledger.awards
+    invariant every tag in tags { has_seat(shares, tag.holder) and tag.handed_back_by is none }
+    invariant line.round == start.after(tags.map(tag => tag.holder))
+    invariant ledger.turns == old ledger.turns + quota.turns(tags.map(tag => tag.holder), year)
+    invariant are_in_turn(tags.map(tag => tag.holder), start, quota, old ledger.turns, year)
+
     at = line.serve(edit ledger, year) else panic("every share's group is in line")
     tags.push(Tag { holder: shares[at].seat })
   }
 
+  prove starts_from(start, quota, shares, old ledger.awards)
+  prove tags.filter_map(tag => tag.handed_back_by) == []
   Pool { quota, shares, tags }
 }
 
@@ -62,6 +102,8 @@ pub fn Pool.reassign(
   edit ledger: Ledger,
   year: Year,
 ) {
+  proved require has_distinct_seats(@shares)
+
   claim @quota == old @quota and @shares == old @shares and @tags.size == old @tags.size
   claim every at, tag in @tags { tag == (old @tags)[at] or unused.has(at + 1) }
   claim every at, tag in @tags {

@@ -1,0 +1,132 @@
+// Says who's next for a tag, from the book's own facts. Only claims use this, and line.stet is
+// proved to follow it.
+
+import ./ledger { Award, Class, Credit, Turn, credit_in, last_turn_in, no_turn }
+import ./shares { Seat, Share, is_proportional }
+
+// What a group or an owner is owed, in millionths of a tag, and the year of their last turn.
+pub spec data Place { owed: Int, last_turn: Int }
+
+// It would wrong `other` to give the tag to `chosen`.
+pub spec fn is_passed_over(other: Place, chosen: Place, is_coveted: Bool) -> Bool {
+  if other.owed > 0 and chosen.owed <= 0 { return true }
+  if is_coveted and other.owed > 0 and other.last_turn != chosen.last_turn {
+    other.last_turn < chosen.last_turn
+  } else {
+    other.owed > chosen.owed
+  }
+}
+
+// One class's dealing, just before a tag is given out.
+pub spec data Round {
+  is_coveted: Bool,
+  shares: List<Share>,
+  brought: List<Credit>,  // The earlier credit that goes with each share.
+  holders: List<Seat>,    // A seat is listed once for each tag that it has been given.
+  passing: List<Text>,    // The groups that take no more.
+}
+
+// The round once these seats have each been given a tag.
+pub spec fn Round.after(self, seats: [Seat]) -> Round {
+  Round { ..self, holders: @holders + seats }
+}
+
+pub spec fn groups_where(shares: [Share], test: fn(Text) -> Bool) -> [Text] {
+  shares.map(share => Text(share.seat.group)).filter(group => test(group))
+}
+
+pub spec fn positions_of_owner(shares: [Share], owner: Text) -> [Int] {
+  range_list(0, shares.size).filter(at => shares[at].seat.owner == owner)
+}
+
+pub spec fn positions_of_group(shares: [Share], group: Text) -> [Int] {
+  range_list(0, shares.size).filter(at => shares[at].seat.group == group)
+}
+
+// Each owner brings all of their credit from the earlier awards, divided among their shares by
+// weight, to a millionth.
+pub spec fn is_brought_from(
+  brought: [Credit],
+  shares: [Share],
+  earlier: [Award],
+  class: Class,
+) -> Bool {
+  brought.size == shares.size and every share in shares {
+    is_divided(
+      credit_in(earlier, share.seat.owner, class),
+      positions_of_owner(shares, share.seat.owner),
+      brought,
+      shares,
+    )
+  }
+}
+
+pub spec fn is_divided(credit: Int, positions: [Int], brought: [Credit], shares: [Share]) -> Bool {
+  opaque
+  (every at in positions { 0 <= at < brought.size and at < shares.size })
+    and positions.sum(at => brought[at].units) == credit
+    and every at in positions {
+      is_proportional(
+        brought[at].units,
+        credit,
+        shares[at].weight,
+        positions.sum(own => shares[own].weight),
+      )
+    }
+}
+
+// What a share brought and earned, less a whole tag for each that its seat has been given.
+pub spec fn Round.owed(self, at: Int) -> Int {
+  share = @shares.get(at) else return 0
+  (@brought.get(at) else 0).units + share.earned.units - 1_000_000 * @holders.count_of(share.seat)
+}
+
+pub spec fn Round.last_turn(self, at: Int, turns: [Turn]) -> Int {
+  share = @shares.get(at) else return no_turn
+  last_turn_in(turns, share.seat.owner)
+}
+
+pub spec fn latest(years: [Int]) -> Int {
+  claim result >= no_turn
+  claim every year in years { year <= result }
+  claim result == no_turn or years.has(result)
+
+  last = years.last() else return no_turn
+  max(latest(years[..years.size - 1]), last)
+}
+
+pub spec fn Round.seat_place(self, at: Int, turns: [Turn]) -> Place {
+  Place { owed: @owed(at), last_turn: @last_turn(at, turns) }
+}
+
+// A group is owed all that its seats are, and its last turn is the latest of theirs.
+pub spec fn Round.group_place(self, group: Text, turns: [Turn]) -> Place {
+  opaque
+  positions = positions_of_group(@shares, group)
+  Place {
+    owed: positions.sum(at => @owed(at)),
+    last_turn: latest(positions.map(at => @last_turn(at, turns))),
+  }
+}
+
+// Giving a tag to this seat passes over no group that's in line, and no other owner in its group.
+pub spec fn Round.is_next(self, seat: Seat, turns: [Turn]) -> Bool {
+  opaque
+  any at, share in @shares {
+    share.seat == seat and not @passing.has(seat.group) and @wrongs_nobody(at, seat.group, turns)
+  }
+}
+
+pub spec fn Round.wrongs_nobody(self, at: Int, group: Text, turns: [Turn]) -> Bool {
+  (every other in @shares {
+    @passing.has(other.seat.group)
+      or not is_passed_over(
+        @group_place(other.seat.group, turns),
+        @group_place(group, turns),
+        @is_coveted,
+      )
+  })
+    and every other in positions_of_group(@shares, group) {
+      not is_passed_over(@seat_place(other, turns), @seat_place(at, turns), @is_coveted)
+    }
+}

@@ -9,7 +9,7 @@ import ./groups {
 }
 import ./land { Area, Border, Holding, Land }
 import ./ledger { Award, Class, Ledger, Turn, Year, credit_in, turns_in }
-import ./pool { Pool, Quota }
+import ./pool { Pool, Quota, takers }
 import ./shares { Percent, Seat, follow_land, has_distinct_seats, has_seat, is_seat_in, share_out }
 
 pub data Season is Json {

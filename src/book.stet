@@ -99,6 +99,10 @@ pub fn Book.reassign(edit self, report: Report) {
     @current is some(after) and after.follows(before, report)
   }
 
+  claim if succeeds and (old @current) is some(before) {
+    @current is some(after) and after.is_reassigned_in_turn(before, report, @earlier)
+  }
+
   edit season = @current else fail BookError.no_season
   season.reassign(report, @earlier)
 }

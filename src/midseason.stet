@@ -37,20 +37,71 @@ pub fn Allocation.reassign(edit self, report: Report, earlier: [Award]) {
   claim if succeeds { @is_reassigned }
   claim @follows(old self, report)
   claim @is_sound()
+  claim if succeeds { @is_reassigned_in_turn(old self, report, earlier) }
 
   @check(report)
   var ledger = Ledger.of(earlier)
-  for award in @awards() {
-    if award.had_turn { ledger.record_turn(award.owner, @year) }
+  awards = @awards()
+  for at, award in awards {
+    invariant ledger.awards == earlier, ledger.turns == turns_in(earlier) + turns_in(awards[..at])
+
+    if award.had_turn { ledger.record_turn(award.owner, award.year) }
   }
 
-  declined = Set.of(report.declined)
+  spec before = self
+  spec turns = turns_in(earlier) + turns_of(before.pools, before.year)
   for at in 0..@pools.size {
+    invariant @follows(before, report), @is_sound()
+    invariant every i in at..@pools.size { @pools[i] == before.pools[i] }
+    invariant ledger.awards == earlier
+    invariant ledger.turns == turns + turns_of_takers(before.pools, @pools[..at], @year)
+    invariant every i in 0..at {
+      @pools[i].is_reassigned_in_turn(
+        before.pools[i],
+        report.listed(@pools[i].quota.class),
+        report.declined,
+        earlier,
+        turns + turns_of_takers(before.pools, @pools[..i], @year),
+        @year,
+      )
+    }
+
+    spec done = @pools[..at]
     unused = report.numbers(@pools[at].quota.class)
-    @pools[at].reassign(unused, declined, edit ledger, @year)
+    @pools[at].reassign(unused, report.declined, edit ledger, @year)
+    prove @pools[..at] == done
+    prove every i in 0..at { @pools[..i] == done[..i] }
   }
 
   @is_reassigned = true
+}
+
+// Nobody is passed over. The turns are the earlier awards', the season's, and those of the takers
+// in the classes that were reassigned before.
+pub spec fn Allocation.is_reassigned_in_turn(
+  self,
+  before: Allocation,
+  report: Report,
+  earlier: [Award],
+) -> Bool {
+  turns = turns_in(earlier) + turns_of(before.pools, before.year)
+  @pools.size == before.pools.size and every at, pool in @pools {
+    pool.is_reassigned_in_turn(
+      before.pools[at],
+      report.listed(pool.quota.class),
+      report.declined,
+      earlier,
+      turns + turns_of_takers(before.pools, @pools[..at], @year),
+      @year,
+    )
+  }
+}
+
+spec fn turns_of_takers(before: [Pool], after: [Pool], year: Year) -> [Turn] {
+  last = after.last() else return []
+  at = after.size - 1
+  was = before.get(at) else return []
+  turns_of_takers(before, after[..at], year) + last.quota.turns(takers(was.tags, last.tags), year)
 }
 
 // The groups are as they were before, and so is every tag that the report doesn't list.
@@ -78,15 +129,15 @@ pub spec fn Report.lists(self, class: Class, number: Int) -> Bool {
   any tag in @unused { tag.class == class and tag.number == number }
 }
 
-fn Report.numbers(self, class: Class) -> Set<Int> {
+spec fn Report.listed(self, class: Class) -> [Int] {
+  @unused.filter(tag => tag.class == class).map(tag => tag.number)
+}
+
+fn Report.numbers(self, class: Class) -> List<Int> {
+  claim result == @listed(class)
   claim every number: Int { result.has(number) == @lists(class, number) }
 
-  var numbers = Set<Int>()
-  for tag in @unused {
-    if tag.class == class { numbers.add(tag.number) }
-  }
-
-  numbers
+  @unused.filter(tag => tag.class == class).map(tag => tag.number)
 }
 
 fn Allocation.check(self, report: Report) fails ReportError {

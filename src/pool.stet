@@ -93,15 +93,49 @@ pub fn Pool.deal(quota: Quota, shares: [Share], edit ledger: Ledger, year: Year)
   Pool { quota, shares, tags }
 }
 
+// The new holders of the tags that have changed hands, in order of number.
+pub spec fn takers(before: [Tag], after: [Tag]) -> [Seat] {
+  last = after.last() else return []
+  at = after.size - 1
+  has_moved = before.get(at)?.holder != last.holder
+  takers(before, after[..at]) + if has_moved { [last.holder] } else { [] }
+}
+
+// The group declines, or hands back one of this pool's tags.
+spec fn Pool.is_passing(self, group: Text, unused: [Int], declined: [Text]) -> Bool {
+  declined.has(group) or any at, tag in @tags { unused.has(at + 1) and tag.holder.group == group }
+}
+
+// Every unused tag moved unless every group passed, and each went to the seat that was next among
+// the groups that didn't.
+pub spec fn Pool.is_reassigned_in_turn(
+  self,
+  before: Pool,
+  unused: [Int],
+  declined: [Text],
+  earlier: [Award],
+  turns: [Turn],
+  year: Year,
+) -> Bool {
+  opaque
+  is_wanted = any share in @shares { not before.is_passing(share.seat.group, unused, declined) }
+  (every at, tag in @tags {
+    (before.tags.get(at)?.holder != tag.holder) == (is_wanted and unused.has(at + 1))
+  })
+    and any start: Round {
+      starts_from(start, @quota, @shares, earlier)
+        and start.holders == before.tags.map(tag => tag.holder)
+        and (every share in @shares {
+          start.passing.has(share.seat.group)
+            == before.is_passing(share.seat.group, unused, declined)
+        })
+        and are_in_turn(takers(before.tags, @tags), start, @quota, turns, year)
+    }
+}
+
 // Passes the tags with these numbers to the groups that are next in line. A group that hands one
 // back takes none, and if nobody can take a tag, it stays where it is.
-pub fn Pool.reassign(
-  edit self,
-  unused: Set<Int>,
-  declined: Set<Text>,
-  edit ledger: Ledger,
-  year: Year,
-) {
+pub fn Pool.reassign(edit self, unused: [Int], declined: [Text], edit ledger: Ledger, year: Year) {
   proved require has_distinct_seats(@shares)
 
   claim @quota == old @quota and @shares == old @shares and @tags.size == old @tags.size
@@ -112,19 +146,81 @@ pub fn Pool.reassign(
 
   claim if (old self).has_seated_tags() { @has_seated_tags() }
 
+  claim every at, tag in @tags {
+    not unused.has(at + 1) or tag.handed_back_by == (old @tags)[at].holder
+  }
+
+  claim @is_reassigned_in_turn(
+    old self,
+    unused,
+    declined,
+    old ledger.awards,
+    old ledger.turns,
+    year,
+  )
+  claim ledger.awards == old ledger.awards
+  claim ledger.turns == old ledger.turns + @quota.turns(takers(old @tags, @tags), year)
+
+  spec before = self
+  numbers = Set.of(unused)
   var line = Line(@quota.class, @quota.coveted, @shares, @tags.map(tag => tag.holder), ledger)
-  var passing = copy declined
+  var passing = Set.of(declined)
   for at, tag in @tags {
-    if unused.has(at + 1) { passing.add(tag.holder.group) }
+    invariant every group: Text {
+      passing.has(group)
+        == (declined.has(group)
+          or any i in 0..at { unused.has(i + 1) and @tags[i].holder.group == group })
+    }
+
+    if numbers.has(at + 1) { passing.add(tag.holder.group) }
   }
 
   line.remove_groups(passing)
+  spec start = line.round
+  spec is_wanted = any share in @shares {
+    not before.is_passing(share.seat.group, unused, declined)
+  }
+
+  prove starts_from(start, @quota, @shares, old ledger.awards)
+  prove every share in @shares {
+    start.passing.has(share.seat.group) == before.is_passing(share.seat.group, unused, declined)
+  }
 
   for at in 0..@tags.size {
-    if not unused.has(at + 1) { continue }
+    invariant @quota == before.quota, @shares == before.shares, @tags.size == before.tags.size
+    invariant every i in at..@tags.size { @tags[i] == before.tags[i] }
+    invariant every i in 0..at {
+      if unused.has(i + 1) {
+        @tags[i].handed_back_by == before.tags[i].holder
+          and (@tags[i].holder != before.tags[i].holder) == is_wanted
+          and (not is_wanted or has_seat(@shares, @tags[i].holder))
+      } else {
+        @tags[i] == before.tags[i]
+      }
+    }
+
+    invariant ledger.awards == old ledger.awards
+    invariant line.round == start.after(takers(before.tags, @tags[..at]))
+    invariant ledger.turns
+      == old ledger.turns + @quota.turns(takers(before.tags, @tags[..at]), year)
+    invariant are_in_turn(takers(before.tags, @tags[..at]), start, @quota, old ledger.turns, year)
+
+    if not numbers.has(at + 1) { continue }
+    spec done = @tags[..at]
     @tags[at].handed_back_by = @tags[at].holder
-    if line.serve(edit ledger, year) is some(next) { @tags[at].holder = @shares[next].seat }
+    if line.serve(edit ledger, year) is some(next) {
+      prove not start.passing.has(@shares[next].seat.group)
+      prove is_wanted and @shares[next].seat != before.tags[at].holder
+      @tags[at].holder = @shares[next].seat
+      prove @tags[..at] == done
+      prove takers(before.tags, @tags[..at + 1]) == takers(before.tags, done) + [@shares[next].seat]
+    } else {
+      prove @tags[..at] == done
+      prove takers(before.tags, @tags[..at + 1]) == takers(before.tags, done)
+    }
   }
+
+  prove @tags[..@tags.size] == @tags
 }
 
 // What the owner earned here, less a whole tag for each that they hold, in millionths.

@@ -8,7 +8,7 @@ import ./groups {
   Group, Grouping, form_groups, is_connected, neighbors_over, lists, adjoin, times_counted,
 }
 import ./land { Area, Border, Holding, Land }
-import ./ledger { Award, Class, Ledger, Turn, Year, credit_in, turns_in }
+import ./ledger { Award, Class, Ledger, Turn, Year, credit_in, is_within_limit, turns_in }
 import ./pool { Pool, Quota, takers }
 import ./shares { Percent, Seat, follow_land, has_distinct_seats, has_seat, is_seat_in, share_out }
 
@@ -18,6 +18,10 @@ pub data Season is Json {
   damage_bonus_percent: Percent = 100,  // At 100, a damaged hectare counts twice.
   quotas: List<Quota>,                  // They're dealt in this order.
   land: Land,
+}
+
+pub spec fn Season.is_valid(self) -> Bool {
+  @land.is_valid() and @quotas.all_distinct(quota => quota.class)
 }
 
 pub data RepeatedQuota { class: Class }
@@ -54,6 +58,7 @@ pub spec fn Allocation.has_qualified_holders(self) -> Bool {
 
 // Forms the season's groups and gives out its tags, given the awards of all earlier seasons.
 pub fn allocate(season: Season, earlier: [Award]) -> Allocation {
+  claim succeeds == (season.is_valid() and is_within_limit(earlier))
   claim if succeeds {
     result.year == season.year and result.has_qualified_holders() and result.is_sound()
   }

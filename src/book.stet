@@ -3,7 +3,7 @@
 import json { Json }
 import unicode
 import ./allocation { Allocation, Flaw, Report, Season, allocate, turns_of }
-import ./ledger { Award, Class, Credit, Ledger, Turn, Year, credit_in, turns_in }
+import ./ledger { Award, Class, Credit, Ledger, Turn, Year, credit_in, is_within_limit, turns_in }
 
 // `earlier` has the awards of every season before the current one.
 pub type Book { pub readonly earlier: List<Award>, pub readonly current: Allocation? = none }
@@ -36,6 +36,8 @@ pub BookError is Shown {
 
 // Starts a book with any awards that the association made before it kept one.
 pub fn Book.new(earlier: [Award]) -> Book {
+  claim succeeds
+    == (is_within_limit(earlier) and are_spelled_one_way(earlier.map(award => award.owner)))
   claim if succeeds { result.earlier == earlier and result.current is none }
 
   // A history that can't be added up is refused now, and not at each later use.
@@ -65,8 +67,21 @@ pub fn Book.awards(self) -> List<Award> {
   if @current is some(season) { @earlier + season.awards() } else { @earlier }
 }
 
+// `awards` is all of the book's.
+spec fn Book.accepts(self, season: Season, awards: [Award]) -> Bool {
+  is_later = if @current is some(current) {
+    season.year > current.year
+  } else {
+    every award in @earlier { season.year > award.year }
+  }
+
+  owners = awards.map(award => award.owner) + season.land.holdings.map(holding => holding.owner)
+  is_later and season.is_valid() and is_within_limit(awards) and are_spelled_one_way(owners)
+}
+
 // Closes the current season, and allocates the next.
 pub fn Book.open_season(edit self, season: Season) {
+  claim succeeds == (old self).accepts(season, (old self).awards())
   claim if fails { self == old self }
   claim if succeeds { @current == allocate(season, @earlier) }
 
@@ -93,6 +108,8 @@ pub fn Book.open_season(edit self, season: Season) {
 
 // Reassigns the current season's unused tags.
 pub fn Book.reassign(edit self, report: Report) {
+  claim succeeds
+    == ((old @current) is some(before) and before.accepts(report) and is_within_limit(@earlier))
   claim if fails { self == old self }
   claim @earlier == old @earlier
   claim if (old @current) is some(before) {
@@ -111,10 +128,26 @@ fn Book.last_year(self) -> Year? {
   if @current is some(season) { season.year } else { @earlier.map(award => award.year).max() }
 }
 
+spec fn are_spelled_one_way(owners: [Text]) -> Bool {
+  every first in owners {
+    every second in owners {
+      first == second or unicode.name_key(first) != unicode.name_key(second)
+    }
+  }
+}
+
 // Credit is kept by name, so "ann" typed for "Ann" would leave her balance behind.
 fn check_spelling(owners: [Text]) fails BookError {
+  claim succeeds == are_spelled_one_way(owners)
+
   var spellings = Map<Text, Text>()
-  for owner in Set.of(owners) {
+  distinct = Set.of(owners)
+  for owner in distinct {
+    invariant every key, known in spellings { owners.has(known) and unicode.name_key(known) == key }
+    invariant every done in owners {
+      _rest.has(done) or spellings.get(unicode.name_key(done)) == done
+    }
+
     known = spellings.get_or_insert(unicode.name_key(owner), owner)
     if known != owner { fail :similar_owners(known, owner) }
   }

@@ -67,6 +67,15 @@ pub spec fn last_turn_in(turns: [Turn], owner: Text) -> Int {
 // With a history below this, any sum of balances fits in 64 bits.
 const max_turnover: Credit = 1_000_000_000_000
 
+// The earnings and tags add up to no more than a trillion.
+pub spec fn is_within_limit(awards: [Award]) -> Bool {
+  turnover_of(awards) <= 1_000_000_000_000 * 1_000_000
+}
+
+spec fn turnover_of(awards: [Award]) -> Int {
+  awards.sum(award => award.earned.units + award.tags * 1_000_000)
+}
+
 pub data HistoryTooLarge {}
 
 pub HistoryTooLarge is Shown {
@@ -89,6 +98,7 @@ pub type Ledger {
 
 // The awards may be in any order.
 pub fn Ledger.of(awards: [Award]) -> Ledger fails HistoryTooLarge {
+  claim succeeds == is_within_limit(awards)
   claim if succeeds {
     every owner: Text, class: Class {
       result.credit(owner, class).units == credit_in(awards, owner, class)
@@ -106,6 +116,7 @@ pub fn Ledger.of(awards: [Award]) -> Ledger fails HistoryTooLarge {
 
   var turnover: Credit = 0
   for at, award in awards {
+    invariant turnover.units == turnover_of(awards[..at]), turnover <= max_turnover
     invariant ledger.awards == awards[..at], ledger.turns == turns_in(awards[..at])
 
     turnover += award.earned + Credit(award.tags)

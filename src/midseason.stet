@@ -32,6 +32,7 @@ pub ReportError is Shown {
 pub fn Allocation.reassign(edit self, report: Report, earlier: [Award]) {
   proved require @is_sound()
 
+  claim succeeds == ((old self).accepts(report) and is_within_limit(earlier))
   claim if fails { self == old self }
   claim if old @is_reassigned { fails }
   claim if succeeds { @is_reassigned }
@@ -74,6 +75,20 @@ pub fn Allocation.reassign(edit self, report: Report, earlier: [Award]) {
   }
 
   @is_reassigned = true
+}
+
+// It's this season's first report, and names only tags that were issued and groups that qualify.
+pub spec fn Allocation.accepts(self, report: Report) -> Bool {
+  report.year == @year
+    and not @is_reassigned
+    and (every tag in report.unused {
+      any pool in @pools {
+        pool.quota.class == tag.class and 1 <= tag.number <= pool.tags.size
+      }
+    })
+    and every name in report.declined {
+      any group in @grouping.qualified { group.holdings[0].name == name }
+    }
 }
 
 // Nobody is passed over. The turns are the earlier awards', the season's, and those of the takers
@@ -141,6 +156,8 @@ fn Report.numbers(self, class: Class) -> List<Int> {
 }
 
 fn Allocation.check(self, report: Report) fails ReportError {
+  claim succeeds == @accepts(report)
+
   if report.year != @year { fail :wrong_year(@year) }
   if @is_reassigned { fail :already_reassigned }
   for tag in report.unused {

@@ -197,6 +197,12 @@ fn expect_same(book: Book, model: Model, holders: [List<Seat>], total: Int) {
   }
 
   expect rows.all(row => row.carried == row.brought + row.earned - Credit(row.tags))
+  for at, pool in current.pools {
+    for row in rows.filter(row => row.class == pool.quota.class) {
+      expect row.tags == holders[at].count(seat => seat.owner == row.owner)
+    }
+  }
+
   expect rows.sum(row => row.carried.units) == total
   expect json.decode_saved<Book>(json.encode(book)) == book
 }

@@ -76,6 +76,13 @@ pub fn allocate(season: Season, earlier: [Award]) -> Allocation {
       == Terms { minimum_hectares: season.minimum_hectares, borders: season.land.borders }
   }
 
+  // Nothing is handed back yet, and midseason is still to come.
+  claim if succeeds {
+    not result.is_reassigned and every pool in result.pools {
+      every tag in pool.tags { tag.handed_back_by is none }
+    }
+  }
+
   // Each quota is issued exactly, unless no group qualifies.
   claim if succeeds {
     result.pools.size == season.quotas.size and every i, pool in result.pools {

@@ -69,7 +69,7 @@ pub fn Pool.deal(quota: Quota, shares: [Share], edit ledger: Ledger, year: Year)
 
   claim result.quota == quota and result.shares == shares
   claim result.tags.size == if shares.is_empty() { 0 } else { quota.tags }
-  claim result.has_seated_tags()
+  claim result.has_seated_tags(), every tag in result.tags { tag.handed_back_by is none }
   claim result.is_dealt_in_turn(old ledger.awards, old ledger.turns, year)
   claim ledger.awards == old ledger.awards, ledger.turns == old ledger.turns + result.turns(year)
 
@@ -107,7 +107,7 @@ spec fn Pool.is_passing(self, group: Text, unused: [Int], declined: [Text]) -> B
 }
 
 // Every unused tag moved unless every group passed, and each went to the seat that was next among
-// the groups that didn't.
+// the groups that didn't. It names who handed it back, so that their turn stays spent.
 pub spec fn Pool.is_reassigned_in_turn(
   self,
   before: Pool,
@@ -120,7 +120,12 @@ pub spec fn Pool.is_reassigned_in_turn(
   opaque
   is_wanted = any share in @shares { not before.is_passing(share.seat.group, unused, declined) }
   (every at, tag in @tags {
-    (before.tags.get(at)?.holder != tag.holder) == (is_wanted and unused.has(at + 1))
+    was = before.tags.get(at)?.holder
+    if unused.has(at + 1) {
+      tag.handed_back_by == was and (tag.holder != was) == is_wanted
+    } else {
+      tag.holder == was
+    }
   })
     and any start: Round {
       starts_from(start, @quota, @shares, earlier)
@@ -145,11 +150,6 @@ pub fn Pool.reassign(edit self, unused: [Int], declined: [Text], edit ledger: Le
   }
 
   claim if (old self).has_seated_tags() { @has_seated_tags() }
-
-  claim every at, tag in @tags {
-    not unused.has(at + 1) or tag.handed_back_by == (old @tags)[at].holder
-  }
-
   claim @is_reassigned_in_turn(
     old self,
     unused,

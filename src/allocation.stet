@@ -117,13 +117,6 @@ pub fn allocate(season: Season, earlier: [Award]) -> Allocation {
   for quota in season.quotas {
     invariant ledger.awards == earlier,
       ledger.turns == turns_in(earlier) + turns_of(pools, season.year)
-    invariant every at, pool in pools {
-      pool.is_dealt_in_turn(
-        earlier,
-        turns_in(earlier) + turns_of(pools[..at], season.year),
-        season.year,
-      )
-    }
 
     if pools.any(pool => pool.quota.class == quota.class) {
       fail RepeatedQuota { class: quota.class }

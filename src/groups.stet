@@ -3,9 +3,7 @@
 part proofs/groups
 
 import json { Json }
-import ./land {
-  Area, Border, Hectares, Holding, Land, LandError, agreement_is_shared, names_are_unique,
-}
+import ./land { Area, Border, Hectares, Holding, Land, LandError, agreement_is_shared }
 
 // One connected piece of land. Each holding after the first adjoins one that's listed before it.
 pub data Group is Json { holdings: List<Holding> } where holdings.size > 0
@@ -105,7 +103,10 @@ pub fn form_groups(land: Land, minimum: Area) -> Grouping fails LandError {
   for at, name in names {
     invariant every done in names[..at] { not unplaced.has(done) }
     invariant are_from(unplaced, land)
+
+    // Each group takes a whole piece, so none is ever left with part of one.
     invariant has_whole_pieces(unplaced, land)
+
     invariant every group in grouping.qualified {
       is_piece_of(group, land) and qualifies(group, land, minimum)
     }
@@ -126,11 +127,6 @@ pub fn form_groups(land: Land, minimum: Area) -> Grouping fails LandError {
     spec before = unplaced
     first = unplaced.swap_remove(name) else continue
     group = grow_group(first, neighbors, edit unplaced, proof_only(land))
-    prove every other: Text {
-      group.holdings.count(holding => holding.name == other) + one_if(unplaced.has(other))
-        == one_if(before.has(other))
-    }
-
     proof takes_a_piece(group, before, unplaced, land)
     if group.hectares() >= minimum {
       grouping.qualified.push(group)

@@ -93,13 +93,6 @@ pub spec fn Land.agreed(self, first: Holding, second: Holding) -> Bool {
       and not @is_partnered(second.name))
 }
 
-pub proof fn names_are_unique(land: Land) {
-  require land.is_valid()
-  claim every first in land.holdings {
-    every second in land.holdings { first.name != second.name or first == second }
-  }
-}
-
 // This holds because no holding is in two partnerships.
 pub proof fn agreement_is_shared(land: Land, hub: Holding, first: Holding, second: Holding) {
   require land.is_valid(), land.agreed(hub, first), land.agreed(hub, second)

@@ -128,21 +128,17 @@ fn credit_brought(class: Class, shares: [Share], ledger: Ledger) -> List<Credit>
       brought[at] = parts[index]
     }
 
-    prove own.map(at => brought[at]) == parts
-    prove own.sum(at => brought[at].units) == parts.sum(part => part.units)
-    prove own.sum(at => shares[at].weight) == own.map(at => shares[at].weight).sum()
     spec credit = credit_in(ledger.awards, owner, class)
     spec total = own.sum(at => shares[at].weight)
-    prove every i in 0..own.size {
-      is_proportional(parts[i].units, credit, shares[own[i]].weight, total)
-    }
-
+    prove own.map(at => brought[at]) == parts
+    prove own.sum(at => brought[at].units) == parts.sum(part => part.units)
+    prove total == own.map(at => shares[at].weight).sum()
     prove every at in own {
       is_proportional(brought[at].units, credit, shares[at].weight, total)
     }
 
     prove own.sum(at => brought[at].units) == credit
-    prove is_divided(credit_in(ledger.awards, owner, class), own, brought, shares)
+    prove is_divided(credit, own, brought, shares)
     proof others_stay_divided(owner, before, brought, shares, ledger.awards, class)
   }
 
@@ -216,8 +212,6 @@ fn Line.next(self, ledger: Ledger) -> (Int, Int)? {
     owners[i].place() == @round.seat_place(own.share, ledger.turns)
   }
 
-  proof positions_are_exact(@round.shares, @parties[party].group)
-  prove @round.shares[members[member].share].seat.group == @parties[party].group
   prove @round.wrongs_nobody(members[member].share, @parties[party].group, ledger.turns)
   (party, member)
 }
@@ -237,11 +231,7 @@ fn Party.standing(self, ledger: Ledger) -> Standing {
   claim result.last_turn == latest(@members.map(member => last_turn_in(ledger.turns, member.owner)))
 
   var total = Standing { owed: 0, last_turn: no_turn }
-  for at, member in @members {
-    invariant total.owed.units == @members[..at].sum(done => done.owed.units)
-    invariant total.last_turn
-      == latest(@members[..at].map(done => last_turn_in(ledger.turns, done.owner)))
-
+  for member in @members {
     own = member.standing(ledger)
     total = Standing { owed: total.owed + own.owed, last_turn: max(total.last_turn, own.last_turn) }
   }

@@ -79,7 +79,6 @@ pub fn Pool.deal(quota: Quota, shares: [Share], edit ledger: Ledger, year: Year)
   spec start = line.round
   for count in 0..quota.tags {
     invariant tags.size == count, ledger.awards == old ledger.awards
-    invariant every tag in tags { has_seat(shares, tag.holder) and tag.handed_back_by is none }
     invariant line.round == start.after(tags.map(tag => tag.holder))
     invariant ledger.turns == old ledger.turns + quota.turns(tags.map(tag => tag.holder), year)
     invariant are_in_turn(tags.map(tag => tag.holder), start, quota, old ledger.turns, year)
@@ -219,8 +218,6 @@ pub fn Pool.reassign(edit self, unused: [Int], declined: [Text], edit ledger: Le
       prove takers(before.tags, @tags[..at + 1]) == takers(before.tags, done)
     }
   }
-
-  prove @tags[..@tags.size] == @tags
 }
 
 // What the owner earned here, less a whole tag for each that they hold, in millionths.

@@ -92,8 +92,6 @@ pub fn share_out(groups: [Group], damage_bonus: Percent, tags: TagCount) -> List
     shares.push(Share { seat, weight, earned: parts[at] })
   }
 
-  prove seats.map(((_, weight)) => weight).sum() == total_area(groups, damage_bonus)
-
   shares
 }
 

@@ -11,10 +11,6 @@ proof fn division_counts_once(grouping: Grouping, land: Land, minimum: Area) {
   prove every holding in holdings { holdings.count(other => other.name == holding.name) == 1 } by {
     counts_add_up(grouping.qualified + grouping.too_small, holding.name)
   }
-
-  prove every i in 0..holdings.size {
-    every j in 0..i { holdings[i].name != holdings[j].name }
-  }
 }
 
 proof fn counts_add_up(groups: [Group], name: Text) {

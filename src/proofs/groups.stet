@@ -54,17 +54,10 @@ proof fn takes_a_piece(
 
   claim is_piece_of(group, land), has_whole_pieces(after, land)
 
-  names_are_unique(land)
   prove every holding in land.holdings {
     before.has(holding.name) == (group.holdings.has(holding) or after.has(holding.name))
   } by {
     prove copies(group.holdings, after, holding.name) == one_if(before.has(holding.name))
-  }
-
-  prove every first in group.holdings {
-    every second in group.holdings { land.agreed(first, second) }
-  } by {
-    agreement_is_shared(land, group.holdings[0], first, second)
   }
 
   prove is_complete(group.holdings, land)

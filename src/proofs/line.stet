@@ -73,13 +73,6 @@ proof fn others_stay_divided(
         ) {
       is_divided(credit_in(earlier, other, class), positions_of_owner(shares, other), after, shares)
     }
-  } by {
-    prove every at in positions_of_owner(shares, other) {
-      0 <= at < shares.size and after[at] == before[at]
-    }
-
-    prove positions_of_owner(shares, other).sum(at => after[at].units)
-      == positions_of_owner(shares, other).sum(at => before[at].units)
   }
 }
 
@@ -117,12 +110,5 @@ proof fn charge_keeps_parties(
   positions_are_exact(round.shares, before[party].group)
   prove every at in 0..round.shares.size {
     served.owed(at) == round.owed(at) - if at == charged { 1_000_000 } else { 0 }
-  }
-
-  prove every i in 0..after.size { after[i].stands_for(served) } by {
-    positions_are_exact(round.shares, before[i].group)
-    prove every j, own in before[i].members {
-      (own.share == charged) == (i == party and j == member)
-    }
   }
 }

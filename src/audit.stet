@@ -6,6 +6,7 @@ part of allocation
 pub type Flaw =
   | repeated_holding(Text)
   | too_small(Text)
+  | too_large(Text)
   | cut_off(Text)
   | repeated_share(Seat)
   | stray_share(Seat)
@@ -16,6 +17,7 @@ pub Flaw is Shown {
     match self {
       :repeated_holding(name) => "the holding '{name}' is counted twice"
       :too_small(group) => "the group '{group}' qualifies with less than the minimum area"
+      :too_large(group) => "the group '{group}' has more than ten billion hectares"
       :cut_off(name) => "the holding '{name}' adjoins none that's listed before it in its group"
       :repeated_share(seat) => "'{seat.owner}' has two shares in the group '{seat.group}'"
       :stray_share(seat) =>
@@ -30,6 +32,7 @@ pub Flaw is Shown {
 // shares and tags.
 pub spec fn Allocation.is_sound(self) -> Bool {
   counts_once(@grouping)
+    and @grouping.is_measurable()
     and (if @terms is some(terms) { terms.are_met_by(@grouping.qualified) } else { true })
     and every pool in @pools { is_within(pool, @grouping.qualified) }
 }
@@ -60,6 +63,8 @@ pub fn Allocation.flaw(self) -> Flaw? {
   claim (result is none) == @is_sound()
 
   if repeated_holding(@grouping) is some(name) { return :repeated_holding(name) }
+  if first_too_large(@grouping.qualified) is some(flaw) { return flaw }
+  if first_too_large(@grouping.too_small) is some(flaw) { return flaw }
   if @terms is some(terms) and terms.flaw_in(@grouping.qualified) is some(flaw) { return flaw }
   seats = seats_in(@grouping.qualified)
   for pool in @pools {
@@ -86,14 +91,22 @@ fn repeated_holding(grouping: Grouping) -> Text? {
   none
 }
 
+// An edited book may have more land than `Group.hectares` can add up.
+fn square_metres(group: Group) -> i128 {
+  group.holdings.sum(holding => i128(holding.hectares.units))
+}
+
+fn first_too_large(groups: [Group]) -> Flaw? {
+  found = try groups.first_where(group => square_metres(group) > Int.max_value())
+  :too_large(found.name())
+}
+
 fn Terms.flaw_in(self, groups: [Group]) -> Flaw? {
   claim (result is none) == @are_met_by(groups)
 
   neighbors = neighbors_over(@borders)
   for group in groups {
-    // An edited book may have more land than 64 bits can add up.
-    area = group.holdings.sum(holding => i128(holding.hectares.units))
-    if area < @minimum_hectares.units { return :too_small(group.name()) }
+    if square_metres(group) < @minimum_hectares.units { return :too_small(group.name()) }
     if first_cut_off(group.holdings, neighbors, proof_only(@borders)) is some(name) {
       return :cut_off(name)
     }

@@ -119,6 +119,17 @@ test "a book can't be read if a qualifying group is too small or in pieces" {
   expect flaw_after_edit(`"name":"Cedar"`, `"name":"Fir"`) == "the holding 'Fir' {cut_off}"
 }
 
+test "a book can't be read if a group's area would overflow" {
+  set_time_limit(120s)
+  from = each(`"owner":"Di","hectares":20.0000`, `"owner":"Ed","hectares":5.0000`)
+  var to = Text(from)
+  for at in 0..92_234 {
+    to.add(`},{"name":"` + "{at}" + `","owner":"Ed","hectares":10000000000`)
+  }
+
+  expect flaw_after_edit(from, to).ends_with("' has more than ten billion hectares")
+}
+
 const book_without_terms: Str = embed "../test/data/book_without_terms.json"
 
 test "a book that was saved without its terms is still read, and goes on" {

@@ -13,8 +13,18 @@ pub fn Group.name(self) -> Str { @holdings[0].name }
 
 pub fn Group.hectares(self) -> Hectares { @holdings.sum(holding => holding.hectares) }
 
+spec fn are_measurable(groups: [Group]) -> Bool {
+  every group in groups {
+    group.holdings.sum(holding => holding.hectares.units) <= Int.max_value()
+  }
+}
+
 // Both lists are in order of name.
 pub data Grouping is Json { qualified: List<Group>, too_small: List<Group> }
+
+pub spec fn Grouping.is_measurable(self) -> Bool {
+  are_measurable(@qualified) and are_measurable(@too_small)
+}
 
 pub spec fn adjoin(borders: [Border], first: Text, second: Text) -> Bool {
   any border in borders {
@@ -87,7 +97,7 @@ pub spec fn Grouping.divides(self, land: Land, minimum: Area) -> Bool {
 // is a group, and has to meet the minimum by itself.
 pub fn form_groups(land: Land, minimum: Area) -> Grouping fails LandError {
   claim succeeds == land.is_valid()
-  claim if succeeds { result.divides(land, minimum) }
+  claim if succeeds { result.divides(land, minimum) and result.is_measurable() }
   claim if succeeds {
     every name: Text { times_counted(result.qualified, name) <= 1 }
   }
@@ -102,7 +112,7 @@ pub fn form_groups(land: Land, minimum: Area) -> Grouping fails LandError {
   prove every holding in land.holdings { all.has(holding.name) and names.has(holding.name) }
   for at, name in names {
     invariant every done in names[..at] { not unplaced.has(done) }
-    invariant are_from(unplaced, land)
+    invariant are_from(unplaced, land), grouping.is_measurable()
 
     // Each group takes a whole piece, so none is ever left with part of one.
     invariant has_whole_pieces(unplaced, land)

@@ -42,6 +42,8 @@ SPEC.md is a brief, so these were decided without the owner.
 - Earlier awards needn't add up, and one counts in the rotation only if it says `had_turn`.
 - A repeated border, or a tag that's listed twice in a report, counts once.
 - An unknown field in an input is refused, and `start` never replaces a file.
+- In a saved book, each holding of a qualifying group has to adjoin one that's listed before it, so
+  reordering them by hand can get the book refused.
 - So that sums stay exact in 64 bits, these are refused: an area finer than a square metre, over ten
   billion hectares in all, a year or a damage bonus over 65,535, a quota over 4,294,967,295, and a
   history whose earnings and tags add up to over a trillion.

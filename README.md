@@ -54,23 +54,54 @@ or output. examples/demo.stet is a short program that uses it.
   can take stays with its holder.
 
 ## What's proved
-- No class has more tags than its quota, before or after midseason, and the whole quota is issued
-  if any group qualifies. In each class, a season's owners earn exactly as many tags as it issues.
-- A qualifying group's land is connected and meets the minimum, and each holding is in exactly one
-  group. Only owners in qualifying groups earn or are dealt tags.
-- Opening a season leaves everyone's earlier credit or debt as it was, however the groups change.
-  The credit shown as carried is all that the owner has earned, less the tags that they've held.
-- Midseason changes only tags that were handed back, and moves them only to owners who have a share
-  in that class. A season or a report that's refused changes nothing.
-- Given what each candidate is owed and when it last had a turn, the pick for an ordinary tag is owed
-  most, and the pick for a coveted one never passes over one that's owed and has waited longer.
+These hold for every call of the library that returns. That it doesn't panic, or run out of memory,
+is only tested.
+
+- **Quotas.** No class has more tags than its quota, before or after midseason, and the whole quota
+  is issued if any group qualifies. In each class, a season's owners earn exactly as many tags as it
+  issues.
+- **Groups.** Each holding is in exactly one group, and each group's land is connected. Any two
+  holdings in a group are partners, or have the same owner and no partnership, and two such holdings
+  that adjoin are never left apart. A group qualifies if and only if it meets the minimum. Only
+  owners in qualifying groups earn or hold tags.
+- **Shares.** Each owner in each qualifying group has one share of each quota. It's within a
+  millionth of a tag of their part of the qualifying land, with its bonus for damage.
+- **Dealing and rotation.** An ordinary tag goes to a group that's owed most, and a coveted one
+  never passes over a group that's owed and has waited longer. The same goes for the owners within
+  the group. What's owed and the last turns are those that follow from the book's awards and the
+  tags given so far, with the credit of an owner in several groups divided to within a millionth.
+  src/round.stet states the rule.
+- **Carrying over.** Opening a season leaves everyone's credit, debt and turns as they were, however
+  the groups change.
+- **Midseason.** Only tags that were handed back change. Each goes to whoever is next by the same
+  rule, among the groups that didn't decline or hand back one of that class, and stays only if
+  there's no such group. Whoever handed back a coveted tag has still had their turn.
+- **Refusals.** A season is refused only if it isn't later than the book, has two quotas for a
+  class, has land that contradicts itself, spells an owner in two ways, or the land or the history
+  is too large. A report is refused only if it isn't the open season's first, names an unknown tag
+  or group, or the history is too large. Those are always refused, and a refusal changes nothing.
+- **The statement.** It lists every owner's credit or debt in each class, once. What's brought is
+  the earlier awards' balance, and what's carried is all that the owner has earned, less the tags
+  that they've held. Each row adds up.
+
+## What's checked when a book is read
+A book is refused, by the command or by any other reader of its JSON, if it has:
+- more tags than a quota, two quotas for a class, or shares that don't add up to the tags
+- a holding twice, or a qualifying group that's too small or isn't connected
+- a share outside the qualifying groups, a repeated share, or a tag that names someone with no share
+
+It's proved that the checks find just these, and a group with too much land to add up, and that
+every book that the library makes passes them. A group is checked against the minimum and the
+borders that are saved with its season. Books from before those were saved skip that one check until
+their next season. Other edits by hand go unnoticed, such as changing the earlier awards, an area or
+the saved minimum, or passing a tag to another owner who has a share.
 
 ## What's only tested
-- Against a slow model, on generated seasons: that just the holdings that should join do, the size
-  of each owner's share, working out what's owed and the last turns, giving the tag to the one that
-  was picked, who takes a tag at midseason, and that the statement leaves no credit out.
-- By examples: refusing bad input, the printed text, and an association of 100,000 holdings.
+- Against a slow model, on generated histories, with and without earlier awards: who wins a tie, who
+  gets a leftover millionth, the groups' names, and the statement's count of tags.
+- By examples: which reason a refusal gives, refusing a malformed file, the statement's order, the
+  printed text, and an association of 100,000 holdings.
+- That the command saves and prints what the library worked out, and that a saved book reads back
+  the same.
 - By simulation: the book survives a crash or a power cut while a season or a report is saved, and
   commands that run at once take turns.
-
-When a book is read, its tags are checked against its quotas. Other edits by hand may go unnoticed.

@@ -1,9 +1,6 @@
 // Uses the library directly. Two neighbors qualify as partners, and share a stag with a larger
 // owner.
-import /src/allocation { Season }
-import /src/book { Book }
-import /src/land { Holding, Land }
-import /src/pool { Quota }
+import deer_tags { Book, Holding, Land, Quota, Season }
 
 fn main() {
   land = Land {

@@ -34,9 +34,12 @@ It exits with 1 if the rules refuse the input, 2 for a bad command line or a fil
 read, parsed or saved, and 3 if the command worked but its output was lost.
 
 ## The library
-Start from `Book` in src/book.stet: `Book(earlier_awards)`, `open_season(season)`, `reassign(report)`
-and `statement()`. Its `current` field has the season's groups and tags. The library does no input
-or output. examples/demo.stet is a short program that uses it.
+Add it to a Stet project with `stet add DIR woodland/deer_tags`, where DIR is this folder, and write
+`import woodland/deer_tags { Book, Season }`. deer_tags.stet lists all that you can import.
+
+Start from `Book`: `Book(earlier_awards)`, `open_season(season)`, `reassign(report)` and
+`statement()`. Its `current` field has the season's groups and tags. The library does no input or
+output. examples/demo.stet is a short program that uses it.
 
 ## How tags are shared
 - **Groups.** Adjoining holdings join if they're in the same partnership, or if they have the same

@@ -20,7 +20,7 @@ pub data Season is Json {
   land: Land,
 }
 
-pub spec fn Season.is_valid(self) -> Bool {
+internal spec fn Season.is_valid(self) -> Bool {
   @land.is_valid() and @quotas.all_distinct(quota => quota.class)
 }
 
@@ -49,7 +49,7 @@ pub type Allocation {
 pub Allocation is Json
 
 // Only owners of land in a qualifying group earn a share or hold a tag.
-pub spec fn Allocation.has_qualified_holders(self) -> Bool {
+internal spec fn Allocation.has_qualified_holders(self) -> Bool {
   every pool in @pools {
     (every share in pool.shares { is_seat_in(@grouping.qualified, share.seat) })
       and every tag in pool.tags { is_seat_in(@grouping.qualified, tag.holder) }
@@ -131,7 +131,7 @@ pub fn allocate(season: Season, earlier: [Award]) -> Allocation {
 }
 
 // What the owner earned this season, less a whole tag for each that they hold, in millionths.
-pub spec fn Allocation.gain(self, owner: Text, class: Class) -> Int {
+internal spec fn Allocation.gain(self, owner: Text, class: Class) -> Int {
   @pools.sum(pool => pool.gain(owner, class))
 }
 
@@ -140,7 +140,7 @@ pub spec fn turns_of(pools: [Pool], year: Year) -> [Turn] {
 }
 
 // Returns this season's lines for the association's history.
-pub fn Allocation.awards(self) -> List<Award> {
+internal fn Allocation.awards(self) -> List<Award> {
   claim every owner: Text, class: Class { credit_in(result, owner, class) == @gain(owner, class) }
   claim turns_in(result) == turns_of(@pools, @year)
 

@@ -30,7 +30,7 @@ pub Flaw is Shown {
 
 // No holding is counted twice, the qualifying groups meet the terms, and only their owners have
 // shares and tags.
-pub spec fn Allocation.is_sound(self) -> Bool {
+internal spec fn Allocation.is_sound(self) -> Bool {
   counts_once(@grouping)
     and @grouping.is_measurable()
     and (if @terms is some(terms) { terms.are_met_by(@grouping.qualified) } else { true })
@@ -59,7 +59,7 @@ spec fn is_within(pool: Pool, groups: [Group]) -> Bool {
     and pool.has_seated_tags()
 }
 
-pub fn Allocation.flaw(self) -> Flaw? {
+internal fn Allocation.flaw(self) -> Flaw? {
   claim (result is none) == @is_sound()
 
   if repeated_holding(@grouping) is some(name) { return :repeated_holding(name) }

@@ -2,8 +2,13 @@
 
 import json { Json }
 import unicode
-import ./allocation { Allocation, Flaw, Report, Season, allocate, turns_of }
-import ./ledger { Award, Class, Credit, Ledger, Turn, Year, credit_in, is_within_limit, turns_in }
+import ./allocation {
+  Allocation, Flaw, RepeatedQuota, Report, ReportError, Season, allocate, turns_of,
+}
+import ./land { LandError }
+import ./ledger {
+  Award, Class, Credit, HistoryTooLarge, Ledger, Turn, Year, credit_in, is_within_limit, turns_in,
+}
 
 // `earlier` has the awards of every season before the current one.
 pub type Book { pub readonly earlier: List<Award>, pub readonly current: Allocation? = none }
@@ -35,7 +40,7 @@ pub BookError is Shown {
 }
 
 // Starts a book with any awards that the association made before it kept one.
-pub fn Book.new(earlier: [Award]) -> Book {
+pub fn Book.new(earlier: [Award]) -> Book fails BookError | HistoryTooLarge {
   claim succeeds
     == (is_within_limit(earlier) and are_spelled_one_way(earlier.map(award => award.owner)))
   claim if succeeds { result.earlier == earlier and result.current is none }
@@ -47,13 +52,13 @@ pub fn Book.new(earlier: [Award]) -> Book {
 }
 
 // All that the owner has earned in a class, less all the tags that they've held, in millionths.
-pub spec fn Book.credit(self, owner: Text, class: Class) -> Int {
+internal spec fn Book.credit(self, owner: Text, class: Class) -> Int {
   credit_in(@earlier, owner, class)
     + if @current is some(season) { season.gain(owner, class) } else { 0 }
 }
 
 // Every turn that anyone has had at a coveted tag.
-pub spec fn Book.turns(self) -> [Turn] {
+internal spec fn Book.turns(self) -> [Turn] {
   turns_in(@earlier)
     + if @current is some(season) { turns_of(season.pools, season.year) } else { [] }
 }
@@ -80,7 +85,8 @@ spec fn Book.accepts(self, season: Season, awards: [Award]) -> Bool {
 }
 
 // Closes the current season, and allocates the next.
-pub fn Book.open_season(edit self, season: Season) {
+pub fn Book.open_season(edit self, season: Season)
+    fails BookError | LandError | RepeatedQuota | HistoryTooLarge {
   claim succeeds == (old self).accepts(season, (old self).awards())
   claim if fails { self == old self }
   claim if succeeds { @current == allocate(season, @earlier) }
@@ -107,7 +113,7 @@ pub fn Book.open_season(edit self, season: Season) {
 }
 
 // Reassigns the current season's unused tags.
-pub fn Book.reassign(edit self, report: Report) {
+pub fn Book.reassign(edit self, report: Report) fails BookError | ReportError | HistoryTooLarge {
   claim succeeds
     == ((old @current) is some(before) and before.accepts(report) and is_within_limit(@earlier))
   claim if fails { self == old self }
@@ -176,7 +182,7 @@ spec fn is_listed(rows: [Balance], owner: Text, class: Class) -> Bool {
 
 // Returns a balance for each owner and class that has credit, debt or an award this season, in
 // order of owner and then class. An owner who has no land now is still listed.
-pub fn Book.statement(self) -> List<Balance> {
+pub fn Book.statement(self) -> List<Balance> fails HistoryTooLarge {
   claim succeeds == is_within_limit(@awards())
   claim if succeeds {
     every row in result { @is_right(row) }

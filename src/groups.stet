@@ -22,7 +22,7 @@ spec fn are_measurable(groups: [Group]) -> Bool {
 // Both lists are in order of name.
 pub data Grouping is Json { qualified: List<Group>, too_small: List<Group> }
 
-pub spec fn Grouping.is_measurable(self) -> Bool {
+internal spec fn Grouping.is_measurable(self) -> Bool {
   are_measurable(@qualified) and are_measurable(@too_small)
 }
 
@@ -82,7 +82,7 @@ pub spec fn is_piece_of(group: Group, land: Land) -> Bool {
 }
 
 // The land is divided into its pieces, and just those that meet the minimum qualify.
-pub spec fn Grouping.divides(self, land: Land, minimum: Area) -> Bool {
+internal spec fn Grouping.divides(self, land: Land, minimum: Area) -> Bool {
   (every group in @qualified { is_piece_of(group, land) and qualifies(group, land, minimum) })
     and (every group in @too_small {
       is_piece_of(group, land)

@@ -49,12 +49,12 @@ pub LandError is Shown {
   }
 }
 
-pub spec fn Land.has_holding(self, name: Text) -> Bool {
+internal spec fn Land.has_holding(self, name: Text) -> Bool {
   any holding in @holdings { holding.name == name }
 }
 
 // The land doesn't contradict itself, and isn't too large.
-pub spec fn Land.is_valid(self) -> Bool {
+internal spec fn Land.is_valid(self) -> Bool {
   @has_valid_holdings() and @has_valid_partnerships() and @has_valid_borders()
 }
 
@@ -86,7 +86,7 @@ spec fn Land.is_partnered(self, name: Text) -> Bool {
 }
 
 // The two are in the same partnership, or they have the same owner and neither is in one.
-pub spec fn Land.agreed(self, first: Holding, second: Holding) -> Bool {
+internal spec fn Land.agreed(self, first: Holding, second: Holding) -> Bool {
   (any names in @partnerships { names.has(first.name) and names.has(second.name) })
     or (first.owner == second.owner
       and not @is_partnered(first.name)
@@ -105,7 +105,7 @@ pub proof fn agreement_is_shared(land: Land, hub: Holding, first: Holding, secon
 type Side = partnership(Int) | owner(Text)
 
 // Returns the borders that join two holdings into one group. Fails if the land contradicts itself.
-pub fn Land.links(self) -> List<Border> fails LandError {
+internal fn Land.links(self) -> List<Border> fails LandError {
   claim succeeds == @is_valid()
   claim if succeeds {
     every link in result { @borders.has(link) }

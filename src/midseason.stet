@@ -29,7 +29,7 @@ pub ReportError is Shown {
 }
 
 // `earlier` is the same awards that `allocate` was given.
-pub fn Allocation.reassign(edit self, report: Report, earlier: [Award]) {
+internal fn Allocation.reassign(edit self, report: Report, earlier: [Award]) {
   proved require @is_sound()
 
   claim succeeds == ((old self).accepts(report) and is_within_limit(earlier))
@@ -78,7 +78,7 @@ pub fn Allocation.reassign(edit self, report: Report, earlier: [Award]) {
 }
 
 // It's this season's first report, and names only tags that were issued and groups that qualify.
-pub spec fn Allocation.accepts(self, report: Report) -> Bool {
+internal spec fn Allocation.accepts(self, report: Report) -> Bool {
   report.year == @year
     and not @is_reassigned
     and (every tag in report.unused {
@@ -93,7 +93,7 @@ pub spec fn Allocation.accepts(self, report: Report) -> Bool {
 
 // Nobody is passed over. The turns are the earlier awards', the season's, and those of the takers
 // in the classes that were reassigned before.
-pub spec fn Allocation.is_reassigned_in_turn(
+internal spec fn Allocation.is_reassigned_in_turn(
   self,
   before: Allocation,
   report: Report,
@@ -120,7 +120,7 @@ spec fn turns_of_takers(before: [Pool], after: [Pool], year: Year) -> [Turn] {
 }
 
 // The groups are as they were before, and so is every tag that the report doesn't list.
-pub spec fn Allocation.follows(self, before: Allocation, report: Report) -> Bool {
+internal spec fn Allocation.follows(self, before: Allocation, report: Report) -> Bool {
   @year == before.year
     and @grouping == before.grouping
     and @terms == before.terms
@@ -140,7 +140,7 @@ spec fn only_unused_moved(before: Pool, after: Pool, report: Report) -> Bool {
     }
 }
 
-pub spec fn Report.lists(self, class: Class, number: Int) -> Bool {
+internal spec fn Report.lists(self, class: Class, number: Int) -> Bool {
   any tag in @unused { tag.class == class and tag.number == number }
 }
 

@@ -27,7 +27,7 @@ pub type Pool {
 pub Pool is Json
 
 // Whoever holds a tag, or handed one back, has a share.
-pub spec fn Pool.has_seated_tags(self) -> Bool {
+internal spec fn Pool.has_seated_tags(self) -> Bool {
   every tag in @tags {
     has_seat(@shares, tag.holder)
       and if tag.handed_back_by is some(seat) { has_seat(@shares, seat) } else { true }
@@ -36,7 +36,7 @@ pub spec fn Pool.has_seated_tags(self) -> Bool {
 
 // Each tag went to the seat that was next, given the credit in the earlier awards, the turns that
 // were had before this class was dealt, and the tags that came before it.
-pub spec fn Pool.is_dealt_in_turn(self, earlier: [Award], turns: [Turn], year: Year) -> Bool {
+internal spec fn Pool.is_dealt_in_turn(self, earlier: [Award], turns: [Turn], year: Year) -> Bool {
   opaque
   @shares.is_empty() or any start: Round {
     starts_from(start, @quota, @shares, earlier)
@@ -62,7 +62,7 @@ spec fn are_in_turn(seats: [Seat], start: Round, quota: Quota, turns: [Turn], ye
 }
 
 // Issues the whole quota, unless there's nobody to issue it to. Coveted turns go in the ledger.
-pub fn Pool.deal(quota: Quota, shares: [Share], edit ledger: Ledger, year: Year) -> Pool {
+internal fn Pool.deal(quota: Quota, shares: [Share], edit ledger: Ledger, year: Year) -> Pool {
   proved require has_distinct_seats(shares)
   proved require shares.is_empty()
     or shares.sum(share => share.earned.units) == quota.tags * 1_000_000
@@ -107,7 +107,7 @@ spec fn Pool.is_passing(self, group: Text, unused: [Int], declined: [Text]) -> B
 
 // Every unused tag moved unless every group passed, and each went to the seat that was next among
 // the groups that didn't. It names who handed it back, so that their turn stays spent.
-pub spec fn Pool.is_reassigned_in_turn(
+internal spec fn Pool.is_reassigned_in_turn(
   self,
   before: Pool,
   unused: [Int],
@@ -139,7 +139,13 @@ pub spec fn Pool.is_reassigned_in_turn(
 
 // Passes the tags with these numbers to the groups that are next in line. A group that hands one
 // back takes none, and if nobody can take a tag, it stays where it is.
-pub fn Pool.reassign(edit self, unused: [Int], declined: [Text], edit ledger: Ledger, year: Year) {
+internal fn Pool.reassign(
+  edit self,
+  unused: [Int],
+  declined: [Text],
+  edit ledger: Ledger,
+  year: Year,
+) {
   proved require has_distinct_seats(@shares)
 
   claim @quota == old @quota and @shares == old @shares and @tags.size == old @tags.size
@@ -221,25 +227,25 @@ pub fn Pool.reassign(edit self, unused: [Int], declined: [Text], edit ledger: Le
 }
 
 // What the owner earned here, less a whole tag for each that they hold, in millionths.
-pub spec fn Pool.gain(self, owner: Text, class: Class) -> Int {
+internal spec fn Pool.gain(self, owner: Text, class: Class) -> Int {
   if class != @quota.class { return 0 }
   @shares.sum(share => if share.seat.owner == owner { share.earned.units } else { 0 })
     - @tags.sum(tag => if tag.holder.owner == owner { 1_000_000 } else { 0 })
 }
 
 // The turns that these seats use up, by being given a tag of this quota.
-pub spec fn Quota.turns(self, seats: [Seat], year: Year) -> [Turn] {
+internal spec fn Quota.turns(self, seats: [Seat], year: Year) -> [Turn] {
   if @coveted { seats.map(seat => Turn { owner: seat.owner, year }) } else { [] }
 }
 
 // Everyone who holds a coveted tag has had a turn, and so has everyone who handed one back.
-pub spec fn Pool.turns(self, year: Year) -> [Turn] {
+internal spec fn Pool.turns(self, year: Year) -> [Turn] {
   @quota.turns(@tags.map(tag => tag.holder), year)
     + @quota.turns(@tags.filter_map(tag => tag.handed_back_by), year)
 }
 
 // Returns this pool's lines for the association's history.
-pub fn Pool.awards(self, year: Year) -> List<Award> {
+internal fn Pool.awards(self, year: Year) -> List<Award> {
   claim every owner: Text, class: Class { credit_in(result, owner, class) == @gain(owner, class) }
   claim turns_in(result) == @turns(year)
 

@@ -69,6 +69,11 @@ test "a debt can't be dropped by spelling a name differently" {
   expect Book([debt, Award { ..debt, owner: "Ann" }]) fails :similar_owners(_, "Ann")
 }
 
+test "a debt can't be dropped by an invisible character in a name" {
+  var book = Book([Award { year: 2026, owner: "Ann\u{200e}", class: :adult_female, tags: 1 }])
+  expect book.open_season(one_hind(2027)) fails :similar_owners(_, "Ann")
+}
+
 test "a book can't start with a history that would overflow" {
   award = Award { year: 2025, owner: "Ann", class: :adult_male, earned: 4_000_000_000 }
   expect Book(List.filled(251, award)) fails HistoryTooLarge {}

@@ -41,6 +41,12 @@ test "a holding can't be listed again under another spelling" {
   expect land.links() fails :repeated_holding("ash ")
 }
 
+test "a holding can't be listed again with another kind of space" {
+  holding = Holding { name: "Ash Hill", owner: "Ann", hectares: 30 }
+  land = Land { holdings: [holding, Holding { ..holding, name: "Ash\u{a0}Hill" }] }
+  expect land.links() fails :repeated_holding("Ash\u{a0}Hill")
+}
+
 test "more land than the arithmetic holds is refused" {
   var land = Land { holdings: [Holding { name: "All", owner: "Ann", hectares: max_hectares }] }
   expect land.links().is_empty()

@@ -31,8 +31,12 @@ SPEC.md is a brief, so these were decided without the owner.
 
 ## Other rules
 - A group is named after its first holding. Names sort by their bytes, so capitals come first.
-- Two owners, or two holdings, whose names differ only in case, in surrounding spaces or in how an
-  accent is encoded are refused. Any other new spelling of an owner is a new owner, with no credit.
+- Two owners, or two holdings, are refused if their names differ only in case, in invisible
+  characters, in the kind or number of spaces around their words, or in how an accent is encoded.
+  Case is Unicode's default, so "Weiß" is "Weiss", but the Turkish "Işık" isn't "IŞIK". Any other new
+  spelling of an owner is a new owner, with no credit.
+- A book that already spells an owner in two such ways can be shown, but takes no new season until
+  they're made the same by hand.
 - Each season lists all of its land and damage afresh, and its year has to be later than any in the
   book. Years may be skipped.
 - Credit is kept for each class, and can't be spent in another.

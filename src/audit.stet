@@ -48,6 +48,7 @@ spec fn holdings_of(grouping: Grouping) -> [Holding] {
   (grouping.qualified + grouping.too_small).flat_map(group => group.holdings)
 }
 
+// This is looser than `spelling_key`, so that a book saved before that rule can still be read.
 spec fn counts_once(grouping: Grouping) -> Bool {
   opaque
   holdings_of(grouping).all_distinct(holding => unicode.name_key(holding.name))

@@ -1,7 +1,6 @@
 // The association's record from season to season. Callers of the library start here.
 
 import json { Json }
-import unicode
 import ./allocation {
   Allocation, Flaw, RepeatedQuota, Report, ReportError, Season, allocate, turns_of,
 }
@@ -9,6 +8,7 @@ import ./land { LandError }
 import ./ledger {
   Award, Class, Credit, HistoryTooLarge, Ledger, Turn, Year, credit_in, is_within_limit, turns_in,
 }
+import ./spelling { spelled_out, spelling_key }
 
 // `earlier` has the awards of every season before the current one.
 pub type Book { pub readonly earlier: List<Award>, pub readonly current: Allocation? = none }
@@ -34,7 +34,8 @@ pub BookError is Shown {
     match self {
       :no_season => "no season has been opened"
       :not_later(last) => "the book already goes up to {last}, so the season has to be later"
-      :similar_owners(known, other) => "the owner '{other}' is also spelled '{known}'"
+      :similar_owners(known, other) =>
+        "the owner '{spelled_out(other)}' is also spelled '{spelled_out(known)}'"
     }
   }
 }
@@ -137,7 +138,7 @@ fn Book.last_year(self) -> Year? {
 spec fn are_spelled_one_way(owners: [Text]) -> Bool {
   every first in owners {
     every second in owners {
-      first == second or unicode.name_key(first) != unicode.name_key(second)
+      first == second or spelling_key(first) != spelling_key(second)
     }
   }
 }
@@ -149,12 +150,10 @@ fn check_spelling(owners: [Text]) fails BookError {
   var spellings = Map<Text, Text>()
   distinct = Set.of(owners)
   for owner in distinct {
-    invariant every key, known in spellings { owners.has(known) and unicode.name_key(known) == key }
-    invariant every done in owners {
-      _rest.has(done) or spellings.get(unicode.name_key(done)) == done
-    }
+    invariant every key, known in spellings { owners.has(known) and spelling_key(known) == key }
+    invariant every done in owners { _rest.has(done) or spellings.get(spelling_key(done)) == done }
 
-    known = spellings.get_or_insert(unicode.name_key(owner), owner)
+    known = spellings.get_or_insert(spelling_key(owner), owner)
     if known != owner { fail :similar_owners(known, owner) }
   }
 }

@@ -144,3 +144,15 @@ test "a book that was saved without its terms is still read, and goes on" {
   book.open_season(one_hind(2028))
   expect book.current?.terms is not none
 }
+
+test "a book with names that only look the same is still read, and goes on once they're mended" {
+  saved = book_without_terms
+    .replace("Elm Corner", "Ash\u{a0}Hill")
+    .replace(`"year":2026,"owner":"Ann"`, `"year":2026,"owner":"Ann\u200e"`)
+  var book = json.decode_saved<Book>(saved)
+  book.reassign(Report { year: 2027, unused: [] })
+  expect book.open_season(one_hind(2028)) fails :similar_owners("Ann\u{200e}", "Ann")
+
+  book = json.decode_saved<Book>(saved.replace(`\u200e`, ""))
+  book.open_season(one_hind(2028))
+}

@@ -2,6 +2,7 @@
 
 import json { Json }
 import unicode
+import ./spelling { spelled_out, spelling_key }
 
 // Exact to a square metre.
 pub type Hectares = Decimal(4)
@@ -40,7 +41,7 @@ pub type LandError =
 pub LandError is Shown {
   fn text(self) -> Text {
     match self {
-      :repeated_holding(name) => "the holding '{name}' is listed twice"
+      :repeated_holding(name) => "the holding '{spelled_out(name)}' is listed twice"
       :unknown_holding(name) => "there's no holding named '{name}'"
       :borders_itself(name) => "the holding '{name}' can't border itself"
       :two_partnerships(name) => "the holding '{name}' is in two partnerships"
@@ -58,11 +59,13 @@ internal spec fn Land.is_valid(self) -> Bool {
   @has_valid_holdings() and @has_valid_partnerships() and @has_valid_borders()
 }
 
+// `name_key` always returns, but the proof that a season passes the audit has to be told so.
 spec fn Land.has_valid_holdings(self) -> Bool {
   @holdings.sum(holding => holding.hectares.units) <= max_hectares.units
+    and (every holding in @holdings { unicode.name_key(holding.name) returns _ })
     and every i in 0..@holdings.size {
       every j in 0..i {
-        unicode.name_key(@holdings[i].name) != unicode.name_key(@holdings[j].name)
+        spelling_key(@holdings[i].name) != spelling_key(@holdings[j].name)
       }
     }
 }
@@ -154,13 +157,14 @@ fn Land.sides(self) -> Map<Text, Side> fails LandError {
   for at, holding in @holdings {
     invariant total.units == @holdings[..at].sum(done => done.hectares.units)
     invariant total <= max_hectares
+    invariant every done in @holdings[..at] { unicode.name_key(done.name) returns _ }
     invariant every key: Text {
-      spellings.has(key) == any i in 0..at { unicode.name_key(@holdings[i].name) == key }
+      spellings.has(key) == any i in 0..at { spelling_key(@holdings[i].name) == key }
     }
 
     invariant every i in 0..at {
       every j in 0..i {
-        unicode.name_key(@holdings[i].name) != unicode.name_key(@holdings[j].name)
+        spelling_key(@holdings[i].name) != spelling_key(@holdings[j].name)
       }
     }
 
@@ -173,7 +177,7 @@ fn Land.sides(self) -> Map<Text, Side> fails LandError {
     }
 
     // "Ash" and "ash " are one holding that was entered twice.
-    if not spellings.add(unicode.name_key(holding.name)) { fail :repeated_holding(holding.name) }
+    if not spellings.add(spelling_key(holding.name)) { fail :repeated_holding(holding.name) }
     sides[holding.name] = :owner(holding.owner)
     total += holding.hectares
     if total > max_hectares { fail :too_much_land }

@@ -56,6 +56,18 @@ test "a command that's refused says why, and leaves the book alone" with scenari
   })
 }
 
+test "a refusal shows the character that makes two names differ" with scenarios {
+  with_open_season(() => {
+    season = season_json.replace("2027", "2028")
+    write_file("owner", season.replace(`"Ann"`, `"Ann\u200e"`))
+    write_file("holding", season.replace(`"name": "Elm Corner"`, `"name": "Ash\u00a0Hill"`))
+    expect run_command("allocate book owner")
+      == refusal(1, "the owner 'Ann<U+200E>' is also spelled 'Ann'")
+    expect run_command("allocate book holding")
+      == refusal(1, "the holding 'Ash<U+00A0>Hill' is listed twice")
+  })
+}
+
 test "a book that was edited to exceed a quota is refused" with scenarios {
   with_open_season(() => {
     write_file(

@@ -24,6 +24,25 @@ fn refusal(exit_code: u8, message: Str) -> CommandResult {
   CommandResult { exit_code, stderr: "tags: {message}\n" }
 }
 
+test "the command saves and prints what the library works out" with scenarios {
+  var book = Book(json.decode_strict<List<Award>>(earlier_json))
+  book.open_season(json.decode_strict<Season>(season_json))
+  book.reassign(json.decode_strict<Report>(report_json))
+  with_open_season(() => {
+    expect run_command("reassign book report") == CommandResult { stdout: summarize(book) }
+    expect json.decode_saved<Book>(read_file("book") else panic("it was saved")) == book
+  })
+}
+
+test "damage counts twice if the season sets no bonus" with scenarios {
+  with_open_season(() => {
+    season = season_json.replace("2027", "2028")
+    expect season.count(`"damage_bonus_percent": 100,`) == 1
+    write_file("plain", season.replace(`"damage_bonus_percent": 100,`, ""))
+    expect run_command("allocate book plain -n") == run_command("allocate book 2028 -n")
+  })
+}
+
 test "a dry run prints what the real run does, and saves nothing" with scenarios {
   command = each("reassign book report", "allocate book 2028")
   with_open_season(() => {

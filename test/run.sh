@@ -40,5 +40,9 @@ expect_text err 'already been reassigned'
 expect_exit 2 "$PROGRAM" show missing
 expect_text err 'no such file or folder'
 
+expect_exit 3 sh -c '"$PROGRAM" start records/other.json >&-'
+expect_text err 'its output was lost'
+expect_exit 0 "$PROGRAM" show records/other.json
+
 expect_exit 0 "$PROGRAM" --help
 expect_text out usage

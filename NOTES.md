@@ -11,13 +11,36 @@ SPEC.md is a brief, so these were decided without the owner.
 3. **How much does damage count?** A hectare of damaged young trees counts twice, unless the season
    sets another bonus. Damage never counts toward the minimum area.
 4. **Is rotation equal, or by land?** By land, in the long run. Rotation changes who goes first
-   among those who are owed a coveted tag, and not how much anyone earns. So a large group may wait
-   several seasons behind small ones, and then get several tags at once.
+   among those who are owed a coveted tag, and not how much anyone earns. So a large group waits a
+   season for each small one that's owed. With one stag a year, an owner with half the land, among
+   30 small ones, goes without for 30 years and then gets 28 in a row. The alternative is to limit
+   how much credit can be passed over.
 5. **Is an unused tag refunded?** Only if it's handed back at midseason and another group takes it.
    A turn at the coveted kinds is spent either way, or one owner could block the line every year.
 6. **Does credit go with land that's sold?** No, it stays with the owner. Nothing transfers it.
 7. **May a holding be in two partnerships?** No, the season is refused. Merging the two would put
-   owners together who never agreed to it.
+   owners together who never agreed to it. A partnership also takes a holding away from its owner's
+   adjoining land, even if the partners don't adjoin, which can leave both parts too small.
+8. **How little counts as being owed a coveted tag?** Anything, even what rounding left over. With
+   20 and 100 hectares and one stag a year, the small owner gets the sixth while owed 0.000002, ahead
+   of the one who's owed 0.999998. The alternative is a threshold, such as half a tag.
+9. **Should an owner's separate woods be dealt to together?** They aren't: a tag for one doesn't
+   lower what the others are owed until next season. An owner of ten 30-hectare woods, among 28
+   owners of 25 hectares, earns 3 of 10 ordinary tags, gets all 10, and carries a debt of 7. A tag
+   that they hand back can return to them through another wood. The alternative is to divide their
+   balance again after each tag.
+10. **Should a new owner have to be declared?** No, so "O'Neil" retyped as "O’Neil", or any other
+    visible slip, starts at 0 with no warning, and the debt stays with the old name. The alternative
+    is a list of members, or member numbers.
+11. **Can a saved mistake be undone?** Only from a copy of the book, or by hand. A season saved as
+    20277 blocks 2028, and a report that left out a tag can't be added to. The alternative is a
+    command that takes back the last step.
+12. **Is everyone who can write to the book trusted?** Yes. They can pass a tag to another owner with
+    a share, change the earlier awards, or delete the season's `terms` to turn off the check on areas
+    and borders, and nothing notices. The alternative is to keep each season's input and replay it.
+13. **Should a huge quota be refused?** Not below 4,294,967,296, though each million tags takes about
+    370 MB of memory, so a slip of several digits runs out of it. The alternative is a limit that
+    the owner chooses.
 
 ## Rules that must always hold
 1. No more tags are issued in a class than its quota, even after midseason.

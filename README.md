@@ -58,7 +58,10 @@ output. examples/demo.stet is a short program that uses it.
 
 ## What's proved
 These hold for every call of the library that returns. That it doesn't panic, or run out of memory,
-is only tested.
+is only tested. Areas and borders are taken as given, and owners and holdings are known only by
+name: a misspelled owner is a new one, and land that's listed under two names counts twice. Names
+that read the same, such as "Ann" and "ann ", are refused. NOTES.md says which those are, and telling
+them apart is only tested.
 
 - **Quotas.** No class has more tags than its quota, before or after midseason, and the whole quota
   is issued if any group qualifies. In each class, a season's owners earn exactly as many tags as it
@@ -72,7 +75,8 @@ is only tested.
 - **Dealing and rotation.** An ordinary tag goes to a group that's owed most, and a coveted one
   never passes over a group that's owed and has waited longer. The same goes for the owners within
   the group. What's owed and the last turns are those that follow from the book's awards and the
-  tags given so far, with the credit of an owner in several groups divided to within a millionth.
+  tags given so far. The credit of an owner in several groups is divided among them to within a
+  millionth, and a tag counts only against the group that got it until the next season.
   src/round.stet states the rule.
 - **Carrying over.** Opening a season leaves everyone's credit, debt and turns as they were, however
   the groups change.
@@ -80,9 +84,10 @@ is only tested.
   rule, among the groups that didn't decline or hand back one of that class, and stays only if
   there's no such group. Whoever handed back a coveted tag has still had their turn.
 - **Refusals.** A season is refused only if it isn't later than the book, has two quotas for a
-  class, has land that contradicts itself, spells an owner in two ways, or the land or the history
-  is too large. A report is refused only if it isn't the open season's first, names an unknown tag
-  or group, or the history is too large. Those are always refused, and a refusal changes nothing.
+  class, has land that contradicts itself, has two owners whose names read the same, or the land or
+  the history is too large. A report is refused only if it isn't the open season's first, names an
+  unknown tag or group, or the history is too large. Those are always refused, and a refusal changes
+  nothing.
 - **The statement.** It lists every owner's credit or debt in each class, once. What's brought is
   the earlier awards' balance, and what's carried is all that the owner has earned, less the tags
   that they've held. Each row adds up.
@@ -90,7 +95,8 @@ is only tested.
 ## What's checked when a book is read
 A book is refused, by the command or by any other reader of its JSON, if it has:
 - more tags than a quota, two quotas for a class, or shares that don't add up to the tags
-- a holding twice, or a qualifying group that's too small or isn't connected
+- a holding twice, or a qualifying group that's too small, or in which a holding adjoins none that's
+  listed before it
 - a share outside the qualifying groups, a repeated share, or a tag that names someone with no share
 
 It's proved that the checks find just these, and a group with too much land to add up, and that
@@ -102,9 +108,11 @@ the saved minimum, or passing a tag to another owner who has a share.
 ## What's only tested
 - Against a slow model, on generated histories, with and without earlier awards: who wins a tie, who
   gets a leftover millionth, the groups' names, and the statement's count of tags.
+- On generated names: which ones count as the same.
 - By examples: which reason a refusal gives, refusing a malformed file, the statement's order, the
   printed text, and an association of 100,000 holdings.
 - That the command saves and prints what the library worked out, and that a saved book reads back
   the same.
+- That another project can add the library and call it.
 - By simulation: the book survives a crash or a power cut while a season or a report is saved, and
   commands that run at once take turns.

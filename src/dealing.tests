@@ -1,0 +1,75 @@
+// Who gets each tag, in associations where one owner has much more land than the rest.
+
+import ./allocation { Report, Season, TagId }
+import ./book { Book }
+import ./land { Area, Holding, Land }
+import ./ledger { Credit, TagCount }
+import ./pool { Quota }
+
+// Returns names such as S01, S02 and S03.
+fn numbered(letter: Str, first: Int, last: Int) -> List<Text> {
+  List.filled_by(last - first + 1, at => "{letter}{(first + at).zero_pad(2)}")
+}
+
+fn anns_woods(count: Int, hectares: Area) -> List<Holding> {
+  numbered("A", 1, count).map(name => Holding { name, owner: "Ann", hectares })
+}
+
+fn small_owners(count: Int) -> List<Holding> {
+  numbered("S", 1, count).map(name => Holding { name, owner: name, hectares: 25 })
+}
+
+fn season_of(holdings: [Holding], tags: TagCount, coveted: Bool) -> Season {
+  Season {
+    year: 2027,
+    minimum_hectares: 20,
+    quotas: [Quota { class: :adult_male, tags, coveted }],
+    land: Land { holdings },
+  }
+}
+
+// Returns the group that has each of the open season's tags.
+fn takers(book: Book) -> List<Text> {
+  season = book.current else panic("a season is open")
+  season.pools[0].tags.map(tag => Text(tag.holder.group))
+}
+
+// Opens the same season year after year in a new book, and returns each year's takers.
+fn yearly_takers(season: Season, years: Int) -> List<List<Text>> {
+  var book = Book([])
+  List.filled_by(years, at => {
+    book.open_season(Season { ..season, year: u16(season.year + at) })
+    takers(book)
+  })
+}
+
+fn carried(book: Book, owner: Str) -> Credit? {
+  book.statement().first_where(row => row.owner == owner)?.carried
+}
+
+fn hand_back(number: Int) -> Report {
+  Report { year: 2027, unused: [TagId { class: :adult_male, number }] }
+}
+
+test "an owner of ten woods gets the three tags that she earned, and not all ten" {
+  var book = Book([])
+  book.open_season(season_of(anns_woods(10, 30) + small_owners(28), 10, coveted: false))
+  expect takers(book) == numbered("A", 1, 3) + numbered("S", 1, 7)
+  expect carried(book, "Ann") == 0
+
+  book.reassign(hand_back(1))
+  expect takers(book) == ["S08", "A02", "A03"] + numbered("S", 1, 7)
+  expect carried(book, "Ann") == 1
+}
+
+test "an owner of ten small woods gets her two tags every year" {
+  season = season_of(anns_woods(10, 20) + small_owners(32), 10, coveted: false)
+  expect yearly_takers(season, 4)
+    == [1, 9, 17, 25].map(first => numbered("A", 1, 2) + numbered("S", first, first + 7))
+}
+
+test "an owner who earns two coveted tags a year gets them before the rotation" {
+  season = season_of(anns_woods(1, 400) + small_owners(8), 3, coveted: true)
+  expect yearly_takers(season, 8)
+    == numbered("S", 1, 8).map(third => numbered("A", 1, 1) + ["A01", third])
+}

@@ -48,8 +48,16 @@ pub fn Line.new(
 ) -> Line {
   proved require has_distinct_seats(shares)
 
-  claim result.round
-    == Round { is_coveted, shares, brought: result.round.brought, holders, passing: [] }
+  claim result.round == Round {
+    class,
+    is_coveted,
+    earlier: ledger.awards,
+    shares,
+    brought: result.round.brought,
+    holders,
+    passing: [],
+  }
+
   claim is_brought_from(result.round.brought, shares, ledger.awards, class)
 
   brought = credit_brought(class, shares, ledger)
@@ -60,7 +68,7 @@ pub fn Line.new(
     held.increment(seat)
   }
 
-  spec round = Round { is_coveted, shares, brought, holders, passing: [] }
+  spec round = Round { class, is_coveted, earlier: ledger.awards, shares, brought, holders, passing: [] }
   var members = Map<Text, List<Member>>()
   for at, share in shares {
     invariant every group: Text {

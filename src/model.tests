@@ -174,9 +174,26 @@ fn Model.last_turn(self, stakes: [Stake]) -> Int {
   stakes.filter_map(stake => @turns.get(stake.seat.owner)).max() else -1
 }
 
+fn Model.balance(self, stake: Stake, class: Class) -> Credit { @credit[(stake.seat.owner, class)] }
+
+// `stakes` has the seats of the groups that are in line.
+fn Model.next(self, stakes: [Stake], quota: Quota) -> Seat? {
+  largest = try stakes.map(stake => @balance(stake, quota.class)).max()
+  if largest >= 1 {
+    return stakes
+      .filter(stake => @balance(stake, quota.class) == largest)
+      .min_by(stake => (stake.seat.owner[..], -stake.owed, stake.seat.group[..]))?.seat
+  }
+
+  unskipped = stakes.filter(stake => largest <= 0 or @balance(stake, quota.class) > 0)
+  groups = stakes.group_by(stake => Text(stake.seat.group)).values()
+  group = try @choose(groups.filter(own => own.any(stake => unskipped.has(stake))), quota.coveted)
+  owners = group.filter(stake => unskipped.has(stake))
+  (try @choose(owners.map(stake => List.filled(1, stake)), quota.coveted))[0].seat
+}
+
 fn Model.give(edit self, edit stakes: List<Stake>, quota: Quota, year: Int) -> Seat? {
-  group = try @choose(stakes.group_by(stake => Text(stake.seat.group)).values(), quota.coveted)
-  seat = (try @choose(group.map(stake => List.filled(1, stake)), quota.coveted))[0].seat
+  seat = try @next(stakes, quota)
   for edit stake in stakes {
     if stake.seat == seat { stake.owed -= 1 }
   }
@@ -235,12 +252,15 @@ fn compare_histories(earlier: [Award], plans: [Plan]) {
       unused = [0, 1, 2].filter(tag => tag < holders[index].size and plan.unused[index][tag])
       passing = report.declined + unused.map(tag => Text(holders[index][tag].group))
       stakes[index].retain(stake => not passing.has(stake.seat.group))
+      var refunded = List<Text>()
       for tag in unused {
         report.unused.push(TagId { class: quota.class, number: tag + 1 })
         taker = model.give(edit stakes[index], quota, season.year) else continue
-        model.add(holders[index][tag].owner, quota.class, 1)
+        refunded.push(holders[index][tag].owner)
         holders[index][tag] = taker
       }
+
+      for owner in refunded { model.add(owner, quota.class, 1) }
     }
 
     book.reassign(report)

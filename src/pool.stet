@@ -49,7 +49,9 @@ internal spec fn Pool.is_dealt_in_turn(self, earlier: [Award], turns: [Turn], ye
 // The round is for these shares, and their owners bring the credit that the earlier awards left.
 // That settles each seat's part to a millionth, and exactly if the owner is in just one group.
 spec fn starts_from(start: Round, quota: Quota, shares: [Share], earlier: [Award]) -> Bool {
-  start.is_coveted == quota.coveted
+  start.class == quota.class
+    and start.is_coveted == quota.coveted
+    and start.earlier == earlier
     and start.shares == shares
     and is_brought_from(start.brought, shares, earlier, quota.class)
 }

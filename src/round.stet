@@ -19,7 +19,9 @@ pub spec fn is_passed_over(other: Place, chosen: Place, is_coveted: Bool) -> Boo
 
 // One class's dealing, just before a tag is given out.
 pub spec data Round {
+  class: Class,
   is_coveted: Bool,
+  earlier: List<Award>,
   shares: List<Share>,
   brought: List<Credit>,  // The earlier credit that goes with each share.
   holders: List<Seat>,    // A seat is listed once for each tag that it has been given.
@@ -81,6 +83,13 @@ pub spec fn Round.owed(self, at: Int) -> Int {
   (@brought.get(at) else 0).units + share.earned.units - 1_000_000 * @holders.count_of(share.seat)
 }
 
+// The owner's earlier credit and all that they earn this season, less their tags in every group.
+pub spec fn Round.balance(self, owner: Text) -> Int {
+  credit_in(@earlier, owner, @class)
+    + @shares.sum(share => if share.seat.owner == owner { share.earned.units } else { 0 })
+    - 1_000_000 * @holders.count(seat => seat.owner == owner)
+}
+
 pub spec fn Round.last_turn(self, at: Int, turns: [Turn]) -> Int {
   share = @shares.get(at) else return no_turn
   last_turn_in(turns, share.seat.owner)
@@ -113,7 +122,20 @@ pub spec fn Round.group_place(self, group: Text, turns: [Turn]) -> Place {
 pub spec fn Round.is_next(self, seat: Seat, turns: [Turn]) -> Bool {
   opaque
   any at, share in @shares {
-    share.seat == seat and not @passing.has(seat.group) and @wrongs_nobody(at, seat.group, turns)
+    share.seat == seat
+      and not @passing.has(seat.group)
+      and @respects_balances(seat.owner)
+      and @wrongs_nobody(at, seat.group, turns)
+  }
+}
+
+// However land is grouped, a tag never goes to an owner with no credit while one in line has some,
+// or to one with a smaller balance while one in line is due a whole tag.
+pub spec fn Round.respects_balances(self, taker: Text) -> Bool {
+  every other in @shares {
+    due = @balance(other.seat.owner)
+    @passing.has(other.seat.group)
+      or ((due <= 0 or @balance(taker) > 0) and (due < 1_000_000 or @balance(taker) >= due))
   }
 }
 

@@ -24,11 +24,6 @@ SPEC.md is a brief, so these were decided without the owner.
 8. **How little counts as being owed a coveted tag?** Anything, even what rounding left over. With
    20 and 100 hectares and one stag a year, the small owner gets the sixth while owed 0.000002, ahead
    of the one who's owed 0.999998. The alternative is a threshold, such as half a tag.
-9. **Should an owner's separate woods be dealt to together?** They aren't: a tag for one doesn't
-   lower what the others are owed until next season. An owner of ten 30-hectare woods, among 28
-   owners of 25 hectares, earns 3 of 10 ordinary tags, gets all 10, and carries a debt of 7. A tag
-   that they hand back can return to them through another wood. The alternative is to divide their
-   balance again after each tag.
 10. **Should a new owner have to be declared?** No, so "O'Neil" retyped as "O’Neil", or any other
     visible slip, starts at 0 with no warning, and the debt stays with the old name. The alternative
     is a list of members, or member numbers.
@@ -49,8 +44,13 @@ SPEC.md is a brief, so these were decided without the owner.
 4. Changing groups never erases my credit or debt. It changes only by what I earn and the tags that
    I hold.
 5. Credit isn't made or lost: in each class, a season's owners earn exactly the tags that it issues.
-6. No group gets a coveted tag ahead of one that's owed it and has waited longer.
+6. Whole tags aside, no group gets a coveted tag ahead of one that's in the rotation and has waited
+   longer.
 7. Midseason never takes away a tag that I didn't hand back.
+8. I never get a tag while my balance is zero or less and another owner in line has a balance above
+   zero.
+9. While I'm in line with a balance of a whole tag or more, nobody with a smaller balance gets the
+   tag.
 
 ## Other rules
 - A group is named after its first holding. Names sort by their bytes, so capitals come first.

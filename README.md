@@ -46,15 +46,23 @@ output. examples/demo.stet is a short program that uses it.
   owner and neither is in a partnership. Each connected piece qualifies if it meets the minimum area.
 - **Earning.** Each class's quota is divided among the owners of qualifying land, by area plus a
   bonus for damaged young trees, to a millionth of a tag.
-- **Dealing.** Each tag goes to the group whose owners are owed most, counting their earlier credit,
-  and is charged to the owner there who is owed most. An owner in several groups brings a part of
-  their credit to each, in proportion to what they earn there. Ties go to the earlier name.
+- **Balances.** An owner's balance in a class is their earlier credit, plus all that they earn this
+  season, less their tags so far, across all their groups. They bring a part of that earlier credit
+  to each group, in proportion to what they earn there, which gives what they're *owed* there. They
+  are *in line* if any of their groups may take the tag.
+- **Whole tags first.** If anyone in line has a balance of a whole tag or more, the largest balance
+  gets the tag, coveted or not, for the group in line where that owner is owed most. Credit is kept
+  for owners and not for woods, so an owner's tags may fall on the same woods each year.
+- **Dealing.** Otherwise the tag goes to the group whose owners are owed most, and is charged to the
+  owner there who is owed most. Owners with a balance of zero or less are skipped, and so are groups
+  that have only such owners, unless that would skip everyone in line. A group still counts all its
+  owners. Ties go to the earlier name.
 - **Rotation.** A coveted tag goes to the group that has waited longest, among those that are owed
   anything, and within it to an owner by the same rule. All coveted classes share one rotation, and
   a group's last turn is the latest of any of its owners.
 - **Midseason.** Once a season, tags that are handed back are dealt again, and their charge goes
-  with them. A group gets none if it declines, or handed back a tag of that class. A tag that nobody
-  can take stays with its holder.
+  with them once all are dealt. A group gets none if it declines, or handed back a tag of that
+  class, though the holder's other groups may. A tag that nobody can take stays with its holder.
 
 ## What's proved
 These hold for every call of the library that returns. That it doesn't panic, or run out of memory,

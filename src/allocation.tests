@@ -5,7 +5,7 @@ test "each class is dealt to the groups that are owed most" {
     valley([Quota { class: :adult_female, tags: 4 }, Quota { class: :male_calf, tags: 0 }]),
     [],
   )
-  expect allocation.pools.map(holders) == ["Ann Bo Ann Di", ""]
+  expect allocation.pools.map(holders) == ["Ann Ann Bo Di", ""]
 
   ledger = Ledger.of(allocation.awards())
   expect ["Ann", "Bo", "Cy", "Di", "Ed"].map(owner => ledger.credit(owner, :adult_female))
@@ -50,7 +50,7 @@ test "over a hundred seasons, one tag a year goes round in proportion to land" {
     == [50, 18, 12, 20, 0]
 }
 
-// The tags are held by Ann, Bo, Ann and Di.
+// The tags are held by Ann, Ann, Bo and Di.
 fn four_hinds() -> Allocation {
   allocate(valley([Quota { class: :adult_female, tags: 4 }]), [])
 }
@@ -61,8 +61,8 @@ fn hinds(numbers: [Int]) -> Report {
 
 test "an unused tag goes to the next in line, and its charge goes with it" {
   var allocation = four_hinds()
-  allocation.reassign(hinds([3, 3]), [])
-  expect holders(allocation.pools[0]) == "Ann Bo Cy Di"
+  allocation.reassign(hinds([2, 2]), [])
+  expect holders(allocation.pools[0]) == "Ann Cy Bo Di"
 
   ledger = Ledger.of(allocation.awards())
   expect ledger.credit("Ann", :adult_female) == 1
@@ -72,14 +72,14 @@ test "an unused tag goes to the next in line, and its charge goes with it" {
 
 test "a group that declines gets no more" {
   var allocation = four_hinds()
-  allocation.reassign(Report { ..hinds([1, 3]), declined: ["Birch"] }, [])
-  expect holders(allocation.pools[0]) == "Di Bo Di Di"
+  allocation.reassign(Report { ..hinds([1, 2]), declined: ["Birch"] }, [])
+  expect holders(allocation.pools[0]) == "Di Di Bo Di"
 }
 
 test "a tag that nobody can take stays with its holder, who is still charged" {
   var allocation = four_hinds()
-  allocation.reassign(hinds([1, 2, 4]), [])
-  expect holders(allocation.pools[0]) == "Ann Bo Ann Di"
+  allocation.reassign(hinds([1, 3, 4]), [])
+  expect holders(allocation.pools[0]) == "Ann Ann Bo Di"
   expect allocation.awards() == four_hinds().awards()
 }
 

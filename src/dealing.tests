@@ -3,7 +3,7 @@
 import ./allocation { Report, Season, TagId }
 import ./book { Book }
 import ./land { Area, Holding, Land }
-import ./ledger { Credit, TagCount }
+import ./ledger { Award, Credit, TagCount }
 import ./pool { Quota }
 
 // Returns names such as S01, S02 and S03.
@@ -60,6 +60,15 @@ test "an owner of ten woods gets the three tags that she earned, and not all ten
   book.reassign(hand_back(1))
   expect takers(book) == ["S08", "A02", "A03"] + numbered("S", 1, 7)
   expect carried(book, "Ann") == 1
+}
+
+test "a tag that's handed back can go to another of the holder's groups, if she's still due one" {
+  var book = Book([Award { year: 2026, owner: "Ann", class: :adult_male, earned: 2 }])
+  book.open_season(season_of(anns_woods(2, 25) + small_owners(2), 1, coveted: each(false, true)))
+  expect takers(book) == ["A01"]
+
+  book.reassign(hand_back(1))
+  expect takers(book) == ["A02"] and carried(book, "Ann") == 1.5
 }
 
 test "an owner of ten small woods gets her two tags every year" {

@@ -1,31 +1,32 @@
-// Decides who gets the next tag of one class: first the group, and then the owner within it.
+// Decides who gets the next tag of one class. An owner who is due a whole tag goes first. Otherwise
+// it chooses the group, and then the owner within it.
 
 part proofs/line
 
 import ./ledger { Award, Class, Credit, Ledger, Turn, Year, credit_in, last_turn_in, no_turn }
 import ./round {
-  Place, Round, groups_where, is_brought_from, is_divided, is_passed_over, latest,
-  positions_of_group, positions_of_owner,
+  Place, Round, groups_where, is_brought_from, is_divided, is_first, latest, positions_of_group,
+  positions_of_owner,
 }
 import ./shares { Seat, Share, has_distinct_seats, is_proportional }
 
-// How strong a group's or an owner's claim is.
-data Standing { owed: Credit, last_turn: i32 }
+// How strong a group's or an owner's claim is. It has credit if an owner's balance is above zero.
+data Standing { owed: Credit, last_turn: i32, has_credit: Bool }
 
 // Returns the position of the one who goes next, and the earliest of those that tie.
 fn first_in_line(standings: [Standing], is_coveted: Bool) -> Int? {
   claim (result is none) == standings.is_empty()
   claim if result is some(at) {
-    0 <= at < standings.size and every other in standings {
-      not is_passed_over(other.place(), standings[at].place(), is_coveted)
-    }
+    0 <= at < standings.size
+      and is_first(standings[at].place(), standings.map(other => other.place()), is_coveted)
   }
 
   standings.find_min_by(standing => {
     // Only those who are owed something rotate, or the smallest groups would sink ever deeper in
     // debt.
     is_rotating = is_coveted and standing.owed > 0
-    (if is_rotating { Int(standing.last_turn) } else { Int.max_value() }, -standing.owed)
+    turn = if is_rotating { Int(standing.last_turn) } else { Int.max_value() }
+    (not standing.has_credit, turn, -standing.owed)
   })
 }
 
@@ -33,9 +34,16 @@ fn first_in_line(standings: [Standing], is_coveted: Bool) -> Int? {
 data Member { share: Size, owner: Text, owed: Credit }
 data Party { group: Text, members: List<Member> }
 
-pub type Line { is_coveted: Bool, parties: List<Party>, pub readonly round: ProofOnly<Round> }
+pub type Line {
+  is_coveted: Bool,
+  parties: List<Party>,
+  balances: List<Credit>,           // For each share, its owner's balance across all their groups.
+  positions: Map<Text, List<Int>>,  // Where each owner's shares are.
+  pub readonly round: ProofOnly<Round>,
+}
   claim @is_coveted == @round.is_coveted, has_distinct_seats(@round.shares)
   claim stand_for(@parties, @round)
+  claim are_balances(@balances, @round), are_positions(@positions, @round.shares)
 
 // Each seat is owed its part of its owner's credit in the ledger, and what it earned this season,
 // less a tag for each time that it's in `holders`.
@@ -60,7 +68,8 @@ pub fn Line.new(
 
   claim is_brought_from(result.round.brought, shares, ledger.awards, class)
 
-  brought = credit_brought(class, shares, ledger)
+  positions = positions_by_owner(shares)
+  brought = credit_brought(class, shares, positions, ledger)
   var held = Map<Seat, Int>()
   for at, seat in holders {
     invariant every other: Seat { (held.get(other) else 0) == holders[..at].count_of(other) }
@@ -68,7 +77,16 @@ pub fn Line.new(
     held.increment(seat)
   }
 
-  spec round = Round { class, is_coveted, earlier: ledger.awards, shares, brought, holders, passing: [] }
+  spec round = Round {
+    class,
+    is_coveted,
+    earlier: ledger.awards,
+    shares,
+    brought,
+    holders,
+    passing: [],
+  }
+
   var members = Map<Text, List<Member>>()
   for at, share in shares {
     invariant every group: Text {
@@ -88,13 +106,21 @@ pub fn Line.new(
   }
 
   parties = members.map((group, list) => Party { group, members: list })
-  Line { is_coveted, parties, round: proof_only(round) }
+  gains = gains_by_owner(shares, holders)
+  balances = shares.map(share => ledger.credit(share.seat.owner, class) + gains[share.seat.owner])
+  Line { is_coveted, parties, balances, positions, round: proof_only(round) }
 }
 
-// Returns the earlier credit that goes with each share. An owner who is in several groups brings a
-// part to each, by weight, so that it isn't counted twice.
-fn credit_brought(class: Class, shares: [Share], ledger: Ledger) -> List<Credit> {
-  claim is_brought_from(result, shares, ledger.awards, class)
+// Returns what each owner earns in all their groups, less the tags that they hold.
+fn gains_by_owner(shares: [Share], holders: [Seat]) -> Map<Text, Credit> {
+  var gains = Map<Text, Credit>()
+  for share in shares { gains.get_or_insert(share.seat.owner, 0) += share.earned }
+  for seat in holders { gains.get_or_insert(seat.owner, 0) -= 1 }
+  gains
+}
+
+fn positions_by_owner(shares: [Share]) -> Map<Text, List<Int>> {
+  claim are_positions(result, shares)
 
   var positions = Map<Text, List<Int>>()
   for at, share in shares {
@@ -107,7 +133,20 @@ fn credit_brought(class: Class, shares: [Share], ledger: Ledger) -> List<Credit>
     positions.get_or_insert(share.seat.owner, []).push(at)
   }
 
-  prove every owner, own in positions { own == positions_of_owner(shares, owner) }
+  positions
+}
+
+// Returns the earlier credit that goes with each share. An owner who is in several groups brings a
+// part to each, by weight, so that it isn't counted twice.
+fn credit_brought(
+  class: Class,
+  shares: [Share],
+  positions: Map<Text, List<Int>>,
+  ledger: Ledger,
+) -> List<Credit> {
+  proved require are_positions(positions, shares)
+  claim is_brought_from(result, shares, ledger.awards, class)
+
   var brought = List.filled(shares.size, Credit(0))
   for owner, own in positions {
     invariant brought.size == shares.size
@@ -184,10 +223,11 @@ pub fn Line.serve(edit self, edit ledger: Ledger, year: Year) -> Size? {
       and every share in @round.shares { @round.passing.has(share.seat.group) }
   }
 
-  (party, member) = try @next(ledger)
+  (party, member) = try (@next_due_whole_tag() else @next_by_group(ledger))
   spec before = @parties
   edit holder = @parties[party].members[member]
   holder.owed -= 1
+  for own in @positions[holder.owner] { @balances[own] -= 1 }
   if @is_coveted { ledger.record_turn(holder.owner, year) }
   at = holder.share
   spec served = Round { ..@round, holders: @round.holders + [@round.shares[at].seat] }
@@ -196,16 +236,33 @@ pub fn Line.serve(edit self, edit ledger: Ledger, year: Year) -> Size? {
   at
 }
 
-// Returns the position of the party that goes next, and of the member within it.
-fn Line.next(self, ledger: Ledger) -> (Int, Int)? {
-  claim match result {
-    some((party, member)) => 0 <= party < @parties.size
-      and 0 <= member < @parties[party].members.size
-      and @round.is_next(@round.shares[@parties[party].members[member].share].seat, ledger.turns)
-    none => @parties.is_empty()
+// Of the owners who are due a whole tag, finds the one with the largest balance, in the group where
+// they're owed most. Returns the position of the party, and of the member within it.
+fn Line.next_due_whole_tag(self) -> (Int, Int)? {
+  // This is much quicker than visiting each party.
+  if @balances.all(balance => balance < 1) { return none }
+
+  var first: (Int, Int)? = none
+  for i, party in @parties {
+    for j, member in party.members {
+      if @balances[member.share] < 1 { continue }
+      if first is some((p, m)) and not @outranks(member, @parties[p].members[m]) { continue }
+      first = (i, j)
+    }
   }
 
-  groups = @parties.map(party => party.standing(ledger))
+  first
+}
+
+fn Line.outranks(self, member: Member, other: Member) -> Bool {
+  (own, theirs) = (@balances[member.share], @balances[other.share])
+  if own != theirs { return own > theirs }
+  if member.owner != other.owner { member.owner < other.owner } else { member.owed > other.owed }
+}
+
+// Returns the position of the party that's first in line, and of the member who's first within it.
+fn Line.next_by_group(self, ledger: Ledger) -> (Int, Int)? {
+  groups = @parties.map(party => party.standing(@balances, ledger))
   prove every i, party in @parties {
     groups[i].place() == @round.group_place(party.group, ledger.turns)
   } by {
@@ -214,34 +271,34 @@ fn Line.next(self, ledger: Ledger) -> (Int, Int)? {
 
   party = try first_in_line(groups, @is_coveted)
   members = @parties[party].members
-  owners = members.map(member => member.standing(ledger))
+  owners = members.map(member => member.standing(@balances, ledger))
   member = first_in_line(owners, @is_coveted) else panic("a group has an owner")
-  prove every i, own in members {
-    owners[i].place() == @round.seat_place(own.share, ledger.turns)
-  }
-
-  prove @round.wrongs_nobody(members[member].share, @parties[party].group, ledger.turns)
   (party, member)
 }
 
-fn Member.standing(self, ledger: Ledger) -> Standing {
+fn Member.standing(self, balances: [Credit], ledger: Ledger) -> Standing {
   claim result.owed == @owed and result.last_turn == last_turn_in(ledger.turns, @owner)
 
   Standing {
     owed: @owed,
     last_turn: if ledger.last_turn(@owner) is some(year) { i32(year) } else { no_turn },
+    has_credit: balances[@share] > 0,
   }
 }
 
 // A group's last turn is the latest of any of its owners, so regrouping can't jump the line.
-fn Party.standing(self, ledger: Ledger) -> Standing {
+fn Party.standing(self, balances: [Credit], ledger: Ledger) -> Standing {
   claim result.owed.units == @members.sum(member => member.owed.units)
   claim result.last_turn == latest(@members.map(member => last_turn_in(ledger.turns, member.owner)))
 
-  var total = Standing { owed: 0, last_turn: no_turn }
+  var total = Standing { owed: 0, last_turn: no_turn, has_credit: false }
   for member in @members {
-    own = member.standing(ledger)
-    total = Standing { owed: total.owed + own.owed, last_turn: max(total.last_turn, own.last_turn) }
+    own = member.standing(balances, ledger)
+    total = Standing {
+      owed: total.owed + own.owed,
+      last_turn: max(total.last_turn, own.last_turn),
+      has_credit: total.has_credit or own.has_credit,
+    }
   }
 
   total

@@ -28,8 +28,38 @@ test "the group that's owed most goes first, though each of its owners is owed l
 }
 
 test "a tie goes to the earlier name" {
-  shares = [share("A", "Ann", 0.5), share("A", "Bo", 0.5), share("C", "Cy", 1)]
+  shares = [share("A", "Ann", 0.4), share("A", "Bo", 0.4), share("C", "Cy", 0.8)]
   expect served(shares, [], each(false, true), 1) == "A/Ann"
+}
+
+test "whole tags come before a group that's owed more, and before those who have waited longer" {
+  shares = [share("A", "Bo", 0.9), share("A", "Cy", 0.9), share("D", "Di", 2)]
+  expect served(shares, [turn("Di", 2026)], each(false, true), 3) == "D/Di D/Di A/Bo"
+}
+
+test "a tie for a whole tag goes to the earlier owner, and then to their earlier group" {
+  shares = [
+    share("A", "Bo", 1),
+    share("B", "Ann", 0.2),
+    share("C", "Ann", 0.4),
+    share("D", "Ann", 0.4),
+  ]
+  expect served(shares, [turn("Ann", 2026)], each(false, true), 2) == "C/Ann A/Bo"
+}
+
+test "an owner with no balance left is skipped, but still counts in what their group is owed" {
+  shares = [
+    share("A", "Ann", 0.5),
+    share("B", "Ann", 0.5),
+    share("B", "Bo", 0.1),
+    share("C", "Cy", 0.4),
+  ]
+  expect served(shares, [], false, 3) == "A/Ann B/Bo C/Cy"
+}
+
+test "if nobody has credit, nobody is skipped, and the group with the least debt is next" {
+  shares = [share("A", "Ann", 0.5), share("B", "Ann", 0.5), share("C", "Cy", 0)]
+  expect served(shares, [], each(false, true), 3) == "A/Ann B/Ann C/Cy"
 }
 
 test "an owner's credit is divided among their groups" {
@@ -39,10 +69,10 @@ test "an owner's credit is divided among their groups" {
 }
 
 test "a coveted tag goes to whoever has waited longest" {
-  shares = [share("A", "Ann", 2.5), share("B", "Bo", 0.4), share("C", "Cy", 0.1)]
+  shares = [share("A", "Ann", 0.5), share("B", "Bo", 0.4), share("C", "Cy", 0.1)]
   earlier = [turn("Ann", 2026), turn("Bo", 2020)]
   expect served(shares, earlier, true, 3) == "C/Cy B/Bo A/Ann"
-  expect served(shares, earlier, false, 3) == "A/Ann A/Ann A/Ann"
+  expect served(shares, earlier, false, 3) == "A/Ann B/Bo C/Cy"
 }
 
 test "waiting doesn't help someone in debt" {
@@ -52,7 +82,7 @@ test "waiting doesn't help someone in debt" {
 }
 
 test "a new partner doesn't hide a recent turn, but goes first within the group" {
-  shares = [share("A", "Ann", 1), share("A", "New", 0.5), share("B", "Bo", 0.5)]
+  shares = [share("A", "Ann", 0.5), share("A", "New", 0.4), share("B", "Bo", 0.5)]
   expect served(shares, [turn("Ann", 2026), turn("Bo", 2025)], true, 2) == "B/Bo A/New"
 }
 

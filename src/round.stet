@@ -4,16 +4,27 @@
 import ./ledger { Award, Class, Credit, Turn, credit_in, last_turn_in, no_turn }
 import ./shares { Seat, Share, is_proportional }
 
-// What a group or an owner is owed, in millionths of a tag, and the year of their last turn.
-pub spec data Place { owed: Int, last_turn: Int }
+// What a group or an owner is owed, in millionths of a tag, the year of their last turn, and
+// whether an owner there has a balance above zero.
+pub spec data Place { owed: Int, last_turn: Int, has_credit: Bool }
+
+pub spec fn is_skipped(place: Place, line: [Place]) -> Bool {
+  not place.has_credit and any other in line { other.has_credit }
+}
 
 // It would wrong `other` to give the tag to `chosen`.
-pub spec fn is_passed_over(other: Place, chosen: Place, is_coveted: Bool) -> Bool {
+spec fn is_passed_over(other: Place, chosen: Place, is_coveted: Bool) -> Bool {
   if other.owed > 0 and chosen.owed <= 0 { return true }
   if is_coveted and other.owed > 0 and other.last_turn != chosen.last_turn {
     other.last_turn < chosen.last_turn
   } else {
     other.owed > chosen.owed
+  }
+}
+
+pub spec fn is_first(chosen: Place, line: [Place], is_coveted: Bool) -> Bool {
+  not is_skipped(chosen, line) and every other in line {
+    is_skipped(other, line) or not is_passed_over(other, chosen, is_coveted)
   }
 }
 
@@ -104,8 +115,12 @@ pub spec fn latest(years: [Int]) -> Int {
   max(latest(years[..years.size - 1]), last)
 }
 
+pub spec fn Round.has_credit(self, at: Int) -> Bool {
+  @shares.get(at) is some(share) and @balance(share.seat.owner) > 0
+}
+
 pub spec fn Round.seat_place(self, at: Int, turns: [Turn]) -> Place {
-  Place { owed: @owed(at), last_turn: @last_turn(at, turns) }
+  Place { owed: @owed(at), last_turn: @last_turn(at, turns), has_credit: @has_credit(at) }
 }
 
 // A group is owed all that its seats are, and its last turn is the latest of theirs.
@@ -115,17 +130,22 @@ pub spec fn Round.group_place(self, group: Text, turns: [Turn]) -> Place {
   Place {
     owed: positions.sum(at => @owed(at)),
     last_turn: latest(positions.map(at => @last_turn(at, turns))),
+    has_credit: any at in positions { @has_credit(at) },
   }
 }
 
-// Giving a tag to this seat passes over no group that's in line, and no other owner in its group.
+// The seat is in line, and giving it the tag passes nobody over.
 pub spec fn Round.is_next(self, seat: Seat, turns: [Turn]) -> Bool {
   opaque
   any at, share in @shares {
     share.seat == seat
       and not @passing.has(seat.group)
       and @respects_balances(seat.owner)
-      and @wrongs_nobody(at, seat.group, turns)
+      and if @balance(seat.owner) >= 1_000_000 {
+        @is_owed_most_at(at, seat.owner)
+      } else {
+        @wrongs_nobody(at, seat.group, turns)
+      }
   }
 }
 
@@ -139,16 +159,25 @@ pub spec fn Round.respects_balances(self, taker: Text) -> Bool {
   }
 }
 
+// The owner is owed no more in any other group that's in line.
+pub spec fn Round.is_owed_most_at(self, at: Int, owner: Text) -> Bool {
+  every i, other in @shares {
+    other.seat.owner != owner or @passing.has(other.seat.group) or @owed(i) <= @owed(at)
+  }
+}
+
+pub spec fn Round.groups_in_line(self, turns: [Turn]) -> [Place] {
+  @shares
+    .filter(share => not @passing.has(share.seat.group))
+    .map(share => @group_place(share.seat.group, turns))
+}
+
+pub spec fn Round.seats_of(self, group: Text, turns: [Turn]) -> [Place] {
+  positions_of_group(@shares, group).map(at => @seat_place(at, turns))
+}
+
+// The group is first among those in line, and the seat is first within it.
 pub spec fn Round.wrongs_nobody(self, at: Int, group: Text, turns: [Turn]) -> Bool {
-  (every other in @shares {
-    @passing.has(other.seat.group)
-      or not is_passed_over(
-        @group_place(other.seat.group, turns),
-        @group_place(group, turns),
-        @is_coveted,
-      )
-  })
-    and every other in positions_of_group(@shares, group) {
-      not is_passed_over(@seat_place(other, turns), @seat_place(at, turns), @is_coveted)
-    }
+  is_first(@group_place(group, turns), @groups_in_line(turns), @is_coveted)
+    and is_first(@seat_place(at, turns), @seats_of(group, turns), @is_coveted)
 }

@@ -2,7 +2,19 @@
 
 part of line
 
-spec fn Standing.place(self) -> Place { Place { owed: @owed.units, last_turn: @last_turn } }
+spec fn Standing.place(self) -> Place {
+  Place { owed: @owed.units, last_turn: @last_turn, has_credit: @has_credit }
+}
+
+spec fn are_balances(balances: [Credit], round: Round) -> Bool {
+  balances.size == round.shares.size
+    and every at, share in round.shares { balances[at].units == round.balance(share.seat.owner) }
+}
+
+spec fn are_positions(positions: Map<Text, List<Int>>, shares: [Share]) -> Bool {
+  (every owner, own in positions { own == positions_of_owner(shares, owner) })
+    and every share in shares { positions.has(share.seat.owner) }
+}
 
 // The members are the shares at these positions, and each is owed what the round says.
 spec fn are_members(members: [Member], positions: [Int], round: Round) -> Bool {
@@ -35,6 +47,7 @@ proof fn place_of_party(party: Party, round: Round, turns: [Turn]) {
   claim round.group_place(party.group, turns) == Place {
     owed: party.members.sum(member => member.owed.units),
     last_turn: latest(party.members.map(member => last_turn_in(turns, member.owner))),
+    has_credit: any member in party.members { round.has_credit(member.share) },
   }
 
   positions = positions_of_group(round.shares, party.group)

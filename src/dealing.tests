@@ -2,8 +2,8 @@
 
 import ./allocation { Report, Season, TagId }
 import ./book { Book }
-import ./land { Area, Holding, Land }
-import ./ledger { Award, Credit, TagCount }
+import ./land { Area, Holding, Land, Name }
+import ./ledger { Award, Credit, Earned, TagCount }
 import ./pool { Quota }
 
 // Returns names such as S01, S02 and S03.
@@ -35,11 +35,11 @@ fn takers(book: Book) -> List<Text> {
 }
 
 // Opens the same season year after year in a new book, and returns each year's takers.
-fn yearly_takers(season: Season, years: Int) -> List<List<Text>> {
+fn yearly_takers(season: Season, years: Int) -> List<Text> {
   var book = Book([])
   List.filled_by(years, at => {
     book.open_season(Season { ..season, year: u16(season.year + at) })
-    takers(book)
+    takers(book).join(" ")
   })
 }
 
@@ -74,11 +74,46 @@ test "a tag that's handed back can go to another of the holder's groups, if she'
 test "an owner of ten small woods gets her two tags every year" {
   season = season_of(anns_woods(10, 20) + small_owners(32), 10, coveted: false)
   expect yearly_takers(season, 4)
-    == [1, 9, 17, 25].map(first => numbered("A", 1, 2) + numbered("S", first, first + 7))
+    == [1, 9, 17, 25].map(first => "A01 A02 " + numbered("S", first, first + 7).join(" "))
 }
 
 test "an owner who earns two coveted tags a year gets them before the rotation" {
   season = season_of(anns_woods(1, 400) + small_owners(8), 3, coveted: true)
-  expect yearly_takers(season, 8)
-    == numbered("S", 1, 8).map(third => numbered("A", 1, 1) + ["A01", third])
+  expect yearly_takers(season, 8) == numbered("S", 1, 8).map(third => "A01 A01 {third}")
+}
+
+test "an owner of half the land gets half the stags, without a long wait" {
+  season = season_of(anns_woods(1, 750) + small_owners(30), 1, coveted: true)
+  expect yearly_takers(season, 8).join(" ") == "A01 S01 S02 A01 S03 A01 S04 A01"
+}
+
+test "so does a partnership with half the land, though none of its owners is due a whole tag" {
+  partners = numbered("A", 1, 15)
+  holdings = partners.map(name => Holding { name, owner: name, hectares: 50 })
+  var season = season_of(holdings + small_owners(30), 1, coveted: true)
+  season.land.partnerships.push(partners.map(name => Name(name)))
+  for at in 1..partners.size { season.land.borders.push((partners[at - 1], partners[at])) }
+  expect yearly_takers(season, 8).join(" ") == "A01 S01 S02 A01 S03 A01 S04 A01"
+}
+
+fn ann_and_bo(anns: Area, bos: Area) -> Season {
+  holdings = [
+    Holding { name: "Ann", owner: "Ann", hectares: anns },
+    Holding { name: "Bo", owner: "Bo", hectares: bos },
+  ]
+  season_of(holdings, 1, coveted: true)
+}
+
+test "what rounding left over doesn't win a stag" {
+  expect yearly_takers(ann_and_bo(100, 20), 6).join(" ") == "Ann Bo Ann Ann Ann Ann"
+}
+
+test "waiting longer makes up for half a tag, and not a millionth more" {
+  (earned, taker) = each((Earned(1.25), "Bo"), (Earned(1.250001), "Ann"))
+  var book = Book([
+    Award { year: 2026, owner: "Ann", class: :adult_male, earned, tags: 1, had_turn: true },
+    Award { year: 2025, owner: "Bo", class: :adult_male, earned: 0.75, tags: 1, had_turn: true },
+  ])
+  book.open_season(ann_and_bo(25, 25))
+  expect takers(book) == [taker]
 }

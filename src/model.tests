@@ -158,8 +158,10 @@ fn Model.earn(edit self, season: Season, quota: Quota) -> List<Stake> {
 // Returns the candidate that goes next, where each is a whole group or a single seat.
 fn Model.choose(self, candidates: [List<Stake>], coveted: Bool) -> List<Stake>? {
   var left = copy candidates
-  if coveted and left.any(stakes => owed(stakes) > 0) {
-    left.retain(stakes => owed(stakes) > 0)
+  top = try candidates.map(stakes => owed(stakes)).max()
+  rotation = candidates.filter(stakes => owed(stakes) > 0 and top - owed(stakes) <= 500_000)
+  if coveted and not rotation.is_empty() {
+    left = rotation
     earliest = try left.map(stakes => @last_turn(stakes)).min()
     left.retain(stakes => @last_turn(stakes) == earliest)
   }

@@ -8,14 +8,23 @@ import ./shares { Seat, Share, is_proportional }
 // whether an owner there has a balance above zero.
 pub spec data Place { owed: Int, last_turn: Int, has_credit: Bool }
 
-pub spec fn is_skipped(place: Place, line: [Place]) -> Bool {
+spec fn is_skipped(place: Place, line: [Place]) -> Bool {
   not place.has_credit and any other in line { other.has_credit }
 }
 
+// It's owed something, and no more than half a tag less than anyone who isn't skipped.
+spec fn is_in_rotation(place: Place, line: [Place]) -> Bool {
+  place.owed > 0 and every other in line {
+    is_skipped(other, line) or other.owed - place.owed <= 500_000
+  }
+}
+
 // It would wrong `other` to give the tag to `chosen`.
-spec fn is_passed_over(other: Place, chosen: Place, is_coveted: Bool) -> Bool {
+spec fn is_passed_over(other: Place, chosen: Place, line: [Place], is_coveted: Bool) -> Bool {
+  // However long someone has waited, that never outweighs more than half a tag.
+  if other.owed - chosen.owed > 500_000 { return true }
   if other.owed > 0 and chosen.owed <= 0 { return true }
-  if is_coveted and other.owed > 0 and other.last_turn != chosen.last_turn {
+  if is_coveted and is_in_rotation(other, line) and other.last_turn != chosen.last_turn {
     other.last_turn < chosen.last_turn
   } else {
     other.owed > chosen.owed
@@ -24,7 +33,7 @@ spec fn is_passed_over(other: Place, chosen: Place, is_coveted: Bool) -> Bool {
 
 pub spec fn is_first(chosen: Place, line: [Place], is_coveted: Bool) -> Bool {
   not is_skipped(chosen, line) and every other in line {
-    is_skipped(other, line) or not is_passed_over(other, chosen, is_coveted)
+    is_skipped(other, line) or not is_passed_over(other, chosen, line, is_coveted)
   }
 }
 

@@ -10,20 +10,12 @@ SPEC.md is a brief, so these were decided without the owner.
    the whole tag. So partners take turns, and each leaves a group with a balance of their own.
 3. **How much does damage count?** A hectare of damaged young trees counts twice, unless the season
    sets another bonus. Damage never counts toward the minimum area.
-4. **Is rotation equal, or by land?** By land, in the long run. Rotation changes who goes first
-   among those who are owed a coveted tag, and not how much anyone earns. So a large group waits a
-   season for each small one that's owed. With one stag a year, an owner with half the land, among
-   30 small ones, goes without for 30 years and then gets 28 in a row. The alternative is to limit
-   how much credit can be passed over.
 5. **Is an unused tag refunded?** Only if it's handed back at midseason and another group takes it.
    A turn at the coveted kinds is spent either way, or one owner could block the line every year.
 6. **Does credit go with land that's sold?** No, it stays with the owner. Nothing transfers it.
 7. **May a holding be in two partnerships?** No, the season is refused. Merging the two would put
    owners together who never agreed to it. A partnership also takes a holding away from its owner's
    adjoining land, even if the partners don't adjoin, which can leave both parts too small.
-8. **How little counts as being owed a coveted tag?** Anything, even what rounding left over. With
-   20 and 100 hectares and one stag a year, the small owner gets the sixth while owed 0.000002, ahead
-   of the one who's owed 0.999998. The alternative is a threshold, such as half a tag.
 10. **Should a new owner have to be declared?** No, so "O'Neil" retyped as "O’Neil", or any other
     visible slip, starts at 0 with no warning, and the debt stays with the old name. The alternative
     is a list of members, or member numbers.
@@ -65,7 +57,8 @@ SPEC.md is a brief, so these were decided without the owner.
 - Credit is kept for each class, and can't be spent in another.
 - Quotas are dealt in the order listed, so list the most coveted first.
 - If no group qualifies, no tag is issued and nobody earns.
-- If no group in line is owed a coveted tag, it goes to the one with the least debt.
+- Of those in the rotation who have waited equally long, the one who's owed most goes first. If the
+  rotation takes in nobody, the least debt wins.
 - Earlier awards needn't add up, and one counts in the rotation only if it says `had_turn`.
 - A repeated border, or a tag that's listed twice in a report, counts once.
 - An unknown field in an input is refused, and `start` never replaces a file.

@@ -57,9 +57,10 @@ output. examples/demo.stet is a short program that uses it.
   owner there who is owed most. Owners with a balance of zero or less are skipped, and so are groups
   that have only such owners, unless that would skip everyone in line. A group still counts all its
   owners. Ties go to the earlier name.
-- **Rotation.** A coveted tag goes to the group that has waited longest, among those that are owed
-  anything, and within it to an owner by the same rule. All coveted classes share one rotation, and
-  a group's last turn is the latest of any of its owners.
+- **Rotation.** In that choice, a coveted tag goes to the group that has waited longest, among those
+  that are owed something, and no more than half a tag less than the one that's owed most. Skipped
+  groups don't count. Within the group it goes to an owner by the same rule. All coveted classes
+  share one rotation, and a group's last turn is the latest of any of its owners.
 - **Midseason.** Once a season, tags that are handed back are dealt again, and their charge goes
   with them once all are dealt. A group gets none if it declines, or handed back a tag of that
   class, though the holder's other groups may. A tag that nobody can take stays with its holder.

@@ -13,6 +13,9 @@ import ./shares { Seat, Share, has_distinct_seats, is_proportional }
 // How strong a group's or an owner's claim is. It has credit if an owner's balance is above zero.
 data Standing { owed: Credit, last_turn: i32, has_credit: Bool }
 
+// Having waited longer for a coveted tag makes up for being owed this much less, and no more.
+const max_passed_over: Credit = 0.5
+
 // Returns the position of the one who goes next, and the earliest of those that tie.
 fn first_in_line(standings: [Standing], is_coveted: Bool) -> Int? {
   claim (result is none) == standings.is_empty()
@@ -21,10 +24,15 @@ fn first_in_line(standings: [Standing], is_coveted: Bool) -> Int? {
       and is_first(standings[at].place(), standings.map(other => other.place()), is_coveted)
   }
 
+  // This is the one who's owed most, of those who aren't skipped for having no credit.
+  leader = try standings.find_min_by(standing => (not standing.has_credit, -standing.owed))
+  if not is_coveted { return leader }
+
+  least_owed = standings[leader].owed - max_passed_over
   standings.find_min_by(standing => {
     // Only those who are owed something rotate, or the smallest groups would sink ever deeper in
     // debt.
-    is_rotating = is_coveted and standing.owed > 0
+    is_rotating = standing.owed > 0 and standing.owed >= least_owed
     turn = if is_rotating { Int(standing.last_turn) } else { Int.max_value() }
     (not standing.has_credit, turn, -standing.owed)
   })

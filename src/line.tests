@@ -75,6 +75,24 @@ test "a coveted tag goes to whoever has waited longest" {
   expect served(shares, earlier, false, 3) == "A/Ann B/Bo C/Cy"
 }
 
+test "waiting has the same limit within a group" {
+  (earned, seat) = each((Earned(0.7), "A/Bo"), (Earned(0.700001), "A/Ann"))
+  shares = [share("A", "Ann", earned), share("A", "Bo", 0.2)]
+  expect served(shares, [turn("Ann", 2026)], true, 1) == seat
+}
+
+test "a skipped group doesn't set the limit on waiting, however much it's owed" {
+  shares = [
+    share("A", "Ann", 0.9),
+    share("B", "Ann", 0),
+    share("C", "Cy", 0.4),
+    share("D", "Di", 0.1),
+  ]
+  var ledger = Ledger.of([turn("Cy", 2026)])
+  var line = Line(:adult_male, true, shares, [shares[1].seat], ledger)
+  expect line.serve(edit ledger, 2027) == 3
+}
+
 test "waiting doesn't help someone in debt" {
   shares = [share("A", "Ann", 0.6), share("B", "Bo", 0.4)]
   earlier = [turn("Ann", 2026), Award { year: 2001, owner: "Bo", class: :adult_male, tags: 1 }]
@@ -87,7 +105,7 @@ test "a new partner doesn't hide a recent turn, but goes first within the group"
 }
 
 test "an owner with two groups doesn't get two turns running" {
-  shares = [share("A", "Ann", 0.9), share("B", "Ann", 0.9), share("C", "Cy", 0.2)]
+  shares = [share("A", "Ann", 0.9), share("B", "Ann", 0.9), share("C", "Cy", 0.4)]
   expect served(shares, [], true, 2) == "A/Ann C/Cy"
 }
 

@@ -75,6 +75,19 @@ test "a command that's refused says why, and leaves the book alone" with scenari
   })
 }
 
+test "a season more than ten years on is refused, and doesn't block the right one" with scenarios {
+  year = each("20277", "2038")
+  with_open_season(() => {
+    before = read_file("book")
+    write_file("slip", season_json.replace("2027", year))
+    write_file("2037", season_json.replace("2027", "2037"))
+    expect run_command("allocate book slip")
+      == refusal(1, "the season {year} is more than 10 years after the book's last year, 2027")
+    expect read_file("book") == before
+    expect run_command("allocate book 2037").exit_code == 0
+  })
+}
+
 test "a refusal shows the character that makes two names differ" with scenarios {
   with_open_season(() => {
     season = season_json.replace("2027", "2028")

@@ -75,14 +75,15 @@ pub fn Book.awards(self) -> List<Award> {
 
 // `awards` is all of the book's.
 spec fn Book.accepts(self, season: Season, awards: [Award]) -> Bool {
-  is_later = if @current is some(current) {
-    season.year > current.year
+  is_timely = if @current is some(current) {
+    current.year < season.year <= current.year + 10
   } else {
-    every award in @earlier { season.year > award.year }
+    (every award in @earlier { season.year > award.year })
+      and (@earlier.is_empty() or any award in @earlier { season.year <= award.year + 10 })
   }
 
   owners = awards.map(award => award.owner) + season.land.holdings.map(holding => holding.owner)
-  is_later and season.is_valid() and is_within_limit(awards) and are_spelled_one_way(owners)
+  is_timely and season.is_valid() and is_within_limit(awards) and are_spelled_one_way(owners)
 }
 
 // Closes the current season, and allocates the next.

@@ -52,8 +52,9 @@ SPEC.md is a brief, so these were decided without the owner.
   spelling of an owner is a new owner, with no credit.
 - A book that already spells an owner in two such ways can be shown, but takes no new season until
   they're made the same by hand.
-- Each season lists all of its land and damage afresh, and its year has to be later than any in the
-  book. Years may be skipped.
+- Each season lists all of its land and damage afresh. Its year has to be later than the book's last,
+  by no more than 10, and a book with no year in it accepts any. A season with no quotas can bridge a
+  longer gap.
 - Credit is kept for each class, and can't be spent in another.
 - Quotas are dealt in the order listed, so list the most coveted first.
 - If no group qualifies, no tag is issued and nobody earns.

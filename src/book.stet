@@ -27,13 +27,22 @@ pub fn flaw_in_json(contents: [u8]) -> Flaw? {
   book.current.flaw()
 }
 
-pub type BookError = no_season | not_later(last: Year) | similar_owners(Text, Text)
+// A saved season is final, so a mistyped year would block all those before it.
+const max_years_ahead = 10
+
+pub type BookError =
+  | no_season
+  | not_later(last: Year)
+  | too_far_ahead(year: Year, last: Year)
+  | similar_owners(Text, Text)
 
 pub BookError is Shown {
   fn text(self) -> Text {
     match self {
       :no_season => "no season has been opened"
       :not_later(last) => "the book already goes up to {last}, so the season has to be later"
+      :too_far_ahead(year, last) =>
+        "the season {year} is more than {max_years_ahead} years after the book's last year, {last}"
       :similar_owners(known, other) =>
         "the owner '{spelled_out(other)}' is also spelled '{spelled_out(known)}'"
     }
@@ -104,7 +113,10 @@ pub fn Book.open_season(edit self, season: Season)
   // They keep their place in the rotation too.
   claim if succeeds { turns_in(@earlier) == (old self).turns() }
 
-  if @last_year() is some(last) and season.year <= last { fail BookError.not_later(last) }
+  if @last_year() is some(last) {
+    if season.year <= last { fail BookError.not_later(last) }
+    if season.year - last > max_years_ahead { fail BookError.too_far_ahead(season.year, last) }
+  }
 
   earlier = @awards()
   check_spelling(

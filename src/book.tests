@@ -62,6 +62,19 @@ test "a season can't be allocated twice, or out of order" {
   expect book.open_season(one_hind(each(2027, 2028))) fails :not_later(2028)
 }
 
+test "a season can be ten years after the latest award, and no more" {
+  var book =
+    Book([2026, 2001].map(year => Award { year: Year(year), owner: "Di", class: :male_calf }))
+  expect book.open_season(one_hind(2037)) fails :too_far_ahead(2037, 2026)
+  book.open_season(one_hind(2036))
+}
+
+test "a book with no year in it accepts any, and can go on to the last one" {
+  var book = Book([])
+  book.open_season(one_hind(65_530))
+  book.open_season(one_hind(65_535))
+}
+
 test "a debt can't be dropped by spelling a name differently" {
   debt = Award { year: 2026, owner: each("ANN", "Ann "), class: :adult_female, tags: 1 }
   var book = Book([debt])

@@ -230,8 +230,11 @@ fn expect_same(book: Book, model: Model, holders: [List<Seat>], total: Int) {
 fn compare_histories(earlier: [Award], plans: [Plan]) {
   var book = Book(earlier), model = Model(earlier)
   opening_total = earlier.sum(award => (award.earned - Credit(award.tags)).units)
+
+  // After awards from long ago, the seasons start as late as the book allows.
+  first_year = min(2027, (earlier.map(award => award.year).max() else 2026) + 10)
   for at, plan in plans {
-    season = season_of(plan, u16(2027 + at))
+    season = season_of(plan, u16(first_year + at))
     book.open_season(season)
 
     var stakes = season.quotas.map(quota => model.earn(season, quota))

@@ -117,3 +117,10 @@ test "waiting longer makes up for half a tag, and not a millionth more" {
   book.open_season(ann_and_bo(25, 25))
   expect takers(book) == [taker]
 }
+
+test "the largest quota is shared in full" {
+  var book = Book([]), season = ann_and_bo(25, 25)
+  season.quotas[0] = Quota { class: :adult_male, tags: 10_000, coveted: each(false, true) }
+  book.open_season(season)
+  expect book.statement().map(row => row.tags) == [5_000, 5_000]
+}

@@ -88,6 +88,22 @@ test "a season more than ten years on is refused, and doesn't block the right on
   })
 }
 
+test "a quota over 10,000 is refused before any tag is dealt" with scenarios {
+  with_open_season(() => {
+    before = read_file("book")
+    season = season_json.replace("2027", "2028")
+    for tags in [10_001, 30_000_000, 4_294_967_295] {
+      write_file("slip", season.replace(`"tags": 3`, `"tags": ` + "{tags}"))
+      expect run_command("allocate book slip")
+        == refusal(1, "the quota for adult_female is over the limit of 10,000 tags")
+    }
+
+    write_file("unreadable", season.replace(`"tags": 3`, `"tags": 4294967296`))
+    expect run_command("allocate book unreadable").exit_code == 2
+    expect read_file("book") == before
+  })
+}
+
 test "a refusal shows the character that makes two names differ" with scenarios {
   with_open_season(() => {
     season = season_json.replace("2027", "2028")

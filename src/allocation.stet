@@ -21,7 +21,9 @@ pub data Season is Json {
 }
 
 internal spec fn Season.is_valid(self) -> Bool {
-  @land.is_valid() and @quotas.all_distinct(quota => quota.class)
+  @land.is_valid()
+    and @quotas.all_distinct(quota => quota.class)
+    and every quota in @quotas { quota.tags <= 10_000 }
 }
 
 pub data RepeatedQuota { class: Class }

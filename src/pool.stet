@@ -65,7 +65,7 @@ spec fn are_in_turn(seats: [Seat], start: Round, quota: Quota, turns: [Turn], ye
 
 // Issues the whole quota, unless there's nobody to issue it to. Coveted turns go in the ledger.
 internal fn Pool.deal(quota: Quota, shares: [Share], edit ledger: Ledger, year: Year) -> Pool {
-  proved require has_distinct_seats(shares)
+  proved require quota.tags <= 10_000, has_distinct_seats(shares)
   proved require shares.is_empty()
     or shares.sum(share => share.earned.units) == quota.tags * 1_000_000
 

@@ -25,9 +25,6 @@ SPEC.md is a brief, so these were decided without the owner.
 12. **Is everyone who can write to the book trusted?** Yes. They can pass a tag to another owner with
     a share, change the earlier awards, or delete the season's `terms` to turn off the check on areas
     and borders, and nothing notices. The alternative is to keep each season's input and replay it.
-13. **Should a huge quota be refused?** Not below 4,294,967,296, though each million tags takes about
-    370 MB of memory, so a slip of several digits runs out of it. The alternative is a limit that
-    the owner chooses.
 
 ## Rules that must always hold
 1. No more tags are issued in a class than its quota, even after midseason.
@@ -57,6 +54,7 @@ SPEC.md is a brief, so these were decided without the owner.
   longer gap.
 - Credit is kept for each class, and can't be spent in another.
 - Quotas are dealt in the order listed, so list the most coveted first.
+- A quota over 10,000 tags is refused, even if no group qualifies.
 - If no group qualifies, no tag is issued and nobody earns.
 - Of those in the rotation who have waited equally long, the one who's owed most goes first. If the
   rotation takes in nobody, the least debt wins.
@@ -66,5 +64,5 @@ SPEC.md is a brief, so these were decided without the owner.
 - In a saved book, each holding of a qualifying group has to adjoin one that's listed before it, so
   reordering them by hand can get the book refused.
 - So that sums stay exact in 64 bits, these are refused: an area finer than a square metre, over ten
-  billion hectares in all, a year or a damage bonus over 65,535, a quota over 4,294,967,295, and a
-  history whose earnings and tags add up to over a trillion.
+  billion hectares in all, a year or a damage bonus over 65,535, and a history
+  whose earnings and tags add up to over a trillion.

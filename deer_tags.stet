@@ -50,5 +50,6 @@ pub type Earned = ledger.Earned
 pub type BookError = book.BookError
 pub type LandError = land.LandError
 pub type RepeatedQuota = allocation.RepeatedQuota
+pub type QuotaTooLarge = allocation.QuotaTooLarge
 pub type ReportError = allocation.ReportError
 pub type HistoryTooLarge = ledger.HistoryTooLarge

@@ -32,6 +32,17 @@ pub RepeatedQuota is Shown {
   fn text(self) -> Text { "there are two quotas for {@class.name}" }
 }
 
+// Each tag takes memory, so a mistyped quota could use it all up. A saved season may have more.
+const max_quota = 10_000
+
+pub data QuotaTooLarge { class: Class }
+
+pub QuotaTooLarge is Shown {
+  fn text(self) -> Text {
+    "the quota for {@class.name} is over the limit of {max_quota.with_commas()} tags"
+  }
+}
+
 // What a group had to meet to qualify. It's saved so that the groups can be checked again.
 pub data Terms is Json { minimum_hectares: Area, borders: List<Border> }
 
@@ -111,6 +122,10 @@ pub fn allocate(season: Season, earlier: [Award]) -> Allocation {
         season.year,
       )
     }
+  }
+
+  for quota in season.quotas {
+    if quota.tags > max_quota { fail QuotaTooLarge { class: quota.class } }
   }
 
   grouping = form_groups(season.land, season.minimum_hectares)

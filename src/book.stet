@@ -2,7 +2,7 @@
 
 import json { Json }
 import ./allocation {
-  Allocation, Flaw, RepeatedQuota, Report, ReportError, Season, allocate, turns_of,
+  Allocation, Flaw, QuotaTooLarge, RepeatedQuota, Report, ReportError, Season, allocate, turns_of,
 }
 import ./land { LandError }
 import ./ledger {
@@ -97,7 +97,7 @@ spec fn Book.accepts(self, season: Season, awards: [Award]) -> Bool {
 
 // Closes the current season, and allocates the next.
 pub fn Book.open_season(edit self, season: Season)
-    fails BookError | LandError | RepeatedQuota | HistoryTooLarge {
+    fails BookError | LandError | RepeatedQuota | QuotaTooLarge | HistoryTooLarge {
   claim succeeds == (old self).accepts(season, (old self).awards())
   claim if fails { self == old self }
   claim if succeeds { @current == allocate(season, @earlier) }

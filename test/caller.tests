@@ -1,8 +1,8 @@
 // Importing the library by name shows these tests only what another project would see.
 import json
 import deer_tags {
-  Award, Book, BookError, HistoryTooLarge, Holding, Land, LandError, Quota, RepeatedQuota, Report,
-  ReportError, Season, Seat, TagId,
+  Award, Book, BookError, HistoryTooLarge, Holding, Land, LandError, Quota, QuotaTooLarge,
+  RepeatedQuota, Report, ReportError, Season, Seat, TagId,
 }
 
 fn one_stag() -> Season {
@@ -54,6 +54,12 @@ test "a caller can tell each kind of refusal apart" {
     land: Land { ..season.land, holdings: [] },
   }) fails LandError.unknown_holding("Birch")
 
+  expect book.open_season(Season {
+    ..season,
+    quotas: season.quotas + [Quota { class: :male_calf, tags: 10_001 }],
+  }) fails QuotaTooLarge { class: :male_calf }
+
   book.open_season(season)
+  expect book.open_season(Season { ..season, year: 2038 }) fails BookError.too_far_ahead(2038, 2027)
   expect book.reassign(Report { year: 2026, unused: [] }) fails ReportError.wrong_year(2027)
 }

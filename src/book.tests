@@ -1,7 +1,7 @@
 import ./allocation { TagId }
 import ./ledger { HistoryTooLarge }
 import ./pool { Quota }
-import ./samples { valley }
+import ./samples { holders, valley }
 import ./shares { Seat }
 
 fn one_hind(year: Year) -> Season {
@@ -168,4 +168,30 @@ test "a book with names that only look the same is still read, and goes on once 
 
   book = json.decode_saved<Book>(saved.replace(`\u200e`, ""))
   book.open_season(one_hind(2028))
+}
+
+// This was saved before seasons were limited, or whole balances counted. Ann has three woods and
+// both tags, though she earned little more than one.
+const book_of_20277: Str = embed "../test/data/book_of_20277.json"
+
+test "a book from before the limit on years keeps its tags, and goes on by today's rules" {
+  var book = json.decode_saved<Book>(book_of_20277)
+  expect book.current.map(season => holders(season.pools[0])) == "Ann Ann"
+  book.reassign(Report { year: 20_277, unused: [TagId { class: :adult_male, number: 1 }] })
+  expect book.current.map(season => holders(season.pools[0])) == "S01 Ann"
+  expect book.open_season(one_hind(20_288)) fails :too_far_ahead(20_288, 20_277)
+  book.open_season(one_hind(20_278))
+}
+
+test "a book with a quota over the limit is still read, and has its midseason" {
+  tag = `{"holder":{"group":"S03","owner":"S03"}},`
+  share = `"owner":"S03"},"weight":25000000,"earned":`
+  saved = book_of_20277
+    .replace(`"tags":2,`, `"tags":10002,`)
+    .replace("{share}0.", "{share}10000.")
+    .replace(`"tags":[`, `"tags":[` + tag.repeat(10_000))
+  var book = json.decode_saved<Book>(saved)
+  book.reassign(Report { year: 20_277, unused: [TagId { class: :adult_male, number: 10_002 }] })
+  expect book.statement().map(row => row.tags) == [1, 1, 0, 10_000]
+  book.open_season(one_hind(20_278))
 }

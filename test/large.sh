@@ -33,3 +33,22 @@ grep -q 'adult_female: 2900 of 2900 issued' out
 
 # Everyone's credit and debt cancel exactly.
 awk '$2 ~ /^adult_/ { sub(/\./, "", $6); total += $6; rows++ } END { exit total != 0 || rows < 90000 }' out
+
+# The largest quota in all six classes, among 2,000 holdings.
+awk 'BEGIN {
+  split("adult_male adult_female yearling_male yearling_female male_calf female_calf", classes)
+  printf "{\"year\": 2027, \"minimum_hectares\": 1, \"quotas\": ["
+  for (i = 1; i <= 6; i++)
+    printf "%s{\"class\": \"%s\", \"tags\": 10000, \"coveted\": %s}", (i > 1 ? "," : ""), classes[i], (i % 2 ? "true" : "false")
+  printf "], \"land\": {\"holdings\": ["
+  for (i = 0; i < 2000; i++)
+    printf "%s{\"name\": \"h%d\", \"owner\": \"o%d\", \"hectares\": %d}", i ? "," : "", i, i / 2, 1 + i % 7
+  print "]}}"
+}' > full.json
+
+"$PROGRAM" start full_book.json > out
+"$PROGRAM" allocate full_book.json full.json > out
+test "$(grep -c '10000 of 10000 issued' out)" = 6
+
+# Nobody ends a whole tag ahead or behind.
+awk '$1 ~ /^o[0-9]/ { rows++; if ($6 <= -1 || $6 >= 1) exit 1 } END { if (rows != 6000) exit 1 }' out

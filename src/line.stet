@@ -5,8 +5,8 @@ part proofs/line
 
 import ./ledger { Award, Class, Credit, Ledger, Turn, Year, credit_in, last_turn_in, no_turn }
 import ./round {
-  Place, Round, groups_where, is_brought_from, is_divided, is_first, latest, positions_of_group,
-  positions_of_owner,
+  Place, Round, gain_in, groups_where, is_brought_from, is_divided, is_first, latest,
+  positions_of_group, positions_of_owner,
 }
 import ./shares { Seat, Share, has_distinct_seats, is_proportional }
 
@@ -121,6 +121,10 @@ pub fn Line.new(
 
 // Returns what each owner earns in all their groups, less the tags that they hold.
 fn gains_by_owner(shares: [Share], holders: [Seat]) -> Map<Text, Credit> {
+  claim every owner: Text {
+    (result.get(owner) else 0).units == gain_in(shares, holders, owner)
+  }
+
   var gains = Map<Text, Credit>()
   for share in shares { gains.get_or_insert(share.seat.owner, 0) += share.earned }
   for seat in holders { gains.get_or_insert(seat.owner, 0) -= 1 }
@@ -231,28 +235,81 @@ pub fn Line.serve(edit self, edit ledger: Ledger, year: Year) -> Size? {
       and every share in @round.shares { @round.passing.has(share.seat.group) }
   }
 
-  (party, member) = try (@next_due_whole_tag() else @next_by_group(ledger))
+  (party, member) = try @next(ledger)
   spec before = @parties
   edit holder = @parties[party].members[member]
   holder.owed -= 1
-  for own in @positions[holder.owner] { @balances[own] -= 1 }
+  charge(edit @balances, @positions[holder.owner])
   if @is_coveted { ledger.record_turn(holder.owner, year) }
   at = holder.share
   spec served = Round { ..@round, holders: @round.holders + [@round.shares[at].seat] }
   proof charge_keeps_parties(before, @parties, party, member, @round, served)
+  proof charge_keeps_balances(old @balances, @balances, at, @round, served)
   @round = proof_only(served)
   at
 }
 
+fn charge(edit balances: List<Credit>, positions: [Int]) {
+  claim balances.size == old balances.size
+  claim every at, balance in balances {
+    balance.units == (old balances)[at].units - 1_000_000 * positions.count_of(at)
+  }
+
+  for index, at in positions {
+    invariant balances.size == old balances.size
+    invariant every i, balance in balances {
+      balance.units == (old balances)[i].units - 1_000_000 * positions[..index].count_of(i)
+    }
+
+    balances[at] -= 1
+  }
+}
+
+// Returns the position of the party that goes next, and of the member within it.
+fn Line.next(self, ledger: Ledger) -> (Int, Int)? {
+  claim match result {
+    some((party, member)) => 0 <= party < @parties.size
+      and 0 <= member < @parties[party].members.size
+      and @round.is_next(@round.shares[@parties[party].members[member].share].seat, ledger.turns)
+    none => @parties.is_empty()
+  }
+
+  if @next_due_whole_tag() is some((party, member)) {
+    proof whole_tag_is_next(self, party, member, ledger.turns)
+    return (party, member)
+  }
+
+  (party, member) = try @next_by_group(ledger)
+  proof first_in_group_is_next(self, party, member, ledger.turns)
+  (party, member)
+}
+
 // Of the owners who are due a whole tag, finds the one with the largest balance, in the group where
-// they're owed most. Returns the position of the party, and of the member within it.
+// they're owed most.
 fn Line.next_due_whole_tag(self) -> (Int, Int)? {
+  claim @is_due_or_none(result)
+  claim every party in @parties {
+    every member in party.members { @yields(member, result) }
+  }
+
   // This is much quicker than visiting each party.
   if @balances.all(balance => balance < 1) { return none }
 
   var first: (Int, Int)? = none
   for i, party in @parties {
+    invariant @is_due_or_none(first)
+    invariant every done in @parties[..i] {
+      every own in done.members { @yields(own, first) }
+    }
+
     for j, member in party.members {
+      invariant @is_due_or_none(first)
+      invariant every done in @parties[..i] {
+        every own in done.members { @yields(own, first) }
+      }
+
+      invariant every own in party.members[..j] { @yields(own, first) }
+
       if @balances[member.share] < 1 { continue }
       if first is some((p, m)) and not @outranks(member, @parties[p].members[m]) { continue }
       first = (i, j)
@@ -268,8 +325,19 @@ fn Line.outranks(self, member: Member, other: Member) -> Bool {
   if member.owner != other.owner { member.owner < other.owner } else { member.owed > other.owed }
 }
 
-// Returns the position of the party that's first in line, and of the member who's first within it.
+// Finds the party that's first in line, and the member who's first within it.
 fn Line.next_by_group(self, ledger: Ledger) -> (Int, Int)? {
+  claim match result {
+    some((party, member)) => 0 <= party < @parties.size
+      and 0 <= member < @parties[party].members.size
+      and @round.wrongs_nobody(
+        @parties[party].members[member].share,
+        @parties[party].group,
+        ledger.turns,
+      )
+    none => @parties.is_empty()
+  }
+
   groups = @parties.map(party => party.standing(@balances, ledger))
   prove every i, party in @parties {
     groups[i].place() == @round.group_place(party.group, ledger.turns)
@@ -281,11 +349,25 @@ fn Line.next_by_group(self, ledger: Ledger) -> (Int, Int)? {
   members = @parties[party].members
   owners = members.map(member => member.standing(@balances, ledger))
   member = first_in_line(owners, @is_coveted) else panic("a group has an owner")
+  spec places = groups.map(group => group.place())
+  proof parties_are_the_line(@parties, places, @round, ledger.turns)
+  proof first_of_same_places(
+    groups[party].place(),
+    places,
+    @round.groups_in_line(ledger.turns),
+    @is_coveted,
+  )
+  prove every i, own in members {
+    owners[i].place() == @round.seat_place(own.share, ledger.turns)
+  }
+
+  prove owners.map(owner => owner.place()) == @round.seats_of(@parties[party].group, ledger.turns)
   (party, member)
 }
 
 fn Member.standing(self, balances: [Credit], ledger: Ledger) -> Standing {
   claim result.owed == @owed and result.last_turn == last_turn_in(ledger.turns, @owner)
+  claim result.has_credit == (balances[@share] > 0)
 
   Standing {
     owed: @owed,
@@ -298,6 +380,7 @@ fn Member.standing(self, balances: [Credit], ledger: Ledger) -> Standing {
 fn Party.standing(self, balances: [Credit], ledger: Ledger) -> Standing {
   claim result.owed.units == @members.sum(member => member.owed.units)
   claim result.last_turn == latest(@members.map(member => last_turn_in(ledger.turns, member.owner)))
+  claim result.has_credit == any member in @members { balances[member.share] > 0 }
 
   var total = Standing { owed: 0, last_turn: no_turn, has_credit: false }
   for member in @members {

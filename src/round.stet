@@ -103,11 +103,14 @@ pub spec fn Round.owed(self, at: Int) -> Int {
   (@brought.get(at) else 0).units + share.earned.units - 1_000_000 * @holders.count_of(share.seat)
 }
 
-// The owner's earlier credit and all that they earn this season, less their tags in every group.
+// All that the owner earns this season, less their tags in every group.
+pub spec fn gain_in(shares: [Share], holders: [Seat], owner: Text) -> Int {
+  shares.sum(share => if share.seat.owner == owner { share.earned.units } else { 0 })
+    - 1_000_000 * holders.count(seat => seat.owner == owner)
+}
+
 pub spec fn Round.balance(self, owner: Text) -> Int {
-  credit_in(@earlier, owner, @class)
-    + @shares.sum(share => if share.seat.owner == owner { share.earned.units } else { 0 })
-    - 1_000_000 * @holders.count(seat => seat.owner == owner)
+  credit_in(@earlier, owner, @class) + gain_in(@shares, @holders, owner)
 }
 
 pub spec fn Round.last_turn(self, at: Int, turns: [Turn]) -> Int {

@@ -125,3 +125,164 @@ proof fn charge_keeps_parties(
     served.owed(at) == round.owed(at) - if at == charged { 1_000_000 } else { 0 }
   }
 }
+
+// It comes off the owner's balance in each of their groups.
+proof fn charge_keeps_balances(
+  before: [Credit],
+  after: [Credit],
+  charged: Int,
+  round: Round,
+  served: Round,
+) {
+  require are_balances(before, round), 0 <= charged < round.shares.size
+  require served == Round { ..round, holders: round.holders + [round.shares[charged].seat] }
+  require after.size == before.size
+  require every at, balance in after {
+    balance.units
+      == before[at].units
+        - 1_000_000 * positions_of_owner(round.shares, round.shares[charged].seat.owner)
+          .count_of(at)
+  }
+
+  claim are_balances(after, served)
+
+  owner = round.shares[charged].seat.owner
+  prove positions_of_owner(round.shares, owner).all_distinct(at => at)
+  prove every at, share in round.shares {
+    positions_of_owner(round.shares, owner).count_of(at)
+      == if share.seat.owner == owner { 1 } else { 0 }
+  }
+
+  prove every other: Text {
+    served.balance(other) == round.balance(other) - if other == owner { 1_000_000 } else { 0 }
+  }
+}
+
+// If there's a position, it's that of a member who is due a whole tag.
+spec fn Line.is_due_or_none(self, first: (Int, Int)?) -> Bool {
+  (party, member) = first else return true
+  0 <= party < @parties.size
+    and 0 <= member < @parties[party].members.size
+    and @round.balance(@parties[party].members[member].owner) >= 1_000_000
+}
+
+// The member isn't due a whole tag, or has no better right to it than the one at `first`.
+spec fn Line.yields(self, member: Member, first: (Int, Int)?) -> Bool {
+  own = @round.balance(member.owner)
+  if own < 1_000_000 { return true }
+  (p, m) = first else return false
+  party = @parties.get(p) else return false
+  best = party.members.get(m) else return false
+  if own != @round.balance(best.owner) { return own < @round.balance(best.owner) }
+  if member.owner != best.owner { best.owner < member.owner } else { member.owed <= best.owed }
+}
+
+// Each share that's in line has a member.
+proof fn share_has_member(parties: [Party], round: Round, at: Int) {
+  require stand_for(parties, round), 0 <= at < round.shares.size
+  claim round.passing.has(round.shares[at].seat.group) or any party in parties {
+    party.group == round.shares[at].seat.group and any member in party.members {
+      member.share == at
+        and member.owner == round.shares[at].seat.owner
+        and member.owed.units == round.owed(at)
+    }
+  }
+
+  positions_are_exact(round.shares, round.shares[at].seat.group)
+}
+
+proof fn whole_tag_is_next(line: Line, party: Int, member: Int, turns: [Turn]) {
+  require line.is_due_or_none((party, member))
+  require every other in line.parties {
+    every own in other.members { line.yields(own, (party, member)) }
+  }
+
+  claim line.round.is_next(line.round.shares[line.parties[party].members[member].share].seat, turns)
+
+  round = line.round
+  best = line.parties[party].members[member]
+  positions_are_exact(round.shares, line.parties[party].group)
+  prove round.shares[best.share].seat.group == line.parties[party].group
+  prove every at, share in round.shares {
+    round.passing.has(share.seat.group)
+      or (round.balance(share.seat.owner) <= round.balance(best.owner)
+        and (share.seat.owner != best.owner or round.owed(at) <= round.owed(best.share)))
+  } by {
+    share_has_member(line.parties, round, at)
+  }
+
+  prove round.respects_balances(best.owner)
+  prove round.is_owed_most_at(best.share, best.owner)
+}
+
+proof fn first_in_group_is_next(line: Line, party: Int, member: Int, turns: [Turn]) {
+  require 0 <= party < line.parties.size, 0 <= member < line.parties[party].members.size
+  require every other in line.parties {
+    every own in other.members { line.yields(own, none) }
+  }
+
+  require line.round.wrongs_nobody(
+    line.parties[party].members[member].share,
+    line.parties[party].group,
+    turns,
+  )
+  claim line.round.is_next(line.round.shares[line.parties[party].members[member].share].seat, turns)
+
+  round = line.round
+  first = line.parties[party].members[member]
+  group = line.parties[party].group
+  positions_are_exact(round.shares, group)
+  prove round.shares[first.share].seat.group == group
+  prove every at, share in round.shares {
+    round.passing.has(share.seat.group) or round.balance(share.seat.owner) < 1_000_000
+  } by {
+    share_has_member(line.parties, round, at)
+  }
+
+  prove every at in 0..round.shares.size {
+    if not round.passing.has(round.shares[at].seat.group) and round.has_credit(at) {
+      round.has_credit(first.share)
+    }
+  } by {
+    credit_goes_first(round, first.share, group, at, turns)
+  }
+
+  prove round.respects_balances(first.owner)
+}
+
+// If anyone in line has credit, so does the first group, and so does its first owner.
+proof fn credit_goes_first(round: Round, first: Int, group: Text, other: Int, turns: [Turn]) {
+  require round.wrongs_nobody(first, group, turns)
+  require 0 <= other < round.shares.size
+  require not round.passing.has(round.shares[other].seat.group), round.has_credit(other)
+  claim round.has_credit(first)
+
+  theirs = round.shares[other].seat.group
+  positions_are_exact(round.shares, theirs)
+  prove round.group_place(theirs, turns).has_credit
+  prove round.groups_in_line(turns).has(round.group_place(theirs, turns))
+  prove round.group_place(group, turns).has_credit
+  prove any place in round.seats_of(group, turns) { place.has_credit }
+}
+
+// The round lists a group once for each of its seats, and the line lists it once.
+proof fn parties_are_the_line(parties: [Party], places: [Place], round: Round, turns: [Turn]) {
+  require stand_for(parties, round), places.size == parties.size
+  require every i, party in parties { places[i] == round.group_place(party.group, turns) }
+  claim every place in places { round.groups_in_line(turns).has(place) }
+  claim every place in round.groups_in_line(turns) { places.has(place) }
+
+  prove every party in parties {
+    round.groups_in_line(turns).has(round.group_place(party.group, turns))
+  } by {
+    positions_are_exact(round.shares, party.group)
+    prove round.shares[party.members[0].share].seat.group == party.group
+  }
+}
+
+proof fn first_of_same_places(chosen: Place, line: [Place], same: [Place], is_coveted: Bool) {
+  require every place in line { same.has(place) }
+  require every place in same { line.has(place) }
+  require is_first(chosen, line, is_coveted)
+  claim is_first(chosen, same, is_coveted)
+}

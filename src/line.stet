@@ -255,14 +255,7 @@ fn charge(edit balances: List<Credit>, positions: [Int]) {
     balance.units == (old balances)[at].units - 1_000_000 * positions.count_of(at)
   }
 
-  for index, at in positions {
-    invariant balances.size == old balances.size
-    invariant every i, balance in balances {
-      balance.units == (old balances)[i].units - 1_000_000 * positions[..index].count_of(i)
-    }
-
-    balances[at] -= 1
-  }
+  for at in positions { balances[at] -= 1 }
 }
 
 // Returns the position of the party that goes next, and of the member within it.
@@ -298,9 +291,6 @@ fn Line.next_due_whole_tag(self) -> (Int, Int)? {
   var first: (Int, Int)? = none
   for i, party in @parties {
     invariant @is_due_or_none(first)
-    invariant every done in @parties[..i] {
-      every own in done.members { @yields(own, first) }
-    }
 
     for j, member in party.members {
       invariant @is_due_or_none(first)

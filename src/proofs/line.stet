@@ -147,14 +147,9 @@ proof fn charge_keeps_balances(
   claim are_balances(after, served)
 
   owner = round.shares[charged].seat.owner
-  prove positions_of_owner(round.shares, owner).all_distinct(at => at)
   prove every at, share in round.shares {
     positions_of_owner(round.shares, owner).count_of(at)
       == if share.seat.owner == owner { 1 } else { 0 }
-  }
-
-  prove every other: Text {
-    served.balance(other) == round.balance(other) - if other == owner { 1_000_000 } else { 0 }
   }
 }
 
@@ -201,8 +196,6 @@ proof fn whole_tag_is_next(line: Line, party: Int, member: Int, turns: [Turn]) {
 
   round = line.round
   best = line.parties[party].members[member]
-  positions_are_exact(round.shares, line.parties[party].group)
-  prove round.shares[best.share].seat.group == line.parties[party].group
   prove every at, share in round.shares {
     round.passing.has(share.seat.group)
       or (round.balance(share.seat.owner) <= round.balance(best.owner)
@@ -210,9 +203,6 @@ proof fn whole_tag_is_next(line: Line, party: Int, member: Int, turns: [Turn]) {
   } by {
     share_has_member(line.parties, round, at)
   }
-
-  prove round.respects_balances(best.owner)
-  prove round.is_owed_most_at(best.share, best.owner)
 }
 
 proof fn first_in_group_is_next(line: Line, party: Int, member: Int, turns: [Turn]) {
@@ -231,8 +221,6 @@ proof fn first_in_group_is_next(line: Line, party: Int, member: Int, turns: [Tur
   round = line.round
   first = line.parties[party].members[member]
   group = line.parties[party].group
-  positions_are_exact(round.shares, group)
-  prove round.shares[first.share].seat.group == group
   prove every at, share in round.shares {
     round.passing.has(share.seat.group) or round.balance(share.seat.owner) < 1_000_000
   } by {
@@ -246,8 +234,6 @@ proof fn first_in_group_is_next(line: Line, party: Int, member: Int, turns: [Tur
   } by {
     credit_goes_first(round, first.share, group, at, turns)
   }
-
-  prove round.respects_balances(first.owner)
 }
 
 // If anyone in line has credit, so does the first group, and so does its first owner.
@@ -258,10 +244,8 @@ proof fn credit_goes_first(round: Round, first: Int, group: Text, other: Int, tu
   claim round.has_credit(first)
 
   theirs = round.shares[other].seat.group
-  positions_are_exact(round.shares, theirs)
   prove round.group_place(theirs, turns).has_credit
   prove round.groups_in_line(turns).has(round.group_place(theirs, turns))
-  prove round.group_place(group, turns).has_credit
   prove any place in round.seats_of(group, turns) { place.has_credit }
 }
 
@@ -275,7 +259,6 @@ proof fn parties_are_the_line(parties: [Party], places: [Place], round: Round, t
   prove every party in parties {
     round.groups_in_line(turns).has(round.group_place(party.group, turns))
   } by {
-    positions_are_exact(round.shares, party.group)
     prove round.shares[party.members[0].share].seat.group == party.group
   }
 }

@@ -1,30 +1,9 @@
 # Notes
 
 ## Open questions
-SPEC.md is a brief, so these were decided without the owner.
-
-1. **Does land outside a qualifying group earn credit?** It doesn't. Its owner's credit or debt
-   waits, unchanged, and never expires. If it earned, land could pile up a claim on deer in seasons
-   when nobody could hunt there.
-2. **Who is charged for a group's tag?** One owner in the group, the one next in line, is charged
-   the whole tag. So partners take turns, and each leaves a group with a balance of their own.
-3. **How much does damage count?** A hectare of damaged young trees counts twice, unless the season
-   sets another bonus. Damage never counts toward the minimum area.
-5. **Is an unused tag refunded?** Only if it's handed back at midseason and another group takes it.
-   A turn at the coveted kinds is spent either way, or one owner could block the line every year.
-6. **Does credit go with land that's sold?** No, it stays with the owner. Nothing transfers it.
-7. **May a holding be in two partnerships?** No, the season is refused. Merging the two would put
-   owners together who never agreed to it. A partnership also takes a holding away from its owner's
-   adjoining land, even if the partners don't adjoin, which can leave both parts too small.
-10. **Should a new owner have to be declared?** No, so "O'Neil" retyped as "O’Neil", or any other
-    visible slip, starts at 0 with no warning, and the debt stays with the old name. The alternative
-    is a list of members, or member numbers.
-11. **Can a saved mistake be undone?** Only from a copy of the book, or by hand. A season saved as
-    20277 blocks 2028, and a report that left out a tag can't be added to. The alternative is a
-    command that takes back the last step.
-12. **Is everyone who can write to the book trusted?** Yes. They can pass a tag to another owner with
-    a share, change the earlier awards, or delete the season's `terms` to turn off the check on areas
-    and borders, and nothing notices. The alternative is to keep each season's input and replay it.
+1. **Who goes first of those in the rotation who have waited equally long?** The one who's owed most,
+   and the earlier name only if that's equal too. "Ties go to the earlier name" could also mean going
+   straight to the name, but then a group's name would outweigh up to half a tag.
 
 ## Rules that must always hold
 1. No more tags are issued in a class than its quota, even after midseason.
@@ -42,27 +21,39 @@ SPEC.md is a brief, so these were decided without the owner.
    tag.
 
 ## Other rules
+- Land outside a qualifying group earns nothing. Its owner's credit or debt waits, and never expires.
+- One owner in a group is charged for the whole of each tag, so partners take turns.
+- A hectare of damaged young trees counts twice, unless the season sets another bonus. Damage never
+  counts toward the minimum area.
+- An unused tag is refunded only if it's handed back at midseason and another group takes it. Until
+  all the midseason's tags are dealt, it still counts against its holder. A turn at the coveted kinds
+  is spent either way, and a coveted tag that's given as a whole tag is a turn too.
+- Credit stays with the owner when land is sold.
+- A season with a holding in two partnerships is refused. A partnership takes a holding away from its
+  owner's adjoining land, even if the partners don't adjoin, which can leave both parts too small.
+- A saved season or report can be undone only from a copy of the book, or by hand. Everyone who can
+  write to the book is trusted.
 - A group is named after its first holding. Names sort by their bytes, so capitals come first.
 - Two owners, or two holdings, are refused if their names differ only in case, in invisible
   characters, in the kind or number of spaces around their words, or in how an accent is encoded.
   Case is Unicode's default, so "Weiß" is "Weiss", but the Turkish "Işık" isn't "IŞIK". Any other new
-  spelling of an owner is a new owner, with no credit.
+  spelling of an owner, such as "O’Neil" for "O'Neil", is a new owner, with no credit and no warning.
 - A book that already spells an owner in two such ways can be shown, but takes no new season until
   they're made the same by hand.
-- Each season lists all of its land and damage afresh. Its year has to be later than the book's last,
-  by no more than 10, and a book with no year in it accepts any. A season with no quotas can bridge a
-  longer gap.
+- Each season lists all of its land and damage afresh. Years may be skipped.
+- The book's last year is its open season's, or else its latest earlier award's. A season with no
+  quotas can bridge a gap of more than 10 years. A slip in the first year that a book gets isn't
+  caught.
 - Credit is kept for each class, and can't be spent in another.
 - Quotas are dealt in the order listed, so list the most coveted first.
 - A quota over 10,000 tags is refused, even if no group qualifies.
 - If no group qualifies, no tag is issued and nobody earns.
-- Of those in the rotation who have waited equally long, the one who's owed most goes first. If the
-  rotation takes in nobody, the least debt wins.
+- If the rotation takes in nobody, the least debt wins.
 - Earlier awards needn't add up, and one counts in the rotation only if it says `had_turn`.
 - A repeated border, or a tag that's listed twice in a report, counts once.
 - An unknown field in an input is refused, and `start` never replaces a file.
 - In a saved book, each holding of a qualifying group has to adjoin one that's listed before it, so
   reordering them by hand can get the book refused.
 - So that sums stay exact in 64 bits, these are refused: an area finer than a square metre, over ten
-  billion hectares in all, a year or a damage bonus over 65,535, and a history
-  whose earnings and tags add up to over a trillion.
+  billion hectares in all, a year or a damage bonus over 65,535, and a history whose earnings and
+  tags add up to over a trillion. A quota over 4,294,967,295 can't be read at all.

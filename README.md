@@ -28,7 +28,9 @@ Each prints the groups, the tags, and the credit that each owner carries forward
 
 The three files in examples/ show every field. The earlier awards are optional. The classes are
 `adult_male`, `adult_female`, `yearling_male`, `yearling_female`, `male_calf` and `female_calf`.
-A saved season or midseason is final, so look at it with `--dry-run` first.
+A saved season or midseason is final, so look at it with `--dry-run` first. To catch slips, a season
+is refused if it's more than 10 years after the book's last year, or has a quota over 10,000 tags. A
+book that was saved beyond those limits still opens.
 
 It exits with 1 if the rules refuse the input, 2 for a bad command line or a file that can't be
 read, parsed or saved, and 3 if the command worked but its output was lost.
@@ -81,22 +83,25 @@ them apart is only tested.
   owners in qualifying groups earn or hold tags.
 - **Shares.** Each owner in each qualifying group has one share of each quota. It's within a
   millionth of a tag of their part of the qualifying land, with its bonus for damage.
-- **Dealing and rotation.** An ordinary tag goes to a group that's owed most, and a coveted one
-  never passes over a group that's owed and has waited longer. The same goes for the owners within
-  the group. What's owed and the last turns are those that follow from the book's awards and the
-  tags given so far. The credit of an owner in several groups is divided among them to within a
-  millionth, and a tag counts only against the group that got it until the next season.
-  src/round.stet states the rule.
+- **Balances.** Nobody gets a tag while their balance is zero or less and another owner in line has
+  more than zero. While an owner in line has a balance of a whole tag or more, nobody with a smaller
+  balance gets the tag, and it's for the group in line where its taker is owed most.
+- **Dealing and rotation.** Whole tags aside, an ordinary tag goes to a group that's owed most, of
+  those that aren't skipped. A coveted one never passes over a group that's in the rotation and has
+  waited longer, or one that isn't skipped and is owed over half a tag more. The same goes for the
+  owners within the group. The balances, what's owed and the last turns are those that follow from
+  the book's awards and the tags given so far. The credit of an owner in several groups is divided
+  among them to within a millionth. src/round.stet states the rule.
 - **Carrying over.** Opening a season leaves everyone's credit, debt and turns as they were, however
   the groups change.
 - **Midseason.** Only tags that were handed back change. Each goes to whoever is next by the same
   rule, among the groups that didn't decline or hand back one of that class, and stays only if
   there's no such group. Whoever handed back a coveted tag has still had their turn.
-- **Refusals.** A season is refused only if it isn't later than the book, has two quotas for a
-  class, has land that contradicts itself, has two owners whose names read the same, or the land or
-  the history is too large. A report is refused only if it isn't the open season's first, names an
-  unknown tag or group, or the history is too large. Those are always refused, and a refusal changes
-  nothing.
+- **Refusals.** A season is refused only if it isn't later than the book's last year, is more than 10
+  years later, has a quota over 10,000 or two quotas for a class, has land that contradicts itself,
+  has two owners whose names read the same, or the land or the history is too large. A report is
+  refused only if it isn't the open season's first, names an unknown tag or group, or the history is
+  too large. Those are always refused, and a refusal changes nothing.
 - **The statement.** It lists every owner's credit or debt in each class, once. What's brought is
   the earlier awards' balance, and what's carried is all that the owner has earned, less the tags
   that they've held. Each row adds up.
@@ -119,7 +124,8 @@ the saved minimum, or passing a tag to another owner who has a share.
   gets a leftover millionth, the groups' names, and the statement's count of tags.
 - On generated names: which ones count as the same.
 - By examples: which reason a refusal gives, refusing a malformed file, the statement's order, the
-  printed text, and an association of 100,000 holdings.
+  printed text, an association of 100,000 holdings, the largest quotas, and that books from before
+  the limits still open.
 - That the command saves and prints what the library worked out, and that a saved book reads back
   the same.
 - That another project can add the library and call it.

@@ -249,6 +249,7 @@ pub fn Line.serve(edit self, edit ledger: Ledger, year: Year) -> Size? {
   at
 }
 
+// Takes a whole tag off the balance at each position.
 fn charge(edit balances: List<Credit>, positions: [Int]) {
   claim balances.size == old balances.size
   claim every at, balance in balances {

@@ -1,9 +1,7 @@
 # Notes
 
 ## Open questions
-1. **Who goes first of those in the rotation who have waited equally long?** The one who's owed most,
-   and the earlier name only if that's equal too. "Ties go to the earlier name" could also mean going
-   straight to the name, but then a group's name would outweigh up to half a tag.
+None.
 
 ## Rules that must always hold
 1. No more tags are issued in a class than its quota, even after midseason.
@@ -16,9 +14,10 @@
    longer.
 7. Midseason never takes away a tag that I didn't hand back.
 8. I never get a tag while my balance is zero or less and another owner in line has a balance above
-   zero.
+   zero. For a spread season's ordinary tags, this is about our totals.
 9. While I'm in line with a balance of a whole tag or more, nobody with a smaller balance gets the
-   tag.
+   tag. For a spread season's ordinary tags, this is about our totals.
+10. Spreading a season never changes what anyone earns in it, or who gets its coveted tags.
 
 ## Other rules
 - Land outside a qualifying group earns nothing. Its owner's credit or debt waits, and never expires.
@@ -44,8 +43,14 @@
 - The book's last year is its open season's, or else its latest earlier award's. A season with no
   quotas can bridge a gap of more than 10 years. A slip in the first year that a book gets isn't
   caught.
-- Credit is kept for each class, and can't be spent in another.
-- Quotas are dealt in the order listed, so list the most coveted first.
+- Credit is kept for each class. It counts toward a tag of another class only in a spread season,
+  where ordinary tags go by totals: the sum of an owner's balances in all six classes. Even then the
+  tag is charged to its own class.
+- Coveted quotas are dealt in the order listed, so list the most coveted first.
+- Of those in the rotation who have waited equally long, the one who's owed most goes first, and then
+  the earlier name.
+- "Tags by group" lists a qualifying group even if the season has no quotas, and "Totals to carry
+  forward" lists an owner even if their rows cancel out. The library gives both for any season.
 - A quota over 10,000 tags is refused, even if no group qualifies.
 - If no group qualifies, no tag is issued and nobody earns.
 - If the rotation takes in nobody, the least debt wins.

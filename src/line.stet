@@ -1,12 +1,12 @@
-// Decides who gets the next tag of one class. An owner who is due a whole tag goes first. Otherwise
-// it chooses the group, and then the owner within it.
+// Decides who gets the next tag, by their balances in one class or in several. An owner who is due
+// a whole tag goes first. Otherwise it chooses the group, and then the owner within it.
 
 part proofs/line
 
 import ./ledger { Award, Class, Credit, Ledger, Turn, Year, credit_in, last_turn_in, no_turn }
 import ./round {
-  Place, Round, gain_in, groups_where, is_brought_from, is_divided, is_first, latest,
-  positions_of_group, positions_of_owner,
+  Place, Round, Tally, gain_at, gain_in, groups_where, is_brought_from, is_divided, is_first,
+  latest, positions_of_group, positions_of_owner,
 }
 import ./shares { Seat, Share, has_distinct_seats, is_proportional }
 
@@ -53,44 +53,36 @@ pub type Line {
   claim stand_for(@parties, @round)
   claim are_balances(@balances, @round), are_positions(@positions, @round.shares)
 
-// Each seat is owed its part of its owner's credit in the ledger, and what it earned this season,
-// less a tag for each time that it's in `holders`.
+// Lines up the seats of `shares`. Each is owed its part of its owner's credit in each of the
+// classes, and what it has in `earnings`, less a tag for each time that it's in `holders`.
 pub fn Line.new(
-  class: Class,
+  classes: [Class],
   is_coveted: Bool,
   shares: [Share],
+  earnings: [Share],
   holders: [Seat],
   ledger: Ledger,
 ) -> Line {
   proved require has_distinct_seats(shares)
 
-  claim result.round == Round {
-    class,
+  claim result.round.starts_from(
+    Tally { classes, earnings, holders },
     is_coveted,
-    earlier: ledger.awards,
     shares,
-    brought: result.round.brought,
-    holders,
-    passing: [],
-  }
-
-  claim is_brought_from(result.round.brought, shares, ledger.awards, class)
+    ledger.awards,
+  )
+  claim result.round.passing.is_empty()
 
   positions = positions_by_owner(shares)
-  brought = credit_brought(class, shares, positions, ledger)
-  var held = Map<Seat, Int>()
-  for at, seat in holders {
-    invariant every other: Seat { (held.get(other) else 0) == holders[..at].count_of(other) }
-
-    held.increment(seat)
-  }
-
+  brought = classes.map(class => credit_brought(class, shares, positions, ledger))
+  seat_gains = gains_by_seat(earnings, holders)
   spec round = Round {
-    class,
+    classes,
     is_coveted,
     earlier: ledger.awards,
     shares,
     brought,
+    earnings,
     holders,
     passing: [],
   }
@@ -108,15 +100,31 @@ pub fn Line.new(
     invariant every _, list in members { list.size > 0 }
     invariant every done in shares[..at] { members.has(done.seat.group) }
 
-    owed = brought[at] + share.earned - Credit(held.get(share.seat) else 0)
+    owed = brought.sum(parts => parts[at]) + (seat_gains.get(share.seat) else 0)
     members.get_or_insert(share.seat.group, [])
       .push(Member { share: at, owner: share.seat.owner, owed })
   }
 
   parties = members.map((group, list) => Party { group, members: list })
-  gains = gains_by_owner(shares, holders)
-  balances = shares.map(share => ledger.credit(share.seat.owner, class) + gains[share.seat.owner])
+  gains = gains_by_owner(earnings, holders)
+  balances = shares.map(share => {
+    owner = share.seat.owner
+    classes.sum(class => ledger.credit(owner, class)) + (gains.get(owner) else 0)
+  })
+
   Line { is_coveted, parties, balances, positions, round: proof_only(round) }
+}
+
+// Returns what each seat earns, less the tags that it holds.
+fn gains_by_seat(shares: [Share], holders: [Seat]) -> Map<Seat, Credit> {
+  claim every seat: Seat {
+    (result.get(seat) else 0).units == gain_at(shares, holders, seat)
+  }
+
+  var gains = Map<Seat, Credit>()
+  for share in shares { gains.get_or_insert(share.seat, 0) += share.earned }
+  for seat in holders { gains.get_or_insert(seat, 0) -= 1 }
+  gains
 }
 
 // Returns what each owner earns in all their groups, less the tags that they hold.

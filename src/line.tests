@@ -12,7 +12,7 @@ fn turn(owner: Str, year: Year) -> Award {
 // Returns who gets each of `count` tags.
 fn served(shares: [Share], earlier: [Award], is_coveted: Bool, count: Int) -> Text {
   var ledger = Ledger.of(earlier)
-  var line = Line(:adult_male, is_coveted, shares, [], ledger)
+  var line = Line([:adult_male], is_coveted, shares, shares, [], ledger)
   var seats = List<Text>()
   for _ in 0..count {
     seat = shares[line.serve(edit ledger, 2027) else break].seat
@@ -89,7 +89,7 @@ test "a skipped group doesn't set the limit on waiting, however much it's owed" 
     share("D", "Di", 0.1),
   ]
   var ledger = Ledger.of([turn("Cy", 2026)])
-  var line = Line(:adult_male, true, shares, [shares[1].seat], ledger)
+  var line = Line([:adult_male], true, shares, shares, [shares[1].seat], ledger)
   expect line.serve(edit ledger, 2027) == 3
 }
 
@@ -112,9 +112,32 @@ test "an owner with two groups doesn't get two turns running" {
 test "tags already held count, and a removed group gets none" {
   shares = [share("A", "Ann", 1.2), share("B", "Bo", 0.5), share("C", "Cy", 0.3)]
   var ledger = Ledger.of([])
-  var line = Line(:adult_male, false, shares, [shares[0].seat], ledger)
+  var line = Line([:adult_male], false, shares, shares, [shares[0].seat], ledger)
   line.remove_groups(Set.of<Text>(["B"]))
   expect line.serve(edit ledger, 2027) == 2
   line.remove_groups(Set.of<Text>(["A", "C"]))
   expect line.serve(edit ledger, 2027) is none
+}
+
+test "credit, earnings and tags in several classes count as one balance" {
+  shares = [share("A", "Ann", 0.5), share("B", "Bo", 0.3), share("C", "Cy", 0.2)]
+  var ledger = Ledger.of([
+    Award { year: 2026, owner: "Cy", class: :male_calf, earned: 0.3 },
+    Award { year: 2026, owner: "Bo", class: :female_calf, earned: 5 },
+  ])
+  var line =
+    Line([:adult_male, :male_calf], false, shares, shares[..] + shares, [shares[0].seat], ledger)
+  expect line.serve(edit ledger, 2027) == 2
+  expect line.serve(edit ledger, 2027) == 1
+  expect line.serve(edit ledger, 2027) == 0
+}
+
+test "each class's credit is divided among an owner's groups before they're added up" {
+  // Both odd millionths go to Ann's first group, which is then owed more than Bo's.
+  shares = [share("A", "Bo", 0.400001), share("B", "Ann", 0.4), share("C", "Ann", 0.4)]
+  classes: List<Class> = [:adult_male, :male_calf]
+  var ledger =
+    Ledger.of(classes.map(class => Award { year: 2026, owner: "Ann", class, earned: 0.000001 }))
+  var line = Line(classes, false, shares, shares, [], ledger)
+  expect line.serve(edit ledger, 2027) == 1
 }

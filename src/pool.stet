@@ -3,7 +3,7 @@
 import json { Json }
 import ./ledger { Award, Class, Ledger, TagCount, Turn, Year, credit_in, turns_in }
 import ./line { Line }
-import ./round { Round, is_brought_from }
+import ./round { Round, Tally }
 import ./shares { Seat, Share, has_distinct_seats, has_seat }
 
 pub data Quota is Json { class: Class, tags: TagCount, coveted: Bool = false }
@@ -39,21 +39,15 @@ internal spec fn Pool.has_seated_tags(self) -> Bool {
 internal spec fn Pool.is_dealt_in_turn(self, earlier: [Award], turns: [Turn], year: Year) -> Bool {
   opaque
   @shares.is_empty() or any start: Round {
-    starts_from(start, @quota, @shares, earlier)
-      and start.holders.is_empty()
+    start.starts_from(
+      Tally { classes: [@quota.class], earnings: @shares, holders: [] },
+      @quota.coveted,
+      @shares,
+      earlier,
+    )
       and start.passing.is_empty()
       and are_in_turn(@tags.map(tag => tag.holder), start, @quota, turns, year)
   }
-}
-
-// The round is for these shares, and their owners bring the credit that the earlier awards left.
-// That settles each seat's part to a millionth, and exactly if the owner is in just one group.
-spec fn starts_from(start: Round, quota: Quota, shares: [Share], earlier: [Award]) -> Bool {
-  start.class == quota.class
-    and start.is_coveted == quota.coveted
-    and start.earlier == earlier
-    and start.shares == shares
-    and is_brought_from(start.brought, shares, earlier, quota.class)
 }
 
 // Each of the seats was next, once those before it had been given their tags.
@@ -77,7 +71,7 @@ internal fn Pool.deal(quota: Quota, shares: [Share], edit ledger: Ledger, year: 
 
   if shares.is_empty() { return Pool { quota, shares, tags: [] } }
 
-  var line = Line(quota.class, quota.coveted, shares, [], ledger), tags = List<Tag>()
+  var line = Line([quota.class], quota.coveted, shares, shares, [], ledger), tags = List<Tag>()
   spec start = line.round
   for count in 0..quota.tags {
     invariant tags.size == count, ledger.awards == old ledger.awards
@@ -89,9 +83,19 @@ internal fn Pool.deal(quota: Quota, shares: [Share], edit ledger: Ledger, year: 
     tags.push(Tag { holder: shares[at].seat })
   }
 
-  prove starts_from(start, quota, shares, old ledger.awards)
+  prove start.starts_from(
+    Tally { classes: [quota.class], earnings: shares, holders: [] },
+    quota.coveted,
+    shares,
+    old ledger.awards,
+  )
   prove tags.filter_map(tag => tag.handed_back_by) == []
   Pool { quota, shares, tags }
+}
+
+// Only this class counts.
+internal spec fn Pool.tally(self) -> Tally {
+  Tally { classes: [@quota.class], earnings: @shares, holders: @tags.map(tag => tag.holder) }
 }
 
 // The new holders of the tags that have changed hands, in order of number.
@@ -129,8 +133,7 @@ internal spec fn Pool.is_reassigned_in_turn(
     }
   })
     and any start: Round {
-      starts_from(start, @quota, @shares, earlier)
-        and start.holders == before.tags.map(tag => tag.holder)
+      start.starts_from(before.tally(), @quota.coveted, @shares, earlier)
         and (every share in @shares {
           start.passing.has(share.seat.group)
             == before.is_passing(share.seat.group, unused, declined)
@@ -170,7 +173,8 @@ internal fn Pool.reassign(
 
   spec before = self
   numbers = Set.of(unused)
-  var line = Line(@quota.class, @quota.coveted, @shares, @tags.map(tag => tag.holder), ledger)
+  var line =
+    Line([@quota.class], @quota.coveted, @shares, @shares, @tags.map(tag => tag.holder), ledger)
   var passing = Set.of(declined)
   for at, tag in @tags {
     invariant every group: Text {
@@ -188,7 +192,7 @@ internal fn Pool.reassign(
     not before.is_passing(share.seat.group, unused, declined)
   }
 
-  prove starts_from(start, @quota, @shares, old ledger.awards)
+  prove start.starts_from(before.tally(), @quota.coveted, @shares, old ledger.awards)
   prove every share in @shares {
     start.passing.has(share.seat.group) == before.is_passing(share.seat.group, unused, declined)
   }

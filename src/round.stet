@@ -37,15 +37,41 @@ pub spec fn is_first(chosen: Place, line: [Place], is_coveted: Bool) -> Bool {
   }
 }
 
-// One class's dealing, just before a tag is given out.
+// What counts toward a balance: the earlier credit in these classes, and these earnings and tags.
+pub spec data Tally { classes: List<Class>, earnings: List<Share>, holders: List<Seat> }
+
+// The dealing of one class, or of several as if they were one, just before a tag is given out.
 pub spec data Round {
-  class: Class,
+  classes: List<Class>,  // Those whose earlier credit counts.
   is_coveted: Bool,
   earlier: List<Award>,
-  shares: List<Share>,
-  brought: List<Credit>,  // The earlier credit that goes with each share.
-  holders: List<Seat>,    // A seat is listed once for each tag that it has been given.
-  passing: List<Text>,    // The groups that take no more.
+  shares: List<Share>,          // One for each seat.
+  brought: List<List<Credit>>,  // For each class, the earlier credit that goes with each share.
+  earnings: List<Share>,        // This season's shares, in every class that counts.
+  holders: List<Seat>,          // A seat is listed once for each tag that it has been given.
+  passing: List<Text>,          // The groups that take no more.
+}
+
+pub spec fn Round.tally(self) -> Tally {
+  Tally { classes: @classes, earnings: @earnings, holders: @holders }
+}
+
+// Nobody has been served yet, and the owners of these shares bring the credit that the earlier
+// awards left. That settles each seat's part of each class to a millionth, and exactly if the owner
+// is in just one group.
+pub spec fn Round.starts_from(
+  self,
+  tally: Tally,
+  is_coveted: Bool,
+  shares: [Share],
+  earlier: [Award],
+) -> Bool {
+  @tally() == tally
+    and @is_coveted == is_coveted
+    and @earlier == earlier
+    and @shares == shares
+    and @brought.size == @classes.size
+    and every at, class in @classes { is_brought_from(@brought[at], shares, earlier, class) }
 }
 
 // The round once these seats have each been given a tag.
@@ -100,7 +126,12 @@ pub spec fn is_divided(credit: Int, positions: [Int], brought: [Credit], shares:
 // What a share brought and earned, less a whole tag for each that its seat has been given.
 pub spec fn Round.owed(self, at: Int) -> Int {
   share = @shares.get(at) else return 0
-  (@brought.get(at) else 0).units + share.earned.units - 1_000_000 * @holders.count_of(share.seat)
+  @brought.sum(parts => (parts.get(at) else 0).units) + gain_at(@earnings, @holders, share.seat)
+}
+
+pub spec fn gain_at(shares: [Share], holders: [Seat], seat: Seat) -> Int {
+  shares.sum(share => if share.seat == seat { share.earned.units } else { 0 })
+    - 1_000_000 * holders.count_of(seat)
 }
 
 // All that the owner earns this season, less their tags in every group.
@@ -110,7 +141,7 @@ pub spec fn gain_in(shares: [Share], holders: [Seat], owner: Text) -> Int {
 }
 
 pub spec fn Round.balance(self, owner: Text) -> Int {
-  credit_in(@earlier, owner, @class) + gain_in(@shares, @holders, owner)
+  @classes.sum(class => credit_in(@earlier, owner, class)) + gain_in(@earnings, @holders, owner)
 }
 
 pub spec fn Round.last_turn(self, at: Int, turns: [Turn]) -> Int {

@@ -16,7 +16,7 @@ pub data Season is Json {
   year: Year,
   minimum_hectares: Area,
   damage_bonus_percent: Percent = 100,  // At 100, a damaged hectare counts twice.
-  quotas: List<Quota>,                  // They're dealt in this order.
+  quotas: List<Quota>,  // They're shown in this order, and the coveted ones go first.
   land: Land,
 }
 
@@ -112,16 +112,13 @@ pub fn allocate(season: Season, earlier: [Award]) -> Allocation {
     }
   }
 
-  // Nobody is passed over. The turns are the earlier awards', and those of the classes dealt
-  // before.
+  // Nobody is passed over.
   claim if succeeds {
-    every at, pool in result.pools {
-      pool.is_dealt_in_turn(
-        earlier,
-        turns_in(earlier) + turns_of(result.pools[..at], season.year),
-        season.year,
-      )
-    }
+    are_each_dealt_in_turn(coveted_of(result.pools), earlier, season.year)
+  }
+
+  claim if succeeds {
+    are_each_dealt_in_turn(ordinary_of(result.pools), earlier, season.year)
   }
 
   for quota in season.quotas {
@@ -130,21 +127,79 @@ pub fn allocate(season: Season, earlier: [Award]) -> Allocation {
 
   grouping = form_groups(season.land, season.minimum_hectares)
   proof division_counts_once(grouping, season.land, season.minimum_hectares)
-  var ledger = Ledger.of(earlier), pools = List<Pool>()
-  for quota in season.quotas {
-    invariant ledger.awards == earlier,
-      ledger.turns == turns_in(earlier) + turns_of(pools, season.year)
-
-    if pools.any(pool => pool.quota.class == quota.class) {
+  ledger = Ledger.of(earlier)
+  for at, quota in season.quotas {
+    if season.quotas[..at].any(other => other.class == quota.class) {
       fail RepeatedQuota { class: quota.class }
     }
-
-    shares = share_out(grouping.qualified, season.damage_bonus_percent, quota.tags)
-    pools.push(Pool.deal(quota, shares, edit ledger, season.year))
   }
 
+  groups = grouping.qualified
+  bonus = season.damage_bonus_percent
+  coveted_quotas = season.quotas.filter(quota => quota.coveted)
+  ordinary_quotas = season.quotas.filter(quota => not quota.coveted)
+  coveted = deal_each(coveted_quotas, groups, bonus, ledger, season.year)
+  ordinary = deal_each(ordinary_quotas, groups, bonus, ledger, season.year)
+
+  pools = in_listed_order(season.quotas, coveted, ordinary)
   terms = Terms { minimum_hectares: season.minimum_hectares, borders: season.land.borders }
   Allocation { year: season.year, grouping, pools, terms }
+}
+
+spec fn coveted_of(pools: [Pool]) -> [Pool] { pools.filter(pool => pool.quota.coveted) }
+spec fn ordinary_of(pools: [Pool]) -> [Pool] { pools.filter(pool => not pool.quota.coveted) }
+
+// The turns are the earlier awards', and those of the classes dealt before.
+spec fn are_each_dealt_in_turn(pools: [Pool], earlier: [Award], year: Year) -> Bool {
+  every at, pool in pools {
+    pool.is_dealt_in_turn(earlier, turns_in(earlier) + turns_of(pools[..at], year), year)
+  }
+}
+
+// Deals one quota after another, each by its own class's balances.
+fn deal_each(
+  quotas: [Quota],
+  groups: [Group],
+  damage_bonus: Percent,
+  take ledger: Ledger,
+  year: Year,
+) -> List<Pool> {
+  proved require ledger.turns == turns_in(ledger.awards)
+  proved require every quota in quotas { quota.tags <= 10_000 }
+
+  claim result.map(pool => pool.quota) == quotas
+  claim every pool in result { pool.is_issued_to(groups, damage_bonus) }
+  claim are_each_dealt_in_turn(result, old ledger.awards, year)
+
+  var pools = List<Pool>()
+  for quota in quotas {
+    invariant ledger.awards == old ledger.awards,
+      ledger.turns == old ledger.turns + turns_of(pools, year)
+
+    shares = share_out(groups, damage_bonus, quota.tags)
+    pools.push(Pool.deal(quota, shares, edit ledger, year))
+  }
+
+  pools
+}
+
+fn in_listed_order(
+  quotas: [Quota],
+  take coveted: List<Pool>,
+  take ordinary: List<Pool>,
+) -> List<Pool> {
+  proved require coveted.map(pool => pool.quota) == quotas.filter(quota => quota.coveted)
+  proved require ordinary.map(pool => pool.quota) == quotas.filter(quota => not quota.coveted)
+
+  claim result.map(pool => pool.quota) == quotas
+  claim coveted_of(result) == old coveted, ordinary_of(result) == old ordinary
+
+  var pools = List<Pool>()
+  for quota in quotas {
+    pools.push(if quota.coveted { coveted.remove(0) } else { ordinary.remove(0) })
+  }
+
+  pools
 }
 
 // What the owner earned this season, less a whole tag for each that they hold, in millionths.

@@ -35,6 +35,18 @@ test "the coveted classes share one rotation" {
   expect allocate(valley(quotas), []).pools.map(holders) == ["Ann", "Bo", "Ann"]
 }
 
+test "the pools keep the order of their quotas, wherever the coveted ones are listed" {
+  quotas = [
+    Quota { class: :male_calf, tags: 1 },
+    Quota { class: :yearling_male, tags: 1, coveted: true },
+    Quota { class: :adult_female, tags: 2 },
+    Quota { class: :adult_male, tags: 1, coveted: true },
+  ]
+  pools = allocate(valley(quotas), []).pools
+  expect pools.map(pool => pool.quota) == quotas
+  expect pools.map(holders) == ["Ann", "Ann", "Ann Bo", "Bo"]
+}
+
 test "over a hundred seasons, one tag a year goes round in proportion to land" {
   var season = valley([Quota { class: :adult_male, tags: 1, coveted: each(false, true) }])
   var history = List<Award>(), winners = List<Text>()

@@ -1,10 +1,11 @@
 // One class's tags in one season: who earned them, and who holds them.
 
 import json { Json }
+import ./groups { Group }
 import ./ledger { Award, Class, Ledger, TagCount, Turn, Year, credit_in, turns_in }
 import ./line { Line }
 import ./round { Round, Tally }
-import ./shares { Seat, Share, has_distinct_seats, has_seat }
+import ./shares { Percent, Seat, Share, follow_land, has_distinct_seats, has_seat }
 
 pub data Quota is Json { class: Class, tags: TagCount, coveted: Bool = false }
 
@@ -32,6 +33,14 @@ internal spec fn Pool.has_seated_tags(self) -> Bool {
     has_seat(@shares, tag.holder)
       and if tag.handed_back_by is some(seat) { has_seat(@shares, seat) } else { true }
   }
+}
+
+// The shares follow the groups' land, and the whole quota has just been issued to their seats.
+internal spec fn Pool.is_issued_to(self, groups: [Group], damage_bonus: Percent) -> Bool {
+  follow_land(@shares, groups, damage_bonus, @quota.tags)
+    and @tags.size == (if groups.is_empty() { 0 } else { @quota.tags })
+    and @has_seated_tags()
+    and every tag in @tags { tag.handed_back_by is none }
 }
 
 // Each tag went to the seat that was next, given the credit in the earlier awards, the turns that

@@ -9,7 +9,7 @@ import ./groups {
 }
 import ./land { Area, Border, Holding, Land }
 import ./ledger { Award, Class, Ledger, Turn, Year, credit_in, is_within_limit, turns_in }
-import ./pool { Pool, Quota, takers }
+import ./pool { Pool, Quota, are_dealt_together, deal_together, takers }
 import ./shares { Percent, Seat, follow_land, has_distinct_seats, has_seat, is_seat_in, share_out }
 
 pub data Season is Json {
@@ -18,6 +18,7 @@ pub data Season is Json {
   damage_bonus_percent: Percent = 100,  // At 100, a damaged hectare counts twice.
   quotas: List<Quota>,  // They're shown in this order, and the coveted ones go first.
   land: Land,
+  spread: Bool = false,  // The ordinary tags go by everyone's totals in all classes.
 }
 
 internal spec fn Season.is_valid(self) -> Bool {
@@ -52,6 +53,7 @@ pub type Allocation {
   pub readonly pools: List<Pool>,
   pub readonly is_reassigned: Bool = false,
   pub readonly terms: Terms? = none,  // Only books from before these were saved have none.
+  pub readonly is_spread: Bool = false,
 }
   // allow(slow-guard): there are six classes, so the test ends by the seventh pool.
   claim every i in 0..@pools.size {
@@ -73,7 +75,10 @@ internal spec fn Allocation.has_qualified_holders(self) -> Bool {
 pub fn allocate(season: Season, earlier: [Award]) -> Allocation {
   claim succeeds == (season.is_valid() and is_within_limit(earlier))
   claim if succeeds {
-    result.year == season.year and result.has_qualified_holders() and result.is_sound()
+    result.year == season.year
+      and result.is_spread == season.spread
+      and result.has_qualified_holders()
+      and result.is_sound()
   }
 
   claim if succeeds {
@@ -117,8 +122,18 @@ pub fn allocate(season: Season, earlier: [Award]) -> Allocation {
     are_each_dealt_in_turn(coveted_of(result.pools), earlier, season.year)
   }
 
-  claim if succeeds {
+  claim if succeeds and not season.spread {
     are_each_dealt_in_turn(ordinary_of(result.pools), earlier, season.year)
+  }
+
+  claim if succeeds and season.spread {
+    are_dealt_together(
+      ordinary_of(result.pools),
+      coveted_of(result.pools),
+      result.grouping.qualified,
+      season.damage_bonus_percent,
+      earlier,
+    )
   }
 
   for quota in season.quotas {
@@ -139,11 +154,15 @@ pub fn allocate(season: Season, earlier: [Award]) -> Allocation {
   coveted_quotas = season.quotas.filter(quota => quota.coveted)
   ordinary_quotas = season.quotas.filter(quota => not quota.coveted)
   coveted = deal_each(coveted_quotas, groups, bonus, ledger, season.year)
-  ordinary = deal_each(ordinary_quotas, groups, bonus, ledger, season.year)
+  ordinary = if season.spread {
+    deal_together(ordinary_quotas, coveted, groups, bonus, ledger, season.year)
+  } else {
+    deal_each(ordinary_quotas, groups, bonus, ledger, season.year)
+  }
 
   pools = in_listed_order(season.quotas, coveted, ordinary)
   terms = Terms { minimum_hectares: season.minimum_hectares, borders: season.land.borders }
-  Allocation { year: season.year, grouping, pools, terms }
+  Allocation { year: season.year, grouping, pools, terms, is_spread: season.spread }
 }
 
 spec fn coveted_of(pools: [Pool]) -> [Pool] { pools.filter(pool => pool.quota.coveted) }

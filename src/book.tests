@@ -158,6 +158,11 @@ test "a book that was saved without its terms is still read, and goes on" {
   expect book.current?.terms is not none
 }
 
+test "a book that was saved before seasons could be spread opens as not spread" {
+  book = json.decode_saved<Book>(each(book_without_terms, book_of_20277))
+  expect book.current?.is_spread == false
+}
+
 test "a book with names that only look the same is still read, and goes on once they're mended" {
   saved = book_without_terms
     .replace("Elm Corner", "Ash\u{a0}Hill")

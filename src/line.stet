@@ -212,6 +212,21 @@ fn credit_brought(
   brought
 }
 
+// Returns the balance of each owner whose group is in line.
+pub fn Line.balances_by_owner(self) -> Map<Text, Credit> {
+  var balances = Map<Text, Credit>()
+  for party in @parties {
+    for member in party.members { balances[member.owner] = @balances[member.share] }
+  }
+
+  balances
+}
+
+// Returns what each group in line is owed.
+pub fn Line.owed_by_group(self) -> Map<Text, Credit> {
+  Map.of(@parties, party => (party.group, party.members.sum(member => member.owed)))
+}
+
 pub fn Line.remove_groups(edit self, names: Set<Text>) {
   claim @round == Round {
     ..old @round,

@@ -124,6 +124,7 @@ internal spec fn Allocation.follows(self, before: Allocation, report: Report) ->
   @year == before.year
     and @grouping == before.grouping
     and @terms == before.terms
+    and @is_spread == before.is_spread
     and @pools.size == before.pools.size
     and every at, pool in @pools { only_unused_moved(before.pools[at], pool, report) }
 }

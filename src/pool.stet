@@ -1,11 +1,13 @@
 // One class's tags in one season: who earned them, and who holds them.
 
+part spread
+
 import json { Json }
 import ./groups { Group }
-import ./ledger { Award, Class, Ledger, TagCount, Turn, Year, credit_in, turns_in }
+import ./ledger { Award, Class, Credit, Ledger, TagCount, Turn, Year, credit_in, turns_in }
 import ./line { Line }
 import ./round { Round, Tally }
-import ./shares { Percent, Seat, Share, follow_land, has_distinct_seats, has_seat }
+import ./shares { Percent, Seat, Share, follow_land, has_distinct_seats, has_seat, share_out }
 
 pub data Quota is Json { class: Class, tags: TagCount, coveted: Bool = false }
 
@@ -48,12 +50,7 @@ internal spec fn Pool.is_issued_to(self, groups: [Group], damage_bonus: Percent)
 internal spec fn Pool.is_dealt_in_turn(self, earlier: [Award], turns: [Turn], year: Year) -> Bool {
   opaque
   @shares.is_empty() or any start: Round {
-    start.starts_from(
-      Tally { classes: [@quota.class], earnings: @shares, holders: [] },
-      @quota.coveted,
-      @shares,
-      earlier,
-    )
+    start.starts_from(@tally([]), @quota.coveted, @shares, earlier)
       and start.passing.is_empty()
       and are_in_turn(@tags.map(tag => tag.holder), start, @quota, turns, year)
   }
@@ -103,8 +100,8 @@ internal fn Pool.deal(quota: Quota, shares: [Share], edit ledger: Ledger, year: 
 }
 
 // Only this class counts.
-internal spec fn Pool.tally(self) -> Tally {
-  Tally { classes: [@quota.class], earnings: @shares, holders: @tags.map(tag => tag.holder) }
+internal spec fn Pool.tally(self, holders: [Seat]) -> Tally {
+  Tally { classes: [@quota.class], earnings: @shares, holders }
 }
 
 // The new holders of the tags that have changed hands, in order of number.
@@ -142,7 +139,12 @@ internal spec fn Pool.is_reassigned_in_turn(
     }
   })
     and any start: Round {
-      start.starts_from(before.tally(), @quota.coveted, @shares, earlier)
+      start.starts_from(
+        before.tally(before.tags.map(tag => tag.holder)),
+        @quota.coveted,
+        @shares,
+        earlier,
+      )
         and (every share in @shares {
           start.passing.has(share.seat.group)
             == before.is_passing(share.seat.group, unused, declined)
@@ -201,7 +203,12 @@ internal fn Pool.reassign(
     not before.is_passing(share.seat.group, unused, declined)
   }
 
-  prove start.starts_from(before.tally(), @quota.coveted, @shares, old ledger.awards)
+  prove start.starts_from(
+    before.tally(before.tags.map(tag => tag.holder)),
+    @quota.coveted,
+    @shares,
+    old ledger.awards,
+  )
   prove every share in @shares {
     start.passing.has(share.seat.group) == before.is_passing(share.seat.group, unused, declined)
   }

@@ -134,6 +134,10 @@ pub spec fn gain_at(shares: [Share], holders: [Seat], seat: Seat) -> Int {
     - 1_000_000 * holders.count_of(seat)
 }
 
+pub spec fn Round.owed_to(self, group: Text) -> Int {
+  positions_of_group(@shares, group).sum(at => @owed(at))
+}
+
 // All that the owner earns this season, less their tags in every group.
 pub spec fn gain_in(shares: [Share], holders: [Seat], owner: Text) -> Int {
   shares.sum(share => if share.seat.owner == owner { share.earned.units } else { 0 })

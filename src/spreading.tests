@@ -1,0 +1,124 @@
+// Who gets each tag in a spread season.
+
+import ./allocation { Season }
+import ./book { Book }
+import ./land { Area, Holding, Land, Name }
+import ./ledger { Award, Class, Earned }
+import ./pool { Quota }
+import ./samples { holders }
+
+const hind = Quota { class: :adult_female, tags: 1 }
+const calf = Quota { class: :male_calf, tags: 1 }
+const stag = Quota { class: :adult_male, tags: 1, coveted: true }
+
+fn wood(owner: Str, hectares: Area = 25) -> Holding { Holding { name: owner, owner, hectares } }
+
+// `owners` has their names, with spaces between them.
+fn spread(owners: Str, quotas: [Quota]) -> Season {
+  land = Land { holdings: owners.words().map(owner => wood(owner)) }
+  Season { year: 2027, minimum_hectares: 20, quotas, land, spread: true }
+}
+
+// Makes partners of the first `count` holdings, in a row.
+fn join(edit land: Land, count: Int) {
+  names = land.holdings[..count].map(holding => Name(holding.name))
+  for at in 1..count { land.borders.push((names[at - 1], names[at])) }
+  land.partnerships.push(names)
+}
+
+fn opened(season: Season, earlier: [Award] = []) -> Book {
+  var book = Book(earlier)
+  book.open_season(season)
+  book
+}
+
+// Returns the owners who hold each quota's tags.
+fn takers(book: Book) -> List<Text> {
+  season = book.current else panic("a season is open")
+  season.pools.map(holders)
+}
+
+fn one_of_each() -> Season {
+  spread("Ann Bo Cy Di Ed Flo", Class.all.map(class => Quota { class, tags: 1 }))
+}
+
+test "six equal owners get one tag each, and another class the next year" {
+  var book = opened(one_of_each())
+  expect takers(book) == ["Ann", "Bo", "Cy", "Di", "Ed", "Flo"]
+
+  book.open_season(Season { ..one_of_each(), year: 2028 })
+  expect takers(book) == ["Bo", "Ann", "Di", "Cy", "Flo", "Ed"]
+}
+
+test "so do six partners" {
+  var season = one_of_each()
+  join(edit season.land, 6)
+  expect takers(opened(season)) == ["Ann", "Bo", "Cy", "Di", "Ed", "Flo"]
+}
+
+test "if the season isn't spread, the first by name gets all six" {
+  expect takers(opened(Season { ..one_of_each(), spread: false })) == List.filled(6, Text("Ann"))
+}
+
+test "a coveted tag goes first wherever it's listed, and counts in the totals" {
+  expect takers(opened(spread("Ann Bo Cy Di", [hind, calf, stag]))) == ["Bo", "Cy", "Ann"]
+}
+
+fn ten_woods_and_small_owners() -> Season {
+  owners = List.filled_by(28, at => "S{(at + 1).zero_pad(2)}").join(" ")
+  var season = spread(owners, [Quota { ..hind, tags: 5 }, Quota { ..calf, tags: 5 }])
+  for number in 1..=10 {
+    season.land.holdings.push(Holding { name: "A{number.zero_pad(2)}", owner: "Ann", hectares: 30 })
+  }
+
+  season
+}
+
+test "an owner of ten woods gets her three whole tags first, in a mix of classes" {
+  book = opened(ten_woods_and_small_owners())
+  season = book.current else panic("a season is open")
+  expect season.pools.map(pool => pool.tags.map(tag => tag.holder.group).join(" "))
+    == ["A01 A03 S01 S02 S03", "A02 S04 S05 S06 S07"]
+  expect book.statement().filter(row => row.owner == "Ann").map(row => row.carried) == [-0.5, 0.5]
+}
+
+fn bos_old_credit() -> List<Award> {
+  [Award { year: 2026, owner: "Bo", class: :female_calf, earned: 0.6 }]
+}
+
+test "credit in a class with no quota counts in the total, and stays in its class" {
+  var book = opened(spread("Ann Bo", [hind]), bos_old_credit())
+  expect takers(book) == ["Bo"]
+  expect book.statement().last().map(row => (row.class, row.carried)) == (:female_calf, 0.6)
+
+  (is_spread, taker) = each((false, "Bo"), (true, "Ann"))
+  next = spread("Ann Bo", [Quota { class: :female_calf, tags: 1 }])
+  book.open_season(Season { ..next, year: 2028, spread: is_spread })
+  expect takers(book) == [taker]
+}
+
+test "the class goes by the taker's balance and by what her whole group is owed" {
+  var season = spread("", [hind, calf])
+  season.land.holdings = [wood("Ann", 50), wood("Bo", 10), wood("Cy", 40)]
+  join(edit season.land, 2)
+  expect takers(opened(season)) == ["Ann", "Cy"]
+
+  bos_hind = Award { year: 2026, owner: "Bo", class: :adult_female, tags: 1 }
+  expect takers(opened(season, [bos_hind])) == ["Cy", "Ann"]
+
+  anns = Award { year: 2026, owner: "Ann", class: :adult_female, earned: 0.5 }
+  expect takers(opened(season, [bos_hind, anns])) == ["Ann", "Cy"]
+  expect takers(opened(season, [bos_hind, Award { ..anns, earned: 0.499999 }])) == ["Cy", "Ann"]
+}
+
+test "a class with no tags left is never chosen, however much it's needed" {
+  season = spread("Ann Bo", [Quota { class: :female_calf, tags: 0 }, hind])
+  expect takers(opened(season, bos_old_credit())) == ["", "Bo"]
+}
+
+test "a spread season may have no ordinary quota, no quota at all, or no qualifying group" {
+  expect takers(opened(spread("Ann Bo", [stag]))) == ["Ann"]
+  expect takers(opened(spread("Ann Bo", []))) == []
+  expect takers(opened(Season { ..spread("Ann Bo", [hind, stag]), minimum_hectares: 26 }))
+    == ["", ""]
+}

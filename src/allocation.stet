@@ -9,7 +9,8 @@ import ./groups {
 }
 import ./land { Area, Border, Holding, Land }
 import ./ledger { Award, Class, Ledger, Turn, Year, credit_in, is_within_limit, turns_in }
-import ./pool { Pool, Quota, are_dealt_together, deal_together, takers }
+import ./line { Line }
+import ./pool { Pool, Quota, are_dealt_together, deal_together, holders_in, takers, totals_in }
 import ./shares { Percent, Seat, follow_land, has_distinct_seats, has_seat, is_seat_in, share_out }
 
 pub data Season is Json {

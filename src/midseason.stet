@@ -49,33 +49,27 @@ internal fn Allocation.reassign(edit self, report: Report, earlier: [Award]) {
     if award.had_turn { ledger.record_turn(award.owner, award.year) }
   }
 
-  spec before = self
-  spec turns = turns_in(earlier) + turns_of(before.pools, before.year)
+  // Whoever hands a tag back stays in this list, so it counts against them until all are dealt.
+  var holders = @pools.flat_map(pool => pool.tags.map(tag => tag.holder))
   for at in 0..@pools.size {
-    invariant @follows(before, report), @is_sound()
-    invariant every i in at..@pools.size { @pools[i] == before.pools[i] }
-    invariant ledger.awards == earlier
-    invariant ledger.turns == turns + turns_of_takers(before.pools, @pools[..at], @year)
-    invariant every i in 0..at {
-      @pools[i].is_reassigned_in_turn(
-        before.pools[i],
-        report.listed(@pools[i].quota.class),
-        report.declined,
-        earlier,
-        turns + turns_of_takers(before.pools, @pools[..i], @year),
-        @year,
-      )
-    }
-
-    spec done = @pools[..at]
+    if @goes_by_totals(@pools[at].quota) { continue }
+    line = @pools[at].line(ledger)
     unused = report.numbers(@pools[at].quota.class)
-    @pools[at].reassign(unused, report.declined, edit ledger, @year)
-    prove @pools[..at] == done
-    prove every i in 0..at { @pools[..i] == done[..i] }
+    holders.append(@pools[at].reassign(line, unused, report.declined, edit ledger, @year))
+  }
+
+  for at in 0..@pools.size {
+    if not @goes_by_totals(@pools[at].quota) { continue }
+    earnings = @pools.flat_map(pool => pool.shares)
+    line = Line(Class.all, false, @pools[at].shares, earnings, holders, ledger)
+    unused = report.numbers(@pools[at].quota.class)
+    holders.append(@pools[at].reassign(line, unused, report.declined, edit ledger, @year))
   }
 
   @is_reassigned = true
 }
+
+fn Allocation.goes_by_totals(self, quota: Quota) -> Bool { @is_spread and not quota.coveted }
 
 // It's this season's first report, and names only tags that were issued and groups that qualify.
 internal spec fn Allocation.accepts(self, report: Report) -> Bool {
@@ -91,25 +85,79 @@ internal spec fn Allocation.accepts(self, report: Report) -> Bool {
     }
 }
 
-// Nobody is passed over. The turns are the earlier awards', the season's, and those of the takers
-// in the classes that were reassigned before.
+// Nobody is passed over.
 internal spec fn Allocation.is_reassigned_in_turn(
   self,
   before: Allocation,
   report: Report,
   earlier: [Award],
 ) -> Bool {
-  turns = turns_in(earlier) + turns_of(before.pools, before.year)
   @pools.size == before.pools.size and every at, pool in @pools {
-    pool.is_reassigned_in_turn(
-      before.pools[at],
-      report.listed(pool.quota.class),
-      report.declined,
-      earlier,
-      turns + turns_of_takers(before.pools, @pools[..at], @year),
-      @year,
-    )
+    if before.is_spread and not pool.quota.coveted {
+      is_reassigned_by_totals(at, @pools, before, report, earlier)
+    } else {
+      is_reassigned_alone(at, @pools, before, report, earlier)
+    }
   }
+}
+
+// The pool at this position goes by its own class. The turns are the earlier awards', the season's,
+// and those of the takers in the classes that were reassigned before.
+spec fn is_reassigned_alone(
+  at: Int,
+  after: [Pool],
+  before: Allocation,
+  report: Report,
+  earlier: [Award],
+) -> Bool {
+  pool = after.get(at) else return false
+  was = before.pools.get(at) else return false
+  pool.is_reassigned_in_turn(
+    was,
+    was.tally(was.tags.map(tag => tag.holder)),
+    report.listed(pool.quota.class),
+    report.declined,
+    earlier,
+    turns_in(earlier)
+      + turns_of(before.pools, before.year)
+      + turns_of_takers(before.pools, after[..at], before.year),
+    before.year,
+  )
+}
+
+// Every tag still counts against whoever held it. So do all the coveted tags that have been taken
+// since, and the ordinary ones of the quotas that are listed before this position.
+spec fn is_reassigned_by_totals(
+  at: Int,
+  after: [Pool],
+  before: Allocation,
+  report: Report,
+  earlier: [Award],
+) -> Bool {
+  pool = after.get(at) else return false
+  was = before.pools.get(at) else return false
+  holders = holders_in(before.pools)
+    + takers_in(before.pools, after, coveted: true)
+    + takers_in(before.pools, after[..at], coveted: false)
+  pool.is_reassigned_in_turn(
+    was,
+    totals_in(before.pools, holders),
+    report.listed(pool.quota.class),
+    report.declined,
+    earlier,
+    turns_in(earlier)
+      + turns_of(before.pools, before.year)
+      + turns_of_takers(before.pools, after, before.year),
+    before.year,
+  )
+}
+
+spec fn takers_in(before: [Pool], after: [Pool], coveted: Bool) -> [Seat] {
+  last = after.last() else return []
+  at = after.size - 1
+  was = before.get(at) else return []
+  takers_in(before, after[..at], coveted)
+    + if last.quota.coveted == coveted { takers(was.tags, last.tags) } else { [] }
 }
 
 spec fn turns_of_takers(before: [Pool], after: [Pool], year: Year) -> [Turn] {

@@ -117,11 +117,12 @@ spec fn Pool.is_passing(self, group: Text, unused: [Int], declined: [Text]) -> B
   declined.has(group) or any at, tag in @tags { unused.has(at + 1) and tag.holder.group == group }
 }
 
-// Every unused tag moved unless every group passed, and each went to the seat that was next among
-// the groups that didn't. It names who handed it back, so that their turn stays spent.
+// Every unused tag moved unless every group passed, and each went to the seat that was next by the
+// tally, among the groups that didn't. It names who handed it back, so that their turn stays spent.
 internal spec fn Pool.is_reassigned_in_turn(
   self,
   before: Pool,
+  tally: Tally,
   unused: [Int],
   declined: [Text],
   earlier: [Award],
@@ -139,12 +140,7 @@ internal spec fn Pool.is_reassigned_in_turn(
     }
   })
     and any start: Round {
-      start.starts_from(
-        before.tally(before.tags.map(tag => tag.holder)),
-        @quota.coveted,
-        @shares,
-        earlier,
-      )
+      start.starts_from(tally, @quota.coveted, @shares, earlier)
         and (every share in @shares {
           start.passing.has(share.seat.group)
             == before.is_passing(share.seat.group, unused, declined)
@@ -153,17 +149,27 @@ internal spec fn Pool.is_reassigned_in_turn(
     }
 }
 
-// Passes the tags with these numbers to the groups that are next in line. A group that hands one
-// back takes none, and if nobody can take a tag, it stays where it is.
+// Lines up the seats by this class alone.
+internal fn Pool.line(self, ledger: Ledger) -> Line {
+  proved require has_distinct_seats(@shares)
+
+  Line([@quota.class], @quota.coveted, @shares, @shares, @tags.map(tag => tag.holder), ledger)
+}
+
+// Passes the tags with these numbers to the groups that are next in line, and returns the takers. A
+// group that hands one back takes none, and if nobody can take a tag, it stays where it is.
 internal fn Pool.reassign(
   edit self,
+  take line: Line,
   unused: [Int],
   declined: [Text],
   edit ledger: Ledger,
   year: Year,
-) {
-  proved require has_distinct_seats(@shares)
+) -> List<Seat> {
+  proved require line.round.starts_from(line.round.tally(), @quota.coveted, @shares, ledger.awards)
+  proved require line.round.passing.is_empty()
 
+  claim result == takers(old @tags, @tags)
   claim @quota == old @quota and @shares == old @shares and @tags.size == old @tags.size
   claim every at, tag in @tags { tag == (old @tags)[at] or unused.has(at + 1) }
   claim every at, tag in @tags {
@@ -173,6 +179,7 @@ internal fn Pool.reassign(
   claim if (old self).has_seated_tags() { @has_seated_tags() }
   claim @is_reassigned_in_turn(
     old self,
+    (old line).round.tally(),
     unused,
     declined,
     old ledger.awards,
@@ -184,8 +191,6 @@ internal fn Pool.reassign(
 
   spec before = self
   numbers = Set.of(unused)
-  var line =
-    Line([@quota.class], @quota.coveted, @shares, @shares, @tags.map(tag => tag.holder), ledger)
   var passing = Set.of(declined)
   for at, tag in @tags {
     invariant every group: Text {
@@ -203,16 +208,12 @@ internal fn Pool.reassign(
     not before.is_passing(share.seat.group, unused, declined)
   }
 
-  prove start.starts_from(
-    before.tally(before.tags.map(tag => tag.holder)),
-    @quota.coveted,
-    @shares,
-    old ledger.awards,
-  )
+  prove start.starts_from((old line).round.tally(), @quota.coveted, @shares, old ledger.awards)
   prove every share in @shares {
     start.passing.has(share.seat.group) == before.is_passing(share.seat.group, unused, declined)
   }
 
+  var taken = List<Seat>()
   for at in 0..@tags.size {
     invariant @quota == before.quota, @shares == before.shares, @tags.size == before.tags.size
     invariant every i in at..@tags.size { @tags[i] == before.tags[i] }
@@ -226,7 +227,7 @@ internal fn Pool.reassign(
       }
     }
 
-    invariant ledger.awards == old ledger.awards
+    invariant ledger.awards == old ledger.awards, taken == takers(before.tags, @tags[..at])
     invariant line.round == start.after(takers(before.tags, @tags[..at]))
     invariant ledger.turns
       == old ledger.turns + @quota.turns(takers(before.tags, @tags[..at]), year)
@@ -239,6 +240,7 @@ internal fn Pool.reassign(
       prove not start.passing.has(@shares[next].seat.group)
       prove is_wanted and @shares[next].seat != before.tags[at].holder
       @tags[at].holder = @shares[next].seat
+      taken.push(@shares[next].seat)
       prove @tags[..at] == done
       prove takers(before.tags, @tags[..at + 1]) == takers(before.tags, done) + [@shares[next].seat]
     } else {
@@ -246,6 +248,8 @@ internal fn Pool.reassign(
       prove takers(before.tags, @tags[..at + 1]) == takers(before.tags, done)
     }
   }
+
+  taken
 }
 
 // What the owner earned here, less a whole tag for each that they hold, in millionths.

@@ -1,6 +1,7 @@
 // Who gets each tag in a spread season.
 
-import ./allocation { Season }
+import json
+import ./allocation { Report, Season, TagId }
 import ./book { Book }
 import ./land { Area, Holding, Land, Name }
 import ./ledger { Award, Class, Earned }
@@ -121,4 +122,39 @@ test "a spread season may have no ordinary quota, no quota at all, or no qualify
   expect takers(opened(spread("Ann Bo", []))) == []
   expect takers(opened(Season { ..spread("Ann Bo", [hind, stag]), minimum_hectares: 26 }))
     == ["", ""]
+}
+
+// Hands back the tags with these numbers, in a book that has been saved and read again.
+fn after_midseason(book: Book, unused: [(Quota, Int)], declined: [Text] = []) -> Book {
+  var saved = json.decode_saved<Book>(json.encode(book))
+  tags = unused.map(((quota, number)) => TagId { class: quota.class, number })
+  saved.reassign(Report { year: 2027, unused: tags, declined })
+  saved
+}
+
+fn two_hinds_and_a_calf() -> Book {
+  opened(spread("Ann Bo Cy Di", [Quota { ..hind, tags: 2 }, calf]))
+}
+
+test "a tag that's handed back counts against its holder until every class is dealt" {
+  book = two_hinds_and_a_calf()
+  expect takers(book) == ["Ann Bo", "Cy"]
+  expect takers(after_midseason(book, [(calf, 1), (hind, 2)])) == ["Ann Di", "Ann"]
+}
+
+test "a coveted tag is reassigned first, and counts in its taker's total" {
+  book = opened(spread("Ann Bo Cy Di", [hind, calf, stag]))
+  expect takers(after_midseason(book, [(stag, 1), (hind, 1)], ["Bo", "Cy"])) == ["Ann", "Cy", "Di"]
+}
+
+test "a group that hands back a tag may still take one of another class" {
+  book = opened(spread("Ann Bo", [hind, calf]))
+  expect takers(book) == ["Ann", "Bo"]
+  expect takers(after_midseason(book, [(hind, 1), (calf, 1)])) == ["Bo", "Ann"]
+}
+
+test "a tag that nobody can take stays with its holder, who is still charged" {
+  book = opened(spread("Ann Bo", [hind, calf]))
+  after = after_midseason(book, [(hind, 1)], ["Bo"])
+  expect takers(after) == ["Ann", "Bo"] and after.statement() == book.statement()
 }

@@ -33,6 +33,8 @@ pub type Share = shares.Share
 pub type Seat = shares.Seat
 pub type Tag = pool.Tag
 pub type Balance = book.Balance
+pub type Total = book.Total
+pub type GroupTotal = allocation.GroupTotal
 
 // Names and numbers.
 pub type Name = land.Name

@@ -8,10 +8,12 @@ import ./groups {
   Group, Grouping, form_groups, is_connected, neighbors_over, lists, adjoin, times_counted,
 }
 import ./land { Area, Border, Holding, Land }
-import ./ledger { Award, Class, Ledger, Turn, Year, credit_in, is_within_limit, turns_in }
+import ./ledger { Award, Class, Credit, Ledger, Turn, Year, credit_in, is_within_limit, turns_in }
 import ./line { Line }
 import ./pool { Pool, Quota, are_dealt_together, deal_together, holders_in, takers, totals_in }
-import ./shares { Percent, Seat, follow_land, has_distinct_seats, has_seat, is_seat_in, share_out }
+import ./shares {
+  Percent, Seat, Share, follow_land, has_distinct_seats, has_seat, is_seat_in, share_out,
+}
 
 pub data Season is Json {
   year: Year,
@@ -229,6 +231,35 @@ internal spec fn Allocation.gain(self, owner: Text, class: Class) -> Int {
 
 pub spec fn turns_of(pools: [Pool], year: Year) -> [Turn] {
   pools.flat_map(pool => pool.turns(year))
+}
+
+// What one group earned this season in all classes, and how many tags it holds now.
+pub data GroupTotal { group: Text, earned: Credit, tags: Int }
+
+// Returns a total for each qualifying group, in the same order.
+pub fn Allocation.tags_by_group(self) -> List<GroupTotal> {
+  claim result.size == @grouping.qualified.size
+  claim every at, row in result {
+    row.group == @grouping.qualified[at].holdings[0].name
+      and row.earned.units == @pools.sum(pool => earned_by(row.group, pool.shares))
+      and row.tags == @pools.sum(pool => pool.tags.count(tag => tag.holder.group == row.group))
+  }
+
+  var earned = Map<Text, Credit>(), held = Map<Text, Int>()
+  for pool in @pools {
+    for share in pool.shares { earned.get_or_insert(share.seat.group, 0) += share.earned }
+    for tag in pool.tags { held.increment(tag.holder.group) }
+  }
+
+  @grouping.qualified.map(group => GroupTotal {
+    group: group.name(),
+    earned: earned.get(group.name()) else 0,
+    tags: held.get(group.name()) else 0,
+  })
+}
+
+spec fn earned_by(group: Text, shares: [Share]) -> Int {
+  shares.sum(share => if share.seat.group == group { share.earned.units } else { 0 })
 }
 
 // Returns this season's lines for the association's history.

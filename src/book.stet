@@ -266,3 +266,39 @@ pub fn Book.statement(self) -> List<Balance> fails HistoryTooLarge {
 
   rows
 }
+
+// One owner's rows of the statement, added up.
+pub data Total { owner: Text, brought: Credit, earned: Credit, tags: Int, carried: Credit }
+
+spec fn adds_up(total: Total, rows: [Balance]) -> Bool {
+  own = rows.filter(row => row.owner == total.owner)
+  not own.is_empty()
+    and total.brought.units == own.sum(row => row.brought.units)
+    and total.earned.units == own.sum(row => row.earned.units)
+    and total.tags == own.sum(row => row.tags)
+    and total.carried.units == own.sum(row => row.carried.units)
+}
+
+// Returns a total for each owner in the statement, in the same order.
+pub fn Book.totals(self) -> List<Total> fails HistoryTooLarge {
+  claim succeeds == is_within_limit(@awards())
+  claim if succeeds {
+    every total in result { adds_up(total, @statement()) }
+  }
+
+  claim if succeeds {
+    every row in @statement() {
+      any total in result { total.owner == row.owner }
+    }
+  }
+
+  claim if succeeds { result.all_distinct(total => total.owner) }
+
+  @statement().group_by(row => row.owner).map((owner, rows) => Total {
+    owner,
+    brought: rows.sum(row => row.brought),
+    earned: rows.sum(row => row.earned),
+    tags: rows.sum(row => row.tags),
+    carried: rows.sum(row => row.carried),
+  })
+}

@@ -1,12 +1,13 @@
 // Who gets each tag in a spread season.
 
 import json
-import ./allocation { Report, Season, TagId }
-import ./book { Book }
+import ./allocation { GroupTotal, Report, Season, TagId }
+import ./book { Book, Total }
 import ./land { Area, Holding, Land, Name }
-import ./ledger { Award, Class, Earned }
+import ./ledger { Award, Class, Credit }
 import ./pool { Quota }
 import ./samples { holders }
+import ./summary { summarize }
 
 const hind = Quota { class: :adult_female, tags: 1 }
 const calf = Quota { class: :male_calf, tags: 1 }
@@ -39,6 +40,13 @@ fn takers(book: Book) -> List<Text> {
   season.pools.map(holders)
 }
 
+fn groups(book: Book) -> List<GroupTotal> {
+  season = book.current else panic("a season is open")
+  season.tags_by_group()
+}
+
+fn carried(book: Book) -> List<Credit> { book.totals().map(total => total.carried) }
+
 fn one_of_each() -> Season {
   spread("Ann Bo Cy Di Ed Flo", Class.all.map(class => Quota { class, tags: 1 }))
 }
@@ -58,11 +66,17 @@ test "so do six partners" {
 }
 
 test "if the season isn't spread, the first by name gets all six" {
-  expect takers(opened(Season { ..one_of_each(), spread: false })) == List.filled(6, Text("Ann"))
+  book = opened(Season { ..one_of_each(), spread: false })
+  expect takers(book) == List.filled(6, Text("Ann"))
+  expect not summarize(book).contains(each("spread", "Tags by group", "Totals to carry forward"))
 }
 
 test "a coveted tag goes first wherever it's listed, and counts in the totals" {
-  expect takers(opened(spread("Ann Bo Cy Di", [hind, calf, stag]))) == ["Bo", "Cy", "Ann"]
+  book = opened(spread("Ann Bo Cy Di", [hind, calf, stag]))
+  expect takers(book) == ["Bo", "Cy", "Ann"]
+  expect groups(book).map(row => (row.earned, row.tags))
+    == [(0.75, 1), (0.75, 1), (0.75, 1), (0.75, 0)]
+  expect carried(book) == [-0.25, -0.25, -0.25, 0.75]
 }
 
 fn ten_woods_and_small_owners() -> Season {
@@ -81,6 +95,7 @@ test "an owner of ten woods gets her three whole tags first, in a mix of classes
   expect season.pools.map(pool => pool.tags.map(tag => tag.holder.group).join(" "))
     == ["A01 A03 S01 S02 S03", "A02 S04 S05 S06 S07"]
   expect book.statement().filter(row => row.owner == "Ann").map(row => row.carried) == [-0.5, 0.5]
+  expect carried(book)[0] == 0
 }
 
 fn bos_old_credit() -> List<Award> {
@@ -90,6 +105,7 @@ fn bos_old_credit() -> List<Award> {
 test "credit in a class with no quota counts in the total, and stays in its class" {
   var book = opened(spread("Ann Bo", [hind]), bos_old_credit())
   expect takers(book) == ["Bo"]
+  expect book.totals()[1] == Total { owner: "Bo", brought: 0.6, earned: 0.5, tags: 1, carried: 0.1 }
   expect book.statement().last().map(row => (row.class, row.carried)) == (:female_calf, 0.6)
 
   (is_spread, taker) = each((false, "Bo"), (true, "Ann"))
@@ -139,7 +155,11 @@ fn two_hinds_and_a_calf() -> Book {
 test "a tag that's handed back counts against its holder until every class is dealt" {
   book = two_hinds_and_a_calf()
   expect takers(book) == ["Ann Bo", "Cy"]
-  expect takers(after_midseason(book, [(calf, 1), (hind, 2)])) == ["Ann Di", "Ann"]
+
+  after = after_midseason(book, [(calf, 1), (hind, 2)])
+  expect takers(after) == ["Ann Di", "Ann"]
+  expect carried(after) == [-1.25, 0.75, 0.75, -0.25]
+  expect groups(after).map(row => row.tags) == [2, 0, 0, 1]
 }
 
 test "a coveted tag is reassigned first, and counts in its taker's total" {
@@ -157,4 +177,12 @@ test "a tag that nobody can take stays with its holder, who is still charged" {
   book = opened(spread("Ann Bo", [hind, calf]))
   after = after_midseason(book, [(hind, 1)], ["Bo"])
   expect takers(after) == ["Ann", "Bo"] and after.statement() == book.statement()
+}
+
+test "a group is listed though it earns nothing, and an owner though her rows cancel out" {
+  credit = Award { year: 2026, owner: "Cy", class: :male_calf, earned: 1 }
+  book =
+    opened(spread("Ann", []), [credit, Award { ..credit, class: :adult_male, earned: 0, tags: 1 }])
+  expect groups(book) == [GroupTotal { group: "Ann", earned: 0, tags: 0 }]
+  expect book.totals() == [Total { owner: "Cy", brought: 0, earned: 0, tags: 0, carried: 0 }]
 }

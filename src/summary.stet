@@ -1,26 +1,33 @@
 // Lays a book out as text for people to read.
 
 import unicode
-import ./allocation { Allocation }
-import ./book { Balance, Book }
+import ./allocation { Allocation, GroupTotal }
+import ./book { Balance, Book, Total }
 import ./groups { Group }
 import ./pool { Pool, Tag }
 
 // Shows the current season's groups and tags, and then what each owner carries forward.
 pub fn summarize(book: Book) -> Text {
-  sections = if book.current is some(season) {
+  var sections = if book.current is some(season) {
     season_sections(season)
   } else {
     ["No season yet\n"]
   }
 
-  (sections + [credit_section(book.statement())]).join("\n")
+  sections.push(credit_section(book.statement()))
+  if book.current is some(season) and season.is_spread {
+    sections.push(group_totals_section(season.tags_by_group()))
+    sections.push(totals_section(book.totals()))
+  }
+
+  sections.join("\n")
 }
 
 fn season_sections(season: Allocation) -> List<Text> {
+  kind = if season.is_spread { ", spread" } else { "" }
   stage = if season.is_reassigned { ", after midseason" } else { "" }
   var sections: List<Text> = [
-    "Season {season.year}{stage}\n",
+    "Season {season.year}{kind}{stage}\n",
     groups_section("Qualifying groups", season.grouping.qualified),
     groups_section("Below the minimum area", season.grouping.too_small),
   ]
@@ -89,4 +96,19 @@ fn credit_section(balances: [Balance]) -> Text {
   }
 
   section("Credit to carry forward", rows, [:left, :left, :right, :right, :right, :right])
+}
+
+fn group_totals_section(totals: [GroupTotal]) -> Text {
+  var rows: List<List<Text>> = [["group", "earned", "tags"]]
+  for row in totals { rows.push([row.group, "{row.earned}", "{row.tags}"]) }
+  section("Tags by group", rows, [:left, :right, :right])
+}
+
+fn totals_section(totals: [Total]) -> Text {
+  var rows: List<List<Text>> = [["owner", "brought", "earned", "tags", "carried"]]
+  for row in totals {
+    rows.push([row.owner, "{row.brought}", "{row.earned}", "{row.tags}", "{row.carried}"])
+  }
+
+  section("Totals to carry forward", rows, [:left, :right, :right, :right, :right])
 }

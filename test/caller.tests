@@ -1,8 +1,8 @@
 // Importing the library by name shows these tests only what another project would see.
 import json
 import deer_tags {
-  Award, Book, BookError, HistoryTooLarge, Holding, Land, LandError, Quota, QuotaTooLarge,
-  RepeatedQuota, Report, ReportError, Season, Seat, TagId,
+  Award, Book, BookError, GroupTotal, HistoryTooLarge, Holding, Land, LandError, Quota,
+  QuotaTooLarge, RepeatedQuota, Report, ReportError, Season, Seat, TagId, Total,
 }
 
 fn one_stag() -> Season {
@@ -35,6 +35,20 @@ test "a caller can run a season, read its results and save the book" {
   expect book.statement().map(row => "{row.owner} {row.carried}")
     == ["Ann -0.400000", "Bo 0.240000", "Cy 0.660000"]
   expect json.decode_saved<Book>(json.encode(book)) == book
+}
+
+test "a caller can spread a season, and read the totals of its groups and owners" {
+  var book = Book([]), next = Season { ..one_stag(), spread: true }
+  next.quotas.push(Quota { class: :male_calf, tags: 1 })
+  book.open_season(next)
+
+  season = book.current else panic("a season was just opened")
+  expect season.is_spread
+    and season.tags_by_group() == [
+      GroupTotal { group: "Ash", earned: 1.2, tags: 1 },
+      GroupTotal { group: "Birch", earned: 0.8, tags: 1 },
+    ]
+  expect book.totals()[0] == Total { owner: "Ann", brought: 0, earned: 1.2, tags: 1, carried: 0.2 }
 }
 
 test "a caller can tell each kind of refusal apart" {

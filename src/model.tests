@@ -6,8 +6,8 @@ import ./allocation { Report, Season, TagId }
 import ./book { Book }
 import ./land { Hectares, Holding, Land }
 import ./ledger { Award, Class, Credit, Year }
-import ./pool { Quota }
-import ./shares { Seat }
+import ./pool { Quota, Tag }
+import ./shares { Seat, Share }
 
 // With so few owners and holdings, groups often overlap, split and change hands.
 type Small = Int where 0 <= it <= 3
@@ -24,6 +24,7 @@ data Plan {
   quotas: [PlannedQuota; 3],
   unused: [[Bool; 3]; 3],
   declined: [Bool; 6],
+  spread: Bool,
 }
 
 const classes: [Class; 3] = [:adult_male, :yearling_female, :female_calf]
@@ -82,6 +83,7 @@ fn season_of(plan: Plan, year: u16) -> Season {
       coveted: plan.quotas[at].coveted,
     }),
     land,
+    spread: plan.spread,
   }
 }
 
@@ -176,33 +178,119 @@ fn Model.last_turn(self, stakes: [Stake]) -> Int {
   stakes.filter_map(stake => @turns.get(stake.seat.owner)).max() else -1
 }
 
-fn Model.balance(self, stake: Stake, class: Class) -> Credit { @credit[(stake.seat.owner, class)] }
+fn Model.balance(self, stake: Stake, counted: [Class]) -> Credit {
+  counted.sum(class => @credit[(stake.seat.owner, class)])
+}
 
 // `stakes` has the seats of the groups that are in line.
-fn Model.next(self, stakes: [Stake], quota: Quota) -> Seat? {
-  largest = try stakes.map(stake => @balance(stake, quota.class)).max()
+fn Model.next(self, stakes: [Stake], counted: [Class], coveted: Bool) -> Seat? {
+  largest = try stakes.map(stake => @balance(stake, counted)).max()
   if largest >= 1 {
     return stakes
-      .filter(stake => @balance(stake, quota.class) == largest)
+      .filter(stake => @balance(stake, counted) == largest)
       .min_by(stake => (stake.seat.owner[..], -stake.owed, stake.seat.group[..]))?.seat
   }
 
-  unskipped = stakes.filter(stake => largest <= 0 or @balance(stake, quota.class) > 0)
+  unskipped = stakes.filter(stake => largest <= 0 or @balance(stake, counted) > 0)
   groups = stakes.group_by(stake => Text(stake.seat.group)).values()
-  group = try @choose(groups.filter(own => own.any(stake => unskipped.has(stake))), quota.coveted)
+  group = try @choose(groups.filter(own => own.any(stake => unskipped.has(stake))), coveted)
   owners = group.filter(stake => unskipped.has(stake))
-  (try @choose(owners.map(stake => List.filled(1, stake)), quota.coveted))[0].seat
+  (try @choose(owners.map(stake => List.filled(1, stake)), coveted))[0].seat
 }
 
-fn Model.give(edit self, edit stakes: List<Stake>, quota: Quota, year: Int) -> Seat? {
-  seat = try @next(stakes, quota)
-  for edit stake in stakes {
+// What each seat is owed in each of the six classes.
+type Stakes = Map<Class, List<Stake>>
+
+fn is_by_totals(season: Season, quota: Quota) -> Bool { season.spread and not quota.coveted }
+
+// Returns who's next for a tag of this quota, among the groups that don't pass.
+fn Model.taker(self, stakes: Stakes, season: Season, quota: Quota, passing: [Text]) -> Seat? {
+  counted: List<Class> = if is_by_totals(season, quota) { Class.all } else { [quota.class] }
+  var line = copy stakes[quota.class]
+  for at in 0..line.size { line[at].owed = counted.sum(class => stakes[class][at].owed) }
+  @next(line.filter(stake => not passing.has(stake.seat.group)), counted, quota.coveted)
+}
+
+fn Model.give(edit self, edit stakes: Stakes, seat: Seat, quota: Quota, year: Int) {
+  for edit stake in stakes[quota.class] {
     if stake.seat == seat { stake.owed -= 1 }
   }
 
   @add(seat.owner, quota.class, -1)
   if quota.coveted { @turns[seat.owner] = year }
-  seat
+}
+
+// Returns the holders of each quota's tags.
+fn Model.deal(edit self, edit stakes: Stakes, season: Season) -> List<List<Seat>> {
+  var holders = season.quotas.map(_ => List<Seat>())
+  for index, quota in season.quotas {
+    if is_by_totals(season, quota) { continue }
+    for _ in 0..quota.tags {
+      seat = @taker(stakes, season, quota, []) else break
+      @give(edit stakes, seat, quota, season.year)
+      holders[index].push(seat)
+    }
+  }
+
+  loop {
+    left = season.quotas.filter(quota => holders[position(season, quota)].size < quota.tags)
+    seat = @taker(stakes, season, left.first() else break, []) else break
+    needs = left.map(quota => {
+      group = stakes[quota.class].filter(stake => stake.seat.group == seat.group)
+      @credit[(seat.owner, quota.class)].units + owed(group)
+    })
+
+    quota = left[needs.find_where(need => need == needs.max()) else panic("one is the largest")]
+    @give(edit stakes, seat, quota, season.year)
+    holders[position(season, quota)].push(seat)
+  }
+
+  holders
+}
+
+fn position(season: Season, quota: Quota) -> Int {
+  season.quotas.find(quota) else panic("it's listed")
+}
+
+fn Model.reassign(
+  edit self,
+  edit stakes: Stakes,
+  edit holders: List<List<Seat>>,
+  season: Season,
+  report: Report,
+) {
+  var refunds = List<(Text, Class)>()
+  for quota in season.quotas.sorted_by(quota => is_by_totals(season, quota)) {
+    edit own = holders[position(season, quota)]
+    unused = report.unused.filter(tag => tag.class == quota.class).map(tag => tag.number - 1)
+    passing = report.declined + unused.map(tag => Text(own[tag].group))
+    for tag in unused.sorted() {
+      taker = @taker(stakes, season, quota, passing) else continue
+      @give(edit stakes, taker, quota, season.year)
+      refunds.push((own[tag].owner, quota.class))
+      own[tag] = taker
+    }
+  }
+
+  for (owner, class) in refunds { @add(owner, class, 1) }
+}
+
+fn report_of(plan: Plan, season: Season) -> Report {
+  groups = model_stakes(season).map(stake => Text(stake.seat.group))
+  var report = Report { year: season.year, unused: [] }
+  for index, is_declined in plan.declined {
+    if is_declined and groups.has("h{index}") { report.declined.push("h{index}") }
+  }
+
+  for index, quota in season.quotas {
+    for tag in 0..if groups.is_empty() { 0 } else { Int(quota.tags) } {
+      if plan.unused[index][tag] {
+        report.unused.push(TagId { class: quota.class, number: tag + 1 })
+      }
+    }
+  }
+
+  report
 }
 
 fn expect_same(book: Book, model: Model, holders: [List<Seat>], total: Int) {
@@ -222,6 +310,15 @@ fn expect_same(book: Book, model: Model, holders: [List<Seat>], total: Int) {
     }
   }
 
+  expect book.totals().map(row => row.owner) == Set.of(rows.map(row => row.owner)).keys()
+  for row in book.totals() {
+    expect row.carried == Class.all.sum(class => model.credit.get((row.owner, class)) else 0)
+  }
+
+  for row in current.tags_by_group() {
+    expect row.tags == holders.sum(seats => seats.count(seat => seat.group == row.group))
+  }
+
   expect rows.sum(row => row.carried.units) == total
   expect json.decode_saved<Book>(json.encode(book)) == book
 }
@@ -237,37 +334,17 @@ fn compare_histories(earlier: [Award], plans: [Plan]) {
     season = season_of(plan, u16(first_year + at))
     book.open_season(season)
 
-    var stakes = season.quotas.map(quota => model.earn(season, quota))
-    var holders = season.quotas.map(_ => List<Seat>())
-    for index, quota in season.quotas {
-      for _ in 0..quota.tags {
-        holders[index].push(model.give(edit stakes[index], quota, season.year) else break)
-      }
-    }
+    var stakes = Map.of(Class.all, class => {
+      quota = season.quotas.first_where(listed => listed.class == class)
+        else Quota { class, tags: 0 }
+      (class, model.earn(season, quota))
+    })
 
+    var holders = model.deal(edit stakes, season)
     expect_same(book, model, holders, opening_total)
 
-    groups = model_stakes(season).map(stake => Text(stake.seat.group))
-    var report = Report { year: season.year, unused: [] }
-    for index, is_declined in plan.declined {
-      if is_declined and groups.has("h{index}") { report.declined.push("h{index}") }
-    }
-
-    for index, quota in season.quotas {
-      unused = [0, 1, 2].filter(tag => tag < holders[index].size and plan.unused[index][tag])
-      passing = report.declined + unused.map(tag => Text(holders[index][tag].group))
-      stakes[index].retain(stake => not passing.has(stake.seat.group))
-      var refunded = List<Text>()
-      for tag in unused {
-        report.unused.push(TagId { class: quota.class, number: tag + 1 })
-        taker = model.give(edit stakes[index], quota, season.year) else continue
-        refunded.push(holders[index][tag].owner)
-        holders[index][tag] = taker
-      }
-
-      for owner in refunded { model.add(owner, quota.class, 1) }
-    }
-
+    report = report_of(plan, season)
+    model.reassign(edit stakes, edit holders, season, report)
     book.reassign(report)
     expect_same(book, model, holders, opening_total)
   }
@@ -293,4 +370,26 @@ test "the order in which land is listed changes nobody's tags or credit" (plan: 
   season.land.borders = season.land.borders.reversed().map(((first, second)) => (second, first))
   reversed.open_season(season)
   expect reversed.current?.pools == listed.current?.pools
+}
+
+// Returns what everyone earns in the open season, and its coveted tags.
+fn earnings_and_coveted(book: Book) -> List<(List<Share>, List<Tag>)> {
+  current = book.current else panic("a season is open")
+  current.pools.map(pool => (pool.shares, if pool.quota.coveted { pool.tags } else { [] }))
+}
+
+test "spreading changes nobody's earnings or coveted tags, even at midseason" (
+  earlier: [Past; 10],
+  plan: Plan,
+) {
+  awards = earlier.map(past => Award { ..award_of(past), year: 2026 - u16(past.year) })
+  season = season_of(plan, 2027)
+  var plain = Book(awards), spread = Book(awards)
+  plain.open_season(Season { ..season, spread: false })
+  spread.open_season(Season { ..season, spread: true })
+  expect earnings_and_coveted(spread) == earnings_and_coveted(plain)
+
+  plain.reassign(report_of(plan, season))
+  spread.reassign(report_of(plan, season))
+  expect earnings_and_coveted(spread) == earnings_and_coveted(plain)
 }

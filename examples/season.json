@@ -2,6 +2,7 @@
   "year": 2027,
   "minimum_hectares": 20,
   "damage_bonus_percent": 100,
+  "spread": false,
   "quotas": [
     {"class": "adult_male", "tags": 1, "coveted": true},
     {"class": "adult_female", "tags": 3}

@@ -43,6 +43,35 @@ test "damage counts twice if the season sets no bonus" with scenarios {
   })
 }
 
+fn with_spread(setting: Str) -> Text {
+  season_json.replace("2027", "2028").replace(`"spread": false`, `"spread": ` + setting)
+}
+
+test "the book remembers that a season is spread, until the next one" with scenarios {
+  with_open_season(() => {
+    write_file("spread", with_spread("true"))
+    write_file("report", report_json.replace("2027", "2028"))
+    write_file("2029", season_json.replace("2027", "2029"))
+    expect run_command("allocate book spread").stdout.starts_with("Season 2028, spread\n")
+    expect run_command("reassign book report").stdout
+      .starts_with("Season 2028, spread, after midseason\n")
+    expect run_command("show book").stdout.contains("\nTotals to carry forward\n")
+    expect run_command("allocate book 2029").stdout.starts_with("Season 2029\n")
+  })
+}
+
+test "a season isn't spread unless it says true, and any other word is refused" with scenarios {
+  with_open_season(() => {
+    before = read_file("book")
+    expect season_json.count(`"spread": false,`) == 1
+    write_file("plain", season_json.replace("2027", "2028").replace(`"spread": false,`, ""))
+    write_file("slip", with_spread(`"yes"`))
+    expect run_command("allocate book plain -n") == run_command("allocate book 2028 -n")
+    expect run_command("allocate book slip").exit_code == 2
+    expect read_file("book") == before
+  })
+}
+
 test "a dry run prints what the real run does, and saves nothing" with scenarios {
   command = each("reassign book report", "allocate book 2028")
   with_open_season(() => {
@@ -67,7 +96,7 @@ test "a command that's refused says why, and leaves the book alone" with scenari
       == refusal(1, "the report isn't for the open season, which is 2027")
     expect run_command("allocate book typo") == refusal(
       2,
-      `typo: "land": line 23: the name at column 5 isn't allowed here. Did you mean partnerships?`,
+      `typo: "land": line 24: the name at column 5 isn't allowed here. Did you mean partnerships?`,
     )
     expect run_command("start book") == refusal(2, "book: it already exists")
     expect run_command("allocate lost 2028") == refusal(2, "lost: no such file or folder")

@@ -52,3 +52,19 @@ test "$(grep -c '10000 of 10000 issued' out)" = 6
 
 # Nobody ends a whole tag ahead or behind.
 awk '$1 ~ /^o[0-9]/ { rows++; if ($6 <= -1 || $6 >= 1) exit 1 } END { if (rows != 6000) exit 1 }' out
+
+# The largest spread season among 2,000 equal owners gives each of them five tags of every class.
+awk 'BEGIN {
+  split("adult_male adult_female yearling_male yearling_female male_calf female_calf", classes)
+  printf "{\"year\": 2027, \"minimum_hectares\": 20, \"spread\": true, \"quotas\": ["
+  for (i = 1; i <= 6; i++) printf "%s{\"class\": \"%s\", \"tags\": 10000}", (i > 1 ? "," : ""), classes[i]
+  printf "], \"land\": {\"holdings\": ["
+  for (i = 0; i < 2000; i++)
+    printf "%s{\"name\": \"o%d\", \"owner\": \"o%d\", \"hectares\": 25}", i ? "," : "", i, i
+  print "]}}"
+}' > spread.json
+
+"$PROGRAM" start spread_book.json > out
+timeout 10 "$PROGRAM" allocate spread_book.json spread.json > out
+test "$(grep -cE '^o[0-9]+ +[a-z_]+ +0.000000 +5.000000 +5 +0.000000$' out)" = 12000
+test "$(grep -cE '^o[0-9]+ +30.000000 +30$' out)" = 2000

@@ -139,6 +139,25 @@ pub fn allocate(season: Season, earlier: [Award]) -> Allocation {
     )
   }
 
+  // Everyone's shares, and the coveted pools, are worked out without looking at `spread`.
+  claim if succeeds {
+    every pool in result.pools {
+      pool.shares
+        == share_out(result.grouping.qualified, season.damage_bonus_percent, pool.quota.tags)
+    }
+  }
+
+  claim if succeeds {
+    result.grouping == form_groups(season.land, season.minimum_hectares)
+      and coveted_of(result.pools) == deal_each(
+        season.quotas.filter(quota => quota.coveted),
+        result.grouping.qualified,
+        season.damage_bonus_percent,
+        Ledger.of(earlier),
+        season.year,
+      )
+  }
+
   for quota in season.quotas {
     if quota.tags > max_quota { fail QuotaTooLarge { class: quota.class } }
   }
@@ -164,8 +183,27 @@ pub fn allocate(season: Season, earlier: [Award]) -> Allocation {
   }
 
   pools = in_listed_order(season.quotas, coveted, ordinary)
+  prove every pool in pools { coveted_of(pools).has(pool) or ordinary_of(pools).has(pool) }
+  prove every pool in pools { pool.is_issued_to(groups, bonus) }
+  prove every pool in pools {
+    (every share in pool.shares { is_seat_in(groups, share.seat) })
+      and every tag in pool.tags { is_seat_in(groups, tag.holder) }
+  } by {
+    prove every share in pool.shares { has_seat(pool.shares, share.seat) }
+  }
+
   terms = Terms { minimum_hectares: season.minimum_hectares, borders: season.land.borders }
   Allocation { year: season.year, grouping, pools, terms, is_spread: season.spread }
+}
+
+// Spreading a season never changes what anyone earns in it, or who gets its coveted tags.
+pub proof fn spreading_keeps_earnings_and_coveted_tags(season: Season, earlier: [Award]) {
+  claim if allocate(Season { ..season, spread: false }, earlier) returns plain {
+    if allocate(Season { ..season, spread: true }, earlier) returns spread {
+      spread.pools.map(pool => pool.shares) == plain.pools.map(pool => pool.shares)
+        and coveted_of(spread.pools) == coveted_of(plain.pools)
+    }
+  }
 }
 
 spec fn coveted_of(pools: [Pool]) -> [Pool] { pools.filter(pool => pool.quota.coveted) }
@@ -191,6 +229,10 @@ fn deal_each(
 
   claim result.map(pool => pool.quota) == quotas
   claim every pool in result { pool.is_issued_to(groups, damage_bonus) }
+  claim every pool in result {
+    pool.shares == share_out(groups, damage_bonus, pool.quota.tags)
+  }
+
   claim are_each_dealt_in_turn(result, old ledger.awards, year)
 
   var pools = List<Pool>()
@@ -217,7 +259,14 @@ fn in_listed_order(
   claim coveted_of(result) == old coveted, ordinary_of(result) == old ordinary
 
   var pools = List<Pool>()
-  for quota in quotas {
+  for at, quota in quotas {
+    invariant pools.map(pool => pool.quota) == quotas[..at]
+    invariant coveted_of(pools) + coveted == old coveted,
+      ordinary_of(pools) + ordinary == old ordinary
+    invariant coveted.map(pool => pool.quota) == quotas[at..].filter(left => left.coveted)
+    invariant ordinary.map(pool => pool.quota) == quotas[at..].filter(left => not left.coveted)
+
+    prove quotas[at..] == [quota] + quotas[at + 1..]
     pools.push(if quota.coveted { coveted.remove(0) } else { ordinary.remove(0) })
   }
 
@@ -241,14 +290,27 @@ pub fn Allocation.tags_by_group(self) -> List<GroupTotal> {
   claim result.size == @grouping.qualified.size
   claim every at, row in result {
     row.group == @grouping.qualified[at].holdings[0].name
-      and row.earned.units == @pools.sum(pool => earned_by(row.group, pool.shares))
-      and row.tags == @pools.sum(pool => pool.tags.count(tag => tag.holder.group == row.group))
+      and row.earned.units == earned_by(row.group, @pools.flat_map(pool => pool.shares))
+      and row.tags == holders_in(@pools).count(seat => seat.group == row.group)
   }
 
+  shares = @pools.flat_map(pool => pool.shares)
+  holders = @pools.flat_map(pool => pool.tags.map(tag => tag.holder))
   var earned = Map<Text, Credit>(), held = Map<Text, Int>()
-  for pool in @pools {
-    for share in pool.shares { earned.get_or_insert(share.seat.group, 0) += share.earned }
-    for tag in pool.tags { held.increment(tag.holder.group) }
+  for i, share in shares {
+    invariant every group: Text {
+      (earned.get(group) else 0).units == earned_by(group, shares[..i])
+    }
+
+    earned.get_or_insert(share.seat.group, 0) += share.earned
+  }
+
+  for i, seat in holders {
+    invariant every group: Text {
+      (held.get(group) else 0) == holders[..i].count(done => done.group == group)
+    }
+
+    held.increment(seat.group)
   }
 
   @grouping.qualified.map(group => GroupTotal {

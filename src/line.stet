@@ -108,11 +108,16 @@ pub fn Line.new(
   parties = members.map((group, list) => Party { group, members: list })
   gains = gains_by_owner(earnings, holders)
   balances = shares.map(share => {
-    owner = share.seat.owner
-    classes.sum(class => ledger.credit(owner, class)) + (gains.get(owner) else 0)
+    credit_across(classes, share.seat.owner, ledger) + (gains.get(share.seat.owner) else 0)
   })
 
   Line { is_coveted, parties, balances, positions, round: proof_only(round) }
+}
+
+fn credit_across(classes: [Class], owner: Text, ledger: Ledger) -> Credit {
+  claim result.units == classes.sum(class => credit_in(ledger.awards, owner, class))
+
+  classes.sum(class => ledger.credit(owner, class))
 }
 
 // Returns what each seat earns, less the tags that it holds.
@@ -212,11 +217,21 @@ fn credit_brought(
   brought
 }
 
-// Returns the balance of each owner whose group is in line.
 pub fn Line.balances_by_owner(self) -> Map<Text, Credit> {
+  claim every share in @round.shares {
+    (result.get(share.seat.owner) else 0).units == @round.balance(share.seat.owner)
+  }
+
   var balances = Map<Text, Credit>()
-  for party in @parties {
-    for member in party.members { balances[member.owner] = @balances[member.share] }
+  for owner, own in @positions {
+    invariant every other, _ in @positions {
+      _rest.has(other) or (balances.get(other) else 0).units == @round.balance(other)
+    }
+
+    at = own[0]
+    prove positions_of_owner(@round.shares, owner).has(at)
+    prove 0 <= at < @round.shares.size and @round.shares[at].seat.owner == owner
+    balances[owner] = @balances[at]
   }
 
   balances
@@ -224,7 +239,23 @@ pub fn Line.balances_by_owner(self) -> Map<Text, Credit> {
 
 // Returns what each group in line is owed.
 pub fn Line.owed_by_group(self) -> Map<Text, Credit> {
-  Map.of(@parties, party => (party.group, party.members.sum(member => member.owed)))
+  claim every share in @round.shares {
+    @round.passing.has(share.seat.group)
+      or (result.get(share.seat.group) else 0).units == @round.owed_to(share.seat.group)
+  }
+
+  var owed = Map<Text, Credit>()
+  for at, party in @parties {
+    invariant every done in @parties[..at] {
+      (owed.get(done.group) else 0).units == @round.owed_to(done.group)
+    }
+
+    prove party.members.map(member => Int(member.owed.units))
+      == positions_of_group(@round.shares, party.group).map(i => @round.owed(i))
+    owed[party.group] = party.members.sum(member => member.owed)
+  }
+
+  owed
 }
 
 pub fn Line.remove_groups(edit self, names: Set<Text>) {

@@ -51,22 +51,135 @@ internal fn Allocation.reassign(edit self, report: Report, earlier: [Award]) {
 
   // Whoever hands a tag back stays in this list, so it counts against them until all are dealt.
   var holders = @pools.flat_map(pool => pool.tags.map(tag => tag.holder))
-  for at in 0..@pools.size {
-    if @goes_by_totals(@pools[at].quota) { continue }
-    line = @pools[at].line(ledger)
-    unused = report.numbers(@pools[at].quota.class)
-    holders.append(@pools[at].reassign(line, unused, report.declined, edit ledger, @year))
-  }
-
-  for at in 0..@pools.size {
-    if not @goes_by_totals(@pools[at].quota) { continue }
-    earnings = @pools.flat_map(pool => pool.shares)
-    line = Line(Class.all, false, @pools[at].shares, earnings, holders, ledger)
-    unused = report.numbers(@pools[at].quota.class)
-    holders.append(@pools[at].reassign(line, unused, report.declined, edit ledger, @year))
+  spec before = self
+  holders.append(@reassign_alone(report, edit ledger))
+  spec middle = @pools
+  if @is_spread {
+    @reassign_by_totals(report, holders, edit ledger, proof_only(before))
+    proof coveted_takers_stay(before.pools, middle, @pools, @year)
+    prove every at in 0..@pools.size {
+      turns_of_takers(before.pools, @pools[..at], @year)
+        == turns_of_takers(before.pools, middle[..at], @year)
+    } by {
+      coveted_takers_stay(before.pools, middle[..at], @pools[..at], @year)
+    }
   }
 
   @is_reassigned = true
+}
+
+// Reassigns the tags that go by their own class's balances, and returns their takers.
+fn Allocation.reassign_alone(edit self, report: Report, edit ledger: Ledger) -> List<Seat> {
+  proved require @is_sound(), ledger.turns == turns_in(ledger.awards) + turns_of(@pools, @year)
+
+  claim @follows(old self, report), @is_sound()
+  claim ledger.awards == old ledger.awards
+  claim ledger.turns == old ledger.turns + turns_of_takers(old @pools, @pools, @year)
+  claim if @is_spread { result == takers_in(old @pools, @pools, coveted: true) }
+  claim every at, pool in @pools {
+    if @goes_by_totals(pool.quota) {
+      pool == (old @pools)[at]
+    } else {
+      is_reassigned_alone(pool, @pools[..at], old self, report, ledger.awards)
+    }
+  }
+
+  spec before = self
+  var taken = List<Seat>()
+  for at in 0..@pools.size {
+    invariant @follows(before, report), @is_sound()
+    invariant every i in at..@pools.size { @pools[i] == before.pools[i] }
+    invariant ledger.awards == old ledger.awards
+    invariant ledger.turns == old ledger.turns + turns_of_takers(before.pools, @pools[..at], @year)
+    invariant if @is_spread {
+      taken == takers_in(before.pools, @pools[..at], coveted: true)
+    }
+
+    invariant every i in 0..at {
+      if @goes_by_totals(@pools[i].quota) {
+        @pools[i] == before.pools[i]
+      } else {
+        is_reassigned_alone(@pools[i], @pools[..i], before, report, ledger.awards)
+      }
+    }
+
+    if @goes_by_totals(@pools[at].quota) { continue }
+    spec done = @pools[..at]
+    line = @pools[at].line(ledger)
+    unused = report.numbers(@pools[at].quota.class)
+    taken.append(@pools[at].reassign(line, unused, report.declined, edit ledger, @year))
+    prove @pools[..at] == done
+    prove every i in 0..at { @pools[..i] == done[..i] }
+  }
+
+  taken
+}
+
+// Reassigns a spread season's ordinary tags, once its coveted ones have been.
+fn Allocation.reassign_by_totals(
+  edit self,
+  report: Report,
+  take holders: List<Seat>,
+  edit ledger: Ledger,
+  before: ProofOnly<Allocation>,
+) {
+  proved require @follows(before, report), @is_sound()
+  proved require every at, pool in @pools { pool.quota.coveted or pool == before.pools[at] }
+
+  claim @follows(before, report), @is_sound()
+  claim every at, pool in @pools {
+    if pool.quota.coveted {
+      pool == (old @pools)[at]
+    } else {
+      pool.is_reassigned_in_turn(
+        before.pools[at],
+        totals_in(
+          before.pools,
+          old holders + takers_in(before.pools, @pools[..at], coveted: false),
+        ),
+        report.listed(pool.quota.class),
+        report.declined,
+        old ledger.awards,
+        old ledger.turns,
+        @year,
+      )
+    }
+  }
+
+  earnings = @pools.flat_map(pool => pool.shares)
+  prove earnings == before.pools.flat_map(pool => pool.shares)
+  for at in 0..@pools.size {
+    invariant @follows(before, report), @is_sound()
+    invariant every i in at..@pools.size { @pools[i] == (old @pools)[i] }
+    invariant ledger.awards == old ledger.awards, ledger.turns == old ledger.turns
+    invariant holders == old holders + takers_in(before.pools, @pools[..at], coveted: false)
+    invariant every i in 0..at {
+      if @pools[i].quota.coveted {
+        @pools[i] == (old @pools)[i]
+      } else {
+        @pools[i].is_reassigned_in_turn(
+          before.pools[i],
+          totals_in(
+            before.pools,
+            old holders + takers_in(before.pools, @pools[..i], coveted: false),
+          ),
+          report.listed(@pools[i].quota.class),
+          report.declined,
+          ledger.awards,
+          ledger.turns,
+          @year,
+        )
+      }
+    }
+
+    if @pools[at].quota.coveted { continue }
+    spec done = @pools[..at]
+    line = Line(Class.all, false, @pools[at].shares, earnings, holders, ledger)
+    unused = report.numbers(@pools[at].quota.class)
+    holders.append(@pools[at].reassign(line, unused, report.declined, edit ledger, @year))
+    prove @pools[..at] == done
+    prove every i in 0..at { @pools[..i] == done[..i] }
+  }
 }
 
 fn Allocation.goes_by_totals(self, quota: Quota) -> Bool { @is_spread and not quota.coveted }
@@ -96,22 +209,21 @@ internal spec fn Allocation.is_reassigned_in_turn(
     if before.is_spread and not pool.quota.coveted {
       is_reassigned_by_totals(at, @pools, before, report, earlier)
     } else {
-      is_reassigned_alone(at, @pools, before, report, earlier)
+      is_reassigned_alone(pool, @pools[..at], before, report, earlier)
     }
   }
 }
 
-// The pool at this position goes by its own class. The turns are the earlier awards', the season's,
-// and those of the takers in the classes that were reassigned before.
+// The pool is listed just after `done`, and goes by its own class. The turns are the earlier
+// awards', the season's, and those of the takers in the classes that were reassigned before.
 spec fn is_reassigned_alone(
-  at: Int,
-  after: [Pool],
+  pool: Pool,
+  done: [Pool],
   before: Allocation,
   report: Report,
   earlier: [Award],
 ) -> Bool {
-  pool = after.get(at) else return false
-  was = before.pools.get(at) else return false
+  was = before.pools.get(done.size) else return false
   pool.is_reassigned_in_turn(
     was,
     was.tally(was.tags.map(tag => tag.holder)),
@@ -120,7 +232,7 @@ spec fn is_reassigned_alone(
     earlier,
     turns_in(earlier)
       + turns_of(before.pools, before.year)
-      + turns_of_takers(before.pools, after[..at], before.year),
+      + turns_of_takers(before.pools, done, before.year),
     before.year,
   )
 }

@@ -1,12 +1,12 @@
 // One class's tags in one season: who earned them, and who holds them.
 
-part spread
+part spread, proofs/spread
 
 import json { Json }
 import ./groups { Group }
 import ./ledger { Award, Class, Credit, Ledger, TagCount, Turn, Year, credit_in, turns_in }
 import ./line { Line }
-import ./round { Round, Tally }
+import ./round { Round, Tally, gain_in, positions_of_group }
 import ./shares { Percent, Seat, Share, follow_land, has_distinct_seats, has_seat, share_out }
 
 pub data Quota is Json { class: Class, tags: TagCount, coveted: Bool = false }

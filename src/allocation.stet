@@ -331,7 +331,6 @@ internal fn Allocation.awards(self) -> List<Award> {
 
   var awards = List<Award>()
   for at, pool in @pools {
-    invariant turns_in(awards) == turns_of(@pools[..at], @year)
     invariant every owner: Text, class: Class {
       credit_in(awards, owner, class) == @pools[..at].sum(done => done.gain(owner, class))
     }

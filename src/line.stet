@@ -230,7 +230,6 @@ pub fn Line.balances_by_owner(self) -> Map<Text, Credit> {
 
     at = own[0]
     prove positions_of_owner(@round.shares, owner).has(at)
-    prove 0 <= at < @round.shares.size and @round.shares[at].seat.owner == owner
     balances[owner] = @balances[at]
   }
 

@@ -60,8 +60,6 @@ internal fn Allocation.reassign(edit self, report: Report, earlier: [Award]) {
     prove every at in 0..@pools.size {
       turns_of_takers(before.pools, @pools[..at], @year)
         == turns_of_takers(before.pools, middle[..at], @year)
-    } by {
-      coveted_takers_stay(before.pools, middle[..at], @pools[..at], @year)
     }
   }
 
@@ -89,7 +87,6 @@ fn Allocation.reassign_alone(edit self, report: Report, edit ledger: Ledger) -> 
   for at in 0..@pools.size {
     invariant @follows(before, report), @is_sound()
     invariant every i in at..@pools.size { @pools[i] == before.pools[i] }
-    invariant ledger.awards == old ledger.awards
     invariant ledger.turns == old ledger.turns + turns_of_takers(before.pools, @pools[..at], @year)
     invariant if @is_spread {
       taken == takers_in(before.pools, @pools[..at], coveted: true)
@@ -109,7 +106,6 @@ fn Allocation.reassign_alone(edit self, report: Report, edit ledger: Ledger) -> 
     unused = report.numbers(@pools[at].quota.class)
     taken.append(@pools[at].reassign(line, unused, report.declined, edit ledger, @year))
     prove @pools[..at] == done
-    prove every i in 0..at { @pools[..i] == done[..i] }
   }
 
   taken
@@ -178,7 +174,6 @@ fn Allocation.reassign_by_totals(
     unused = report.numbers(@pools[at].quota.class)
     holders.append(@pools[at].reassign(line, unused, report.declined, edit ledger, @year))
     prove @pools[..at] == done
-    prove every i in 0..at { @pools[..i] == done[..i] }
   }
 }
 

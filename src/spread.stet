@@ -128,7 +128,6 @@ fn Stock.new(quota: Quota, shares: [Share], ledger: Ledger) -> Stock {
   claim result.starts_from(ledger.awards)
 
   line = Line([quota.class], false, shares, shares, [], ledger)
-  prove line.round.after([]) == line.round
   Stock {
     quota,
     shares,
@@ -150,7 +149,6 @@ fn Stock.give(edit self, seat: Seat) {
   claim @follows(old self), @holders == old @holders + [seat]
 
   proof tag_is_charged(@start.after(@holders), seat)
-  prove @start.after(@holders).after([seat]) == @start.after(@holders + [seat])
   @balances[seat.owner] -= 1
   @owed[seat.group] -= 1
   @holders.push(seat)
@@ -165,7 +163,6 @@ fn Stock.pool(self) -> Pool {
   claim result.tags.size == if @shares.is_empty() { 0 } else { @quota.tags }
   claim result.has_seated_tags(), every tag in result.tags { tag.handed_back_by is none }
 
-  prove @holders.is_empty() or has_seat(@shares, @holders[0])
   Pool { quota: @quota, shares: @shares, tags: @holders.map(holder => Tag { holder }) }
 }
 

@@ -53,8 +53,6 @@ proof fn deal_is_added(dealing: Dealing, deal: Deal, quotas: [Quota], turns: [Tu
   require dealing.totals.after(dealing.deals.map(done => done.seat)).is_next(deal.seat, turns)
   require is_needed_most(deal, dealing.deals, quotas, dealing.classes)
   claim Dealing { ..dealing, deals: dealing.deals + [deal] }.is_in_turn(quotas, turns)
-
-  prove every at in 0..=dealing.deals.size { (dealing.deals + [deal])[..at] == dealing.deals[..at] }
 }
 
 proof fn gains_add_up(pools: [Pool], owner: Text) {

@@ -40,8 +40,9 @@ Add it to a Stet project with `stet add DIR woodland/deer_tags`, where DIR is th
 `import woodland/deer_tags { Book, Season }`. deer_tags.stet lists all that you can import.
 
 Start from `Book`: `Book(earlier_awards)`, `open_season(season)`, `reassign(report)` and
-`statement()`. Its `current` field has the season's groups and tags. The library does no input or
-output. examples/demo.stet is a short program that uses it.
+`statement()`, which `totals()` adds up for each owner. Its `current` field has the season's groups
+and tags, and their `tags_by_group()`. The library does no input or output. examples/demo.stet is a
+short program that uses it.
 
 ## How tags are shared
 - **Groups.** Adjoining holdings join if they're in the same partnership, or if they have the same
@@ -67,6 +68,34 @@ output. examples/demo.stet is a short program that uses it.
   with them once all are dealt. A group gets none if it declines, or handed back a tag of that
   class, though the holder's other groups may. A tag that nobody can take stays with its holder.
 
+## Spreading a season
+Dealt one class at a time, tags can bunch: of six equal owners, the first by name gets the one tag
+in each of six classes. A season that says `"spread": true` gives them one each. Spreading evens out
+how many tags everyone gets, and one class's balance can then stray by a few tags for years. Seasons
+of both kinds may follow each other, and credit is still earned and recorded for each class.
+
+- **Totals.** An owner's *total* is the sum of their balances in all six classes, even those with no
+  quota this season. What they're owed *in all* in a group is the same sum of what they're owed
+  there.
+- **Coveted tags** are dealt first, just as in any season, and then count in the totals.
+- **Ordinary tags,** which are the rest, are dealt as if they were one class. The owner and group
+  are chosen as above, with totals in place of balances and of what's owed.
+- **Which class.** For each ordinary class with tags left, the taker's balance in it is added to
+  what their group is owed in it. The largest sum wins, or in a tie, the quota that's listed first.
+- **Midseason.** A tag keeps its class and number. Coveted tags are reassigned first. Ordinary ones
+  follow by totals, in the quotas' order and then by number. A tag that's handed back counts in its
+  holder's total until the tags of every class are dealt.
+
+The heading says that the season is spread, and two more tables follow the credit:
+
+    Tags by group
+    group    earned  tags
+    Ash    1.000000     1
+
+    Totals to carry forward
+    owner   brought    earned  tags   carried
+    Ann    0.000000  1.000000     1  0.000000
+
 ## What's proved
 These hold for every call of the library that returns. That it doesn't panic, or run out of memory,
 is only tested. Areas and borders are taken as given, and owners and holdings are known only by
@@ -85,18 +114,25 @@ them apart is only tested.
   millionth of a tag of their part of the qualifying land, with its bonus for damage.
 - **Balances.** Nobody gets a tag while their balance is zero or less and another owner in line has
   more than zero. While an owner in line has a balance of a whole tag or more, nobody with a smaller
-  balance gets the tag, and it's for the group in line where its taker is owed most.
+  balance gets the tag, and it's for the group in line where its taker is owed most. For a spread
+  season's ordinary tags, this and the next rule hold of totals and of what's owed in all.
 - **Dealing and rotation.** Whole tags aside, an ordinary tag goes to a group that's owed most, of
   those that aren't skipped. A coveted one never passes over a group that's in the rotation and has
   waited longer, or one that isn't skipped and is owed over half a tag more. The same goes for the
   owners within the group. The balances, what's owed and the last turns are those that follow from
   the book's awards and the tags given so far. The credit of an owner in several groups is divided
   among them to within a millionth. src/round.stet states the rule.
+- **Spreading.** A season opens with the same earnings and the same holders of its coveted tags,
+  whether it's spread or not. Each ordinary tag of a spread season is from the class with the
+  largest sum, or the first listed in a tie, and its totals count every coveted tag and the ordinary
+  ones dealt before it. src/spread.stet states the rule.
 - **Carrying over.** Opening a season leaves everyone's credit, debt and turns as they were, however
   the groups change.
 - **Midseason.** Only tags that were handed back change. Each goes to whoever is next by the same
   rule, among the groups that didn't decline or hand back one of that class, and stays only if
-  there's no such group. Whoever handed back a coveted tag has still had their turn.
+  there's no such group. Whoever handed back a coveted tag has still had their turn. A spread season
+  stays spread, and its totals count the tags that were handed back, and those taken since in the
+  order above.
 - **Refusals.** A season is refused only if it isn't later than the book's last year, is more than 10
   years later, has a quota over 10,000 or two quotas for a class, has land that contradicts itself,
   has two owners whose names read the same, or the land or the history is too large. A report is
@@ -104,7 +140,9 @@ them apart is only tested.
   too large. Those are always refused, and a refusal changes nothing.
 - **The statement.** It lists every owner's credit or debt in each class, once. What's brought is
   the earlier awards' balance, and what's carried is all that the owner has earned, less the tags
-  that they've held. Each row adds up.
+  that they've held. Each row adds up. Each owner in it has one total, which is the sum of their
+  rows. Each qualifying group is listed with all that it earned this season, and the tags that it
+  holds.
 
 ## What's checked when a book is read
 A book is refused, by the command or by any other reader of its JSON, if it has:
@@ -120,12 +158,14 @@ their next season. Other edits by hand go unnoticed, such as changing the earlie
 the saved minimum, or passing a tag to another owner who has a share.
 
 ## What's only tested
-- Against a slow model, on generated histories, with and without earlier awards: who wins a tie, who
-  gets a leftover millionth, the groups' names, and the statement's count of tags.
+- Against a slow model, on generated histories of both kinds of season, with and without earlier
+  awards: which owner or group wins a tie, who gets a leftover millionth, the groups' names, the
+  statement's count of tags, and the order of the totals.
+- On generated seasons: that spreading doesn't change who takes a coveted tag at midseason.
 - On generated names: which ones count as the same.
 - By examples: which reason a refusal gives, refusing a malformed file, the statement's order, the
   printed text, an association of 100,000 holdings, the largest quotas, and that books from before
-  the limits still open.
+  the limits, or from before spreading, still open.
 - That the command saves and prints what the library worked out, and that a saved book reads back
   the same.
 - That another project can add the library and call it.

@@ -19,7 +19,7 @@ pub data Season is Json {
   year: Year,
   minimum_hectares: Area,
   damage_bonus_percent: Percent = 100,  // At 100, a damaged hectare counts twice.
-  quotas: List<Quota>,  // They're shown in this order, and the coveted ones go first.
+  quotas: List<Quota>,                  // Each kind is dealt in this order, with the coveted first.
   land: Land,
   spread: Bool = false,  // The ordinary tags go by everyone's totals in all classes.
 }

@@ -1,7 +1,12 @@
 # Notes
 
 ## Open questions
-None.
+1. **May a rename join two owners' accounts?** The ticket allows any new name that the next season
+   would accept, and that includes another owner's. But renaming Ann to Bo would pay her debt with
+   his credit, against rule 4, and give each the other's turns, against rule 6. So it's refused if
+   either has credit, debt, a turn or a share of the open season. That also refuses someone who was
+   already given a second account by a new or mistyped name, as the book can't tell them from two
+   people. If those should be joined, rules 4 and 6 need an exception.
 
 ## Rules that must always hold
 1. No more tags are issued in a class than its quota, even after midseason.
@@ -18,6 +23,8 @@ None.
 9. While I'm in line with a balance of a whole tag or more, nobody with a smaller balance gets the
    tag. For a spread season's ordinary tags, this is about our totals.
 10. Spreading a season never changes what anyone earns in it, or who gets its coveted tags.
+11. Once my name has changed, the book has no owner by my old name.
+12. A rename never changes which holdings make up a group, or which group has a tag.
 
 ## Other rules
 - Land outside a qualifying group earns nothing. Its owner's credit or debt waits, and never expires.
@@ -38,7 +45,11 @@ None.
   Case is Unicode's default, so "Weiß" is "Weiss", but the Turkish "Işık" isn't "IŞIK". Any other new
   spelling of an owner, such as "O’Neil" for "O'Neil", is a new owner, with no credit and no warning.
 - A book that already spells an owner in two such ways can be shown, but takes no new season until
-  they're made the same by hand.
+  they're made the same. Renaming one spelling to the other does that, and adds up their accounts,
+  since they're one owner. Other owners can be renamed in the meantime.
+- A new name is refused if it's another spelling of someone else's, even if they only have land
+  below the minimum. On the command line, a name that isn't UTF-8 is as bad as a blank one.
+- A rename changes who wins later ties, but moves no leftover millionth that's already earned.
 - Each season lists all of its land and damage afresh. Years may be skipped.
 - The book's last year is its open season's, or else its latest earlier award's. A season with no
   quotas can bridge a gap of more than 10 years. A slip in the first year that a book gets isn't

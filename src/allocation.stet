@@ -7,10 +7,11 @@ import unicode
 import ./groups {
   Group, Grouping, form_groups, is_connected, neighbors_over, lists, adjoin, times_counted,
 }
-import ./land { Area, Border, Holding, Land }
+import ./land { Area, Border, Holding, Land, Name }
 import ./ledger { Award, Class, Credit, Ledger, Turn, Year, credit_in, is_within_limit, turns_in }
 import ./line { Line }
 import ./pool { Pool, Quota, are_dealt_together, deal_together, holders_in, takers, totals_in }
+import ./renaming { Renaming }
 import ./shares {
   Percent, Seat, Share, follow_land, has_distinct_seats, has_seat, is_seat_in, share_out,
 }
@@ -339,4 +340,21 @@ internal fn Allocation.awards(self) -> List<Award> {
   }
 
   awards
+}
+
+// Returns the owner of each holding, even one that's below the minimum.
+internal fn Allocation.owners(self) -> List<Name> {
+  (@grouping.qualified + @grouping.too_small).flat_map(
+    group => group.holdings.map(holding => holding.owner)
+  )
+}
+
+// No group is formed again, and no tag is dealt again.
+internal fn Allocation.renamed(self, renaming: Renaming) -> Allocation {
+  grouping = Grouping {
+    qualified: @grouping.qualified.map(group => renaming.group(group)),
+    too_small: @grouping.too_small.map(group => renaming.group(group)),
+  }
+
+  Allocation { ..self, grouping, pools: @pools.map(pool => pool.renamed(renaming)) }
 }

@@ -4,10 +4,11 @@ import json { Json }
 import ./allocation {
   Allocation, Flaw, QuotaTooLarge, RepeatedQuota, Report, ReportError, Season, allocate, turns_of,
 }
-import ./land { LandError }
+import ./land { LandError, Name }
 import ./ledger {
   Award, Class, Credit, HistoryTooLarge, Ledger, Turn, Year, credit_in, is_within_limit, turns_in,
 }
+import ./renaming { Renaming }
 import ./spelling { spelled_out, spelling_key }
 
 // `earlier` has the awards of every season before the current one.
@@ -35,6 +36,8 @@ pub type BookError =
   | not_later(last: Year)
   | too_far_ahead(year: Year, last: Year)
   | similar_owners(Text, Text)
+  | unknown_owner(Text)
+  | name_taken(Text)
 
 pub BookError is Shown {
   fn text(self) -> Text {
@@ -45,6 +48,9 @@ pub BookError is Shown {
         "the season {year} is more than {max_years_ahead} years after the book's last year, {last}"
       :similar_owners(known, other) =>
         "the owner '{spelled_out(other)}' is also spelled '{spelled_out(known)}'"
+      :unknown_owner(name) => "no owner is named '{spelled_out(name)}'"
+      :name_taken(name) =>
+        "'{spelled_out(name)}' is another owner, and a rename can't mix two owners' accounts"
     }
   }
 }
@@ -142,6 +148,32 @@ pub fn Book.reassign(edit self, report: Report) fails BookError | ReportError | 
 
   edit season = @current else fail BookError.no_season
   season.reassign(report, @earlier)
+}
+
+// Changes an owner's name wherever the book has it. Holdings and groups keep theirs.
+pub fn Book.rename(edit self, from: Name, to: Name) fails BookError {
+  owners = Set.of(@owners())
+  if not owners.has(from) { fail BookError.unknown_owner(from) }
+  if to == from { return }
+  if owners.has(to) { fail BookError.name_taken(to) }
+
+  key = spelling_key(to)
+  if key != spelling_key(from) {
+    for owner in owners {
+      if spelling_key(owner) == key { fail BookError.similar_owners(owner, to) }
+    }
+  }
+
+  renaming = Renaming { from, to }
+  self = Book {
+    earlier: @earlier.map(award => renaming.award(award)),
+    current: @current.map(season => season.renamed(renaming)),
+  }
+}
+
+// Returns everyone who has an earlier award or land in the open season, with repeats.
+fn Book.owners(self) -> List<Name> {
+  @earlier.map(award => award.owner) + if @current is some(season) { season.owners() } else { [] }
 }
 
 fn Book.last_year(self) -> Year? {

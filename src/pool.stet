@@ -6,6 +6,7 @@ import json { Json }
 import ./groups { Group }
 import ./ledger { Award, Class, Credit, Ledger, TagCount, Turn, Year, credit_in, turns_in }
 import ./line { Line }
+import ./renaming { Renaming }
 import ./round { Round, Tally, gain_in, positions_of_group }
 import ./shares { Percent, Seat, Share, follow_land, has_distinct_seats, has_seat, share_out }
 
@@ -250,6 +251,15 @@ internal fn Pool.reassign(
   }
 
   taken
+}
+
+internal fn Pool.renamed(self, renaming: Renaming) -> Pool {
+  tags = @tags.map(tag => Tag {
+    holder: renaming.seat(tag.holder),
+    handed_back_by: tag.handed_back_by.map(seat => renaming.seat(seat)),
+  })
+
+  Pool { quota: @quota, shares: renaming.shares(@shares), tags }
 }
 
 // What the owner earned here, less a whole tag for each that they hold, in millionths.

@@ -77,3 +77,13 @@ test "a caller can tell each kind of refusal apart" {
   expect book.open_season(Season { ..season, year: 2038 }) fails BookError.too_far_ahead(2038, 2027)
   expect book.reassign(Report { year: 2026, unused: [] }) fails ReportError.wrong_year(2027)
 }
+
+test "a caller can rename an owner, and tell why a rename is refused" {
+  var book = Book([])
+  book.open_season(one_stag())
+  book.rename("Ann", "Zoe")
+  expect book.totals().map(total => total.owner) == ["Bo", "Cy", "Zoe"]
+  expect book.rename("Ann", "Abi") fails BookError.unknown_owner("Ann")
+  expect book.rename("Zoe", "BO") fails BookError.similar_owners("Bo", "BO")
+  expect book.rename("Zoe", "Bo") fails BookError.name_taken("Bo")
+}

@@ -1,0 +1,183 @@
+// What a book is like after an owner changes their name.
+
+import json
+import ./allocation { Report, Season, TagId }
+import ./book { Book }
+import ./land { Area, Land }
+import ./pool { Quota }
+import ./summary { summarize }
+
+const hind = Quota { class: :adult_female, tags: 1 }
+const stag = Quota { class: :adult_male, tags: 1, coveted: true }
+const hind_handed_back = Report { year: 2027, unused: [TagId { class: :adult_female, number: 1 }] }
+
+fn wood(owner: Str, hectares: Area = 25) -> Holding { Holding { name: owner, owner, hectares } }
+
+// `owners` has their names, with spaces between them.
+fn sharing(owners: Str, quota: Quota) -> Season {
+  land = Land { holdings: owners.words().map(owner => wood(owner)) }
+  Season { year: 2027, minimum_hectares: 20, quotas: [quota], land }
+}
+
+fn opened(season: Season, earlier: [Award] = []) -> Book {
+  var book = Book(earlier)
+  book.open_season(season)
+  book
+}
+
+fn holder(book: Book) -> Seat {
+  season = book.current else panic("a season is open")
+  season.pools[0].tags[0].holder
+}
+
+fn carried(book: Book) -> Text {
+  book.statement().map(row => "{row.owner} {row.carried}").join(", ")
+}
+
+// Ann holds the hind, and Ed has too little land.
+fn with_ed() -> Book {
+  var season = sharing("Ann Bo", hind)
+  season.land.holdings.push(wood("Ed", 5))
+  opened(season)
+}
+
+test "credit follows an owner who's renamed before the first season" {
+  var book = Book([Award { year: 2026, owner: "Ann", class: :adult_female, earned: 0.6 }])
+  book.rename("Ann", "Zoe")
+  expect summarize(book) == """
+    No season yet
+
+    Credit to carry forward
+    owner  class          brought    earned  tags   carried
+    Zoe    adult_female  0.600000  0.000000     0  0.600000
+
+    """
+
+  book.open_season(sharing("Zoe Bo", hind))
+  expect holder(book).owner == "Zoe" and carried(book) == "Bo 0.500000, Zoe 0.100000"
+}
+
+test "a new name doesn't get a new turn" {
+  turn = Award { year: 2026, owner: "Ann", class: :adult_male, earned: 1, tags: 1, had_turn: true }
+  var book = Book([turn])
+  book.rename("Ann", "Abi")
+  book.open_season(sharing("Abi Bo", stag))
+  expect holder(book).owner == "Bo"
+}
+
+test "after midseason, the new name is on the land, the credit and the tag that was handed back" {
+  var book = opened(Season { ..sharing("Ann Bo Cy", hind), spread: true })
+  book.reassign(hind_handed_back)
+  book.rename("Ann", "Zoe")
+  expect summarize(book) == """
+    Season 2027, spread, after midseason
+
+    Qualifying groups
+    group  hectares  holding  owner
+    Ann          25  Ann      Zoe
+    Bo           25  Bo       Bo
+    Cy           25  Cy       Cy
+
+    Below the minimum area: none
+
+    Tags for adult_female: 1 of 1 issued
+    number  group  holder
+         1  Bo     Bo      handed back by Zoe
+
+    Credit to carry forward
+    owner  class          brought    earned  tags    carried
+    Bo     adult_female  0.000000  0.333333     1  -0.666667
+    Cy     adult_female  0.000000  0.333333     0   0.333333
+    Zoe    adult_female  0.000000  0.333334     0   0.333334
+
+    Tags by group
+    group    earned  tags
+    Ann    0.333334     0
+    Bo     0.333333     1
+    Cy     0.333333     0
+
+    Totals to carry forward
+    owner   brought    earned  tags    carried
+    Bo     0.000000  0.333333     1  -0.666667
+    Cy     0.000000  0.333333     0   0.333333
+    Zoe    0.000000  0.333334     0   0.333334
+
+    """
+
+  expect book.reassign(hind_handed_back) fails :already_reassigned
+}
+
+test "a tie at midseason is settled by the new name" {
+  var season = Season { ..sharing("Ann Bo Cy", hind), spread: each(false, true) }
+  season.land.holdings[0].hectares = 150
+  season.land.borders = [("Bo", "Cy")]
+  season.land.partnerships = [["Bo", "Cy"]]
+  var book = opened(season), unchanged = opened(season)
+  expect holder(book).owner == "Ann"
+
+  book.rename("Bo", "Zoe")
+  book.reassign(hind_handed_back)
+  unchanged.reassign(hind_handed_back)
+  expect holder(book) == Seat { group: "Bo", owner: "Cy" }
+  expect holder(unchanged) == Seat { group: "Bo", owner: "Bo" }
+}
+
+test "an owner whose only land is below the minimum can be renamed" {
+  var book = with_ed()
+  before = summarize(book)
+  row = "Below the minimum area\ngroup  hectares  holding  owner\nEd            5  Ed       "
+  expect before.contains("{row}Ed\n")
+  book.rename("Ed", "Ted")
+  expect summarize(book) == before.replace("{row}Ed\n", "{row}Ted\n")
+}
+
+test "a name can be spelled another way, or left as it is" {
+  var book = opened(sharing("ann", hind))
+  book.rename("ann", "Ann")
+  expect holder(book) == Seat { group: "ann", owner: "Ann" }
+
+  before = book
+  book.rename("Ann", "Ann")
+  expect book == before
+  book.open_season(Season { ..sharing("Ann", hind), year: 2028 })
+}
+
+test "the old name has to be an owner's, spelled exactly" {
+  var book = with_ed()
+  name = each("Al", "ANN", "Ann ")
+  expect book.rename(name, each("Zoe", name)) fails :unknown_owner(_)
+  expect book == with_ed()
+}
+
+test "the old name is forgotten, though a holding still has it" {
+  var book = with_ed()
+  book.rename("Ann", "Zoe")
+  expect book.rename("Ann", "Abi") fails :unknown_owner("Ann")
+  book.open_season(Season { ..sharing("Ann", hind), year: 2028 })
+  expect carried(book) == "Ann 0.000000, Bo 0.500000, Zoe -0.500000"
+}
+
+test "the new name can't be another spelling of someone else's" {
+  var book = with_ed()
+  expect book.rename("Ann", each("BO", "Bo\u{200e}")) fails :similar_owners("Bo", _)
+  expect book.rename("Ann", "ed") fails :similar_owners("Ed", "ed")
+  expect book == with_ed()
+}
+
+test "a debt can't be paid with another owner's credit, or passed to them" {
+  var book = with_ed()
+  (from, to) = each(("Ann", "Bo"), ("Bo", "Ann"), ("Ann", "Ed"), ("Ed", "Bo"))
+  expect book.rename(from, to) fails :name_taken(_)
+  expect book == with_ed()
+}
+
+const book_without_terms: Str = embed "../test/data/book_without_terms.json"
+
+test "an owner in an old book can be renamed, and renamed back" {
+  before = json.decode_saved<Book>(book_without_terms)
+  var book = copy before
+  book.rename("Bo", "Zoe")
+  expect json.decode_saved<Book>(json.encode(book)) == book and book != before
+  book.rename("Zoe", "Bo")
+  expect book == before
+}

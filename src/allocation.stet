@@ -349,6 +349,10 @@ internal fn Allocation.owners(self) -> List<Name> {
   )
 }
 
+internal fn Allocation.has_share(self, owner: Text) -> Bool {
+  @pools.any(pool => pool.shares.any(share => share.seat.owner == owner))
+}
+
 // No group is formed again, and no tag is dealt again.
 internal fn Allocation.renamed(self, renaming: Renaming) -> Allocation {
   grouping = Grouping {

@@ -151,24 +151,40 @@ pub fn Book.reassign(edit self, report: Report) fails BookError | ReportError | 
 }
 
 // Changes an owner's name wherever the book has it. Holdings and groups keep theirs.
-pub fn Book.rename(edit self, from: Name, to: Name) fails BookError {
-  owners = Set.of(@owners())
-  if not owners.has(from) { fail BookError.unknown_owner(from) }
+pub fn Book.rename(edit self, from: Name, to: Name) fails BookError | HistoryTooLarge {
+  @check_rename(from, to)
   if to == from { return }
-  if owners.has(to) { fail BookError.name_taken(to) }
-
-  key = spelling_key(to)
-  if key != spelling_key(from) {
-    for owner in owners {
-      if spelling_key(owner) == key { fail BookError.similar_owners(owner, to) }
-    }
-  }
 
   renaming = Renaming { from, to }
   self = Book {
     earlier: @earlier.map(award => renaming.award(award)),
     current: @current.map(season => season.renamed(renaming)),
   }
+}
+
+fn Book.check_rename(self, from: Name, to: Name) fails BookError | HistoryTooLarge {
+  owners = Set.of(@owners())
+  if not owners.has(from) { fail BookError.unknown_owner(from) }
+
+  // If an old book has both spellings, they're one owner, whose accounts belong together.
+  key = spelling_key(to)
+  if key == spelling_key(from) { return }
+
+  for owner in owners {
+    if owner != to and spelling_key(owner) == key { fail BookError.similar_owners(owner, to) }
+  }
+
+  if owners.has(to) {
+    ledger = Ledger.of(@earlier)
+    if @has_stake(from, ledger) or @has_stake(to, ledger) { fail BookError.name_taken(to) }
+  }
+}
+
+// The owner has credit, debt, a turn or a share, which anyone who took their name would get.
+fn Book.has_stake(self, owner: Text, ledger: Ledger) -> Bool {
+  Class.all.any(class => ledger.credit(owner, class) != 0)
+    or ledger.last_turn(owner) is not none
+    or (@current is some(season) and season.has_share(owner))
 }
 
 // Returns everyone who has an earlier award or land in the open season, with repeats.

@@ -2,7 +2,7 @@
 
 import ./groups { Group }
 import ./land { Holding, Name }
-import ./ledger { Award }
+import ./ledger { Award, Credit }
 import ./shares { Seat, Share }
 
 pub data Renaming { from: Name, to: Name }
@@ -21,9 +21,15 @@ pub fn Renaming.group(self, group: Group) -> Group {
 
 pub fn Renaming.seat(self, seat: Seat) -> Seat { Seat { ..seat, owner: @owner(seat.owner) } }
 
-// A tie at midseason goes to the earlier share, so they're put back in order of group and owner.
 pub fn Renaming.shares(self, shares: [Share]) -> List<Share> {
-  shares
-    .map(share => Share { ..share, seat: @seat(share.seat) })
-    .sorted_by(share => (share.seat.group[..], share.seat.owner[..]))
+  // An old book may have two spellings of the owner in one group, whose shares now become one.
+  var joined = shares.group_by(share => @seat(share.seat)).map((seat, own) => Share {
+    seat,
+    weight: own.sum(share => Int(share.weight)),
+    earned: own.sum(share => Credit.units(share.earned.units)),
+  })
+
+  // A tie at midseason goes to the earlier share, so the new name has to take its place in order.
+  joined.sort_by(share => (share.seat.group[..], share.seat.owner[..]))
+  joined
 }

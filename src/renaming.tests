@@ -171,6 +171,37 @@ test "a debt can't be paid with another owner's credit, or passed to them" {
   expect book == with_ed()
 }
 
+test "an earlier credit, debt or turn is enough to keep two owners apart" {
+  settled = Award { year: 2026, owner: "Al", class: :male_calf, earned: 1, tags: 1 }
+  ann = Award { ..settled, owner: "Ann" }
+  awards: List<Award> = each(
+    [Award { ..ann, earned: 1.000001 }],
+    [Award { ..ann, tags: 2 }],
+    [Award { ..ann, had_turn: true }],
+    [Award { ..ann, tags: 0 }, Award { ..ann, class: :adult_male, earned: 0 }],
+  )
+  var book = Book(awards + [settled])
+  expect book.rename("Ann", "Al") fails :name_taken("Al")
+  expect book.rename("Al", "Ann") fails :name_taken("Ann")
+}
+
+test "so is a share, as its tag could still be refunded to the wrong owner" {
+  var book = opened(sharing("Ann Bo", Quota { ..hind, tags: 2 }))
+  expect carried(book) == "Ann 0.000000, Bo 0.000000"
+  expect book.rename("Ann", "Bo") fails :name_taken("Bo")
+}
+
+test "owners with nothing at stake can become one, and their groups stay apart" {
+  var season = sharing("Ann", hind)
+  season.land.holdings.append([wood("Ed", 15), wood("Edd", 15)])
+  season.land.borders = [("Ed", "Edd")]
+  settled = Award { year: 2026, owner: "Ed", class: :male_calf, earned: 1, tags: 1 }
+  var book = opened(season, [settled])
+  before = summarize(book)
+  book.rename("Edd", "Ed")
+  expect before.count("Edd\n") == 1 and summarize(book) == before.replace("Edd\n", "Ed\n")
+}
+
 const book_without_terms: Str = embed "../test/data/book_without_terms.json"
 
 test "an owner in an old book can be renamed, and renamed back" {
@@ -180,4 +211,32 @@ test "an owner in an old book can be renamed, and renamed back" {
   expect json.decode_saved<Book>(json.encode(book)) == book and book != before
   book.rename("Zoe", "Bo")
   expect book == before
+}
+
+// Bo has two spellings, and each has a share in the group Birch Bank.
+fn with_bo_twice() -> Book {
+  json.decode_saved<Book>(book_without_terms.replace(`"Cy"`, `"Bo\u200e"`))
+}
+
+test "an owner whom an old book spells in two ways can be made one, and the book goes on" {
+  var book = with_bo_twice()
+  next = Season { ..sharing("Ann", hind), year: 2028 }
+  expect book.open_season(next) fails :similar_owners(_, _)
+
+  (from, to) = each(("Bo\u{200e}", "Bo"), ("Bo", "Bo\u{200e}"))
+  book.rename(from, to)
+  expect json.decode_saved<Book>(json.encode(book)) == book
+  expect book.statement().filter(row => row.owner == to).map(row => row.carried) == [0.45, -0.1]
+  expect book.current.map(season => season.pools[1].shares[1])
+    == Share { seat: Seat { group: "Birch Bank", owner: to }, weight: 30_000_000, earned: 0.9 }
+
+  book.reassign(hind_handed_back)
+  book.open_season(next)
+}
+
+test "until then, others can be renamed, but not to either spelling" {
+  var book = with_bo_twice()
+  expect book.rename("Ed", each("Bo", "Bo\u{200e}")) fails :similar_owners(_, _)
+  book.rename("Ann", "Zoe")
+  expect book.totals().map(total => total.owner) == ["Bo", "Bo\u{200e}", "Di", "Zoe"]
 }

@@ -5,6 +5,7 @@ import json { Json }
 import system
 import ./allocation { Report, Season }
 import ./book { Book, flaw_in_json }
+import ./land { Name }
 import ./ledger { Award }
 import ./summary { summarize }
 
@@ -15,7 +16,14 @@ type Command =
   | allocate(book: cli.File, season: cli.File, Saving)
   // pass on the tags that are unused at midseason
   | reassign(book: cli.File, report: cli.File, Saving)
+  // change an owner's name throughout the book
+  | rename(book: cli.File, old: NameArgument, new: NameArgument, Saving)
   | show(book: cli.File)  // print the groups, the tags and the credit
+
+// An argument keeps bytes that aren't UTF-8 as escapes, which mustn't end up in the book.
+type NameArgument = Name where as_typed(it) is not none, "isn't UTF-8"
+
+fn as_typed(argument: Str) -> Text? { system.raw_name_bytes(argument).into_text() }
 
 data Saving {
   dry_run: Bool,  // print the result without changing the book
@@ -77,6 +85,11 @@ fn run(command: Command) -> Text {
     :reassign(path, file, saving) => {
       report = read_input<Report>(file)
       change_book(path.path(), saving, (edit book) => book.reassign(report))
+    }
+    :rename(path, old_name, new_name, saving) => {
+      from = as_typed(old_name) else panic("its type checks that")
+      to = as_typed(new_name) else panic("its type checks that")
+      change_book(path.path(), saving, (edit book) => book.rename(from, to))
     }
     :show(path) => summarize(decode_book(path.path(), io.read(path.path())))
   }

@@ -73,7 +73,7 @@ test "a season isn't spread unless it says true, and any other word is refused" 
 }
 
 test "a dry run prints what the real run does, and saves nothing" with scenarios {
-  command = each("reassign book report", "allocate book 2028")
+  command = each("reassign book report", "allocate book 2028", "rename book Ann Zoe")
   with_open_season(() => {
     before = read_file("book")
     preview = run_command("{command} --dry-run")
@@ -157,7 +157,13 @@ test "a book that was edited to exceed a quota is refused" with scenarios {
 }
 
 test "a book whose tag was given to a stranger is refused by every command" with scenarios {
-  command = each("show book", "reassign book report", "allocate book 2028", "allocate book 2028 -n")
+  command = each(
+    "show book",
+    "reassign book report",
+    "allocate book 2028",
+    "allocate book 2028 -n",
+    "rename book Di Zed",
+  )
   with_open_season(() => {
     saved = json.encode(decode_book("book", read_file("book") else panic("it was saved")))
     edited = saved.replace(
@@ -173,10 +179,54 @@ test "a book whose tag was given to a stranger is refused by every command" with
   })
 }
 
+test "a rename saves and prints what the library works out" with scenarios {
+  with_open_season(() => {
+    var book = decode_book("book", read_file("book") else panic("it was saved"))
+    book.rename("Ann", "Zoë & Co")
+    expect run_command("rename book Ann 'Zoë & Co'") == CommandResult { stdout: summarize(book) }
+    expect read_file("book") == encode_book(book).utf8()
+  })
+}
+
+const with_ed_json = `
+  {"year": 2027, "minimum_hectares": 20,
+   "quotas": [{"class": "adult_female", "tags": 1}],
+   "land": {"holdings": [{"name": "Ann", "owner": "Ann", "hectares": 25},
+                         {"name": "Bo", "owner": "Bo", "hectares": 25},
+                         {"name": "Ed", "owner": "Ed", "hectares": 5}]}}
+  `
+
+test "a rename that's refused, only tried or to the same name leaves the book alone"
+    with scenarios {
+  scenarios.run(main, autostart: false, () => {
+    write_file("2027", with_ed_json)
+    for command in ["start book", "allocate book 2027", "rename book Ed Ted"] {
+      expect run_command(command).exit_code == 0
+    }
+
+    before = read_file("book")
+    expect run_command("rename book Al Zoe") == refusal(1, "no owner is named 'Al'")
+    expect run_command("rename book ANN Zoe") == refusal(1, "no owner is named 'ANN'")
+    expect run_command("rename book Ann BO") == refusal(1, "the owner 'BO' is also spelled 'Bo'")
+    expect run_command("rename book Ann Bo")
+      == refusal(1, "'Bo' is another owner, and a rename can't mix two owners' accounts")
+    for names in ["Ann ' '", "Ann ''", "' ' Zoe"] {
+      blank = run_command("rename book {names}")
+      expect blank.exit_code == 2 and blank.stderr.contains("can't be blank")
+    }
+
+    expect run_command("rename book Ann Zoe --dry-run").stdout.contains("\n     1  Ann    Zoe\n")
+    expect run_command("rename book Ann Ann") == run_command("show book")
+    expect read_file("book") == before
+  })
+}
+
 table Concurrent | arguments: Str {
   start          | "start other"
   allocate       | "allocate book 2028"
   reassign       | "reassign book report"
+  rename         | "rename book Ann Zoe"
+  rename_other   | "rename book Cy Zoe"
   show           | "show book"
 }
 
@@ -188,6 +238,6 @@ test "two commands at once act as if one ran after the other" (
 }
 
 test "whatever fails, the book is the old one or the new one" with scenarios {
-  command = each("allocate book 2028", "reassign book report")
+  command = each("allocate book 2028", "reassign book report", "rename book Ann Zoe")
   with_open_season(() => check_all_or_nothing(command, reads: ["show book"]))
 }

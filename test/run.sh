@@ -37,6 +37,12 @@ expect_text out '1  Birch  Bo      handed back by Ann'
 expect_exit 1 "$PROGRAM" reassign records/book.json report.json
 expect_text err 'already been reassigned'
 
+expect_exit 0 "$PROGRAM" rename records/book.json Ann 'Zoë'
+expect_text out '1  Birch  Bo      handed back by Zoë'
+
+expect_exit 2 "$PROGRAM" rename records/book.json Bo "$(printf 'Zo\353')"
+expect_text err "isn't UTF-8"
+
 expect_exit 2 "$PROGRAM" show missing
 expect_text err 'no such file or folder'
 

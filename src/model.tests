@@ -1,6 +1,7 @@
 // Runs generated seasons through a Book, and compares it with a slow model of README.md's rules.
 // The model uses the library's data types, but calls none of its functions.
 
+import arrays
 import json
 import ./allocation { Report, Season, TagId }
 import ./book { Book }
@@ -25,7 +26,12 @@ data Plan {
   unused: [[Bool; 3]; 3],
   declined: [Bool; 6],
   spread: Bool,
+  renames: [List<Rename>; 2],  // Those before midseason, and those after.
 }
+
+// The new name may be free or taken, and may come before or after the old one.
+type Person = a | o0 | o1 | o2 | o3 | o4 | z
+data Rename { from: Person, to: Person }
 
 const classes: [Class; 3] = [:adult_male, :yearling_female, :female_calf]
 
@@ -109,7 +115,12 @@ fn model_groups(land: Land) -> Map<Text, List<Holding>> {
 }
 
 data Stake { seat: Seat, weight: Int, owed: Credit = 0 }
-data Model { credit: Map<(Text, Class), Credit> = Map(), turns: Map<Text, Int> = Map() }
+
+data Model {
+  credit: Map<(Text, Class), Credit> = Map(),
+  turns: Map<Text, Int> = Map(),
+  awarded: Set<Text> = Set(),  // Those who have an award from before the open season.
+}
 
 fn model_stakes(season: Season) -> List<Stake> {
   var stakes = List<Stake>()
@@ -135,6 +146,7 @@ fn Model.new(earlier: [Award]) -> Model {
   var model = Model {}
   for award in earlier.sorted_by(award => award.year) {
     model.add(award.owner, award.class, award.earned - Credit(award.tags))
+    model.awarded.add(award.owner)
     if award.had_turn { model.turns[award.owner] = award.year }
   }
 
@@ -275,6 +287,54 @@ fn Model.reassign(
   for (owner, class) in refunds { @add(owner, class, 1) }
 }
 
+// Everyone whose land qualified at the opening has a share of each quota.
+fn sharers(stakes: Stakes, season: Season) -> List<Text> {
+  season.quotas.flat_map(quota => stakes[quota.class].map(stake => Text(stake.seat.owner)))
+}
+
+fn Model.allows(self, stakes: Stakes, season: Season, from: Text, to: Text) -> Bool {
+  var owners = copy @awarded
+  for holding in season.land.holdings { owners.add(holding.owner) }
+  if not owners.has(from) { return false }
+  if to == from or not owners.has(to) { return true }
+
+  [from, to].all(owner => {
+    not @turns.has(owner)
+      and not sharers(stakes, season).has(owner)
+      and Class.all.all(class => (@credit.get((owner, class)) else 0) == 0)
+  })
+}
+
+fn Model.rename(
+  edit self,
+  edit stakes: Stakes,
+  edit holders: List<List<Seat>>,
+  edit season: Season,
+  from: Text,
+  to: Text,
+) {
+  if @awarded.swap_remove(from) { @awarded.add(to) }
+  if @turns.swap_remove(from) is some(year) { @turns[to] = year }
+  for class in Class.all {
+    if @credit.swap_remove((from, class)) is some(credit) { @add(to, class, credit) }
+    for edit stake in stakes[class] {
+      if stake.seat.owner == from { stake.seat.owner = to }
+    }
+
+    stakes[class].sort_by(stake => "{stake.seat.group} {stake.seat.owner}")
+  }
+
+  for edit seats in holders {
+    for edit seat in seats {
+      if seat.owner == from { seat.owner = to }
+    }
+  }
+
+  for edit holding in season.land.holdings {
+    if holding.owner == from { holding.owner = to }
+  }
+}
+
 fn report_of(plan: Plan, season: Season) -> Report {
   groups = model_stakes(season).map(stake => Text(stake.seat.group))
   var report = Report { year: season.year, unused: [] }
@@ -323,7 +383,7 @@ fn expect_same(book: Book, model: Model, holders: [List<Seat>], total: Int) {
   expect json.decode_saved<Book>(json.encode(book)) == book
 }
 
-// Runs a season and a midseason for each plan, in both a book and the model.
+// Runs a season, a midseason and any renames for each plan, in both a book and the model.
 fn compare_histories(earlier: [Award], plans: [Plan]) {
   var book = Book(earlier), model = Model(earlier)
   opening_total = earlier.sum(award => (award.earned - Credit(award.tags)).units)
@@ -331,7 +391,7 @@ fn compare_histories(earlier: [Award], plans: [Plan]) {
   // After awards from long ago, the seasons start as late as the book allows.
   first_year = min(2027, (earlier.map(award => award.year).max() else 2026) + 10)
   for at, plan in plans {
-    season = season_of(plan, u16(first_year + at))
+    var season = season_of(plan, u16(first_year + at))
     book.open_season(season)
 
     var stakes = Map.of(Class.all, class => {
@@ -344,9 +404,27 @@ fn compare_histories(earlier: [Award], plans: [Plan]) {
     expect_same(book, model, holders, opening_total)
 
     report = report_of(plan, season)
-    model.reassign(edit stakes, edit holders, season, report)
-    book.reassign(report)
-    expect_same(book, model, holders, opening_total)
+    for stage, renames in plan.renames {
+      if stage == 1 {
+        model.reassign(edit stakes, edit holders, season, report)
+        book.reassign(report)
+        expect_same(book, model, holders, opening_total)
+      }
+
+      for rename in renames {
+        (from, to) = (rename.from.name, rename.to.name)
+        if model.allows(stakes, season, from, to) {
+          model.rename(edit stakes, edit holders, edit season, from, to)
+          book.rename(from, to)
+        } else {
+          expect book.rename(from, to) fails :unknown_owner(_) | :name_taken(_)
+        }
+
+        expect_same(book, model, holders, opening_total)
+      }
+    }
+
+    model.awarded.extend(sharers(stakes, season))
   }
 }
 
@@ -359,6 +437,22 @@ test "a book agrees with the model, whatever was awarded before it" (
   plans: [Plan; 2],
 ) {
   compare_histories(earlier.map(award_of), plans)
+}
+
+test "a book agrees with the model when equal partners are renamed, and then tie" (
+  plan: Plan,
+  renames: [Rename; 3],
+) {
+  var equal = Plan { ..plan, borders: [[true; 6]; 6], minimum: 0, declined: [false; 6] }
+  equal.plots = arrays.map([0, 1, 2, 3, 4, 5], at => Plot {
+    owner: at % 4,
+    size: 0,
+    damage: 0,
+    partnership: at / 2,
+  })
+
+  equal.renames[0].extend(renames)
+  compare_histories([], [equal])
 }
 
 test "the order in which land is listed changes nobody's tags or credit" (plan: Plan) {

@@ -30,6 +30,8 @@ grep -q 'handed back by' out
 grep -q 'adult_male (coveted): 100 of 100 issued' out
 grep -q 'adult_female: 2900 of 2900 issued' out
 "$PROGRAM" show book.json | cmp - out
+"$PROGRAM" rename book.json o7 Zoe > renamed
+"$PROGRAM" rename book.json Zoe o7 | cmp - out
 
 # Everyone's credit and debt cancel exactly.
 awk '$2 ~ /^adult_/ { sub(/\./, "", $6); total += $6; rows++ } END { exit total != 0 || rows < 90000 }' out
@@ -68,3 +70,16 @@ awk 'BEGIN {
 timeout 10 "$PROGRAM" allocate spread_book.json spread.json > out
 test "$(grep -cE '^o[0-9]+ +[a-z_]+ +0.000000 +5.000000 +5 +0.000000$' out)" = 12000
 test "$(grep -cE '^o[0-9]+ +30.000000 +30$' out)" = 2000
+
+# One of those owners is renamed after ten seasons, each with 100 tags in every class.
+"$PROGRAM" start long_book.json > out
+for year in $(seq 2027 2036); do
+  sed "s/2027/$year/; s/\"spread\": true, //; s/10000/100/g" spread.json > year.json
+  "$PROGRAM" allocate long_book.json year.json > before
+done
+
+timeout 10 "$PROGRAM" rename long_book.json o7 Zoe > out
+test "$(grep -c '^Zoe ' out)" = 6
+test "$(awk '$1 == "Zoe" { $1 = ""; print }' out)" = "$(awk '$1 == "o7" && NF == 6 { $1 = ""; print }' before)"
+test "$(grep -c '"owner": "o7"' long_book.json)" = 0
+test "$(grep -c '"owner": "Zoe"' long_book.json)" -ge 61

@@ -342,8 +342,18 @@ internal fn Allocation.awards(self) -> List<Award> {
   awards
 }
 
+internal spec fn Allocation.has_land(self, owner: Text) -> Bool {
+  any group in @grouping.qualified + @grouping.too_small {
+    any holding in group.holdings { holding.owner == owner }
+  }
+}
+
 // Returns the owner of each holding, even one that's below the minimum.
 internal fn Allocation.owners(self) -> List<Name> {
+  claim every name: Text {
+    (any owner in result { owner == name }) == @has_land(name)
+  }
+
   (@grouping.qualified + @grouping.too_small).flat_map(
     group => group.holdings.map(holding => holding.owner)
   )
@@ -353,12 +363,61 @@ internal fn Allocation.has_share(self, owner: Text) -> Bool {
   @pools.any(pool => pool.shares.any(share => share.seat.owner == owner))
 }
 
-// No group is formed again, and no tag is dealt again.
+// The name is on a holding, a share or a tag.
+internal spec fn Allocation.names(self, owner: Text) -> Bool {
+  @has_land(owner) or any pool in @pools {
+    (any share in pool.shares { share.seat.owner == owner }) or any tag in pool.tags {
+      tag.holder.owner == owner or (tag.handed_back_by is some(seat) and seat.owner == owner)
+    }
+  }
+}
+
+// No group was formed again, and no tag was dealt again.
+internal spec fn Allocation.is_renamed(self, before: Allocation, renaming: Renaming) -> Bool {
+  @year == before.year
+    and @is_reassigned == before.is_reassigned
+    and @terms == before.terms
+    and @is_spread == before.is_spread
+    and renaming.keeps_groups(before.grouping.qualified, @grouping.qualified)
+    and renaming.keeps_groups(before.grouping.too_small, @grouping.too_small)
+    and @pools.size == before.pools.size
+    and every at, pool in @pools { pool.is_renamed(before.pools[at], renaming) }
+}
+
 internal fn Allocation.renamed(self, renaming: Renaming) -> Allocation {
+  proved require @is_sound()
+
+  claim result.is_renamed(self, renaming)
+  claim result.is_sound()
+  claim renaming.to == renaming.from or not result.names(renaming.from)
+  claim turns_of(result.pools, @year) == renaming.turns(turns_of(@pools, @year))
+  claim every owner: Text, class: Class {
+    result.gain(owner, class)
+      == renaming.amount(owner, @gain(owner, class), @gain(renaming.from, class))
+  }
+
   grouping = Grouping {
     qualified: @grouping.qualified.map(group => renaming.group(group)),
     too_small: @grouping.too_small.map(group => renaming.group(group)),
   }
 
-  Allocation { ..self, grouping, pools: @pools.map(pool => pool.renamed(renaming)) }
+  pools = @pools.map(pool => pool.renamed(renaming))
+  proof renaming_counts_once(@grouping, grouping, renaming)
+  prove every pool in @pools {
+    every share in pool.shares { is_seat_in(grouping.qualified, renaming.seat(share.seat)) }
+  } by {
+    prove has_seat(pool.shares, share.seat)
+    seat_is_kept(@grouping.qualified, grouping.qualified, share.seat, renaming)
+  }
+
+  prove every pool in pools { is_within(pool, grouping.qualified) }
+  proof pools_are_renamed(@pools, pools, @year, renaming)
+  prove every owner: Text, class: Class {
+    pools.sum(pool => pool.gain(owner, class))
+      == renaming.amount(owner, @gain(owner, class), @gain(renaming.from, class))
+  } by {
+    gains_are_moved(@pools, pools, owner, class, renaming)
+  }
+
+  Allocation { ..self, grouping, pools }
 }

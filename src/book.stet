@@ -2,13 +2,14 @@
 
 import json { Json }
 import ./allocation {
-  Allocation, Flaw, QuotaTooLarge, RepeatedQuota, Report, ReportError, Season, allocate, turns_of,
+  Allocation, Flaw, QuotaTooLarge, RepeatedQuota, Report, ReportError, Season, allocate,
+  gain_needs_share, turns_of,
 }
 import ./land { LandError, Name }
 import ./ledger {
   Award, Class, Credit, HistoryTooLarge, Ledger, Turn, Year, credit_in, is_within_limit, turns_in,
 }
-import ./renaming { Renaming }
+import ./renaming { Renaming, turns_are_renamed }
 import ./spelling { spelled_out, spelling_key }
 
 // `earlier` has the awards of every season before the current one.
@@ -150,19 +151,116 @@ pub fn Book.reassign(edit self, report: Report) fails BookError | ReportError | 
   season.reassign(report, @earlier)
 }
 
+spec fn Book.has_owner(self, name: Text) -> Bool {
+  (any award in @earlier { award.owner == name })
+    or (@current is some(season) and season.has_land(name))
+}
+
+spec fn Book.has_nothing_at_stake(self, owner: Text) -> Bool {
+  (every class: Class { credit_in(@earlier, owner, class) == 0 })
+    and (every turn in turns_in(@earlier) { turn.owner != owner })
+    and if @current is some(season) {
+      every pool in season.pools {
+        every share in pool.shares { share.seat.owner != owner }
+      }
+    }
+}
+
+spec fn Book.accepts_rename(self, from: Text, to: Text) -> Bool {
+  is_clear = every other: Text {
+    not @has_owner(other) or other == to or spelling_key(other) != spelling_key(to)
+  }
+
+  is_harmless = not @has_owner(to)
+    or (is_within_limit(@earlier) and @has_nothing_at_stake(from) and @has_nothing_at_stake(to))
+  @has_owner(from) and (spelling_key(to) == spelling_key(from) or (is_clear and is_harmless))
+}
+
 // Changes an owner's name wherever the book has it. Holdings and groups keep theirs.
 pub fn Book.rename(edit self, from: Name, to: Name) fails BookError | HistoryTooLarge {
+  claim succeeds == (old self).accepts_rename(from, to)
+  claim if fails or to == from { self == old self }
+
+  // The old name is gone.
+  claim if succeeds and to != from {
+    (every award in @earlier { award.owner != from })
+      and if @current is some(season) { not season.names(from) }
+  }
+
+  // The awards, the groups and the tags differ in nothing but that name.
+  claim if succeeds {
+    @earlier.size == (old @earlier).size and every at, award in @earlier {
+      award.owner == Renaming { from, to }.name_of((old @earlier)[at].owner)
+        and award == Award { ..(old @earlier)[at], owner: award.owner }
+    }
+  }
+
+  claim if succeeds and to != from {
+    match old @current {
+      some(before) => @current is some(after) and after.is_renamed(before, Renaming { from, to })
+      none => @current is none
+    }
+  }
+
+  // The new name has the old one's credit and turns, and nobody else's change.
+  claim if succeeds {
+    every owner: Text, class: Class {
+      @credit(owner, class) == Renaming { from, to }.amount(
+        owner,
+        (old self).credit(owner, class),
+        (old self).credit(from, class),
+      )
+    }
+  }
+
+  claim if succeeds { @turns() == Renaming { from, to }.turns((old self).turns()) }
+
+  // No owner gains or loses by a rename, unless it joins two spellings of their own name.
+  claim if succeeds and not ((old self).has_owner(to) and spelling_key(to) == spelling_key(from)) {
+    every owner: Text, class: Class {
+      if (old self).has_owner(owner) {
+        @credit(if owner == from { to } else { owner }, class) == (old self).credit(owner, class)
+      }
+    }
+  }
+
   @check_rename(from, to)
   if to == from { return }
 
   renaming = Renaming { from, to }
+  proof turns_are_renamed(@earlier, renaming)
+  prove every class: Class {
+    if not @has_owner(to) { @credit(to, class) == 0 }
+  } by {
+    credit_needs_stake(self, to, class)
+  }
+
+  prove every class: Class {
+    if @has_nothing_at_stake(from) and @has_nothing_at_stake(to) {
+      @credit(to, class) == 0 and @credit(from, class) == 0
+    }
+  } by {
+    credit_needs_stake(self, to, class)
+    credit_needs_stake(self, from, class)
+  }
+
   self = Book {
     earlier: @earlier.map(award => renaming.award(award)),
     current: @current.map(season => season.renamed(renaming)),
   }
 }
 
+proof fn credit_needs_stake(book: Book, owner: Text, class: Class) {
+  claim if not book.has_owner(owner) or book.has_nothing_at_stake(owner) {
+    book.credit(owner, class) == 0
+  }
+
+  if book.current is some(season) { gain_needs_share(season, owner, class) }
+}
+
 fn Book.check_rename(self, from: Name, to: Name) fails BookError | HistoryTooLarge {
+  claim succeeds == @accepts_rename(from, to)
+
   owners = Set.of(@owners())
   if not owners.has(from) { fail BookError.unknown_owner(from) }
 
@@ -182,6 +280,9 @@ fn Book.check_rename(self, from: Name, to: Name) fails BookError | HistoryTooLar
 
 // The owner has credit, debt, a turn or a share, which anyone who took their name would get.
 fn Book.has_stake(self, owner: Text, ledger: Ledger) -> Bool {
+  proved require ledger.awards == @earlier, ledger.turns == turns_in(@earlier)
+  claim result == not @has_nothing_at_stake(owner)
+
   Class.all.any(class => ledger.credit(owner, class) != 0)
     or ledger.last_turn(owner) is not none
     or (@current is some(season) and season.has_share(owner))
@@ -189,6 +290,10 @@ fn Book.has_stake(self, owner: Text, ledger: Ledger) -> Bool {
 
 // Returns everyone who has an earlier award or land in the open season, with repeats.
 fn Book.owners(self) -> List<Name> {
+  claim every name: Text {
+    (any owner in result { owner == name }) == @has_owner(name)
+  }
+
   @earlier.map(award => award.owner) + if @current is some(season) { season.owners() } else { [] }
 }
 

@@ -1,12 +1,12 @@
 // One class's tags in one season: who earned them, and who holds them.
 
-part spread, proofs/spread
+part spread, proofs/pool, proofs/spread
 
 import json { Json }
 import ./groups { Group }
 import ./ledger { Award, Class, Credit, Ledger, TagCount, Turn, Year, credit_in, turns_in }
 import ./line { Line }
-import ./renaming { Renaming }
+import ./renaming { Renaming, are_in_order }
 import ./round { Round, Tally, gain_in, positions_of_group }
 import ./shares { Percent, Seat, Share, follow_land, has_distinct_seats, has_seat, share_out }
 
@@ -253,12 +253,41 @@ internal fn Pool.reassign(
   taken
 }
 
+// Each tag stays with its group, and the shares are in order of the new names.
+internal spec fn Pool.is_renamed(self, before: Pool, renaming: Renaming) -> Bool {
+  @quota == before.quota
+    and are_in_order(@shares)
+    and @tags.size == before.tags.size
+    and every at, tag in @tags {
+      renaming.keeps_seat(before.tags[at].holder, tag.holder)
+        and match before.tags[at].handed_back_by {
+          some(was) => tag.handed_back_by is some(seat) and renaming.keeps_seat(was, seat)
+          none => tag.handed_back_by is none
+        }
+    }
+}
+
 internal fn Pool.renamed(self, renaming: Renaming) -> Pool {
+  claim result.is_renamed(self, renaming)
+  claim has_distinct_seats(result.shares)
+  claim every share in result.shares {
+    any was in @shares { renaming.seat(was.seat) == share.seat }
+  }
+
+  claim if @has_seated_tags() { result.has_seated_tags() }
+  claim every year: Year { result.turns(year) == renaming.turns(@turns(year)) }
+  claim every owner: Text, class: Class {
+    result.gain(owner, class)
+      == renaming.amount(owner, @gain(owner, class), @gain(renaming.from, class))
+  }
+
   tags = @tags.map(tag => Tag {
     holder: renaming.seat(tag.holder),
     handed_back_by: tag.handed_back_by.map(seat => renaming.seat(seat)),
   })
 
+  proof tags_are_renamed(@tags, tags, renaming)
+  proof earnings_are_moved(@shares, renaming)
   Pool { quota: @quota, shares: renaming.shares(@shares), tags }
 }
 

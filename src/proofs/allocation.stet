@@ -32,3 +32,93 @@ proof fn coveted_takers_stay(before: [Pool], first: [Pool], second: [Pool], year
     coveted_takers_stay(before, first[..first.size - 1], second[..first.size - 1], year)
   }
 }
+
+proof fn holdings_keep_names(before: [Group], after: [Group], renaming: Renaming) {
+  require renaming.keeps_groups(before, after)
+  claim after.flat_map(group => group.holdings).map(holding => holding.name)
+    == before.flat_map(group => group.holdings).map(holding => holding.name)
+
+  if before.size > 0 {
+    last = before.size - 1
+    holdings_keep_names(before[..last], after[..last], renaming)
+    prove after[last].holdings.map(holding => holding.name)
+      == before[last].holdings.map(holding => holding.name)
+  }
+}
+
+proof fn renaming_counts_once(before: Grouping, after: Grouping, renaming: Renaming) {
+  require counts_once(before)
+  require renaming.keeps_groups(before.qualified, after.qualified)
+  require renaming.keeps_groups(before.too_small, after.too_small)
+  claim counts_once(after)
+
+  holdings_keep_names(
+    before.qualified + before.too_small,
+    after.qualified + after.too_small,
+    renaming,
+  )
+  prove holdings_of(after).size == holdings_of(before).size
+  prove every at, holding in holdings_of(after) { holding.name == holdings_of(before)[at].name }
+}
+
+proof fn seat_is_kept(before: [Group], after: [Group], seat: Seat, renaming: Renaming) {
+  require renaming.keeps_groups(before, after)
+  claim if is_seat_in(before, seat) { is_seat_in(after, renaming.seat(seat)) }
+}
+
+proof fn pools_are_renamed(before: [Pool], after: [Pool], year: Year, renaming: Renaming) {
+  require after.size == before.size
+  require every at, pool in after { pool.turns(year) == renaming.turns(before[at].turns(year)) }
+  claim turns_of(after, year) == renaming.turns(turns_of(before, year))
+
+  if before.size > 0 {
+    pools_are_renamed(before[..before.size - 1], after[..before.size - 1], year, renaming)
+  }
+}
+
+proof fn gains_are_moved(
+  before: [Pool],
+  after: [Pool],
+  owner: Text,
+  class: Class,
+  renaming: Renaming,
+) {
+  require after.size == before.size
+  require every at, pool in after {
+    pool.gain(owner, class) == renaming.amount(
+      owner,
+      before[at].gain(owner, class),
+      before[at].gain(renaming.from, class),
+    )
+  }
+
+  claim after.sum(pool => pool.gain(owner, class)) == renaming.amount(
+    owner,
+    before.sum(pool => pool.gain(owner, class)),
+    before.sum(pool => pool.gain(renaming.from, class)),
+  )
+
+  if before.size > 0 {
+    gains_are_moved(before[..before.size - 1], after[..before.size - 1], owner, class, renaming)
+  }
+}
+
+// Only those who have a share gain or lose anything in a season.
+internal proof fn gain_needs_share(season: Allocation, owner: Text, class: Class) {
+  require season.is_sound()
+  claim if season.has_share(owner) {
+    season.has_land(owner)
+  } else {
+    season.gain(owner, class) == 0
+  }
+
+  prove every pool in season.pools {
+    every share in pool.shares { is_seat_in(season.grouping.qualified, share.seat) }
+  } by {
+    prove has_seat(pool.shares, share.seat)
+  }
+
+  prove if not season.has_share(owner) {
+    every pool in season.pools { pool.gain(owner, class) == 0 }
+  }
+}

@@ -405,9 +405,6 @@ internal fn Allocation.renamed(self, renaming: Renaming) -> Allocation {
   proof renaming_counts_once(@grouping, grouping, renaming)
   prove every pool in @pools {
     every share in pool.shares { is_seat_in(grouping.qualified, renaming.seat(share.seat)) }
-  } by {
-    prove has_seat(pool.shares, share.seat)
-    seat_is_kept(@grouping.qualified, grouping.qualified, share.seat, renaming)
   }
 
   prove every pool in pools { is_within(pool, grouping.qualified) }

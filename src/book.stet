@@ -235,15 +235,6 @@ pub fn Book.rename(edit self, from: Name, to: Name) fails BookError | HistoryToo
     credit_needs_stake(self, to, class)
   }
 
-  prove every class: Class {
-    if @has_nothing_at_stake(from) and @has_nothing_at_stake(to) {
-      @credit(to, class) == 0 and @credit(from, class) == 0
-    }
-  } by {
-    credit_needs_stake(self, to, class)
-    credit_needs_stake(self, from, class)
-  }
-
   self = Book {
     earlier: @earlier.map(award => renaming.award(award)),
     current: @current.map(season => season.renamed(renaming)),

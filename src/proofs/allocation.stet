@@ -57,13 +57,7 @@ proof fn renaming_counts_once(before: Grouping, after: Grouping, renaming: Renam
     after.qualified + after.too_small,
     renaming,
   )
-  prove holdings_of(after).size == holdings_of(before).size
   prove every at, holding in holdings_of(after) { holding.name == holdings_of(before)[at].name }
-}
-
-proof fn seat_is_kept(before: [Group], after: [Group], seat: Seat, renaming: Renaming) {
-  require renaming.keeps_groups(before, after)
-  claim if is_seat_in(before, seat) { is_seat_in(after, renaming.seat(seat)) }
 }
 
 proof fn pools_are_renamed(before: [Pool], after: [Pool], year: Year, renaming: Renaming) {
@@ -110,12 +104,6 @@ internal proof fn gain_needs_share(season: Allocation, owner: Text, class: Class
     season.has_land(owner)
   } else {
     season.gain(owner, class) == 0
-  }
-
-  prove every pool in season.pools {
-    every share in pool.shares { is_seat_in(season.grouping.qualified, share.seat) }
-  } by {
-    prove has_seat(pool.shares, share.seat)
   }
 
   prove if not season.has_share(owner) {

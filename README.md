@@ -12,6 +12,7 @@ Build it with `stet build`, which writes tmp/main. The association's record is o
     tmp/main allocate tmp/book.json examples/season.json
     tmp/main reassign tmp/book.json examples/midseason.json
     tmp/main show tmp/book.json
+    tmp/main rename tmp/book.json Ed Ted
 
 Each prints the groups, the tags, and the credit that each owner carries forward:
 
@@ -39,10 +40,10 @@ read, parsed or saved, and 3 if the command worked but its output was lost.
 Add it to a Stet project with `stet add DIR woodland/deer_tags`, where DIR is this folder, and write
 `import woodland/deer_tags { Book, Season }`. deer_tags.stet lists all that you can import.
 
-Start from `Book`: `Book(earlier_awards)`, `open_season(season)`, `reassign(report)` and
-`statement()`, which `totals()` adds up for each owner. Its `current` field has the season's groups
-and tags, and their `tags_by_group()`. The library does no input or output. examples/demo.stet is a
-short program that uses it.
+Start from `Book`: `Book(earlier_awards)`, `open_season(season)`, `reassign(report)`,
+`rename(from, to)` and `statement()`, which `totals()` adds up for each owner. Its `current` field
+has the season's groups and tags, and their `tags_by_group()`. The library does no input or output.
+examples/demo.stet is a short program that uses it.
 
 ## How tags are shared
 - **Groups.** Adjoining holdings join if they're in the same partnership, or if they have the same
@@ -96,6 +97,22 @@ The heading says that the season is spread, and two more tables follow the credi
     owner   brought    earned  tags   carried
     Ann    0.000000  1.000000     1  0.000000
 
+## Changing an owner's name
+`rename BOOK OLD NEW` works at any time, and takes `--dry-run`. OLD is spelled exactly as in the
+book, and is anyone with an earlier award or with land in the open season, even below the minimum.
+Their awards, land, shares and tags all get the new name. Holdings and groups keep theirs, and
+nothing is dealt again. From then on the new name decides how owners are listed and who wins a tie,
+even at this midseason.
+
+**The old name isn't remembered.** A later season that still uses it opens a new account, with no
+credit and no warning, and a rename won't then join the two. So change the name in your season files
+too.
+
+NEW may be an unused name, or another spelling of OLD, such as "Ann" for "ann". It's refused if it's
+another spelling of someone else's name. It's also refused if it's exactly someone else's, unless
+neither of them has any credit, debt, turn at a coveted tag or share of the open season. A blank
+name is a bad command line. If a name starts with a dash, put `--` before OLD.
+
 ## What's proved
 These hold for every call of the library that returns. That it doesn't panic, or run out of memory,
 is only tested. Areas and borders are taken as given, and owners and holdings are known only by
@@ -109,9 +126,11 @@ them apart is only tested.
 - **Groups.** Each holding is in exactly one group, and each group's land is connected. Any two
   holdings in a group are partners, or have the same owner and no partnership, and two such holdings
   that adjoin are never left apart. A group qualifies if and only if it meets the minimum. Only
-  owners in qualifying groups earn or hold tags.
+  owners in qualifying groups earn or hold tags. Who belongs together goes by the owners' names when
+  the season opened.
 - **Shares.** Each owner in each qualifying group has one share of each quota. It's within a
-  millionth of a tag of their part of the qualifying land, with its bonus for damage.
+  millionth of a tag of their part of the qualifying land, with its bonus for damage, when the
+  season opens.
 - **Balances.** Nobody gets a tag while their balance is zero or less and another owner in line has
   more than zero. While an owner in line has a balance of a whole tag or more, nobody with a smaller
   balance gets the tag, and it's for the group in line where its taker is owed most. For a spread
@@ -133,6 +152,12 @@ them apart is only tested.
   there's no such group. Whoever handed back a coveted tag has still had their turn. A spread season
   stays spread, and its totals count the tags that were handed back, and those taken since in the
   order above.
+- **Renaming.** Once a name has changed, no award, holding, share or tag has the old one as its
+  owner. The earlier awards, the groups and the tags differ in nothing but that name, so each group
+  keeps its holdings and its tags. The new name has the old one's credit, debt and turns, and no
+  owner's balance changes, except that two spellings of one owner in an old book are added up. A
+  rename is refused in just the cases above, or if it would join two owners in a history that's too
+  large. One that's refused, or is to the same name, changes nothing.
 - **Refusals.** A season is refused only if it isn't later than the book's last year, is more than 10
   years later, has a quota over 10,000 or two quotas for a class, has land that contradicts itself,
   has two owners whose names read the same, or the land or the history is too large. A report is
@@ -160,7 +185,8 @@ the saved minimum, or passing a tag to another owner who has a share.
 ## What's only tested
 - Against a slow model, on generated histories of both kinds of season, with and without earlier
   awards: which owner or group wins a tie, who gets a leftover millionth, the groups' names, the
-  statement's count of tags, and the order of the totals.
+  statement's count of tags, and the order of the totals. The histories have renames too, which
+  tests that later ties go by the new name, and that an owner's shares stay with their groups.
 - On generated seasons: that spreading doesn't change who takes a coveted tag at midseason.
 - On generated names: which ones count as the same.
 - By examples: which reason a refusal gives, refusing a malformed file, the statement's order, the
@@ -169,5 +195,5 @@ the saved minimum, or passing a tag to another owner who has a share.
 - That the command saves and prints what the library worked out, and that a saved book reads back
   the same.
 - That another project can add the library and call it.
-- By simulation: the book survives a crash or a power cut while a season or a report is saved, and
-  commands that run at once take turns.
+- By simulation: the book survives a crash or a power cut while a season, a report or a rename is
+  saved, and commands that run at once take turns.

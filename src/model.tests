@@ -1,7 +1,6 @@
 // Runs generated seasons through a Book, and compares it with a slow model of README.md's rules.
 // The model uses the library's data types, but calls none of its functions.
 
-import arrays
 import json
 import ./allocation { Report, Season, TagId }
 import ./book { Book }
@@ -444,12 +443,9 @@ test "a book agrees with the model when equal partners are renamed, and then tie
   renames: [Rename; 3],
 ) {
   var equal = Plan { ..plan, borders: [[true; 6]; 6], minimum: 0, declined: [false; 6] }
-  equal.plots = arrays.map([0, 1, 2, 3, 4, 5], at => Plot {
-    owner: at % 4,
-    size: 0,
-    damage: 0,
-    partnership: at / 2,
-  })
+  for at in 0..6 {
+    equal.plots[at] = Plot { owner: at % 4, size: 0, damage: 0, partnership: at / 2 }
+  }
 
   equal.renames[0].extend(renames)
   compare_histories([], [equal])

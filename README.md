@@ -115,54 +115,63 @@ name is a bad command line. If a name starts with a dash, put `--` before OLD.
 
 ## What's proved
 These hold for every call of the library that returns. That it doesn't panic, or run out of memory,
-is only tested. Areas and borders are taken as given, and owners and holdings are known only by
-name: a misspelled owner is a new one, and land that's listed under two names counts twice. Names
-that read the same, such as "Ann" and "ann ", are refused. NOTES.md says which those are, and telling
-them apart is only tested.
+is only tested. The rules below share two gaps:
+
+*The input is taken as given.* That goes for areas, borders and earlier awards. Owners and holdings
+are known only by name, so a misspelled owner is a new one, and land that's listed under two names
+counts twice. Two spellings of a name are refused only if they differ in case, spacing, invisible
+characters or how an accent is encoded, as "Ann" and "ann " do. Spotting those is only tested. Other
+lookalikes, such as "O’Neil" for "O'Neil", aren't caught.
+
+*The rules say who gets the next tag, and not that tags even out over the years.* A qualifying wood
+may never get one, if its owners have other woods. If every season is spread, an owner may never get
+a tag of one class, while their credit in it keeps growing. REVIEWS.md has an example of each.
 
 - **Quotas.** No class has more tags than its quota, before or after midseason, and the whole quota
   is issued if any group qualifies. In each class, a season's owners earn exactly as many tags as it
   issues.
 - **Groups.** Each holding is in exactly one group, and each group's land is connected. Any two
-  holdings in a group are partners, or have the same owner and no partnership, and two such holdings
-  that adjoin are never left apart. A group qualifies if and only if it meets the minimum. Only
-  owners in qualifying groups earn or hold tags. Who belongs together goes by the owners' names when
-  the season opened.
-- **Shares.** Each owner in each qualifying group has one share of each quota. It's within a
-  millionth of a tag of their part of the qualifying land, with its bonus for damage, when the
-  season opens.
+  holdings in a group are partners, or had the same owner and no partnership when the season opened.
+  Two such holdings that adjoin are never left apart. A group qualifies if and only if it meets the
+  minimum. Only owners in qualifying groups earn or hold tags.
+- **Shares.** Each owner in each qualifying group has one share of each quota. When the season
+  opens, it's in proportion to their land there, with its bonus for damage, to a millionth of a tag.
 - **Balances.** Nobody gets a tag while their balance is zero or less and another owner in line has
   more than zero. While an owner in line has a balance of a whole tag or more, nobody with a smaller
   balance gets the tag, and it's for the group in line where its taker is owed most. For a spread
   season's ordinary tags, this and the next rule hold of totals and of what's owed in all.
 - **Dealing and rotation.** Whole tags aside, an ordinary tag goes to a group that's owed most, of
-  those that aren't skipped. A coveted one never passes over a group that's in the rotation and has
-  waited longer, or one that isn't skipped and is owed over half a tag more. The same goes for the
-  owners within the group. The balances, what's owed and the last turns are those that follow from
-  the book's awards and the tags given so far. The credit of an owner in several groups is divided
-  among them to within a millionth. src/round.stet states the rule.
+  those that aren't skipped. A coveted tag never passes over a group that's in the rotation and has
+  waited longer. Nor does it pass over one that's owed over half a tag more, unless that one is
+  skipped. The same goes for the owners within the group. Balances, what's owed and last turns are
+  all worked out correctly from the book's awards and the tags given so far. An owner's credit is
+  divided among their groups to within a millionth. src/round.stet states the rule.
 - **Spreading.** A season opens with the same earnings and the same holders of its coveted tags,
-  whether it's spread or not. Each ordinary tag of a spread season is from the class with the
-  largest sum, or the first listed in a tie, and its totals count every coveted tag and the ordinary
-  ones dealt before it. src/spread.stet states the rule.
+  whether it's spread or not. The totals count every coveted tag, and the ordinary ones dealt so
+  far. Each ordinary tag's class is chosen as "Which class" says above. src/spread.stet states the
+  rule.
 - **Carrying over.** Opening a season leaves everyone's credit, debt and turns as they were, however
   the groups change.
 - **Midseason.** Only tags that were handed back change. Each goes to whoever is next by the same
   rule, among the groups that didn't decline or hand back one of that class, and stays only if
-  there's no such group. Whoever handed back a coveted tag has still had their turn. A spread season
-  stays spread, and its totals count the tags that were handed back, and those taken since in the
-  order above.
+  there's no such group. Until all are dealt, a tag that's handed back still counts against whoever
+  held it, as well as against its taker. Whoever handed back a coveted tag has still had their turn.
+  A spread season stays spread, and its tags are reassigned in the order given for spreading.
 - **Renaming.** Once a name has changed, no award, holding, share or tag has the old one as its
   owner. The earlier awards, the groups and the tags differ in nothing but that name, so each group
   keeps its holdings and its tags. The new name has the old one's credit, debt and turns, and no
   owner's balance changes, except that two spellings of one owner in an old book are added up. A
-  rename is refused in just the cases above, or if it would join two owners in a history that's too
-  large. One that's refused, or is to the same name, changes nothing.
-- **Refusals.** A season is refused only if it isn't later than the book's last year, is more than 10
-  years later, has a quota over 10,000 or two quotas for a class, has land that contradicts itself,
-  has two owners whose names read the same, or the land or the history is too large. A report is
-  refused only if it isn't the open season's first, names an unknown tag or group, or the history is
-  too large. Those are always refused, and a refusal changes nothing.
+  rename is refused just as "Changing an owner's name" says, or if it would join two owners in a
+  history that's too large. One that's refused, or is to the same name, changes nothing.
+- **Refusals.** A season or a midseason report is always refused in these cases, and in no others. A
+  refusal changes nothing.
+  - The season isn't later than the book's last year, or is more than 10 years later.
+  - It has a quota over 10,000, or two quotas for a class.
+  - It lists a holding twice, names an unknown one, or has one that borders itself or is in two
+    partnerships.
+  - An owner is spelled in two ways, in the season and the book taken together.
+  - The report isn't for the open season, isn't its first, or names an unknown tag or group.
+  - The land or the history is too large. NOTES.md has the limits.
 - **The statement.** It lists every owner's credit or debt in each class, once. What's brought is
   the earlier awards' balance, and what's carried is all that the owner has earned, less the tags
   that they've held. Each row adds up. Each owner in it has one total, which is the sum of their

@@ -65,3 +65,75 @@ README.md or NOTES.md names each of these gaps. Each was tried, and could hurt a
   can't change a book's fields.
 - Speed: 2,000 owners and 60,000 tags take 0.4 s. 100,000 owners take 2.4 s with 600 tags, and 18 s
   with 18,000.
+
+## 2027-01-09, second review, at 9f4728e
+One more bug was found. The one above is still open, and wasn't tried again.
+
+### Bug: rounding can cost an owner of several woods a whole tag, or win them an extra one
+**Input.** Start an empty book, and allocate this season:
+
+    {"year": 2027, "minimum_hectares": 20, "quotas": [{"class": "adult_female", "tags": 3}],
+     "land": {"holdings": [{"name": "Ash", "owner": "Ann", "hectares": 20},
+                           {"name": "Birch", "owner": "Ann", "hectares": 20},
+                           {"name": "Cedar", "owner": "Ann", "hectares": 20},
+                           {"name": "Dell", "owner": "Bo", "hectares": 40},
+                           {"name": "Elm", "owner": "Cy", "hectares": 40},
+                           {"name": "Fir", "owner": "Di", "hectares": 40}]}}
+
+**The right answer.** README.md divides the quota "among the owners" by area. Ann has 60 of the 180
+hectares, so she earns exactly one of the three hinds, and "Whole tags first" gives it to her. Bo and
+Cy get the others. That's what the program does if her woods adjoin.
+
+**What it did.** Ann earns 0.999999 and gets nothing, though she's the largest owner. Bo, Cy and Di
+get a hind each. It's the same if the tags are coveted, or the season is spread. She gets two in
+2028, but if the season is repeated, she goes without every third year.
+
+Three more first seasons show it. The woods are separate, unless it says otherwise.
+
+| Hectares | Hinds | The right answer | What it did |
+|-|-|-|-|
+| Ann 40 and 30, Bo 20 and 30, Cy 20 | 2 | Ann earns 1. She and Bo get one each. | Ann earns 1.000001, and gets both. |
+| Ann six woods of 20, six others 40 each | 6 | Ann earns 2, and gets two. | Ann earns 1.999998, and gets one. |
+| Ash 30, the partners Birch 15 and Cedar 15, Dell 30 | 1 | The groups tie, so Ash gets it. | Birch gets it. |
+
+In the first, Ann has had all that she earned while Bo is owed 0.714285, which rule 8 in NOTES.md is
+there to prevent. The second is also outside README.md's "to a millionth of a tag". The claims all
+hold, since they allow a millionth for each of an owner's groups, and judge by the rounded balances.
+
+It takes round areas. In 5,000 random first seasons with woods of 20, 30, 40, 50 or 60 hectares, 743
+owners were due an exact number of tags. Of those, 14 got one too few, and 16 got one too many. No
+credit is lost beyond the millionths. The ticket on whole tags (b8e640c) said that earning stays as
+it is, so the owner may need to agree to a change there.
+
+### For the owner to decide
+These are besides the six above. Each was tried, and could hurt a user. README.md or NOTES.md gives
+the rule behind each, except that neither says that waiting is counted in years.
+1. **Midseason can put an owner deep in debt, unasked.** Ann has 380 hectares and Bo 20, with 20
+   hinds a year. She hands back her 19, and the report doesn't say that he declines. He's charged for
+   them all, and gets no hind from 2028 to 2046. He can't hand them back, as there's one midseason.
+2. **A midseason is easily lost.** A report with no unused tags uses it up. Saving next year's season
+   early ends it too, with no warning. Either way the real report is refused, and nobody is refunded.
+3. **Taking a partner can cost an owner all her tags.** Ann's adjoining woods of 15 and 15 hectares
+   qualify. If one is partnered with Bo's adjoining 4, both parts are too small, and she earns nothing.
+4. **A new name sheds a debt.** Two equal owners share one stag a year. One wood is listed under a
+   new owner each season, which leaves each debt with a name that has no land, and nothing warns of
+   it. Debts like those are never repaid.
+5. **Coveted tags stop rotating within a season, once everyone has had one.** Two equal owners share
+   one coveted tag in each of four classes. They go to Ann, Bo, Ann and Ann, though Bo has waited
+   longer for the fourth. With six classes it's five to one. The next season reverses it.
+6. **A rename can give away qualifying land too.** In a new book whose season has no quotas,
+   `rename BOOK Ann Bo` gives Bo her 25 hectares, as gap 2 above does for land below the minimum.
+
+### What else was tried, with no bug found
+- 60 histories of 40 seasons, with land sold, partners changed and a midseason every year. Every
+  balance was within 0.00002 of what the land earned, less the tags held.
+- 300 books written by builds of d084aee, ccd58a4 and 816c445. Each printed as it had, and took a
+  rename and its reverse, a midseason and a spread season.
+- 300 seasons with their holdings, borders and partnerships shuffled, which changed nothing.
+- Saving: 30 kills during a run, a limit on file size, the book's permissions, and six copies of one
+  season or report at once, of which just one is saved. A hard link keeps the old book.
+- Inputs with a byte-order mark, in UTF-16 or Latin-1, doubled or piped in. Misspelled fields in a
+  book, and a misplaced or misspelled `--dry-run`. 25 pairs of names that are nearly the same.
+- Speed: a 50th season of 2,000 owners takes 0.9 s, and the book is 98 MB. 60,000 tags among 5,000
+  holdings take under 4 s, whether they're separate, one partnership or one owner's, and so does a
+  midseason that hands back half or more.

@@ -221,6 +221,52 @@ test "a rename that's refused, only tried or to the same name leaves the book al
   })
 }
 
+// Runs a test's commands on a machine where Ann and Bo share one hind, which Ann has.
+fn with_ann_bo_and_ed(scene: fn()) {
+  scenarios.run(main, autostart: false, () => {
+    write_file("2027", with_ed_json)
+    for command in ["start book", "allocate book 2027"] {
+      expect run_command(command).exit_code == 0
+    }
+
+    scene()
+  })
+}
+
+const hind_handed_back = `{"class": "adult_female", "number": 1}`
+
+fn write_report(unused: Str, declined: Str = "") {
+  write_file("report", `{"year": 2027, "unused": [` + unused + `], "declined": [` + declined + "]}")
+}
+
+test "a report that hands back no tag is refused, and doesn't block the real one" with scenarios {
+  declined = each("", `"Bo"`)
+  with_ann_bo_and_ed(() => {
+    before = read_file("book")
+    write_report("", declined)
+    for command in ["reassign book report", "reassign book report -n"] {
+      expect run_command(command)
+        == refusal(1, "the report hands back no tag, so there's nothing to reassign")
+    }
+
+    expect read_file("book") == before
+
+    write_report(hind_handed_back)
+    expect run_command("reassign book report").stdout.contains("Bo      handed back by Ann\n")
+  })
+}
+
+test "a report whose tag nobody can take still counts as the midseason" with scenarios {
+  with_ann_bo_and_ed(() => {
+    write_report(hind_handed_back, `"Bo"`)
+    expect run_command("reassign book report").stdout.contains("Ann     kept, as no other group")
+
+    write_report(hind_handed_back)
+    expect run_command("reassign book report")
+      == refusal(1, "this season's unused tags have already been reassigned")
+  })
+}
+
 table Concurrent | arguments: Str {
   start          | "start other"
   allocate       | "allocate book 2028"

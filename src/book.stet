@@ -147,6 +147,9 @@ pub fn Book.reassign(edit self, report: Report) fails BookError | ReportError | 
     @current is some(after) and after.is_reassigned_in_turn(before, report, @earlier)
   }
 
+  // The season's one midseason is never spent without a tag being handed back.
+  claim if succeeds { @current is some(after) and after.has_tag_handed_back() }
+
   edit season = @current else fail BookError.no_season
   season.reassign(report, @earlier)
 }

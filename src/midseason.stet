@@ -35,7 +35,7 @@ internal fn Allocation.reassign(edit self, report: Report, earlier: [Award]) {
   claim succeeds == ((old self).accepts(report) and is_within_limit(earlier))
   claim if fails { self == old self }
   claim if old @is_reassigned { fails }
-  claim if succeeds { @is_reassigned }
+  claim if succeeds { @is_reassigned and @has_tag_handed_back() }
   claim @follows(old self, report)
   claim @is_sound()
   claim if succeeds { @is_reassigned_in_turn(old self, report, earlier) }
@@ -191,6 +191,12 @@ internal spec fn Allocation.accepts(self, report: Report) -> Bool {
     and every name in report.declined {
       any group in @grouping.qualified { group.holdings[0].name == name }
     }
+}
+
+internal spec fn Allocation.has_tag_handed_back(self) -> Bool {
+  any pool in @pools {
+    any tag in pool.tags { tag.handed_back_by is not none }
+  }
 }
 
 // Nobody is passed over.

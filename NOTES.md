@@ -25,6 +25,7 @@
 10. Spreading a season never changes what anyone earns in it, or who gets its coveted tags.
 11. Once my name has changed, the book has no owner by my old name.
 12. A rename never changes which holdings make up a group, or which group has a tag.
+13. A season's one midseason is never spent without a tag being handed back.
 
 ## Other rules
 - Land outside a qualifying group earns nothing. Its owner's credit or debt waits, and never expires.
@@ -39,6 +40,7 @@
   owner's adjoining land, even if the partners don't adjoin, which can leave both parts too small.
 - A saved season or report can be undone only from a copy of the book, or by hand. Everyone who can
   write to the book is trusted.
+- An old book whose midseason was spent on an empty report takes no other report that season.
 - A group is named after its first holding. Names sort by their bytes, so capitals come first.
 - Two owners, or two holdings, are refused if their names differ only in case, in invisible
   characters, in the kind or number of spaces around their words, or in how an accent is encoded.

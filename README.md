@@ -67,7 +67,9 @@ examples/demo.stet is a short program that uses it.
   share one rotation, and a group's last turn is the latest of any of its owners.
 - **Midseason.** Once a season, tags that are handed back are dealt again, and their charge goes
   with them once all are dealt. A group gets none if it declines, or handed back a tag of that
-  class, though the holder's other groups may. A tag that nobody can take stays with its holder.
+  class, though the holder's other groups may. A tag that nobody can take stays with its holder,
+  and the report still counts as the midseason. A report that hands back no tag is refused, even if
+  groups decline in it.
 
 ## Spreading a season
 Dealt one class at a time, tags can bunch: of six equal owners, the first by name gets the one tag
@@ -170,7 +172,8 @@ a tag of one class, while their credit in it keeps growing. REVIEWS.md has an ex
   - It lists a holding twice, names an unknown one, or has one that borders itself or is in two
     partnerships.
   - An owner is spelled in two ways, in the season and the book taken together.
-  - The report isn't for the open season, isn't its first, or names an unknown tag or group.
+  - The report isn't for the open season, comes after its midseason, hands back no tag, or names an
+    unknown tag or group.
   - The land or the history is too large. NOTES.md has the limits.
 - **The statement.** It lists every owner's credit or debt in each class, once. What's brought is
   the earlier awards' balance, and what's carried is all that the owner has earned, less the tags

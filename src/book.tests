@@ -168,7 +168,7 @@ test "a book with names that only look the same is still read, and goes on once 
     .replace("Elm Corner", "Ash\u{a0}Hill")
     .replace(`"year":2026,"owner":"Ann"`, `"year":2026,"owner":"Ann\u200e"`)
   var book = json.decode_saved<Book>(saved)
-  book.reassign(Report { year: 2027, unused: [] })
+  book.reassign(Report { year: 2027, unused: [TagId { class: :adult_female, number: 1 }] })
   expect book.open_season(one_hind(2028)) fails :similar_owners("Ann\u{200e}", "Ann")
 
   book = json.decode_saved<Book>(saved.replace(`\u200e`, ""))

@@ -16,6 +16,7 @@ pub type ReportError =
   | already_reassigned
   | unknown_tag(TagId)
   | unknown_group(Text)
+  | nothing_unused
 
 pub ReportError is Shown {
   fn text(self) -> Text {
@@ -24,6 +25,7 @@ pub ReportError is Shown {
       :already_reassigned => "this season's unused tags have already been reassigned"
       :unknown_tag(tag) => "no {tag.class.name} tag has the number {tag.number}"
       :unknown_group(name) => "no qualifying group is named '{name}'"
+      :nothing_unused => "the report hands back no tag, so there's nothing to reassign"
     }
   }
 }
@@ -64,6 +66,7 @@ internal fn Allocation.reassign(edit self, report: Report, earlier: [Award]) {
   }
 
   @is_reassigned = true
+  proof report_is_marked(self, before, report, earlier)
 }
 
 // Reassigns the tags that go by their own class's balances, and returns their takers.
@@ -179,10 +182,12 @@ fn Allocation.reassign_by_totals(
 
 fn Allocation.goes_by_totals(self, quota: Quota) -> Bool { @is_spread and not quota.coveted }
 
-// It's this season's first report, and names only tags that were issued and groups that qualify.
+// It's this season's first report, hands back a tag, and names only tags that were issued and
+// groups that qualify.
 internal spec fn Allocation.accepts(self, report: Report) -> Bool {
   report.year == @year
     and not @is_reassigned
+    and report.unused.size > 0
     and (every tag in report.unused {
       any pool in @pools {
         pool.quota.class == tag.class and 1 <= tag.number <= pool.tags.size
@@ -332,4 +337,6 @@ fn Allocation.check(self, report: Report) fails ReportError {
   for name in report.declined {
     if not names.has(name) { fail :unknown_group(name) }
   }
+
+  if report.unused.is_empty() { fail :nothing_unused }
 }

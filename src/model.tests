@@ -352,6 +352,16 @@ fn report_of(plan: Plan, season: Season) -> Report {
   report
 }
 
+fn hold_midseason(edit book: Book, report: Report) {
+  if report.unused.is_empty() {
+    expect book.reassign(report) fails :nothing_unused
+  } else {
+    book.reassign(report)
+  }
+
+  expect book.current?.is_reassigned == (report.unused.size > 0)
+}
+
 fn expect_same(book: Book, model: Model, holders: [List<Seat>], total: Int) {
   current = book.current else panic("a season is open")
   expect current.pools.map(pool => pool.tags.map(tag => tag.holder)) == holders
@@ -406,7 +416,7 @@ fn compare_histories(earlier: [Award], plans: [Plan]) {
     for stage, renames in plan.renames {
       if stage == 1 {
         model.reassign(edit stakes, edit holders, season, report)
-        book.reassign(report)
+        hold_midseason(edit book, report)
         expect_same(book, model, holders, opening_total)
       }
 
@@ -479,7 +489,7 @@ test "spreading changes nobody's earnings or coveted tags, even at midseason" (
   spread.open_season(Season { ..season, spread: true })
   expect earnings_and_coveted(spread) == earnings_and_coveted(plain)
 
-  plain.reassign(report_of(plan, season))
-  spread.reassign(report_of(plan, season))
+  hold_midseason(edit plain, report_of(plan, season))
+  hold_midseason(edit spread, report_of(plan, season))
   expect earnings_and_coveted(spread) == earnings_and_coveted(plain)
 }

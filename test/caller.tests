@@ -76,6 +76,7 @@ test "a caller can tell each kind of refusal apart" {
   book.open_season(season)
   expect book.open_season(Season { ..season, year: 2038 }) fails BookError.too_far_ahead(2038, 2027)
   expect book.reassign(Report { year: 2026, unused: [] }) fails ReportError.wrong_year(2027)
+  expect book.reassign(Report { year: 2027, unused: [] }) fails ReportError.nothing_unused
 }
 
 test "a caller can rename an owner, and tell why a rename is refused" {

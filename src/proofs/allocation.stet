@@ -33,6 +33,18 @@ proof fn coveted_takers_stay(before: [Pool], first: [Pool], second: [Pool], year
   }
 }
 
+// A report that's accepted lists a tag, and that tag then names who handed it back.
+proof fn report_is_marked(after: Allocation, before: Allocation, report: Report, earlier: [Award]) {
+  require before.accepts(report), after.follows(before, report)
+  require after.is_reassigned_in_turn(before, report, earlier)
+  claim after.has_tag_handed_back()
+
+  tag = report.unused[0]
+  at = before.pools.find_where(pool => pool.quota.class == tag.class) else return
+  prove report.listed(tag.class).has(tag.number)
+  prove after.pools[at].tags[tag.number - 1].handed_back_by is not none
+}
+
 proof fn holdings_keep_names(before: [Group], after: [Group], renaming: Renaming) {
   require renaming.keeps_groups(before, after)
   claim after.flat_map(group => group.holdings).map(holding => holding.name)

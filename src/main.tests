@@ -239,6 +239,20 @@ fn write_report(unused: Str, declined: Str = "") {
   write_file("report", `{"year": 2027, "unused": [` + unused + `], "declined": [` + declined + "]}")
 }
 
+test "a rename to another owner's name is refused, though neither has an award" with scenarios {
+  scenarios.run(main, autostart: false, () => {
+    write_file("2027", with_ed_json.replace(`"Bo", "hectares": 25`, `"Fay", "hectares": 5`))
+    for command in ["start book", "allocate book 2027"] {
+      expect run_command(command).exit_code == 0
+    }
+
+    before = read_file("book")
+    expect run_command("rename book Ed Fay")
+      == refusal(1, "'Fay' is another owner, and a rename can't mix two owners' accounts")
+    expect read_file("book") == before
+  })
+}
+
 test "a report that hands back no tag is refused, and doesn't block the real one" with scenarios {
   declined = each("", `"Bo"`)
   with_ann_bo_and_ed(() => {

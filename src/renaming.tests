@@ -191,6 +191,29 @@ test "so is a share, as its tag could still be refunded to the wrong owner" {
   expect book.rename("Ann", "Bo") fails :name_taken("Bo")
 }
 
+test "an owner's land stays their own, though it's below the minimum and has no awards" {
+  var season = sharing("Ann", hind)
+  season.land.holdings.append([wood("Ed", 5), wood("Fay", 5)])
+  var book = opened(season)
+  expect book.rename("Ed", "Fay") fails :name_taken("Fay")
+  expect book == opened(season)
+}
+
+test "two owners stay apart in a season with no quotas" {
+  season = Season { ..sharing("Ann Bo", hind), quotas: [] }
+  var book = opened(season)
+  expect book.rename("Ann", "Bo") fails :name_taken("Bo")
+  expect book == opened(season)
+}
+
+test "two owners stay apart though their earlier awards cancel out" {
+  ann = Award { year: 2026, owner: "Ann", class: :adult_female, earned: 1, tags: 1 }
+  awards = [ann, Award { ..ann, owner: "Bo" }]
+  var book = Book(awards)
+  expect book.rename("Ann", "Bo") fails :name_taken("Bo")
+  expect book == Book(awards)
+}
+
 test "owners with nothing at stake can become one, and their groups stay apart" {
   var season = sharing("Ann", hind)
   season.land.holdings.append([wood("Ed", 15), wood("Edd", 15)])

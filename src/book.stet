@@ -205,6 +205,18 @@ pub fn Book.rename(edit self, from: Name, to: Name) fails BookError | HistoryToo
     }
   }
 
+  // Nobody is given another owner's land or awards: owners who end up with one name were already
+  // spellings of one.
+  claim if succeeds {
+    every first: Text, second: Text {
+      if (old self).has_owner(first)
+          and (old self).has_owner(second)
+          and Renaming { from, to }.name_of(first) == Renaming { from, to }.name_of(second) {
+        spelling_key(first) == spelling_key(second)
+      }
+    }
+  }
+
   // The new name has the old one's credit and turns, and nobody else's change.
   claim if succeeds {
     every owner: Text, class: Class {

@@ -1,12 +1,7 @@
 # Notes
 
 ## Open questions
-1. **May a rename join two owners' accounts?** The ticket allows any new name that the next season
-   would accept, and that includes another owner's. But renaming Ann to Bo would pay her debt with
-   his credit, against rule 4, and give each the other's turns, against rule 6. So it's refused if
-   either has credit, debt, a turn or a share of the open season. That also refuses someone who was
-   already given a second account by a new or mistyped name, as the book can't tell them from two
-   people. If those should be joined, rules 4 and 6 need an exception.
+None.
 
 ## Rules that must always hold
 1. No more tags are issued in a class than its quota, even after midseason.
@@ -26,6 +21,7 @@
 11. Once my name has changed, the book has no owner by my old name.
 12. A rename never changes which holdings make up a group, or which group has a tag.
 13. A season's one midseason is never spent without a tag being handed back.
+14. A rename never gives me another owner's land or awards.
 
 ## Other rules
 - Land outside a qualifying group earns nothing. Its owner's credit or debt waits, and never expires.
@@ -46,6 +42,7 @@
   characters, in the kind or number of spaces around their words, or in how an accent is encoded.
   Case is Unicode's default, so "Weiß" is "Weiss", but the Turkish "Işık" isn't "IŞIK". Any other new
   spelling of an owner, such as "O’Neil" for "O'Neil", is a new owner, with no credit and no warning.
+  No rename joins the two.
 - A book that already spells an owner in two such ways can be shown, but takes no new season until
   they're made the same. Renaming one spelling to the other does that, and adds up their accounts,
   since they're one owner. Other owners can be renamed in the meantime.

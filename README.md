@@ -111,9 +111,8 @@ credit and no warning, and a rename won't then join the two. So change the name 
 too.
 
 NEW may be an unused name, or another spelling of OLD, such as "Ann" for "ann". It's refused if it's
-another spelling of someone else's name. It's also refused if it's exactly someone else's, unless
-neither of them has any credit, debt, turn at a coveted tag or share of the open season. A blank
-name is a bad command line. If a name starts with a dash, put `--` before OLD.
+someone else's name, in any spelling and whatever either of them has, so a rename never joins two
+owners. A blank name is a bad command line. If a name starts with a dash, put `--` before OLD.
 
 ## What's proved
 These hold for every call of the library that returns. That it doesn't panic, or run out of memory,
@@ -162,9 +161,10 @@ a tag of one class, while their credit in it keeps growing. REVIEWS.md has an ex
 - **Renaming.** Once a name has changed, no award, holding, share or tag has the old one as its
   owner. The earlier awards, the groups and the tags differ in nothing but that name, so each group
   keeps its holdings and its tags. The new name has the old one's credit, debt and turns, and no
-  owner's balance changes, except that two spellings of one owner in an old book are added up. A
-  rename is refused just as "Changing an owner's name" says, or if it would join two owners in a
-  history that's too large. One that's refused, or is to the same name, changes nothing.
+  owner's balance changes, except that two spellings of one owner in an old book are added up. No
+  other two owners ever end up with one name, so nobody is given another's land or awards. A rename
+  is refused just as "Changing an owner's name" says. One that's refused, or is to the same name,
+  changes nothing.
 - **Refusals.** A season or a midseason report is always refused in these cases, and in no others. A
   refusal changes nothing.
   - The season isn't later than the book's last year, or is more than 10 years later.

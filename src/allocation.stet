@@ -359,10 +359,6 @@ internal fn Allocation.owners(self) -> List<Name> {
   )
 }
 
-internal fn Allocation.has_share(self, owner: Text) -> Bool {
-  @pools.any(pool => pool.shares.any(share => share.seat.owner == owner))
-}
-
 // The name is on a holding, a share or a tag.
 internal spec fn Allocation.names(self, owner: Text) -> Bool {
   @has_land(owner) or any pool in @pools {

@@ -3,7 +3,7 @@
 import json { Json }
 import ./allocation {
   Allocation, Flaw, QuotaTooLarge, RepeatedQuota, Report, ReportError, Season, allocate,
-  gain_needs_share, turns_of,
+  gain_needs_land, turns_of,
 }
 import ./land { LandError, Name }
 import ./ledger {
@@ -159,28 +159,16 @@ spec fn Book.has_owner(self, name: Text) -> Bool {
     or (@current is some(season) and season.has_land(name))
 }
 
-spec fn Book.has_nothing_at_stake(self, owner: Text) -> Bool {
-  (every class: Class { credit_in(@earlier, owner, class) == 0 })
-    and (every turn in turns_in(@earlier) { turn.owner != owner })
-    and if @current is some(season) {
-      every pool in season.pools {
-        every share in pool.shares { share.seat.owner != owner }
-      }
-    }
-}
-
 spec fn Book.accepts_rename(self, from: Text, to: Text) -> Bool {
-  is_clear = every other: Text {
-    not @has_owner(other) or other == to or spelling_key(other) != spelling_key(to)
+  is_free = every other: Text {
+    not @has_owner(other) or spelling_key(other) != spelling_key(to)
   }
 
-  is_harmless = not @has_owner(to)
-    or (is_within_limit(@earlier) and @has_nothing_at_stake(from) and @has_nothing_at_stake(to))
-  @has_owner(from) and (spelling_key(to) == spelling_key(from) or (is_clear and is_harmless))
+  @has_owner(from) and (spelling_key(to) == spelling_key(from) or is_free)
 }
 
 // Changes an owner's name wherever the book has it. Holdings and groups keep theirs.
-pub fn Book.rename(edit self, from: Name, to: Name) fails BookError | HistoryTooLarge {
+pub fn Book.rename(edit self, from: Name, to: Name) fails BookError {
   claim succeeds == (old self).accepts_rename(from, to)
   claim if fails or to == from { self == old self }
 
@@ -247,7 +235,7 @@ pub fn Book.rename(edit self, from: Name, to: Name) fails BookError | HistoryToo
   prove every class: Class {
     if not @has_owner(to) { @credit(to, class) == 0 }
   } by {
-    credit_needs_stake(self, to, class)
+    credit_needs_owner(self, to, class)
   }
 
   self = Book {
@@ -256,15 +244,13 @@ pub fn Book.rename(edit self, from: Name, to: Name) fails BookError | HistoryToo
   }
 }
 
-proof fn credit_needs_stake(book: Book, owner: Text, class: Class) {
-  claim if not book.has_owner(owner) or book.has_nothing_at_stake(owner) {
-    book.credit(owner, class) == 0
-  }
+proof fn credit_needs_owner(book: Book, owner: Text, class: Class) {
+  claim book.has_owner(owner) or book.credit(owner, class) == 0
 
-  if book.current is some(season) { gain_needs_share(season, owner, class) }
+  if book.current is some(season) { gain_needs_land(season, owner, class) }
 }
 
-fn Book.check_rename(self, from: Name, to: Name) fails BookError | HistoryTooLarge {
+fn Book.check_rename(self, from: Name, to: Name) fails BookError {
   claim succeeds == @accepts_rename(from, to)
 
   owners = Set.of(@owners())
@@ -278,20 +264,7 @@ fn Book.check_rename(self, from: Name, to: Name) fails BookError | HistoryTooLar
     if owner != to and spelling_key(owner) == key { fail BookError.similar_owners(owner, to) }
   }
 
-  if owners.has(to) {
-    ledger = Ledger.of(@earlier)
-    if @has_stake(from, ledger) or @has_stake(to, ledger) { fail BookError.name_taken(to) }
-  }
-}
-
-// The owner has credit, debt, a turn or a share, which anyone who took their name would get.
-fn Book.has_stake(self, owner: Text, ledger: Ledger) -> Bool {
-  proved require ledger.awards == @earlier, ledger.turns == turns_in(@earlier)
-  claim result == not @has_nothing_at_stake(owner)
-
-  Class.all.any(class => ledger.credit(owner, class) != 0)
-    or ledger.last_turn(owner) is not none
-    or (@current is some(season) and season.has_share(owner))
+  if owners.has(to) { fail BookError.name_taken(to) }
 }
 
 // Returns everyone who has an earlier award or land in the open season, with repeats.

@@ -291,17 +291,10 @@ fn sharers(stakes: Stakes, season: Season) -> List<Text> {
   season.quotas.flat_map(quota => stakes[quota.class].map(stake => Text(stake.seat.owner)))
 }
 
-fn Model.allows(self, stakes: Stakes, season: Season, from: Text, to: Text) -> Bool {
+fn Model.allows(self, season: Season, from: Text, to: Text) -> Bool {
   var owners = copy @awarded
   for holding in season.land.holdings { owners.add(holding.owner) }
-  if not owners.has(from) { return false }
-  if to == from or not owners.has(to) { return true }
-
-  [from, to].all(owner => {
-    not @turns.has(owner)
-      and not sharers(stakes, season).has(owner)
-      and Class.all.all(class => (@credit.get((owner, class)) else 0) == 0)
-  })
+  owners.has(from) and (to == from or not owners.has(to))
 }
 
 fn Model.rename(
@@ -422,7 +415,7 @@ fn compare_histories(earlier: [Award], plans: [Plan]) {
 
       for rename in renames {
         (from, to) = (rename.from.name, rename.to.name)
-        if model.allows(stakes, season, from, to) {
+        if model.allows(season, from, to) {
           model.rename(edit stakes, edit holders, edit season, from, to)
           book.rename(from, to)
         } else {

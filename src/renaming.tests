@@ -171,7 +171,7 @@ test "a debt can't be paid with another owner's credit, or passed to them" {
   expect book == with_ed()
 }
 
-test "an earlier credit, debt or turn is enough to keep two owners apart" {
+test "two owners stay apart if one has an earlier credit, debt or turn" {
   settled = Award { year: 2026, owner: "Al", class: :male_calf, earned: 1, tags: 1 }
   ann = Award { ..settled, owner: "Ann" }
   awards: List<Award> = each(
@@ -185,7 +185,7 @@ test "an earlier credit, debt or turn is enough to keep two owners apart" {
   expect book.rename("Al", "Ann") fails :name_taken("Ann")
 }
 
-test "so is a share, as its tag could still be refunded to the wrong owner" {
+test "two owners stay apart though each holds just the tag that they earned" {
   var book = opened(sharing("Ann Bo", Quota { ..hind, tags: 2 }))
   expect carried(book) == "Ann 0.000000, Bo 0.000000"
   expect book.rename("Ann", "Bo") fails :name_taken("Bo")
@@ -214,15 +214,14 @@ test "two owners stay apart though their earlier awards cancel out" {
   expect book == Book(awards)
 }
 
-test "owners with nothing at stake can become one, and their groups stay apart" {
+test "a mistyped name stays another owner, though neither has anything at stake" {
   var season = sharing("Ann", hind)
   season.land.holdings.append([wood("Ed", 15), wood("Edd", 15)])
   season.land.borders = [("Ed", "Edd")]
   settled = Award { year: 2026, owner: "Ed", class: :male_calf, earned: 1, tags: 1 }
   var book = opened(season, [settled])
-  before = summarize(book)
-  book.rename("Edd", "Ed")
-  expect before.count("Edd\n") == 1 and summarize(book) == before.replace("Edd\n", "Ed\n")
+  expect book.rename("Edd", "Ed") fails :name_taken("Ed")
+  expect book == opened(season, [settled])
 }
 
 const book_without_terms: Str = embed "../test/data/book_without_terms.json"

@@ -109,16 +109,15 @@ proof fn gains_are_moved(
   }
 }
 
-// Only those who have a share gain or lose anything in a season.
-internal proof fn gain_needs_share(season: Allocation, owner: Text, class: Class) {
+// Only those who have land gain or lose anything in a season.
+internal proof fn gain_needs_land(season: Allocation, owner: Text, class: Class) {
   require season.is_sound()
-  claim if season.has_share(owner) {
-    season.has_land(owner)
-  } else {
-    season.gain(owner, class) == 0
+  claim season.has_land(owner) or season.gain(owner, class) == 0
+
+  if season.has_land(owner) { return }
+  prove every pool in season.pools {
+    every share in pool.shares { share.seat.owner != owner }
   }
 
-  prove if not season.has_share(owner) {
-    every pool in season.pools { pool.gain(owner, class) == 0 }
-  }
+  prove every pool in season.pools { pool.gain(owner, class) == 0 }
 }

@@ -1,0 +1,60 @@
+// What owners earn, and the tags that follow, when their land is in several groups.
+
+import ./allocation { Season }
+import ./book { Book }
+import ./land { Area, Holding, Land }
+import ./ledger { Credit, TagCount }
+import ./pool { Quota }
+
+fn wood(name: Str, owner: Str, hectares: Area) -> Holding { Holding { name, owner, hectares } }
+
+// None of the holdings adjoin.
+fn sharing_hinds(holdings: [Holding], tags: TagCount) -> Season {
+  quotas = [Quota { class: :adult_female, tags }]
+  Season { year: 2027, minimum_hectares: 20, quotas, land: Land { holdings } }
+}
+
+fn opened(season: Season) -> Book {
+  var book = Book([])
+  book.open_season(season)
+  book
+}
+
+// These are in order of owner.
+fn earnings(book: Book) -> List<Credit> { book.statement().map(row => row.earned) }
+
+// Returns the group that has each tag.
+fn takers(book: Book) -> List<Text> {
+  season = book.current else panic("a season is open")
+  season.pools[0].tags.map(tag => Text(tag.holder.group))
+}
+
+test "an owner of a third of the land, in three woods, earns and gets one of three hinds" {
+  anns = ["Ash", "Birch", "Cedar"].map(name => wood(name, "Ann", 20))
+  others = [wood("Dell", "Bo", 40), wood("Elm", "Cy", 40), wood("Fir", "Di", 40)]
+  var season = Season { ..sharing_hinds(anns + others, 3), spread: each(false, true) }
+  season.quotas[0].coveted = each(false, true)
+  book = opened(season)
+  expect earnings(book) == [1, 0.666667, 0.666667, 0.666666]
+  expect takers(book) == ["Ash", "Dell", "Elm"]
+}
+
+test "an owner of half the land, in two woods, earns and gets just one of two hinds" {
+  holdings = [
+    wood("Ash", "Ann", 40),
+    wood("Birch", "Ann", 30),
+    wood("Cedar", "Bo", 20),
+    wood("Dell", "Bo", 30),
+    wood("Elm", "Cy", 20),
+  ]
+  book = opened(sharing_hinds(holdings, 2))
+  expect earnings(book) == [1, 0.714286, 0.285714]
+  expect takers(book) == ["Ash", "Dell"]
+}
+
+test "a leftover millionth goes to the earlier owner, whatever the woods are called" {
+  holdings = [wood("Ash", "Cy", 25), wood("Birch", "Bo", 25), wood("Cedar", "Ann", 25)]
+  book = opened(sharing_hinds(holdings, 1))
+  expect earnings(book) == [0.333334, 0.333333, 0.333333]
+  expect takers(book) == ["Cedar"]
+}

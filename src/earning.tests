@@ -58,3 +58,23 @@ test "a leftover millionth goes to the earlier owner, whatever the woods are cal
   expect earnings(book) == [0.333334, 0.333333, 0.333333]
   expect takers(book) == ["Cedar"]
 }
+
+// Round areas often make an owner's part a whole number of tags.
+type Small = Int where 0 <= it <= 3
+data Plot { owner: Small, size: Small }
+
+test "owners earn the same whether their woods are apart or adjoin" (plots: [Plot; 7], tags: u8) {
+  var apart = sharing_hinds([], tags % 16)
+  for at, plot in plots {
+    apart.land.holdings.push(wood("h{at}", "o{plot.owner}", Area(20 + 10 * plot.size)))
+  }
+
+  var adjoining = copy apart
+  for first in apart.land.holdings {
+    for second in apart.land.holdings {
+      if first != second { adjoining.land.borders.push((first.name, second.name)) }
+    }
+  }
+
+  expect earnings(opened(apart)) == earnings(opened(adjoining))
+}

@@ -8,7 +8,9 @@ import ./ledger { Award, Class, Credit, Ledger, TagCount, Turn, Year, credit_in,
 import ./line { Line }
 import ./renaming { Renaming, are_in_order }
 import ./round { Round, Tally, gain_in, positions_of_group }
-import ./shares { Percent, Seat, Share, follow_land, has_distinct_seats, has_seat, share_out }
+import ./shares {
+  Percent, Seat, Share, earned_by, follow_land, has_distinct_seats, has_seat, share_out,
+}
 
 pub data Quota is Json { class: Class, tags: TagCount, coveted: Bool = false }
 

@@ -29,6 +29,18 @@ spec fn total_area(groups: [Group], damage_bonus: Percent) -> Int {
   groups.sum(group => group.holdings.sum(holding => counted_area(holding, damage_bonus)))
 }
 
+spec fn area_owned(owner: Text, groups: [Group], damage_bonus: Percent) -> Int {
+  groups.sum(group => area_among(owner, group.holdings, damage_bonus))
+}
+
+spec fn area_among(owner: Text, holdings: [Holding], damage_bonus: Percent) -> Int {
+  holdings.sum(holding => if holding.owner == owner {
+    counted_area(holding, damage_bonus)
+  } else {
+    0
+  })
+}
+
 spec fn area_of(seat: Seat, groups: [Group], damage_bonus: Percent) -> Int {
   groups.sum(group => area_within(seat, group.holdings[0].name, group.holdings, damage_bonus))
 }
@@ -56,6 +68,7 @@ pub spec fn follow_land(
     and (every seat: Seat { has_seat(shares, seat) == is_seat_in(groups, seat) })
     and every share in shares {
       share.weight == area_of(share.seat, groups, damage_bonus)
+        and earns_by_land(share.seat.owner, shares, groups, damage_bonus, tags)
         and is_proportional(
           share.earned.units,
           tags * 1_000_000,
@@ -63,6 +76,43 @@ pub spec fn follow_land(
           total_area(groups, damage_bonus),
         )
     }
+}
+
+// What the owner earns in all their groups, in millionths.
+pub spec fn earned_by(shares: [Share], owner: Text) -> Int {
+  shares.sum(share => if share.seat.owner == owner { share.earned.units } else { 0 })
+}
+
+// The owner earns their land's part of the tags to a millionth, however that land is grouped.
+spec fn earns_by_land(
+  owner: Text,
+  shares: [Share],
+  groups: [Group],
+  damage_bonus: Percent,
+  tags: TagCount,
+) -> Bool {
+  opaque
+  is_proportional(
+    earned_by(shares, owner),
+    tags * 1_000_000,
+    area_owned(owner, groups, damage_bonus),
+    total_area(groups, damage_bonus),
+  )
+}
+
+// An owner whose land's part is a whole number of tags earns exactly that.
+pub proof fn whole_tags_are_earned_exactly(
+  shares: [Share],
+  groups: [Group],
+  damage_bonus: Percent,
+  tags: TagCount,
+  owner: Text,
+  due: Int,
+) {
+  require follow_land(shares, groups, damage_bonus, tags)
+  require any share in shares { share.seat.owner == owner }
+  require tags * area_owned(owner, groups, damage_bonus) == due * total_area(groups, damage_bonus)
+  claim earned_by(shares, owner) == due * 1_000_000
 }
 
 pub spec fn has_seat(shares: [Share], seat: Seat) -> Bool {

@@ -6,10 +6,6 @@ spec fn held_by(tags: [Tag], owner: Text) -> Int {
   tags.sum(tag => if tag.holder.owner == owner { 1_000_000 } else { 0 })
 }
 
-spec fn earned_by(shares: [Share], owner: Text) -> Int {
-  shares.sum(share => if share.seat.owner == owner { share.earned.units } else { 0 })
-}
-
 proof fn tags_are_renamed(before: [Tag], after: [Tag], renaming: Renaming) {
   require after.size == before.size
   require every at, tag in after {

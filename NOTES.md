@@ -22,6 +22,8 @@ None.
 12. A rename never changes which holdings make up a group, or which group has a tag.
 13. A season's one midseason is never spent without a tag being handed back.
 14. A rename never gives me another owner's land or awards.
+15. What I earn in a class is within a millionth of my land's part, however my qualifying land is
+    divided into groups. If my part is a whole number of tags, I earn exactly that.
 
 ## Other rules
 - Land outside a qualifying group earns nothing. Its owner's credit or debt waits, and never expires.

@@ -49,11 +49,15 @@ examples/demo.stet is a short program that uses it.
 - **Groups.** Adjoining holdings join if they're in the same partnership, or if they have the same
   owner and neither is in a partnership. Each connected piece qualifies if it meets the minimum area.
 - **Earning.** Each class's quota is divided among the owners of qualifying land, by area plus a
-  bonus for damaged young trees, to a millionth of a tag.
+  bonus for damaged young trees. Each owner's earnings are rounded once, on all that land, to a
+  millionth of a tag. Leftover millionths go to the largest remainders, and in a tie to the earlier
+  owner's name. Their earnings are then divided among their groups by the same measure of land. A
+  millionth can still settle a tie between groups, or leave a sum over several classes or seasons
+  just short of a whole tag.
 - **Balances.** An owner's balance in a class is their earlier credit, plus all that they earn this
   season, less their tags so far, across all their groups. They bring a part of that earlier credit
-  to each group, in proportion to what they earn there, which gives what they're *owed* there. They
-  are *in line* if any of their groups may take the tag.
+  to each group, divided as their earnings are, which gives what they're *owed* there. They are *in
+  line* if any of their groups may take the tag.
 - **Whole tags first.** If anyone in line has a balance of a whole tag or more, the largest balance
   gets the tag, coveted or not, for the group in line where that owner is owed most. Credit is kept
   for owners and not for woods, so an owner's tags may fall on the same woods each year.

@@ -155,16 +155,22 @@ fn Model.new(earlier: [Award]) -> Model {
 // Credits the owners with a quota, and returns what each seat is then owed.
 fn Model.earn(edit self, season: Season, quota: Quota) -> List<Stake> {
   var stakes = model_stakes(season)
-  earned = Credit(quota.tags).split_by_weights(stakes.map(stake => stake.weight)) else return []
-  for at in 0..stakes.size {
-    owner = stakes[at].seat.owner
-    own = stakes.filter(stake => stake.seat.owner == owner)
-    credit = @credit.get((owner, quota.class)) else 0
-    parts = credit.split_by_weights(own.map(stake => stake.weight)) else panic("it has weight")
-    stakes[at].owed = earned[at] + parts[stakes[..at].count(stake => stake.seat.owner == owner)]
+  owners = Set.of(stakes.map(stake => Text(stake.seat.owner))).keys().sorted()
+  weights = owners.map(
+    owner => stakes.filter(stake => stake.seat.owner == owner).map(stake => stake.weight)
+  )
+  earned = Credit(quota.tags).split_by_weights(weights.map(own => own.sum())) else return []
+  for index, owner in owners {
+    for amount in [@credit.get((owner, quota.class)) else 0, earned[index]] {
+      var parts = amount.split_by_weights(weights[index]) else panic("it has weight")
+      for edit stake in stakes {
+        if stake.seat.owner == owner { stake.owed += parts.remove(0) }
+      }
+    }
+
+    @add(owner, quota.class, earned[index])
   }
 
-  for at, stake in stakes { @add(stake.seat.owner, quota.class, earned[at]) }
   stakes
 }
 

@@ -57,7 +57,8 @@ spec fn area_within(seat: Seat, group: Text, holdings: [Holding], damage_bonus: 
 
 pub spec fn has_distinct_seats(shares: [Share]) -> Bool { shares.all_distinct(share => share.seat) }
 
-// Each owner in each group has one share, which is their land's part of the tags, to a millionth.
+// Each owner earns their land's part of the tags, and has one share in each of their groups, which
+// is that land's part of their earnings. Both are to a millionth.
 pub spec fn follow_land(
   shares: [Share],
   groups: [Group],
@@ -71,9 +72,9 @@ pub spec fn follow_land(
         and earns_by_land(share.seat.owner, shares, groups, damage_bonus, tags)
         and is_proportional(
           share.earned.units,
-          tags * 1_000_000,
+          earned_by(shares, share.seat.owner),
           share.weight,
-          total_area(groups, damage_bonus),
+          area_owned(share.seat.owner, groups, damage_bonus),
         )
     }
 }
@@ -130,7 +131,21 @@ pub fn share_out(groups: [Group], damage_bonus: Percent, tags: TagCount) -> List
   seats = weigh_seats(groups, damage_bonus)
   if seats.is_empty() { return [] }
 
-  parts = Credit(tags).split_by_weights(seats.map(((_, weight)) => weight))
+  // Each owner's earnings are rounded once, or an owner of several woods could gain or lose a
+  // millionth for each, and a whole tag with them.
+  owners = seats.group_by(((seat, _)) => seat.owner).values()
+  earnings = Credit(tags).split_by_weights(owners.map(own => own.sum(((_, weight)) => weight)))
+    else panic("every weight is positive")
+  var shares = List<Share>()
+  for at, own in owners { shares.append(divide_among(own, earnings[at])) }
+
+  shares.sort_by(share => (share.seat.group[..], share.seat.owner[..]))
+  shares
+}
+
+// Divides one owner's earnings among their seats.
+fn divide_among(seats: [(Seat, Int)], earned: Credit) -> List<Share> {
+  parts = earned.split_by_weights(seats.map(((_, weight)) => weight))
     else panic("every weight is positive")
   var shares = List<Share>()
   for at, (seat, weight) in seats {
@@ -196,9 +211,9 @@ fn weigh_seats(groups: [Group], damage_bonus: Percent) -> List<(Seat, Int)> {
     }
   }
 
-  // The order is by name, so that ties never depend on how the land was listed.
+  // The order is by owner and then by group, so that ties never depend on how the land was listed.
   var seats = weights.map((seat, weight) => (seat, weight))
-  seats.sort_by(((seat, _)) => (seat.group[..], seat.owner[..]))
+  seats.sort_by(((seat, _)) => (seat.owner[..], seat.group[..]))
   seats
 }
 

@@ -142,6 +142,11 @@ pub fn Ledger.record_turn(edit self, owner: Str, year: Year) {
   claim @turns == old @turns + [Turn { owner, year }]
   claim @awards == old @awards
 
+  // Everyone else has now waited longer.
+  claim every other: Text {
+    other == owner or last_turn_in(@turns, other) < last_turn_in(@turns, owner)
+  }
+
   edit last_turn = @last_turns.get_or_insert(owner, year)
   last_turn = max(last_turn, year)
   @turns = proof_only(@turns + [Turn { owner, year }])

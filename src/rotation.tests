@@ -65,3 +65,32 @@ test "turns from an earlier season count by their year alone" {
   book.open_season(Season { ..sharing(["Ann", "Bo"], 0), year: 2028, quotas: [quota] })
   expect takers(book) == ["Ann"]
 }
+
+type OwnerCount = Int where 2 <= it <= 7
+
+test "among equal owners, each tag goes to whoever has gone longest without one" (
+  owner_count: OwnerCount,
+  is_unused: [Bool; 6],
+  spread: Bool,
+) {
+  // Those who have waited longest are first.
+  var waiting = List.filled_by(owner_count, at => "o{at}"), expected = List<Text>()
+  book = opened(Season { ..sharing(waiting, 6), spread })
+  for _ in Class.all {
+    taker = waiting.remove(0)
+    expected.push(taker)
+    waiting.push(taker)
+  }
+
+  expect takers(book) == expected
+
+  unused = Class.all.filter(class => is_unused[Int(class)])
+  if unused.is_empty() { return }
+  for class in unused {
+    taker = waiting.remove(if waiting[0] == expected[Int(class)] { 1 } else { 0 })
+    expected[Int(class)] = taker
+    waiting.push(taker)
+  }
+
+  expect takers(after_midseason(book, unused)) == expected
+}

@@ -69,6 +69,9 @@ examples/demo.stet is a short program that uses it.
   that are owed something, and no more than half a tag less than the one that's owed most. Skipped
   groups don't count. Within the group it goes to an owner by the same rule. All coveted classes
   share one rotation, and a group's last turn is the latest of any of its owners.
+- **Waiting.** Whoever's last turn came earlier has waited longer. Turns in the open season count in
+  the order that they were given, at midseason too, even if the tag was handed back. Turns from
+  earlier seasons count by their year alone.
 - **Midseason.** Once a season, tags that are handed back are dealt again, and their charge goes
   with them once all are dealt. A group gets none if it declines, or handed back a tag of that
   class, though the holder's other groups may. A tag that nobody can take stays with its holder,

@@ -8,7 +8,7 @@ import ./groups {
   Group, Grouping, form_groups, is_connected, neighbors_over, lists, adjoin, times_counted,
 }
 import ./land { Area, Border, Holding, Land, Name }
-import ./ledger { Award, Class, Credit, Ledger, Turn, Year, credit_in, is_within_limit, turns_in }
+import ./ledger { Award, Class, Credit, Ledger, Year, credit_in, dated, is_within_limit, turns_in }
 import ./line { Line }
 import ./pool { Pool, Quota, are_dealt_together, deal_together, holders_in, takers, totals_in }
 import ./renaming { Renaming }
@@ -122,12 +122,10 @@ pub fn allocate(season: Season, earlier: [Award]) -> Allocation {
   }
 
   // Nobody is passed over.
-  claim if succeeds {
-    are_each_dealt_in_turn(coveted_of(result.pools), earlier, season.year)
-  }
+  claim if succeeds { are_each_dealt_in_turn(coveted_of(result.pools), earlier) }
 
   claim if succeeds and not season.spread {
-    are_each_dealt_in_turn(ordinary_of(result.pools), earlier, season.year)
+    are_each_dealt_in_turn(ordinary_of(result.pools), earlier)
   }
 
   claim if succeeds and season.spread {
@@ -155,7 +153,6 @@ pub fn allocate(season: Season, earlier: [Award]) -> Allocation {
         result.grouping.qualified,
         season.damage_bonus_percent,
         Ledger.of(earlier),
-        season.year,
       )
   }
 
@@ -176,11 +173,11 @@ pub fn allocate(season: Season, earlier: [Award]) -> Allocation {
   bonus = season.damage_bonus_percent
   coveted_quotas = season.quotas.filter(quota => quota.coveted)
   ordinary_quotas = season.quotas.filter(quota => not quota.coveted)
-  coveted = deal_each(coveted_quotas, groups, bonus, ledger, season.year)
+  coveted = deal_each(coveted_quotas, groups, bonus, ledger)
   ordinary = if season.spread {
-    deal_together(ordinary_quotas, coveted, groups, bonus, ledger, season.year)
+    deal_together(ordinary_quotas, coveted, groups, bonus, ledger)
   } else {
-    deal_each(ordinary_quotas, groups, bonus, ledger, season.year)
+    deal_each(ordinary_quotas, groups, bonus, ledger)
   }
 
   pools = in_listed_order(season.quotas, coveted, ordinary)
@@ -210,11 +207,9 @@ pub proof fn spreading_keeps_earnings_and_coveted_tags(season: Season, earlier: 
 spec fn coveted_of(pools: [Pool]) -> [Pool] { pools.filter(pool => pool.quota.coveted) }
 spec fn ordinary_of(pools: [Pool]) -> [Pool] { pools.filter(pool => not pool.quota.coveted) }
 
-// The turns are the earlier awards', and those of the classes dealt before.
-spec fn are_each_dealt_in_turn(pools: [Pool], earlier: [Award], year: Year) -> Bool {
-  every at, pool in pools {
-    pool.is_dealt_in_turn(earlier, turns_in(earlier) + turns_of(pools[..at], year), year)
-  }
+// The season's turns so far are those of the classes dealt before.
+spec fn are_each_dealt_in_turn(pools: [Pool], earlier: [Award]) -> Bool {
+  every at, pool in pools { pool.is_dealt_in_turn(earlier, turns_of(pools[..at])) }
 }
 
 // Deals one quota after another, each by its own class's balances.
@@ -223,9 +218,8 @@ fn deal_each(
   groups: [Group],
   damage_bonus: Percent,
   take ledger: Ledger,
-  year: Year,
 ) -> List<Pool> {
-  proved require ledger.turns == turns_in(ledger.awards)
+  proved require ledger.turns.is_empty()
   proved require every quota in quotas { quota.tags <= 10_000 }
 
   claim result.map(pool => pool.quota) == quotas
@@ -234,15 +228,14 @@ fn deal_each(
     pool.shares == share_out(groups, damage_bonus, pool.quota.tags)
   }
 
-  claim are_each_dealt_in_turn(result, old ledger.awards, year)
+  claim are_each_dealt_in_turn(result, old ledger.awards)
 
   var pools = List<Pool>()
   for quota in quotas {
-    invariant ledger.awards == old ledger.awards,
-      ledger.turns == old ledger.turns + turns_of(pools, year)
+    invariant ledger.awards == old ledger.awards, ledger.turns == turns_of(pools)
 
     shares = share_out(groups, damage_bonus, quota.tags)
-    pools.push(Pool.deal(quota, shares, edit ledger, year))
+    pools.push(Pool.deal(quota, shares, edit ledger))
   }
 
   pools
@@ -279,9 +272,7 @@ internal spec fn Allocation.gain(self, owner: Text, class: Class) -> Int {
   @pools.sum(pool => pool.gain(owner, class))
 }
 
-pub spec fn turns_of(pools: [Pool], year: Year) -> [Turn] {
-  pools.flat_map(pool => pool.turns(year))
-}
+pub spec fn turns_of(pools: [Pool]) -> [Text] { pools.flat_map(pool => pool.turns()) }
 
 // What one group earned this season in all classes, and how many tags it holds now.
 pub data GroupTotal { group: Text, earned: Credit, tags: Int }
@@ -328,7 +319,7 @@ spec fn earned_by(group: Text, shares: [Share]) -> Int {
 // Returns this season's lines for the association's history.
 internal fn Allocation.awards(self) -> List<Award> {
   claim every owner: Text, class: Class { credit_in(result, owner, class) == @gain(owner, class) }
-  claim turns_in(result) == turns_of(@pools, @year)
+  claim turns_in(result) == dated(turns_of(@pools), @year)
 
   var awards = List<Award>()
   for at, pool in @pools {
@@ -386,7 +377,7 @@ internal fn Allocation.renamed(self, renaming: Renaming) -> Allocation {
   claim result.is_renamed(self, renaming)
   claim result.is_sound()
   claim renaming.to == renaming.from or not result.names(renaming.from)
-  claim turns_of(result.pools, @year) == renaming.turns(turns_of(@pools, @year))
+  claim turns_of(result.pools) == renaming.names_of(turns_of(@pools))
   claim every owner: Text, class: Class {
     result.gain(owner, class)
       == renaming.amount(owner, @gain(owner, class), @gain(renaming.from, class))
@@ -404,7 +395,7 @@ internal fn Allocation.renamed(self, renaming: Renaming) -> Allocation {
   }
 
   prove every pool in pools { is_within(pool, grouping.qualified) }
-  proof pools_are_renamed(@pools, pools, @year, renaming)
+  proof pools_are_renamed(@pools, pools, renaming)
   prove every owner: Text, class: Class {
     pools.sum(pool => pool.gain(owner, class))
       == renaming.amount(owner, @gain(owner, class), @gain(renaming.from, class))

@@ -1,3 +1,4 @@
+import ./ledger { no_turn }
 import ./samples { holders, valley }
 
 test "each class is dealt to the groups that are owed most" {
@@ -79,7 +80,7 @@ test "an unused tag goes to the next in line, and its charge goes with it" {
   ledger = Ledger.of(allocation.awards())
   expect ledger.credit("Ann", :adult_female) == 1
   expect ledger.credit("Cy", :adult_female) == -0.52
-  expect ledger.last_turn("Ann") is none
+  expect ledger.last_turn("Ann") == no_turn
 }
 
 test "a group that declines gets no more" {

@@ -7,7 +7,8 @@ import ./allocation {
 }
 import ./land { LandError, Name }
 import ./ledger {
-  Award, Class, Credit, HistoryTooLarge, Ledger, Turn, Year, credit_in, is_within_limit, turns_in,
+  Award, Class, Credit, HistoryTooLarge, Ledger, Turn, Year, credit_in, dated, is_within_limit,
+  turns_in,
 }
 import ./renaming { Renaming, turns_are_renamed }
 import ./spelling { spelled_out, spelling_key }
@@ -77,7 +78,7 @@ internal spec fn Book.credit(self, owner: Text, class: Class) -> Int {
 // Every turn that anyone has had at a coveted tag.
 internal spec fn Book.turns(self) -> [Turn] {
   turns_in(@earlier)
-    + if @current is some(season) { turns_of(season.pools, season.year) } else { [] }
+    + if @current is some(season) { dated(turns_of(season.pools), season.year) } else { [] }
 }
 
 // Returns the awards of every season, including the current one.

@@ -47,20 +47,38 @@ pub spec fn credit_in(awards: [Award], owner: Text, class: Class) -> Int {
 pub data Turn { owner: Text, year: Year }
 
 // The last turn of someone who has never had one, which is before every Year.
-pub const no_turn: i32 = -1
+pub const no_turn: Int = -1
+
+// The open season's turns are numbered from here, so that they come after every Year.
+const first_open_turn: Int = 65_536
 
 pub spec fn turns_in(awards: [Award]) -> [Turn] {
   awards.filter(award => award.had_turn).map(award => Turn { owner: award.owner, year: award.year })
 }
 
+// A season's turns as the history keeps them, where their order no longer counts.
+pub spec fn dated(owners: [Text], year: Year) -> [Turn] {
+  owners.map(owner => Turn { owner, year })
+}
+
+// When the owner last had a turn. Those of earlier seasons count by their year alone. `turns` has
+// the open season's, which count in the order that they were given.
+pub spec fn last_turn_in(earlier: [Award], turns: [Text], owner: Text) -> Int {
+  claim no_turn <= result < first_open_turn + turns.size
+
+  last = turns.last() else return last_year_in(turns_in(earlier), owner)
+  at = turns.size - 1
+  if last == owner { first_open_turn + at } else { last_turn_in(earlier, turns[..at], owner) }
+}
+
 // The year of the owner's latest turn.
-pub spec fn last_turn_in(turns: [Turn], owner: Text) -> Int {
-  claim result >= no_turn
+spec fn last_year_in(turns: [Turn], owner: Text) -> Int {
+  claim no_turn <= result < first_open_turn
   claim every turn in turns { turn.owner != owner or turn.year <= result }
   claim result == no_turn or any turn in turns { turn.owner == owner and turn.year == result }
 
   last = turns.last() else return no_turn
-  before = last_turn_in(turns[..turns.size - 1], owner)
+  before = last_year_in(turns[..turns.size - 1], owner)
   if last.owner == owner { max(before, Int(last.year)) } else { before }
 }
 
@@ -84,17 +102,18 @@ pub HistoryTooLarge is Shown {
 
 pub type Ledger {
   balances: Map<(Text, Class), Credit>,
-  last_turns: Map<Text, Year>,
+  last_turns: Map<Text, Int>,
+  turn_count: Size,
   pub readonly awards: ProofOnly<List<Award>>,  // Those that it was made from.
-  pub readonly turns: ProofOnly<List<Turn>>,
+  pub readonly turns: ProofOnly<List<Text>>,    // Who has had a turn since, in order.
 }
   claim every owner: Text, class: Class {
     (@balances.get((owner, class)) else 0).units == credit_in(@awards, owner, class)
   }
   claim every owner: Text {
-    last_turn_in(@turns, owner)
-      == if @last_turns.get(owner) is some(year) { Int(year) } else { Int(no_turn) }
+    (@last_turns.get(owner) else no_turn) == last_turn_in(@awards, @turns, owner)
   }
+  claim @turn_count == @turns.size
 
 // The awards may be in any order.
 pub fn Ledger.of(awards: [Award]) -> Ledger fails HistoryTooLarge {
@@ -105,29 +124,29 @@ pub fn Ledger.of(awards: [Award]) -> Ledger fails HistoryTooLarge {
     }
   }
 
-  claim if succeeds { result.awards == awards and result.turns == turns_in(awards) }
+  claim if succeeds { result.awards == awards and result.turns.is_empty() }
 
-  var ledger = Ledger {
-    balances: Map(),
-    last_turns: Map(),
-    awards: proof_only([]),
-    turns: proof_only([]),
-  }
-
-  var turnover: Credit = 0
+  var balances = Map<(Text, Class), Credit>(), last_turns = Map<Text, Int>(), turnover: Credit = 0
   for at, award in awards {
     invariant turnover.units == turnover_of(awards[..at]), turnover <= max_turnover
-    invariant ledger.awards == awards[..at], ledger.turns == turns_in(awards[..at])
+    invariant every owner: Text, class: Class {
+      (balances.get((owner, class)) else 0).units == credit_in(awards[..at], owner, class)
+    }
+
+    invariant every owner: Text {
+      (last_turns.get(owner) else no_turn) == last_year_in(turns_in(awards[..at]), owner)
+    }
 
     turnover += award.earned + Credit(award.tags)
     if turnover > max_turnover { fail HistoryTooLarge {} }
-    ledger.balances.get_or_insert((award.owner, award.class), 0) += award.earned
-      - Credit(award.tags)
-    ledger.awards = proof_only(awards[..at + 1])
-    if award.had_turn { ledger.record_turn(award.owner, award.year) }
+    balances.get_or_insert((award.owner, award.class), 0) += award.earned - Credit(award.tags)
+    if award.had_turn {
+      edit last_turn = last_turns.get_or_insert(award.owner, no_turn)
+      last_turn = max(last_turn, Int(award.year))
+    }
   }
 
-  ledger
+  Ledger { balances, last_turns, turn_count: 0, awards: proof_only(awards), turns: proof_only([]) }
 }
 
 // An owner who has no awards yet starts at 0.
@@ -135,19 +154,21 @@ pub fn Ledger.credit(self, owner: Text, class: Class) -> Credit {
   @balances.get((owner, class)) else 0
 }
 
-// The latest season in which the owner was given a coveted tag of any class.
-pub fn Ledger.last_turn(self, owner: Str) -> Year? { @last_turns.get(owner) }
+// When the owner was last given a coveted tag of any class. The smaller it is, the longer they've
+// waited.
+pub fn Ledger.last_turn(self, owner: Str) -> Int { @last_turns.get(owner) else no_turn }
 
-pub fn Ledger.record_turn(edit self, owner: Str, year: Year) {
-  claim @turns == old @turns + [Turn { owner, year }]
+// Records the open season's next turn.
+pub fn Ledger.record_turn(edit self, owner: Text) {
+  claim @turns == old @turns + [owner]
   claim @awards == old @awards
 
   // Everyone else has now waited longer.
   claim every other: Text {
-    other == owner or last_turn_in(@turns, other) < last_turn_in(@turns, owner)
+    other == owner or last_turn_in(@awards, @turns, other) < last_turn_in(@awards, @turns, owner)
   }
 
-  edit last_turn = @last_turns.get_or_insert(owner, year)
-  last_turn = max(last_turn, year)
-  @turns = proof_only(@turns + [Turn { owner, year }])
+  @last_turns[owner] = first_open_turn + @turn_count
+  @turn_count += 1
+  @turns = proof_only(@turns + [owner])
 }

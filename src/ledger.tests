@@ -20,7 +20,7 @@ test "the last turn is the latest one, in any class and any order" {
     Award { year: 2026, owner: "Bo", class: :male_calf, tags: 1 },
   ])
   expect ledger.last_turn("Ann") == 2025
-  expect ledger.last_turn("Bo") is none
+  expect ledger.last_turn("Bo") == no_turn
 }
 
 test "a history that would overflow is refused" {

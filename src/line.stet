@@ -3,7 +3,7 @@
 
 part proofs/line
 
-import ./ledger { Award, Class, Credit, Ledger, Turn, Year, credit_in, last_turn_in, no_turn }
+import ./ledger { Award, Class, Credit, Ledger, credit_in, last_turn_in, no_turn }
 import ./round {
   Place, Round, Tally, gain_at, gain_in, groups_where, is_brought_from, is_divided, is_first,
   latest, positions_of_group, positions_of_owner,
@@ -11,7 +11,7 @@ import ./round {
 import ./shares { Seat, Share, has_distinct_seats, is_proportional }
 
 // How strong a group's or an owner's claim is. It has credit if an owner's balance is above zero.
-data Standing { owed: Credit, last_turn: i32, has_credit: Bool }
+data Standing { owed: Credit, last_turn: Int, has_credit: Bool }
 
 // Having waited longer for a coveted tag makes up for being owed this much less, and no more.
 const max_passed_over: Credit = 0.5
@@ -33,7 +33,7 @@ fn first_in_line(standings: [Standing], is_coveted: Bool) -> Int? {
     // Only those who are owed something rotate, or the smallest groups would sink ever deeper in
     // debt.
     is_rotating = standing.owed > 0 and standing.owed >= least_owed
-    turn = if is_rotating { Int(standing.last_turn) } else { Int.max_value() }
+    turn = if is_rotating { standing.last_turn } else { Int.max_value() }
     (not standing.has_credit, turn, -standing.owed)
   })
 }
@@ -270,7 +270,9 @@ pub fn Line.remove_groups(edit self, names: Set<Text>) {
 
 // Gives out one tag, and returns the position of the share that holds it, or none if no group is in
 // line. A coveted tag is recorded in the ledger as its holder's turn.
-pub fn Line.serve(edit self, edit ledger: Ledger, year: Year) -> Size? {
+pub fn Line.serve(edit self, edit ledger: Ledger) -> Size? {
+  proved require ledger.awards == @round.earlier
+
   claim ledger.awards == old ledger.awards
   claim match result {
     some(at) => at < @round.shares.size
@@ -278,11 +280,7 @@ pub fn Line.serve(edit self, edit ledger: Ledger, year: Year) -> Size? {
       and @round == Round { ..old @round, holders: old @round.holders + [@round.shares[at].seat] }
       and ledger.turns
         == old ledger.turns
-          + if @round.is_coveted {
-            [Turn { owner: @round.shares[at].seat.owner, year }]
-          } else {
-            []
-          }
+          + if @round.is_coveted { [Text(@round.shares[at].seat.owner)] } else { [] }
     none => @round == old @round
       and ledger.turns == old ledger.turns
       and every share in @round.shares { @round.passing.has(share.seat.group) }
@@ -293,7 +291,7 @@ pub fn Line.serve(edit self, edit ledger: Ledger, year: Year) -> Size? {
   edit holder = @parties[party].members[member]
   holder.owed -= 1
   charge(edit @balances, @positions[holder.owner])
-  if @is_coveted { ledger.record_turn(holder.owner, year) }
+  if @is_coveted { ledger.record_turn(holder.owner) }
   at = holder.share
   spec served = Round { ..@round, holders: @round.holders + [@round.shares[at].seat] }
   proof charge_keeps_parties(before, @parties, party, member, @round, served)
@@ -314,6 +312,8 @@ fn charge(edit balances: List<Credit>, positions: [Int]) {
 
 // Returns the position of the party that goes next, and of the member within it.
 fn Line.next(self, ledger: Ledger) -> (Int, Int)? {
+  proved require ledger.awards == @round.earlier
+
   claim match result {
     some((party, member)) => 0 <= party < @parties.size
       and 0 <= member < @parties[party].members.size
@@ -371,6 +371,8 @@ fn Line.outranks(self, member: Member, other: Member) -> Bool {
 
 // Finds the party that's first in line, and the member who's first within it.
 fn Line.next_by_group(self, ledger: Ledger) -> (Int, Int)? {
+  proved require ledger.awards == @round.earlier
+
   claim match result {
     some((party, member)) => 0 <= party < @parties.size
       and 0 <= member < @parties[party].members.size
@@ -410,20 +412,18 @@ fn Line.next_by_group(self, ledger: Ledger) -> (Int, Int)? {
 }
 
 fn Member.standing(self, balances: [Credit], ledger: Ledger) -> Standing {
-  claim result.owed == @owed and result.last_turn == last_turn_in(ledger.turns, @owner)
+  claim result.owed == @owed
+    and result.last_turn == last_turn_in(ledger.awards, ledger.turns, @owner)
   claim result.has_credit == (balances[@share] > 0)
 
-  Standing {
-    owed: @owed,
-    last_turn: if ledger.last_turn(@owner) is some(year) { i32(year) } else { no_turn },
-    has_credit: balances[@share] > 0,
-  }
+  Standing { owed: @owed, last_turn: ledger.last_turn(@owner), has_credit: balances[@share] > 0 }
 }
 
 // A group's last turn is the latest of any of its owners, so regrouping can't jump the line.
 fn Party.standing(self, balances: [Credit], ledger: Ledger) -> Standing {
   claim result.owed.units == @members.sum(member => member.owed.units)
-  claim result.last_turn == latest(@members.map(member => last_turn_in(ledger.turns, member.owner)))
+  claim result.last_turn
+    == latest(@members.map(member => last_turn_in(ledger.awards, ledger.turns, member.owner)))
   claim result.has_credit == any member in @members { balances[member.share] > 0 }
 
   var total = Standing { owed: 0, last_turn: no_turn, has_credit: false }

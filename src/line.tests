@@ -1,4 +1,4 @@
-import ./ledger { Earned }
+import ./ledger { Earned, Year }
 import ./shares { Weight }
 
 fn share(group: Str, owner: Str, earned: Earned, weight: Weight = 1) -> Share {
@@ -15,7 +15,7 @@ fn served(shares: [Share], earlier: [Award], is_coveted: Bool, count: Int) -> Te
   var line = Line([:adult_male], is_coveted, shares, shares, [], ledger)
   var seats = List<Text>()
   for _ in 0..count {
-    seat = shares[line.serve(edit ledger, 2027) else break].seat
+    seat = shares[line.serve(edit ledger) else break].seat
     seats.push("{seat.group}/{seat.owner}")
   }
 
@@ -90,7 +90,7 @@ test "a skipped group doesn't set the limit on waiting, however much it's owed" 
   ]
   var ledger = Ledger.of([turn("Cy", 2026)])
   var line = Line([:adult_male], true, shares, shares, [shares[1].seat], ledger)
-  expect line.serve(edit ledger, 2027) == 3
+  expect line.serve(edit ledger) == 3
 }
 
 test "waiting doesn't help someone in debt" {
@@ -114,9 +114,9 @@ test "tags already held count, and a removed group gets none" {
   var ledger = Ledger.of([])
   var line = Line([:adult_male], false, shares, shares, [shares[0].seat], ledger)
   line.remove_groups(Set.of<Text>(["B"]))
-  expect line.serve(edit ledger, 2027) == 2
+  expect line.serve(edit ledger) == 2
   line.remove_groups(Set.of<Text>(["A", "C"]))
-  expect line.serve(edit ledger, 2027) is none
+  expect line.serve(edit ledger) is none
 }
 
 test "credit, earnings and tags in several classes count as one balance" {
@@ -127,9 +127,9 @@ test "credit, earnings and tags in several classes count as one balance" {
   ])
   var line =
     Line([:adult_male, :male_calf], false, shares, shares[..] + shares, [shares[0].seat], ledger)
-  expect line.serve(edit ledger, 2027) == 2
-  expect line.serve(edit ledger, 2027) == 1
-  expect line.serve(edit ledger, 2027) == 0
+  expect line.serve(edit ledger) == 2
+  expect line.serve(edit ledger) == 1
+  expect line.serve(edit ledger) == 0
 }
 
 test "each class's credit is divided among an owner's groups before they're added up" {
@@ -139,5 +139,5 @@ test "each class's credit is divided among an owner's groups before they're adde
   var ledger =
     Ledger.of(classes.map(class => Award { year: 2026, owner: "Ann", class, earned: 0.000001 }))
   var line = Line(classes, false, shares, shares, [], ledger)
-  expect line.serve(edit ledger, 2027) == 1
+  expect line.serve(edit ledger) == 1
 }

@@ -44,11 +44,14 @@ internal fn Allocation.reassign(edit self, report: Report, earlier: [Award]) {
 
   @check(report)
   var ledger = Ledger.of(earlier)
+
+  // The season's awards have its turns in the order that they were given.
   awards = @awards()
   for at, award in awards {
-    invariant ledger.awards == earlier, ledger.turns == turns_in(earlier) + turns_in(awards[..at])
+    invariant ledger.awards == earlier,
+      ledger.turns == turns_in(awards[..at]).map(turn => turn.owner)
 
-    if award.had_turn { ledger.record_turn(award.owner, award.year) }
+    if award.had_turn { ledger.record_turn(award.owner) }
   }
 
   // Whoever hands a tag back stays in this list, so it counts against them until all are dealt.
@@ -58,10 +61,9 @@ internal fn Allocation.reassign(edit self, report: Report, earlier: [Award]) {
   spec middle = @pools
   if @is_spread {
     @reassign_by_totals(report, holders, edit ledger, proof_only(before))
-    proof coveted_takers_stay(before.pools, middle, @pools, @year)
+    proof coveted_takers_stay(before.pools, middle, @pools)
     prove every at in 0..@pools.size {
-      turns_of_takers(before.pools, @pools[..at], @year)
-        == turns_of_takers(before.pools, middle[..at], @year)
+      turns_of_takers(before.pools, @pools[..at]) == turns_of_takers(before.pools, middle[..at])
     }
   }
 
@@ -71,11 +73,11 @@ internal fn Allocation.reassign(edit self, report: Report, earlier: [Award]) {
 
 // Reassigns the tags that go by their own class's balances, and returns their takers.
 fn Allocation.reassign_alone(edit self, report: Report, edit ledger: Ledger) -> List<Seat> {
-  proved require @is_sound(), ledger.turns == turns_in(ledger.awards) + turns_of(@pools, @year)
+  proved require @is_sound(), ledger.turns == turns_of(@pools)
 
   claim @follows(old self, report), @is_sound()
   claim ledger.awards == old ledger.awards
-  claim ledger.turns == old ledger.turns + turns_of_takers(old @pools, @pools, @year)
+  claim ledger.turns == old ledger.turns + turns_of_takers(old @pools, @pools)
   claim if @is_spread { result == takers_in(old @pools, @pools, coveted: true) }
   claim every at, pool in @pools {
     if @goes_by_totals(pool.quota) {
@@ -90,7 +92,7 @@ fn Allocation.reassign_alone(edit self, report: Report, edit ledger: Ledger) -> 
   for at in 0..@pools.size {
     invariant @follows(before, report), @is_sound()
     invariant every i in at..@pools.size { @pools[i] == before.pools[i] }
-    invariant ledger.turns == old ledger.turns + turns_of_takers(before.pools, @pools[..at], @year)
+    invariant ledger.turns == old ledger.turns + turns_of_takers(before.pools, @pools[..at])
     invariant if @is_spread {
       taken == takers_in(before.pools, @pools[..at], coveted: true)
     }
@@ -107,7 +109,7 @@ fn Allocation.reassign_alone(edit self, report: Report, edit ledger: Ledger) -> 
     spec done = @pools[..at]
     line = @pools[at].line(ledger)
     unused = report.numbers(@pools[at].quota.class)
-    taken.append(@pools[at].reassign(line, unused, report.declined, edit ledger, @year))
+    taken.append(@pools[at].reassign(line, unused, report.declined, edit ledger))
     prove @pools[..at] == done
   }
 
@@ -140,7 +142,6 @@ fn Allocation.reassign_by_totals(
         report.declined,
         old ledger.awards,
         old ledger.turns,
-        @year,
       )
     }
   }
@@ -166,7 +167,6 @@ fn Allocation.reassign_by_totals(
           report.declined,
           ledger.awards,
           ledger.turns,
-          @year,
         )
       }
     }
@@ -175,7 +175,7 @@ fn Allocation.reassign_by_totals(
     spec done = @pools[..at]
     line = Line(Class.all, false, @pools[at].shares, earnings, holders, ledger)
     unused = report.numbers(@pools[at].quota.class)
-    holders.append(@pools[at].reassign(line, unused, report.declined, edit ledger, @year))
+    holders.append(@pools[at].reassign(line, unused, report.declined, edit ledger))
     prove @pools[..at] == done
   }
 }
@@ -220,8 +220,8 @@ internal spec fn Allocation.is_reassigned_in_turn(
   }
 }
 
-// The pool is listed just after `done`, and goes by its own class. The turns are the earlier
-// awards', the season's, and those of the takers in the classes that were reassigned before.
+// The pool is listed just after `done`, and goes by its own class. The turns are those of the
+// season's opening, and then those of the takers in the classes that were reassigned before.
 spec fn is_reassigned_alone(
   pool: Pool,
   done: [Pool],
@@ -236,10 +236,7 @@ spec fn is_reassigned_alone(
     report.listed(pool.quota.class),
     report.declined,
     earlier,
-    turns_in(earlier)
-      + turns_of(before.pools, before.year)
-      + turns_of_takers(before.pools, done, before.year),
-    before.year,
+    turns_of(before.pools) + turns_of_takers(before.pools, done),
   )
 }
 
@@ -263,10 +260,7 @@ spec fn is_reassigned_by_totals(
     report.listed(pool.quota.class),
     report.declined,
     earlier,
-    turns_in(earlier)
-      + turns_of(before.pools, before.year)
-      + turns_of_takers(before.pools, after, before.year),
-    before.year,
+    turns_of(before.pools) + turns_of_takers(before.pools, after),
   )
 }
 
@@ -278,11 +272,11 @@ spec fn takers_in(before: [Pool], after: [Pool], coveted: Bool) -> [Seat] {
     + if last.quota.coveted == coveted { takers(was.tags, last.tags) } else { [] }
 }
 
-spec fn turns_of_takers(before: [Pool], after: [Pool], year: Year) -> [Turn] {
+spec fn turns_of_takers(before: [Pool], after: [Pool]) -> [Text] {
   last = after.last() else return []
   at = after.size - 1
   was = before.get(at) else return []
-  turns_of_takers(before, after[..at], year) + last.quota.turns(takers(was.tags, last.tags), year)
+  turns_of_takers(before, after[..at]) + last.quota.turns(takers(was.tags, last.tags))
 }
 
 // The groups are as they were before, and so is every tag that the report doesn't list.

@@ -117,8 +117,8 @@ data Stake { seat: Seat, weight: Int, owed: Credit = 0 }
 
 data Model {
   credit: Map<(Text, Class), Credit> = Map(),
-  turns: Map<Text, Int> = Map(),
-  awarded: Set<Text> = Set(),  // Those who have an award from before the open season.
+  turns: Map<Text, (Int, Int)> = Map(),  // The year, and the place in the open season or else 0.
+  awarded: Set<Text> = Set(),            // Those who have an award from before the open season.
 }
 
 fn model_stakes(season: Season) -> List<Stake> {
@@ -146,7 +146,7 @@ fn Model.new(earlier: [Award]) -> Model {
   for award in earlier.sorted_by(award => award.year) {
     model.add(award.owner, award.class, award.earned - Credit(award.tags))
     model.awarded.add(award.owner)
-    if award.had_turn { model.turns[award.owner] = award.year }
+    if award.had_turn { model.turns[award.owner] = (award.year, 0) }
   }
 
   model
@@ -191,8 +191,8 @@ fn Model.choose(self, candidates: [List<Stake>], coveted: Bool) -> List<Stake>? 
 
 fn owed(stakes: [Stake]) -> Int { stakes.sum(stake => stake.owed.units) }
 
-fn Model.last_turn(self, stakes: [Stake]) -> Int {
-  stakes.filter_map(stake => @turns.get(stake.seat.owner)).max() else -1
+fn Model.last_turn(self, stakes: [Stake]) -> (Int, Int) {
+  stakes.filter_map(stake => @turns.get(stake.seat.owner)).max() else (-1, 0)
 }
 
 fn Model.balance(self, stake: Stake, counted: [Class]) -> Credit {
@@ -234,7 +234,10 @@ fn Model.give(edit self, edit stakes: Stakes, seat: Seat, quota: Quota, year: In
   }
 
   @add(seat.owner, quota.class, -1)
-  if quota.coveted { @turns[seat.owner] = year }
+  if quota.coveted {
+    latest = @turns.values().map(turn => turn.1).max() else 0
+    @turns[seat.owner] = (year, latest + 1)
+  }
 }
 
 // Returns the holders of each quota's tags.
@@ -312,7 +315,7 @@ fn Model.rename(
   to: Text,
 ) {
   if @awarded.swap_remove(from) { @awarded.add(to) }
-  if @turns.swap_remove(from) is some(year) { @turns[to] = year }
+  if @turns.swap_remove(from) is some(turn) { @turns[to] = turn }
   for class in Class.all {
     if @credit.swap_remove((from, class)) is some(credit) { @add(to, class, credit) }
     for edit stake in stakes[class] {
@@ -433,6 +436,7 @@ fn compare_histories(earlier: [Award], plans: [Plan]) {
     }
 
     model.awarded.extend(sharers(stakes, season))
+    for owner in model.turns.keys() { model.turns[owner].1 = 0 }
   }
 }
 

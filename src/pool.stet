@@ -4,7 +4,7 @@ part spread, proofs/pool, proofs/spread
 
 import json { Json }
 import ./groups { Group }
-import ./ledger { Award, Class, Credit, Ledger, TagCount, Turn, Year, credit_in, turns_in }
+import ./ledger { Award, Class, Credit, Ledger, TagCount, Year, credit_in, dated, turns_in }
 import ./line { Line }
 import ./renaming { Renaming, are_in_order }
 import ./round { Round, Tally, gain_in, positions_of_group }
@@ -48,26 +48,26 @@ internal spec fn Pool.is_issued_to(self, groups: [Group], damage_bonus: Percent)
     and every tag in @tags { tag.handed_back_by is none }
 }
 
-// Each tag went to the seat that was next, given the credit in the earlier awards, the turns that
-// were had before this class was dealt, and the tags that came before it.
-internal spec fn Pool.is_dealt_in_turn(self, earlier: [Award], turns: [Turn], year: Year) -> Bool {
+// Each tag went to the seat that was next, given the earlier awards, this season's turns from
+// before this class was dealt, and the tags that came before it.
+internal spec fn Pool.is_dealt_in_turn(self, earlier: [Award], turns: [Text]) -> Bool {
   opaque
   @shares.is_empty() or any start: Round {
     start.starts_from(@tally([]), @quota.coveted, @shares, earlier)
       and start.passing.is_empty()
-      and are_in_turn(@tags.map(tag => tag.holder), start, @quota, turns, year)
+      and are_in_turn(@tags.map(tag => tag.holder), start, @quota, turns)
   }
 }
 
 // Each of the seats was next, once those before it had been given their tags.
-spec fn are_in_turn(seats: [Seat], start: Round, quota: Quota, turns: [Turn], year: Year) -> Bool {
+spec fn are_in_turn(seats: [Seat], start: Round, quota: Quota, turns: [Text]) -> Bool {
   every at, seat in seats {
-    start.after(seats[..at]).is_next(seat, turns + quota.turns(seats[..at], year))
+    start.after(seats[..at]).is_next(seat, turns + quota.turns(seats[..at]))
   }
 }
 
 // Issues the whole quota, unless there's nobody to issue it to. Coveted turns go in the ledger.
-internal fn Pool.deal(quota: Quota, shares: [Share], edit ledger: Ledger, year: Year) -> Pool {
+internal fn Pool.deal(quota: Quota, shares: [Share], edit ledger: Ledger) -> Pool {
   proved require quota.tags <= 10_000, has_distinct_seats(shares)
   proved require shares.is_empty()
     or shares.sum(share => share.earned.units) == quota.tags * 1_000_000
@@ -75,8 +75,8 @@ internal fn Pool.deal(quota: Quota, shares: [Share], edit ledger: Ledger, year: 
   claim result.quota == quota and result.shares == shares
   claim result.tags.size == if shares.is_empty() { 0 } else { quota.tags }
   claim result.has_seated_tags(), every tag in result.tags { tag.handed_back_by is none }
-  claim result.is_dealt_in_turn(old ledger.awards, old ledger.turns, year)
-  claim ledger.awards == old ledger.awards, ledger.turns == old ledger.turns + result.turns(year)
+  claim result.is_dealt_in_turn(old ledger.awards, old ledger.turns)
+  claim ledger.awards == old ledger.awards, ledger.turns == old ledger.turns + result.turns()
 
   if shares.is_empty() { return Pool { quota, shares, tags: [] } }
 
@@ -85,10 +85,10 @@ internal fn Pool.deal(quota: Quota, shares: [Share], edit ledger: Ledger, year: 
   for count in 0..quota.tags {
     invariant tags.size == count, ledger.awards == old ledger.awards
     invariant line.round == start.after(tags.map(tag => tag.holder))
-    invariant ledger.turns == old ledger.turns + quota.turns(tags.map(tag => tag.holder), year)
-    invariant are_in_turn(tags.map(tag => tag.holder), start, quota, old ledger.turns, year)
+    invariant ledger.turns == old ledger.turns + quota.turns(tags.map(tag => tag.holder))
+    invariant are_in_turn(tags.map(tag => tag.holder), start, quota, old ledger.turns)
 
-    at = line.serve(edit ledger, year) else panic("every share's group is in line")
+    at = line.serve(edit ledger) else panic("every share's group is in line")
     tags.push(Tag { holder: shares[at].seat })
   }
 
@@ -129,8 +129,7 @@ internal spec fn Pool.is_reassigned_in_turn(
   unused: [Int],
   declined: [Text],
   earlier: [Award],
-  turns: [Turn],
-  year: Year,
+  turns: [Text],
 ) -> Bool {
   opaque
   is_wanted = any share in @shares { not before.is_passing(share.seat.group, unused, declined) }
@@ -148,7 +147,7 @@ internal spec fn Pool.is_reassigned_in_turn(
           start.passing.has(share.seat.group)
             == before.is_passing(share.seat.group, unused, declined)
         })
-        and are_in_turn(takers(before.tags, @tags), start, @quota, turns, year)
+        and are_in_turn(takers(before.tags, @tags), start, @quota, turns)
     }
 }
 
@@ -167,7 +166,6 @@ internal fn Pool.reassign(
   unused: [Int],
   declined: [Text],
   edit ledger: Ledger,
-  year: Year,
 ) -> List<Seat> {
   proved require line.round.starts_from(line.round.tally(), @quota.coveted, @shares, ledger.awards)
   proved require line.round.passing.is_empty()
@@ -187,10 +185,9 @@ internal fn Pool.reassign(
     declined,
     old ledger.awards,
     old ledger.turns,
-    year,
   )
   claim ledger.awards == old ledger.awards
-  claim ledger.turns == old ledger.turns + @quota.turns(takers(old @tags, @tags), year)
+  claim ledger.turns == old ledger.turns + @quota.turns(takers(old @tags, @tags))
 
   spec before = self
   numbers = Set.of(unused)
@@ -232,14 +229,13 @@ internal fn Pool.reassign(
 
     invariant ledger.awards == old ledger.awards, taken == takers(before.tags, @tags[..at])
     invariant line.round == start.after(takers(before.tags, @tags[..at]))
-    invariant ledger.turns
-      == old ledger.turns + @quota.turns(takers(before.tags, @tags[..at]), year)
-    invariant are_in_turn(takers(before.tags, @tags[..at]), start, @quota, old ledger.turns, year)
+    invariant ledger.turns == old ledger.turns + @quota.turns(takers(before.tags, @tags[..at]))
+    invariant are_in_turn(takers(before.tags, @tags[..at]), start, @quota, old ledger.turns)
 
     if not numbers.has(at + 1) { continue }
     spec done = @tags[..at]
     @tags[at].handed_back_by = @tags[at].holder
-    if line.serve(edit ledger, year) is some(next) {
+    if line.serve(edit ledger) is some(next) {
       prove not start.passing.has(@shares[next].seat.group)
       prove is_wanted and @shares[next].seat != before.tags[at].holder
       @tags[at].holder = @shares[next].seat
@@ -277,7 +273,7 @@ internal fn Pool.renamed(self, renaming: Renaming) -> Pool {
   }
 
   claim if @has_seated_tags() { result.has_seated_tags() }
-  claim every year: Year { result.turns(year) == renaming.turns(@turns(year)) }
+  claim result.turns() == renaming.names_of(@turns())
   claim every owner: Text, class: Class {
     result.gain(owner, class)
       == renaming.amount(owner, @gain(owner, class), @gain(renaming.from, class))
@@ -300,21 +296,21 @@ internal spec fn Pool.gain(self, owner: Text, class: Class) -> Int {
     - @tags.sum(tag => if tag.holder.owner == owner { 1_000_000 } else { 0 })
 }
 
-// The turns that these seats use up, by being given a tag of this quota.
-internal spec fn Quota.turns(self, seats: [Seat], year: Year) -> [Turn] {
-  if @coveted { seats.map(seat => Turn { owner: seat.owner, year }) } else { [] }
+// The owners who use up a turn, if these seats are each given a tag of this quota.
+internal spec fn Quota.turns(self, seats: [Seat]) -> [Text] {
+  if @coveted { seats.map(seat => Text(seat.owner)) } else { [] }
 }
 
 // Everyone who holds a coveted tag has had a turn, and so has everyone who handed one back.
-internal spec fn Pool.turns(self, year: Year) -> [Turn] {
-  @quota.turns(@tags.map(tag => tag.holder), year)
-    + @quota.turns(@tags.filter_map(tag => tag.handed_back_by), year)
+internal spec fn Pool.turns(self) -> [Text] {
+  @quota.turns(@tags.map(tag => tag.holder))
+    + @quota.turns(@tags.filter_map(tag => tag.handed_back_by))
 }
 
-// Returns this pool's lines for the association's history.
+// Returns this pool's lines for the association's history, with the turns in the order given.
 internal fn Pool.awards(self, year: Year) -> List<Award> {
   claim every owner: Text, class: Class { credit_in(result, owner, class) == @gain(owner, class) }
-  claim turns_in(result) == @turns(year)
+  claim turns_in(result) == dated(@turns(), year)
 
   earnings = @shares.map(share => Award {
     year,
@@ -341,7 +337,8 @@ internal fn Pool.awards(self, year: Year) -> List<Award> {
   }
 
   prove turns_in(earnings) == []
-  prove turns_in(charges) == @quota.turns(@tags.map(tag => tag.holder), year)
-  prove turns_in(spent_turns) == @quota.turns(@tags.filter_map(tag => tag.handed_back_by), year)
+  prove turns_in(charges) == dated(@quota.turns(@tags.map(tag => tag.holder)), year)
+  prove turns_in(spent_turns)
+    == dated(@quota.turns(@tags.filter_map(tag => tag.handed_back_by)), year)
   earnings + charges + spent_turns
 }

@@ -12,6 +12,10 @@ pub spec fn Renaming.name_of(self, owner: Text) -> Text {
   if owner == @from { @to } else { owner }
 }
 
+pub spec fn Renaming.names_of(self, owners: [Text]) -> [Text] {
+  owners.map(owner => @name_of(owner))
+}
+
 pub spec fn Renaming.keeps_seat(self, before: Seat, after: Seat) -> Bool {
   after.group == before.group and after.owner == @name_of(before.owner)
 }

@@ -68,10 +68,10 @@ spec fn Dealing.explains(
       @classes[at].starts_from(pool.tally([]), false, pool.shares, earlier)
         and pool.tags.map(tag => tag.holder) == seats_dealt(@deals, at)
     })
-    and @is_in_turn(ordinary.map(pool => pool.quota), turns_in(earlier))
+    and @is_in_turn(ordinary.map(pool => pool.quota), [])
 }
 
-spec fn Dealing.is_in_turn(self, quotas: [Quota], turns: [Turn]) -> Bool {
+spec fn Dealing.is_in_turn(self, quotas: [Quota], turns: [Text]) -> Bool {
   every at, deal in @deals {
     @totals.after(@deals[..at].map(done => done.seat)).is_next(deal.seat, turns)
       and is_needed_most(deal, @deals[..at], quotas, @classes)
@@ -199,9 +199,8 @@ internal fn deal_together(
   groups: [Group],
   damage_bonus: Percent,
   take ledger: Ledger,
-  year: Year,
 ) -> List<Pool> {
-  proved require ledger.turns == turns_in(ledger.awards)
+  proved require ledger.turns.is_empty()
   proved require every quota in quotas { quota.tags <= 10_000 }
 
   claim result.map(pool => pool.quota) == quotas
@@ -233,7 +232,7 @@ internal fn deal_together(
   shares = share_out(groups, damage_bonus, 0)
   line = Line(Class.all, false, shares, earnings, holders, ledger)
   spec first = stocks
-  dealing = deal_stocks(edit stocks, line, shares, edit ledger, year)
+  dealing = deal_stocks(edit stocks, line, shares, edit ledger)
 
   var pools = List<Pool>()
   for at, stock in stocks {
@@ -261,9 +260,10 @@ fn deal_stocks(
   take line: Line,
   shares: [Share],
   edit ledger: Ledger,
-  year: Year,
 ) -> ProofOnly<Dealing> {
-  proved require line.round.shares == shares, not line.round.is_coveted
+  proved require line.round.earlier == ledger.awards,
+    line.round.shares == shares,
+    not line.round.is_coveted
   proved require every stock in stocks {
     stock.holders.is_empty() and every share in shares { has_seat(stock.shares, share.seat) }
   }
@@ -283,7 +283,9 @@ fn deal_stocks(
   spec classes = stocks.map(stock => Round { ..stock.start })
   spec var deals = List<Deal>()
   while not shares.is_empty() and stocks.any(stock => stock.has_left()) {
-    invariant ledger.turns == old ledger.turns, stocks.size == old stocks.size
+    invariant ledger.awards == old ledger.awards,
+      ledger.turns == old ledger.turns,
+      stocks.size == old stocks.size
     invariant line.round == totals.after(deals.map(deal => deal.seat))
     invariant every at, stock in stocks {
       stock.follows((old stocks)[at]) and stock.holders == seats_dealt(deals, at)
@@ -291,7 +293,7 @@ fn deal_stocks(
 
     invariant Dealing { totals, classes, deals }.is_in_turn(quotas, old ledger.turns)
 
-    next = line.serve(edit ledger, year) else panic("every share's group is in line")
+    next = line.serve(edit ledger) else panic("every share's group is in line")
     seat = shares[next].seat
     prove stocks.map(stock => stock.quota) == quotas
     prove stocks.map(stock => Round { ..stock.start }) == classes

@@ -19,17 +19,17 @@ proof fn counts_add_up(groups: [Group], name: Text) {
 }
 
 // What becomes of the ordinary tags changes nothing about who took the coveted ones.
-proof fn coveted_takers_stay(before: [Pool], first: [Pool], second: [Pool], year: Year) {
+proof fn coveted_takers_stay(before: [Pool], first: [Pool], second: [Pool]) {
   require first.size == second.size
   require every at, pool in first {
     pool.quota == second[at].quota and (not pool.quota.coveted or pool == second[at])
   }
 
-  claim turns_of_takers(before, first, year) == turns_of_takers(before, second, year)
+  claim turns_of_takers(before, first) == turns_of_takers(before, second)
   claim takers_in(before, first, coveted: true) == takers_in(before, second, coveted: true)
 
   if first.size > 0 {
-    coveted_takers_stay(before, first[..first.size - 1], second[..first.size - 1], year)
+    coveted_takers_stay(before, first[..first.size - 1], second[..first.size - 1])
   }
 }
 
@@ -72,13 +72,13 @@ proof fn renaming_counts_once(before: Grouping, after: Grouping, renaming: Renam
   prove every at, holding in holdings_of(after) { holding.name == holdings_of(before)[at].name }
 }
 
-proof fn pools_are_renamed(before: [Pool], after: [Pool], year: Year, renaming: Renaming) {
+proof fn pools_are_renamed(before: [Pool], after: [Pool], renaming: Renaming) {
   require after.size == before.size
-  require every at, pool in after { pool.turns(year) == renaming.turns(before[at].turns(year)) }
-  claim turns_of(after, year) == renaming.turns(turns_of(before, year))
+  require every at, pool in after { pool.turns() == renaming.names_of(before[at].turns()) }
+  claim turns_of(after) == renaming.names_of(turns_of(before))
 
   if before.size > 0 {
-    pools_are_renamed(before[..before.size - 1], after[..before.size - 1], year, renaming)
+    pools_are_renamed(before[..before.size - 1], after[..before.size - 1], renaming)
   }
 }
 

@@ -42,17 +42,19 @@ spec fn stand_for(parties: [Party], round: Round) -> Bool {
     }
 }
 
-proof fn place_of_party(party: Party, round: Round, turns: [Turn]) {
+proof fn place_of_party(party: Party, round: Round, turns: [Text]) {
   require party.stands_for(round)
   claim round.group_place(party.group, turns) == Place {
     owed: party.members.sum(member => member.owed.units),
-    last_turn: latest(party.members.map(member => last_turn_in(turns, member.owner))),
+    last_turn: latest(
+      party.members.map(member => last_turn_in(round.earlier, turns, member.owner))
+    ),
     has_credit: any member in party.members { round.has_credit(member.share) },
   }
 
   positions = positions_of_group(round.shares, party.group)
   prove party.members.map(member => Int(member.owed.units)) == positions.map(at => round.owed(at))
-  prove party.members.map(member => last_turn_in(turns, member.owner))
+  prove party.members.map(member => last_turn_in(round.earlier, turns, member.owner))
     == positions.map(at => round.last_turn(at, turns))
 }
 
@@ -186,7 +188,7 @@ proof fn share_has_member(parties: [Party], round: Round, at: Int) {
   positions_are_exact(round.shares, round.shares[at].seat.group)
 }
 
-proof fn whole_tag_is_next(line: Line, party: Int, member: Int, turns: [Turn]) {
+proof fn whole_tag_is_next(line: Line, party: Int, member: Int, turns: [Text]) {
   require line.is_due_or_none((party, member))
   require every other in line.parties {
     every own in other.members { line.yields(own, (party, member)) }
@@ -205,7 +207,7 @@ proof fn whole_tag_is_next(line: Line, party: Int, member: Int, turns: [Turn]) {
   }
 }
 
-proof fn first_in_group_is_next(line: Line, party: Int, member: Int, turns: [Turn]) {
+proof fn first_in_group_is_next(line: Line, party: Int, member: Int, turns: [Text]) {
   require 0 <= party < line.parties.size, 0 <= member < line.parties[party].members.size
   require every other in line.parties {
     every own in other.members { line.yields(own, none) }
@@ -237,7 +239,7 @@ proof fn first_in_group_is_next(line: Line, party: Int, member: Int, turns: [Tur
 }
 
 // If anyone in line has credit, so does the first group, and so does its first owner.
-proof fn credit_goes_first(round: Round, first: Int, group: Text, other: Int, turns: [Turn]) {
+proof fn credit_goes_first(round: Round, first: Int, group: Text, other: Int, turns: [Text]) {
   require round.wrongs_nobody(first, group, turns)
   require 0 <= other < round.shares.size
   require not round.passing.has(round.shares[other].seat.group), round.has_credit(other)
@@ -250,7 +252,7 @@ proof fn credit_goes_first(round: Round, first: Int, group: Text, other: Int, tu
 }
 
 // The round lists a group once for each of its seats, and the line lists it once.
-proof fn parties_are_the_line(parties: [Party], places: [Place], round: Round, turns: [Turn]) {
+proof fn parties_are_the_line(parties: [Party], places: [Place], round: Round, turns: [Text]) {
   require stand_for(parties, round), places.size == parties.size
   require every i, party in parties { places[i] == round.group_place(party.group, turns) }
   claim every place in places { round.groups_in_line(turns).has(place) }

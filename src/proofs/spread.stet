@@ -48,7 +48,7 @@ proof fn group_is_charged(round: Round, seat: Seat, group: Text) {
   }
 }
 
-proof fn deal_is_added(dealing: Dealing, deal: Deal, quotas: [Quota], turns: [Turn]) {
+proof fn deal_is_added(dealing: Dealing, deal: Deal, quotas: [Quota], turns: [Text]) {
   require dealing.is_in_turn(quotas, turns)
   require dealing.totals.after(dealing.deals.map(done => done.seat)).is_next(deal.seat, turns)
   require is_needed_most(deal, dealing.deals, quotas, dealing.classes)

@@ -140,6 +140,60 @@ test "a spread season may have no ordinary quota, no quota at all, or no qualify
     == ["", ""]
 }
 
+// Opens the same season year after year in a new book, and returns the book as of each year.
+fn yearly(season: Season, years: Int) -> List<Book> {
+  var book = Book([])
+  List.filled_by(years, at => {
+    book.open_season(Season { ..season, year: u16(season.year + at) })
+    copy book
+  })
+}
+
+// Returns how many hinds and how many calves the owner has had.
+fn mix(book: Book, owner: Str) -> List<Int> {
+  own = book.awards().filter(award => award.owner == owner)
+  [hind, calf].map(
+    quota => own.filter(award => award.class == quota.class).sum(award => Int(award.tags))
+  )
+}
+
+test "a partner and a small owner both get their part of each class" {
+  var season = spread("", [hind, calf])
+  season.land.holdings = [
+    Holding { name: "Ash", owner: "Ann", hectares: 60 },
+    Holding { name: "Birch", owner: "Bo", hectares: 40 },
+    Holding { name: "Cedar", owner: "Cy", hectares: 20 },
+  ]
+  join(edit season.land, 2)
+  books = yearly(season, 30)
+  expect ["Ann", "Bo", "Cy"].map(owner => mix(books[29], owner)) == [[15, 15], [10, 10], [5, 5]]
+  expect books[..6].map(book => takers(book)[0]) == ["Ann", "Cy", "Bo", "Ann", "Ann", "Bo"]
+  expect books[..6].map(book => takers(book)[1]) == ["Bo", "Ann", "Ann", "Bo", "Cy", "Ann"]
+}
+
+test "beside a large owner, nobody strays by a whole tag in a class" {
+  var season = spread("", [Quota { ..hind, tags: 2 }, calf])
+  season.land.holdings = [
+    Holding { name: "Ash", owner: "Ann", hectares: 40 },
+    Holding { name: "Birch", owner: "Bo", hectares: 100 },
+    Holding { name: "Beech", owner: "Bo", hectares: 20 },
+    Holding { name: "Cedar", owner: "Cy", hectares: 20 },
+  ]
+  books = yearly(season, 40)
+  expect ["Ann", "Bo", "Cy"].map(owner => mix(books[39], owner)) == [[18, 9], [54, 26], [8, 5]]
+  expect books.all(book => book.statement().all(row => -1 < row.carried < 1))
+}
+
+test "if hinds and calves are offered in alternate years, one owner may get all the hinds" {
+  var book = Book([])
+  for at in 0..10 {
+    quota = if at % 2 == 0 { hind } else { calf }
+    book.open_season(Season { ..spread("Ann Bo", [quota]), year: u16(2027 + at) })
+  }
+
+  expect mix(book, "Ann") == [5, 0] and mix(book, "Bo") == [0, 5]
+}
+
 // Hands back the tags with these numbers, in a book that has been saved and read again.
 fn after_midseason(book: Book, unused: [(Quota, Int)], declined: [Text] = []) -> Book {
   var saved = json.decode_saved<Book>(json.encode(book))

@@ -252,15 +252,27 @@ fn Model.deal(edit self, edit stakes: Stakes, season: Season) -> List<List<Seat>
     }
   }
 
-  loop {
-    left = season.quotas.filter(quota => holders[position(season, quota)].size < quota.tags)
-    seat = @taker(stakes, season, left.first() else break, []) else break
-    needs = left.map(quota => {
+  // The takers are settled in a copy, where it makes no difference which class each is charged to.
+  var settling = copy self, totals = copy stakes, waiting = List<Seat>()
+  ordinary = season.quotas.filter(quota => is_by_totals(season, quota))
+  for quota in ordinary {
+    for _ in 0..quota.tags {
+      seat = settling.taker(totals, season, quota, []) else break
+      settling.give(edit totals, seat, quota, season.year)
+      waiting.push(seat)
+    }
+  }
+
+  while not waiting.is_empty() {
+    left = ordinary.filter(quota => holders[position(season, quota)].size < quota.tags)
+    sums = waiting.flat_map(seat => left.map(quota => {
       group = stakes[quota.class].filter(stake => stake.seat.group == seat.group)
       @credit[(seat.owner, quota.class)].units + owed(group)
-    })
+    }))
 
-    quota = left[needs.find_where(need => need == needs.max()) else panic("one is the largest")]
+    first = sums.find_where(sum => sum == sums.max()) else panic("one is the largest")
+    seat = waiting.remove(first / left.size)
+    quota = left[first % left.size]
     @give(edit stakes, seat, quota, season.year)
     holders[position(season, quota)].push(seat)
   }

@@ -69,6 +69,22 @@ spec fn Dealing.explains(
         and pool.tags.map(tag => tag.holder) == seats_dealt(@deals, at)
     })
     and @is_in_turn(ordinary.map(pool => pool.quota), [])
+    and @passes_nobody_over(ordinary.map(pool => pool.quota))
+}
+
+// While my tag waits for its class, nobody with a smaller sum than my largest is served.
+spec fn Dealing.passes_nobody_over(self, quotas: [Quota]) -> Bool {
+  opaque
+  every at, deal in @deals {
+    need_if_left(deal.seat, deal.quota, @deals[..at], quotas, @classes) is some(served)
+      and every mine in @deals[at..] {
+        every quota in 0..quotas.size {
+          if need_if_left(mine.seat, quota, @deals[..at], quotas, @classes) is some(sum) {
+            sum <= served
+          }
+        }
+      }
+  }
 }
 
 spec fn Dealing.is_in_turn(self, quotas: [Quota], turns: [Text]) -> Bool {

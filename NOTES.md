@@ -24,6 +24,7 @@ None.
 14. A rename never gives me another owner's land or awards.
 15. What I earn in a class is within a millionth of my land's part, however my qualifying land is
     divided into groups. If my part is a whole number of tags, I earn exactly that.
+16. While my spread tag waits for its class, nobody with a smaller sum than my largest is served.
 
 ## Other rules
 - Land outside a qualifying group earns nothing. Its owner's credit or debt waits, and never expires.

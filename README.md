@@ -81,17 +81,22 @@ examples/demo.stet is a short program that uses it.
 ## Spreading a season
 Dealt one class at a time, tags can bunch: of six equal owners, the first by name gets the one tag
 in each of six classes. A season that says `"spread": true` gives them one each. Spreading evens out
-how many tags everyone gets, and one class's balance can then stray by a few tags for years. Seasons
-of both kinds may follow each other, and credit is still earned and recorded for each class.
+how many tags everyone gets, but nothing guarantees an even mix of classes. If hinds and calves are
+offered in alternate years, one owner may get all the hinds. Seasons of both kinds may follow each
+other, and credit is still earned and recorded for each class.
 
 - **Totals.** An owner's *total* is the sum of their balances in all six classes, even those with no
   quota this season. What they're owed *in all* in a group is the same sum of what they're owed
   there.
 - **Coveted tags** are dealt first, just as in any season, and then count in the totals.
-- **Ordinary tags,** which are the rest, are dealt as if they were one class. The owner and group
-  are chosen as above, with totals in place of balances and of what's owed.
-- **Which class.** For each ordinary class with tags left, the taker's balance in it is added to
-  what their group is owed in it. The largest sum wins, or in a tie, the quota that's listed first.
+- **Ordinary tags,** which are the rest, have all their takers settled first, as if they were one
+  class. The owner and group are chosen as above, with totals in place of balances and of what's
+  owed.
+- **Which class.** The classes are then given out one tag at a time. For each taker who's still
+  waiting, and each ordinary class with tags left, the taker's balance in it is added to what their
+  group is owed in it. The largest sum of all wins. A tie goes to the waiting tag that was settled
+  first, and then to the quota that's listed first. That tag is charged to the class at once, and
+  takes its next number.
 - **Midseason.** A tag keeps its class and number. Coveted tags are reassigned first. Ordinary ones
   follow by totals, in the quotas' order and then by number. A tag that's handed back counts in its
   holder's total until the tags of every class are dealt.

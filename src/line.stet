@@ -301,7 +301,7 @@ pub fn Line.serve(edit self, edit ledger: Ledger) -> Size? {
 }
 
 // Takes a whole tag off the balance at each position.
-fn charge(edit balances: List<Credit>, positions: [Int]) {
+pub fn charge(edit balances: List<Credit>, positions: [Int]) {
   claim balances.size == old balances.size
   claim every at, balance in balances {
     balance.units == (old balances)[at].units - 1_000_000 * positions.count_of(at)

@@ -5,9 +5,9 @@ part spread, proofs/pool, proofs/spread
 import json { Json }
 import ./groups { Group }
 import ./ledger { Award, Class, Credit, Ledger, TagCount, Year, credit_in, dated, turns_in }
-import ./line { Line }
+import ./line { Line, charge }
 import ./renaming { Renaming, are_in_order }
-import ./round { Round, Tally, gain_in, positions_of_group }
+import ./round { Round, Tally, gain_in, positions_of_group, positions_of_owner }
 import ./shares {
   Percent, Seat, Share, earned_by, follow_land, has_distinct_seats, has_seat, share_out,
 }

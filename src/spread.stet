@@ -1,5 +1,5 @@
-// Deals a spread season's ordinary tags together. Totals in all six classes decide who gets the
-// next tag, and each class's own balances decide which class it's from.
+// Deals a spread season's ordinary tags together. Totals in all six classes settle who takes
+// them, and then each class's own balances decide which class each one is from.
 
 part of pool
 
@@ -22,18 +22,20 @@ pub proof fn total_is_sum_of_balances(round: Round, pools: [Pool], owner: Text) 
   gains_add_up(pools, owner)
 }
 
-// The seat was given a tag of the ordinary quota at this position.
-spec data Deal { seat: Seat, quota: Int }
+// The seat's tag, which has this position among those settled, came from the ordinary quota at this
+// position.
+spec data Deal { seat: Seat, tag: Int, quota: Int }
 
 spec fn seats_dealt(deals: [Deal], quota: Int) -> [Seat] {
   deals.filter(deal => deal.quota == quota).map(deal => deal.seat)
 }
 
-// Where the totals and each ordinary class started, and the order in which the tags were dealt.
-spec data Dealing { totals: Round, classes: List<Round>, deals: List<Deal> }
+// Where the totals and each ordinary class started, the order in which the takers were settled, and
+// the order in which their tags got a class.
+spec data Dealing { totals: Round, classes: List<Round>, takers: List<Seat>, deals: List<Deal> }
 
-// The tags can be put in an order in which each went to the seat that was next by totals, and came
-// from the class that it needed most. The coveted tags count from the start.
+// The takers can be put in an order in which each was next by totals, and their tags in one in
+// which each had the largest sum of all that were waiting. The coveted tags count from the start.
 internal spec fn are_dealt_together(
   ordinary: [Pool],
   coveted: [Pool],
@@ -65,10 +67,12 @@ spec fn Dealing.explains(
     and @totals.passing.is_empty()
     and @classes.size == ordinary.size
     and (every at, pool in ordinary {
-      @classes[at].starts_from(pool.tally([]), false, pool.shares, earlier)
+      @classes[at].starts_from(pool.tally([]), false, @totals.shares, earlier)
         and pool.tags.map(tag => tag.holder) == seats_dealt(@deals, at)
     })
-    and @is_in_turn(ordinary.map(pool => pool.quota), [])
+    and are_settled_in_turn(@takers, @totals)
+    and @deals.size == @takers.size
+    and are_dealt_by_need(@deals, @takers, ordinary.map(pool => pool.quota), @classes)
     and @passes_nobody_over(ordinary.map(pool => pool.quota))
 }
 
@@ -87,21 +91,40 @@ spec fn Dealing.passes_nobody_over(self, quotas: [Quota]) -> Bool {
   }
 }
 
-spec fn Dealing.is_in_turn(self, quotas: [Quota], turns: [Text]) -> Bool {
-  every at, deal in @deals {
-    @totals.after(@deals[..at].map(done => done.seat)).is_next(deal.seat, turns)
-      and is_needed_most(deal, @deals[..at], quotas, @classes)
-  }
+spec fn are_settled_in_turn(takers: [Seat], totals: Round) -> Bool {
+  every at, seat in takers { totals.after(takers[..at]).is_next(seat, []) }
 }
 
-// The class has tags left, and no other that has any is needed more, or as much and listed before
-// it.
-spec fn is_needed_most(deal: Deal, before: [Deal], quotas: [Quota], classes: [Round]) -> Bool {
+spec fn are_dealt_by_need(
+  deals: [Deal],
+  takers: [Seat],
+  quotas: [Quota],
+  classes: [Round],
+) -> Bool {
+  every at, deal in deals { is_needed_most(deal, deals[..at], takers, quotas, classes) }
+}
+
+spec fn is_waiting(tag: Int, deals: [Deal]) -> Bool {
+  every deal in deals { deal.tag != tag }
+}
+
+// The tag is waiting, its class has tags left, and no other such pair has a larger sum. A tie goes
+// to the tag that was settled first, and then to the quota that's listed first.
+spec fn is_needed_most(
+  deal: Deal,
+  before: [Deal],
+  takers: [Seat],
+  quotas: [Quota],
+  classes: [Round],
+) -> Bool {
   opaque
   own = need_if_left(deal.seat, deal.quota, before, quotas, classes) else return false
-  every at in 0..quotas.size {
-    if need_if_left(deal.seat, at, before, quotas, classes) is some(other) {
-      other < own or (other == own and deal.quota <= at)
+  takers.get(deal.tag) == deal.seat and is_waiting(deal.tag, before) and every tag, seat in takers {
+    every at in 0..quotas.size {
+      if is_waiting(tag, before)
+          and need_if_left(seat, at, before, quotas, classes) is some(other) {
+        other < own or (other == own and (deal.tag < tag or (deal.tag == tag and deal.quota <= at)))
+      }
     }
   }
 }
@@ -115,7 +138,10 @@ spec fn need_if_left(
 ) -> Int? {
   holders = seats_dealt(before, at)
   if holders.size >= (try quotas.get(at)).tags { return none }
-  round = (try classes.get(at)).after(holders)
+  need_in((try classes.get(at)).after(holders), seat)
+}
+
+spec fn need_in(round: Round, seat: Seat) -> Int {
   round.balance(seat.owner) + round.owed_to(seat.group)
 }
 
@@ -124,49 +150,44 @@ type Stock {
   quota: Quota,
   shares: List<Share>,
   holders: List<Seat>,
-  balances: Map<Text, Credit>,  // Each owner's, in this class.
-  owed: Map<Text, Credit>,      // Each group's.
+  needs: List<Credit>,  // For each seat in line, its sum in this class.
   start: ProofOnly<Round>,
 }
-  claim @start.shares == @shares, has_distinct_seats(@shares)
+  claim has_distinct_seats(@start.shares)
+  claim every share in @start.shares { has_seat(@shares, share.seat) }
   claim @holders.size <= @quota.tags, every seat in @holders { has_seat(@shares, seat) }
-  claim every share in @shares {
-    (@balances.get(share.seat.owner) else 0).units
-        == @start.after(@holders).balance(share.seat.owner)
-      and (@owed.get(share.seat.group) else 0).units
-        == @start.after(@holders).owed_to(share.seat.group)
-  }
+  claim are_needs(@needs, @start.after(@holders))
 
-fn Stock.new(quota: Quota, shares: [Share], ledger: Ledger) -> Stock {
-  proved require has_distinct_seats(shares)
+// `in_line` has the same seats as `shares`.
+fn Stock.new(quota: Quota, shares: [Share], in_line: [Share], ledger: Ledger) -> Stock {
+  proved require has_distinct_seats(in_line),
+    every share in in_line { has_seat(shares, share.seat) }
 
   claim result.quota == quota, result.shares == shares, result.holders.is_empty()
-  claim result.starts_from(ledger.awards)
+  claim result.starts_from(in_line, ledger.awards)
 
-  line = Line([quota.class], false, shares, shares, [], ledger)
-  Stock {
-    quota,
-    shares,
-    holders: [],
-    balances: line.balances_by_owner(),
-    owed: line.owed_by_group(),
-    start: line.round,
-  }
+  line = Line([quota.class], false, in_line, shares, [], ledger)
+  balances = line.balances_by_owner()
+  owed = line.owed_by_group()
+
+  // Both the owner and the group count, so that both get a fair mix of classes.
+  needs = in_line.map(share => balances[share.seat.owner] + owed[share.seat.group])
+  Stock { quota, shares, holders: [], needs, start: line.round }
 }
 
 fn Stock.has_left(self) -> Bool { @holders.size < @quota.tags }
 
-// Both the owner and the group count, so that both get a fair mix of classes.
-fn Stock.need(self, seat: Seat) -> Credit { @balances[seat.owner] + @owed[seat.group] }
-
-fn Stock.give(edit self, seat: Seat) {
-  proved require @has_left(), has_seat(@shares, seat)
+// The lists have the positions in line of all the owner's seats, and of all the group's.
+fn Stock.give(edit self, seat: Seat, of_owner: [Int], of_group: [Int]) {
+  proved require @has_left(), has_seat(@start.shares, seat)
+  proved require of_owner == positions_of_owner(@start.shares, seat.owner)
+  proved require of_group == positions_of_group(@start.shares, seat.group)
 
   claim @follows(old self), @holders == old @holders + [seat]
 
-  proof tag_is_charged(@start.after(@holders), seat)
-  @balances[seat.owner] -= 1
-  @owed[seat.group] -= 1
+  charge(edit @needs, of_owner)
+  charge(edit @needs, of_group)
+  proof charge_keeps_needs(old @needs, @needs, @start.after(@holders), seat)
   @holders.push(seat)
 }
 
@@ -180,32 +201,6 @@ fn Stock.pool(self) -> Pool {
   claim result.has_seated_tags(), every tag in result.tags { tag.handed_back_by is none }
 
   Pool { quota: @quota, shares: @shares, tags: @holders.map(holder => Tag { holder }) }
-}
-
-// Gives the seat a tag of the class that it needs most, and returns that class's position.
-fn give_most_needed(edit stocks: List<Stock>, seat: Seat, deals: ProofOnly<List<Deal>>) -> Int {
-  proved require any stock in stocks { stock.has_left() }
-  proved require every at, stock in stocks {
-    has_seat(stock.shares, seat) and stock.holders == seats_dealt(deals, at)
-  }
-
-  claim stocks.size == old stocks.size
-  claim every at, stock in stocks {
-    stock.follows((old stocks)[at])
-      and stock.holders == seats_dealt(deals + [Deal { seat, quota: result }], at)
-  }
-
-  claim is_needed_most(
-    Deal { seat, quota: result },
-    deals,
-    (old stocks).map(stock => stock.quota),
-    (old stocks).map(stock => Round { ..stock.start }),
-  )
-
-  best = stocks.find_min_by(stock => (not stock.has_left(), -stock.need(seat)))
-    else panic("a class has tags left")
-  stocks[best].give(seat)
-  best
 }
 
 // Issues the ordinary quotas in full, unless there's nobody to issue them to.
@@ -227,28 +222,38 @@ internal fn deal_together(
 
   claim are_dealt_together(result, coveted, groups, damage_bonus, old ledger.awards)
 
+  // Every class has these same seats and weights.
+  shares = share_out(groups, damage_bonus, 0)
   var stocks = List<Stock>()
   for at, quota in quotas {
     invariant stocks.size == at
     invariant every i, stock in stocks {
       stock.quota == quotas[i]
         and stock.holders.is_empty()
-        and stock.starts_from(ledger.awards)
+        and stock.starts_from(shares, ledger.awards)
         and stock.shares == share_out(groups, damage_bonus, stock.quota.tags)
         and stock.is_shared_among(groups, damage_bonus)
     }
 
-    stocks.push(Stock(quota, share_out(groups, damage_bonus, quota.tags), ledger))
+    stocks.push(Stock(quota, share_out(groups, damage_bonus, quota.tags), shares, ledger))
   }
 
   earnings = coveted.flat_map(pool => pool.shares) + stocks.flat_map(stock => stock.shares)
   holders = coveted.flat_map(pool => pool.tags.map(tag => tag.holder))
-
-  // Every class has these same seats and weights.
-  shares = share_out(groups, damage_bonus, 0)
   line = Line(Class.all, false, shares, earnings, holders, ledger)
+  spec totals = line.round
   spec first = stocks
-  dealing = deal_stocks(edit stocks, line, shares, edit ledger)
+  count = if shares.is_empty() { 0 } else { stocks.sum(stock => Int(stock.quota.tags)) }
+  takers = settle_takers(line, shares, count, edit ledger)
+  deals = give_classes(edit stocks, takers, shares)
+  spec dealing = Dealing {
+    totals,
+    classes: first.map(stock => Round { ..stock.start }),
+    takers: takers.map(taker => taker.seat),
+    deals,
+  }
+
+  proof largest_sums_go_first(dealing, quotas)
 
   var pools = List<Pool>()
   for at, stock in stocks {
@@ -270,54 +275,90 @@ internal fn deal_together(
   pools
 }
 
-// Gives out every tag, one at a time. `shares` has the seats in the line.
-fn deal_stocks(
-  edit stocks: List<Stock>,
-  take line: Line,
-  shares: [Share],
-  edit ledger: Ledger,
-) -> ProofOnly<Dealing> {
-  proved require line.round.earlier == ledger.awards,
-    line.round.shares == shares,
-    not line.round.is_coveted
-  proved require every stock in stocks {
-    stock.holders.is_empty() and every share in shares { has_seat(stock.shares, share.seat) }
-  }
+// The seat that takes a tag, and its position in line.
+data Taker { seat: Seat, position: Size }
 
-  claim result.totals == (old line).round
-  claim result.classes == (old stocks).map(stock => Round { ..stock.start })
-  claim result.is_in_turn((old stocks).map(stock => stock.quota), old ledger.turns)
-  claim stocks.size == old stocks.size
-  claim every at, stock in stocks {
-    stock.follows((old stocks)[at])
-      and stock.holders == seats_dealt(result.deals, at)
-      and (shares.is_empty() or not stock.has_left())
-  }
+// Returns the takers of `count` tags, in the order that they're settled. `shares` has the seats in
+// the line.
+fn settle_takers(take line: Line, shares: [Share], count: Int, edit ledger: Ledger) -> List<Taker> {
+  proved require count >= 0, line.round.shares == shares, not line.round.is_coveted
+  proved require line.round.earlier == ledger.awards, ledger.turns.is_empty()
 
-  spec quotas = stocks.map(stock => stock.quota)
+  claim result.size == count, are_in_line(result, shares)
+  claim are_settled_in_turn(result.map(taker => taker.seat), (old line).round)
+
   spec totals = line.round
-  spec classes = stocks.map(stock => Round { ..stock.start })
-  spec var deals = List<Deal>()
-  while not shares.is_empty() and stocks.any(stock => stock.has_left()) {
-    invariant ledger.awards == old ledger.awards,
-      ledger.turns == old ledger.turns,
-      stocks.size == old stocks.size
-    invariant line.round == totals.after(deals.map(deal => deal.seat))
-    invariant every at, stock in stocks {
-      stock.follows((old stocks)[at]) and stock.holders == seats_dealt(deals, at)
-    }
+  var takers = List<Taker>()
+  for done in 0..count {
+    invariant takers.size == done, are_in_line(takers, shares)
+    invariant ledger.awards == old ledger.awards, ledger.turns.is_empty()
+    invariant line.round == totals.after(takers.map(taker => taker.seat))
+    invariant are_settled_in_turn(takers.map(taker => taker.seat), totals)
 
-    invariant Dealing { totals, classes, deals }.is_in_turn(quotas, old ledger.turns)
-
-    next = line.serve(edit ledger) else panic("every share's group is in line")
-    seat = shares[next].seat
-    prove stocks.map(stock => stock.quota) == quotas
-    prove stocks.map(stock => Round { ..stock.start }) == classes
-    best = give_most_needed(edit stocks, seat, proof_only(deals))
-    spec deal = Deal { seat, quota: best }
-    proof deal_is_added(Dealing { totals, classes, deals }, deal, quotas, old ledger.turns)
-    spec deals = deals + [deal]
+    position = line.serve(edit ledger) else panic("every share's group is in line")
+    takers.push(Taker { seat: shares[position].seat, position })
   }
 
-  proof_only(Dealing { totals, classes, deals })
+  takers
+}
+
+// Gives each taker's tag its class, one at a time, and charges it at once.
+fn give_classes(
+  edit stocks: List<Stock>,
+  takers: [Taker],
+  shares: [Share],
+) -> ProofOnly<List<Deal>> {
+  proved require are_in_line(takers, shares)
+  proved require every stock in stocks { stock.holders.is_empty() and stock.start.shares == shares }
+
+  claim result.size == takers.size, stocks.size == old stocks.size
+  claim every at, stock in stocks {
+    stock.follows((old stocks)[at]) and stock.holders == seats_dealt(result, at)
+  }
+
+  claim tags_left(stocks) == tags_left(old stocks) - takers.size
+  claim are_dealt_by_need(
+    result,
+    takers.map(taker => taker.seat),
+    (old stocks).map(stock => stock.quota),
+    (old stocks).map(stock => Round { ..stock.start }),
+  )
+
+  positions = List.filled_by(shares.size, at => at)
+  by_owner = positions.group_by(at => Text(shares[at].seat.owner))
+  by_group = positions.group_by(at => Text(shares[at].seat.group))
+  var waiting = List.filled_by(takers.size, tag => tag).group_by(tag => Int(takers[tag].position))
+  spec var deals = List<Deal>()
+  for _ in takers {
+    next = most_needed(waiting, stocks) else panic("a tag is waiting, and a class has one left")
+    Taker { seat, position } = takers[next.tag]
+    stocks[next.quota].give(seat, by_owner[seat.owner], by_group[seat.group])
+    waiting[position].remove(0)
+    if waiting[position].is_empty() { waiting.swap_remove(position) }
+    spec deals = deals + [Deal { seat, tag: next.tag, quota: next.quota }]
+  }
+
+  proof_only(deals)
+}
+
+// A waiting tag, and its taker's sum in the class of an ordinary quota.
+data Candidate { tag: Int, quota: Int, sum: Credit }
+
+// For each position in line whose seat has tags without a class, `waiting` has them in the order
+// settled. They all have the same sums, so only the first can be next.
+fn most_needed(waiting: Map<Int, List<Int>>, stocks: [Stock]) -> Candidate? {
+  var best: Candidate? = none
+  for quota, stock in stocks {
+    if not stock.has_left() { continue }
+    for position, tags in waiting {
+      sum = stock.needs[position]
+      if best is some(other) and (sum < other.sum or (sum == other.sum and tags[0] >= other.tag)) {
+        continue
+      }
+
+      best = Candidate { tag: tags[0], quota, sum }
+    }
+  }
+
+  best
 }

@@ -2,9 +2,9 @@
 
 part of pool
 
-spec fn Stock.starts_from(self, earlier: [Award]) -> Bool {
+spec fn Stock.starts_from(self, in_line: [Share], earlier: [Award]) -> Bool {
   tally = Tally { classes: [@quota.class], earnings: @shares, holders: [] }
-  @start.starts_from(tally, false, @shares, earlier)
+  @start.starts_from(tally, false, in_line, earlier)
 }
 
 spec fn Stock.is_shared_among(self, groups: [Group], damage_bonus: Percent) -> Bool {
@@ -16,6 +16,46 @@ spec fn Stock.is_shared_among(self, groups: [Group], damage_bonus: Percent) -> B
 // Only its tags have changed.
 spec fn Stock.follows(self, before: Stock) -> Bool {
   @quota == before.quota and @shares == before.shares and @start == before.start
+}
+
+spec fn are_needs(needs: [Credit], round: Round) -> Bool {
+  needs.size == round.shares.size
+    and every at, share in round.shares { needs[at].units == need_in(round, share.seat) }
+}
+
+spec fn tags_left(stocks: [Stock]) -> Int {
+  stocks.sum(stock => stock.quota.tags - stock.holders.size)
+}
+
+spec fn are_in_line(takers: [Taker], shares: [Share]) -> Bool {
+  every taker in takers {
+    taker.position < shares.size and shares[taker.position].seat == taker.seat
+  }
+}
+
+// Charging the owner's seats and the group's is what the round does when the seat is given a tag.
+proof fn charge_keeps_needs(before: [Credit], after: [Credit], round: Round, seat: Seat) {
+  require has_distinct_seats(round.shares), has_seat(round.shares, seat)
+  require are_needs(before, round), after.size == before.size
+  require every at, need in after {
+    need.units
+      == before[at].units
+        - 1_000_000 * positions_of_owner(round.shares, seat.owner).count_of(at)
+        - 1_000_000 * positions_of_group(round.shares, seat.group).count_of(at)
+  }
+
+  claim are_needs(after, round.after([seat]))
+
+  tag_is_charged(round, seat)
+  prove every at, share in round.shares {
+    positions_of_owner(round.shares, seat.owner).count_of(at)
+      == if share.seat.owner == seat.owner { 1 } else { 0 }
+  }
+
+  prove every at, share in round.shares {
+    positions_of_group(round.shares, seat.group).count_of(at)
+      == if share.seat.group == seat.group { 1 } else { 0 }
+  }
 }
 
 // A tag comes off its owner's balance and what its group is owed, and nobody else's.
@@ -48,11 +88,9 @@ proof fn group_is_charged(round: Round, seat: Seat, group: Text) {
   }
 }
 
-proof fn deal_is_added(dealing: Dealing, deal: Deal, quotas: [Quota], turns: [Text]) {
-  require dealing.is_in_turn(quotas, turns)
-  require dealing.totals.after(dealing.deals.map(done => done.seat)).is_next(deal.seat, turns)
-  require is_needed_most(deal, dealing.deals, quotas, dealing.classes)
-  claim Dealing { ..dealing, deals: dealing.deals + [deal] }.is_in_turn(quotas, turns)
+proof fn largest_sums_go_first(dealing: Dealing, quotas: [Quota]) {
+  require are_dealt_by_need(dealing.deals, dealing.takers, quotas, dealing.classes)
+  claim dealing.passes_nobody_over(quotas)
 }
 
 proof fn gains_add_up(pools: [Pool], owner: Text) {

@@ -327,6 +327,8 @@ internal fn Allocation.awards(self) -> List<Award> {
       credit_in(awards, owner, class) == @pools[..at].sum(done => done.gain(owner, class))
     }
 
+    invariant turns_in(awards) == dated(turns_of(@pools[..at]), @year)
+
     awards.append(pool.awards(@year))
   }
 

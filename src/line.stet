@@ -144,7 +144,7 @@ fn gains_by_owner(shares: [Share], holders: [Seat]) -> Map<Text, Credit> {
   gains
 }
 
-fn positions_by_owner(shares: [Share]) -> Map<Text, List<Int>> {
+pub fn positions_by_owner(shares: [Share]) -> Map<Text, List<Int>> {
   claim are_positions(result, shares)
 
   var positions = Map<Text, List<Int>>()

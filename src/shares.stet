@@ -1,5 +1,7 @@
 // Works out the fraction of a class's tags that each owner earns in each group.
 
+part proofs/shares
+
 import json { Json }
 import ./groups { Group }
 import ./land { Holding, Name }
@@ -131,20 +133,80 @@ pub fn share_out(groups: [Group], damage_bonus: Percent, tags: TagCount) -> List
   seats = weigh_seats(groups, damage_bonus)
   if seats.is_empty() { return [] }
 
-  // Each owner's earnings are rounded once, or an owner of several woods could gain or lose a
-  // millionth for each, and a whole tag with them.
-  owners = seats.group_by(((seat, _)) => seat.owner).values()
-  earnings = Credit(tags).split_by_weights(owners.map(own => own.sum(((_, weight)) => weight)))
-    else panic("every weight is positive")
-  var shares = List<Share>()
-  for at, own in owners { shares.append(divide_among(own, earnings[at])) }
-
+  var shares = share_by_owner(seats, tags)
+  spec unsorted = shares
   shares.sort_by(share => (share.seat.group[..], share.seat.owner[..]))
+  prove every owner: Text { earned_by(shares, owner) == earned_by(unsorted, owner) }
+  prove every share in shares { unsorted.has(share) }
+  prove every seat: Seat { has_seat(shares, seat) == has_seat(unsorted, seat) }
+  prove every seat: Seat { has_seat(unsorted, seat) == is_seat_in(groups, seat) }
+  prove every share in shares {
+    earns_by_land(share.seat.owner, shares, groups, damage_bonus, tags)
+  }
+
+  shares
+}
+
+// Each owner's earnings are rounded once, or an owner of several woods could gain or lose a
+// millionth for each, and a whole tag with them. A tie for one goes to whoever is listed first.
+fn share_by_owner(seats: [(Seat, Int)], tags: TagCount) -> List<Share> {
+  proved require seats.all_distinct(item => item.0)
+
+  claim has_distinct_seats(result)
+  claim every item in seats { has_seat(result, item.0) }
+  claim result.sum(share => share.earned.units) == tags * 1_000_000
+  claim every share in result {
+    is_weighed(share, earned_by(result, share.seat.owner), seats, tags)
+  }
+
+  by_owner = seats.group_by(((seat, _)) => Text(seat.owner))
+  owners = by_owner.entry_list()
+  weights = owners.map(owner => owner.value.sum(((_, weight)) => weight))
+  earnings = Credit(tags).split_by_weights(weights) else panic("every weight is positive")
+  proof sum_by_groups(seats, item => Text(item.0.owner), by_owner, item => item.1)
+  prove weights.sum() == seats.sum(item => item.1)
+  prove owners.all_distinct(owner => owner.key)
+  var shares = List<Share>()
+  for at, owner in owners {
+    invariant has_distinct_seats(shares)
+    invariant every done in owners[..at] {
+      every item in done.value { has_seat(shares, item.0) }
+    }
+
+    invariant shares.sum(share => share.earned.units) == earnings[..at].sum(earned => earned.units)
+    invariant every share in shares {
+      any done in owners[..at] { done.key == share.seat.owner }
+    }
+
+    invariant every share in shares {
+      is_weighed(share, earned_by(shares, share.seat.owner), seats, tags)
+    }
+
+    prove owner.value == seats.filter(item => item.0.owner == owner.key)
+    prove weights[at] == weight_owned(seats, owner.key)
+    prove is_proportional(earnings[at].units, tags * 1_000_000, weights[at], weights.sum())
+    own = divide_among(owner.value, earnings[at])
+    prove every share in own { share.seat.owner == owner.key }
+    prove every share in shares { share.seat.owner != owner.key }
+    prove every share in own { is_weighed(share, earnings[at].units, seats, tags) }
+    prove owner.value.all_distinct(item => item.0)
+    prove has_distinct_seats(own)
+    proof owner_is_added(shares, own, owner.key)
+    shares.append(own)
+  }
+
   shares
 }
 
 // Divides one owner's earnings among their seats.
 fn divide_among(seats: [(Seat, Int)], earned: Credit) -> List<Share> {
+  claim result.size == seats.size, result.sum(share => share.earned.units) == earned.units
+  claim every at, share in result {
+    share.seat == seats[at].0
+      and share.weight == seats[at].1
+      and is_proportional(share.earned.units, earned.units, share.weight, seats.sum(item => item.1))
+  }
+
   parts = earned.split_by_weights(seats.map(((_, weight)) => weight))
     else panic("every weight is positive")
   var shares = List<Share>()
@@ -176,6 +238,10 @@ fn weigh_seats(groups: [Group], damage_bonus: Percent) -> List<(Seat, Int)> {
 
   claim every item in result { item.1 == area_of(item.0, groups, damage_bonus) }
   claim result.sum(item => item.1) == total_area(groups, damage_bonus)
+  claim every owner: Text {
+    weight_owned(result, owner) == area_owned(owner, groups, damage_bonus)
+  }
+
   claim result.all_distinct(item => item.0)
 
   var weights = Map<Seat, Int>()
@@ -187,6 +253,9 @@ fn weigh_seats(groups: [Group], damage_bonus: Percent) -> List<(Seat, Int)> {
     }
 
     invariant weights.values().sum() == total_area(groups[..at], damage_bonus)
+    invariant every owner: Text {
+      weight_kept(weights, owner) == area_owned(owner, groups[..at], damage_bonus)
+    }
 
     for index, holding in group.holdings {
       invariant every seat: Seat {
@@ -205,6 +274,11 @@ fn weigh_seats(groups: [Group], damage_bonus: Percent) -> List<(Seat, Int)> {
       invariant weights.values().sum()
         == total_area(groups[..at], damage_bonus)
           + group.holdings[..index].sum(done => counted_area(done, damage_bonus))
+      invariant every owner: Text {
+        weight_kept(weights, owner)
+          == area_owned(owner, groups[..at], damage_bonus)
+            + area_among(owner, group.holdings[..index], damage_bonus)
+      }
 
       seat = Seat { group: group.name(), owner: holding.owner }
       weights.get_or_insert(seat, 0) += weight_of(holding, damage_bonus)

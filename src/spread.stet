@@ -324,21 +324,74 @@ fn give_classes(
     (old stocks).map(stock => Round { ..stock.start }),
   )
 
-  positions = List.filled_by(shares.size, at => at)
-  by_owner = positions.group_by(at => Text(shares[at].seat.owner))
-  by_group = positions.group_by(at => Text(shares[at].seat.group))
-  var waiting = List.filled_by(takers.size, tag => tag).group_by(tag => Int(takers[tag].position))
+  by_owner = positions_by_owner(shares)
+  by_group = positions_by_group(shares)
+  var waiting = tags_by_position(takers)
+  spec seats = takers.map(taker => taker.seat)
+  spec quotas = stocks.map(stock => stock.quota)
+  spec classes = stocks.map(stock => Round { ..stock.start })
   spec var deals = List<Deal>()
-  for _ in takers {
+  for done in 0..takers.size {
+    invariant deals.size == done, stocks.size == old stocks.size
+    invariant every at, stock in stocks {
+      stock.follows((old stocks)[at]) and stock.holders == seats_dealt(deals, at)
+    }
+
+    invariant tags_left(stocks) == tags_left(old stocks) - done
+    invariant are_waiting(waiting, takers, deals)
+    invariant are_dealt_by_need(deals, seats, quotas, classes)
+
     next = most_needed(waiting, stocks) else panic("a tag is waiting, and a class has one left")
     Taker { seat, position } = takers[next.tag]
+    spec deal = Deal { seat, tag: next.tag, quota: next.quota }
+    prove stocks.map(stock => stock.quota) == quotas
+    prove stocks.map(stock => Round { ..stock.start }) == classes
+    proof best_is_needed_most(next, waiting, stocks, takers, shares, deals)
+    proof deal_is_added(deals, deal, seats, quotas, classes)
+    prove by_owner.get(seat.owner) == positions_of_owner(shares, seat.owner)
+    prove by_group.get(seat.group) == positions_of_group(shares, seat.group)
     stocks[next.quota].give(seat, by_owner[seat.owner], by_group[seat.group])
+    spec before = waiting
     waiting[position].remove(0)
     if waiting[position].is_empty() { waiting.swap_remove(position) }
-    spec deals = deals + [Deal { seat, tag: next.tag, quota: next.quota }]
+    proof first_stops_waiting(before, waiting, takers, deals, deal)
+    spec deals = deals + [deal]
   }
 
   proof_only(deals)
+}
+
+fn positions_by_group(shares: [Share]) -> Map<Text, List<Int>> {
+  claim every share in shares {
+    result.get(share.seat.group) == positions_of_group(shares, share.seat.group)
+  }
+
+  var positions = Map<Text, List<Int>>()
+  for at, share in shares {
+    invariant every group: Text {
+      (positions.get(group) else []) == range_list(0, at).filter(i => shares[i].seat.group == group)
+    }
+
+    invariant every done in shares[..at] { positions.has(done.seat.group) }
+
+    positions.get_or_insert(share.seat.group, []).push(at)
+  }
+
+  positions
+}
+
+// Returns the tags of each position in line that takes any, in the order settled.
+fn tags_by_position(takers: [Taker]) -> Map<Int, List<Int>> {
+  claim are_waiting(result, takers, [])
+
+  var waiting = Map<Int, List<Int>>()
+  for tag, taker in takers {
+    invariant are_waiting(waiting, takers[..tag], [])
+
+    waiting.get_or_insert(taker.position, []).push(tag)
+  }
+
+  waiting
 }
 
 // A waiting tag, and its taker's sum in the class of an ordinary quota.
@@ -347,10 +400,35 @@ data Candidate { tag: Int, quota: Int, sum: Credit }
 // For each position in line whose seat has tags without a class, `waiting` has them in the order
 // settled. They all have the same sums, so only the first can be next.
 fn most_needed(waiting: Map<Int, List<Int>>, stocks: [Stock]) -> Candidate? {
+  claim is_candidate_or_none(result, waiting, stocks)
+  claim every quota, stock in stocks {
+    every position, tags in waiting {
+      not stock.has_left() or yields(position, tags, quota, stock, result)
+    }
+  }
+
   var best: Candidate? = none
   for quota, stock in stocks {
+    invariant is_candidate_or_none(best, waiting, stocks),
+      if best is some(other) { other.quota < quota }
+    invariant every at, done in stocks[..quota] {
+      every position, tags in waiting {
+        not done.has_left() or yields(position, tags, at, done, best)
+      }
+    }
+
     if not stock.has_left() { continue }
     for position, tags in waiting {
+      invariant is_candidate_or_none(best, waiting, stocks),
+        if best is some(other) { other.quota <= quota }
+      invariant every at, done in stocks[..quota] {
+        every other, own in waiting { not done.has_left() or yields(other, own, at, done, best) }
+      }
+
+      invariant every other, own in waiting {
+        _rest.has(other) or yields(other, own, quota, stock, best)
+      }
+
       sum = stock.needs[position]
       if best is some(other) and (sum < other.sum or (sum == other.sum and tags[0] >= other.tag)) {
         continue

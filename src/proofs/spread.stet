@@ -88,6 +88,133 @@ proof fn group_is_charged(round: Round, seat: Seat, group: Text) {
   }
 }
 
+// Each seat that has any tags without a class has just those, in the order settled.
+spec fn are_waiting(waiting: Map<Int, List<Int>>, takers: [Taker], deals: [Deal]) -> Bool {
+  opaque
+  (every position, tags in waiting {
+    tags.size > 0 and is_rising(tags) and every tag in tags {
+      0 <= tag < takers.size and takers[tag].position == position and is_waiting(tag, deals)
+    }
+  })
+    and every tag, taker in takers {
+      if is_waiting(tag, deals) { waiting.get(taker.position) is some(tags) and tags.has(tag) }
+    }
+}
+
+spec fn is_rising(tags: [Int]) -> Bool {
+  every i in 0..tags.size {
+    every j in 0..i { tags[j] < tags[i] }
+  }
+}
+
+proof fn first_stops_waiting(
+  before: Map<Int, List<Int>>,
+  after: Map<Int, List<Int>>,
+  takers: [Taker],
+  deals: [Deal],
+  deal: Deal,
+) {
+  require are_waiting(before, takers, deals), 0 <= deal.tag < takers.size
+  require before.get(takers[deal.tag].position) is some(tags)
+    and tags.first() == deal.tag
+    and if tags.size > 1 {
+      after.get(takers[deal.tag].position) == tags[1..]
+    } else {
+      not after.has(takers[deal.tag].position)
+    }
+
+  require every other: Int {
+    other == takers[deal.tag].position or after.get(other) == before.get(other)
+  }
+
+  claim are_waiting(after, takers, deals + [deal])
+}
+
+// If there's a candidate, it's a seat's first waiting tag, with its sum in a class that has tags
+// left.
+spec fn is_candidate_or_none(
+  best: Candidate?,
+  waiting: Map<Int, List<Int>>,
+  stocks: [Stock],
+) -> Bool {
+  own = best else return true
+  stock = stocks.get(own.quota) else return false
+  stock.has_left() and any position, tags in waiting {
+    tags.first() == own.tag and stock.needs.get(position) == own.sum
+  }
+}
+
+// The seat's first waiting tag has no better right to this stock than `best` has to its own.
+spec fn yields(position: Int, tags: [Int], quota: Int, stock: Stock, best: Candidate?) -> Bool {
+  own = best else return false
+  sum = stock.needs.get(position) else return false
+  sum < own.sum
+    or (sum == own.sum
+      and tags.first() is some(tag)
+      and (own.tag < tag or (own.tag == tag and own.quota <= quota)))
+}
+
+proof fn best_is_needed_most(
+  best: Candidate,
+  waiting: Map<Int, List<Int>>,
+  stocks: [Stock],
+  takers: [Taker],
+  shares: [Share],
+  deals: [Deal],
+) {
+  require are_waiting(waiting, takers, deals),
+    are_in_line(takers, shares),
+    0 <= best.tag < takers.size
+  require every at, stock in stocks {
+    stock.start.shares == shares and stock.holders == seats_dealt(deals, at)
+  }
+
+  require is_candidate_or_none(best, waiting, stocks)
+  require every quota, stock in stocks {
+    every position, tags in waiting {
+      not stock.has_left() or yields(position, tags, quota, stock, best)
+    }
+  }
+
+  claim waiting.get(takers[best.tag].position) is some(tags) and tags.first() == best.tag
+  claim is_needed_most(
+    Deal { seat: takers[best.tag].seat, tag: best.tag, quota: best.quota },
+    deals,
+    takers.map(taker => taker.seat),
+    stocks.map(stock => stock.quota),
+    stocks.map(stock => Round { ..stock.start }),
+  )
+
+  quotas = stocks.map(stock => stock.quota)
+  classes = stocks.map(stock => Round { ..stock.start })
+  prove every taker in takers {
+    every at, stock in stocks {
+      need_if_left(taker.seat, at, deals, quotas, classes)
+        == if stock.has_left() { Int(stock.needs[taker.position].units) } else { none }
+    }
+  }
+
+  prove is_waiting(best.tag, deals)
+    and stocks[best.quota].needs[takers[best.tag].position] == best.sum
+  prove every tag, taker in takers {
+    if is_waiting(tag, deals) {
+      waiting.get(taker.position) is some(tags) and tags.size > 0 and tags[0] <= tag
+    }
+  }
+}
+
+proof fn deal_is_added(
+  deals: [Deal],
+  deal: Deal,
+  takers: [Seat],
+  quotas: [Quota],
+  classes: [Round],
+) {
+  require are_dealt_by_need(deals, takers, quotas, classes)
+  require is_needed_most(deal, deals, takers, quotas, classes)
+  claim are_dealt_by_need(deals + [deal], takers, quotas, classes)
+}
+
 proof fn largest_sums_go_first(dealing: Dealing, quotas: [Quota]) {
   require are_dealt_by_need(dealing.deals, dealing.takers, quotas, dealing.classes)
   claim dealing.passes_nobody_over(quotas)

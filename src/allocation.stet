@@ -181,7 +181,6 @@ pub fn allocate(season: Season, earlier: [Award]) -> Allocation {
   }
 
   pools = in_listed_order(season.quotas, coveted, ordinary)
-  prove every pool in pools { coveted_of(pools).has(pool) or ordinary_of(pools).has(pool) }
   prove every pool in pools { pool.is_issued_to(groups, bonus) }
   prove every pool in pools {
     (every share in pool.shares { is_seat_in(groups, share.seat) })

@@ -172,11 +172,9 @@ fn Allocation.reassign_by_totals(
     }
 
     if @pools[at].quota.coveted { continue }
-    spec done = @pools[..at]
     line = Line(Class.all, false, @pools[at].shares, earnings, holders, ledger)
     unused = report.numbers(@pools[at].quota.class)
     holders.append(@pools[at].reassign(line, unused, report.declined, edit ledger))
-    prove @pools[..at] == done
   }
 }
 

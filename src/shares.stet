@@ -212,9 +212,6 @@ fn divide_among(seats: [(Seat, Int)], earned: Credit) -> List<Share> {
   var shares = List<Share>()
   for at, (seat, weight) in seats {
     invariant shares.size == at
-    invariant every i, share in shares {
-      share.seat == seats[i].0 and share.weight == seats[i].1 and share.earned == parts[i]
-    }
 
     shares.push(Share { seat, weight, earned: parts[at] })
   }

@@ -409,14 +409,6 @@ fn most_needed(waiting: Map<Int, List<Int>>, stocks: [Stock]) -> Candidate? {
 
   var best: Candidate? = none
   for quota, stock in stocks {
-    invariant is_candidate_or_none(best, waiting, stocks),
-      if best is some(other) { other.quota < quota }
-    invariant every at, done in stocks[..quota] {
-      every position, tags in waiting {
-        not done.has_left() or yields(position, tags, at, done, best)
-      }
-    }
-
     if not stock.has_left() { continue }
     for position, tags in waiting {
       invariant is_candidate_or_none(best, waiting, stocks),

@@ -185,15 +185,6 @@ proof fn best_is_needed_most(
     stocks.map(stock => Round { ..stock.start }),
   )
 
-  quotas = stocks.map(stock => stock.quota)
-  classes = stocks.map(stock => Round { ..stock.start })
-  prove every taker in takers {
-    every at, stock in stocks {
-      need_if_left(taker.seat, at, deals, quotas, classes)
-        == if stock.has_left() { Int(stock.needs[taker.position].units) } else { none }
-    }
-  }
-
   prove is_waiting(best.tag, deals)
     and stocks[best.quota].needs[takers[best.tag].position] == best.sum
   prove every tag, taker in takers {

@@ -1,6 +1,7 @@
 // What owners earn, and the tags that follow, when their land is in several groups.
 
-import ./allocation { Season }
+import json
+import ./allocation { Report, Season, TagId }
 import ./book { Book }
 import ./land { Area, Holding, Land }
 import ./ledger { Credit, TagCount }
@@ -29,10 +30,14 @@ fn takers(book: Book) -> List<Text> {
   season.pools[0].tags.map(tag => Text(tag.holder.group))
 }
 
-test "an owner of a third of the land, in three woods, earns and gets one of three hinds" {
+fn three_woods_and_three_owners() -> Season {
   anns = ["Ash", "Birch", "Cedar"].map(name => wood(name, "Ann", 20))
   others = [wood("Dell", "Bo", 40), wood("Elm", "Cy", 40), wood("Fir", "Di", 40)]
-  var season = Season { ..sharing_hinds(anns + others, 3), spread: each(false, true) }
+  sharing_hinds(anns + others, 3)
+}
+
+test "an owner of a third of the land, in three woods, earns and gets one of three hinds" {
+  var season = Season { ..three_woods_and_three_owners(), spread: each(false, true) }
   season.quotas[0].coveted = each(false, true)
   book = opened(season)
   expect earnings(book) == [1, 0.666667, 0.666667, 0.666666]
@@ -57,6 +62,22 @@ test "a leftover millionth goes to the earlier owner, whatever the woods are cal
   book = opened(sharing_hinds(holdings, 1))
   expect earnings(book) == [0.333334, 0.333333, 0.333333]
   expect takers(book) == ["Cedar"]
+}
+
+// This has the season of three woods and three owners, saved when each group's share was rounded.
+const book_rounded_by_group: Str = embed "../test/data/book_rounded_by_group.json"
+
+test "an old book keeps its earnings and tags, and its next season is rounded by owner" {
+  var book = json.decode_saved<Book>(book_rounded_by_group)
+  expect takers(book) == ["Dell", "Elm", "Fir"]
+
+  book.reassign(Report { year: 2027, unused: [TagId { class: :adult_female, number: 3 }] })
+  expect takers(book) == ["Dell", "Elm", "Ash"]
+  expect earnings(book) == [0.999999, 0.666667, 0.666667, 0.666667]
+
+  book.open_season(Season { ..three_woods_and_three_owners(), year: 2028 })
+  expect earnings(book) == [1, 0.666667, 0.666667, 0.666666]
+  expect book.statement()[0].brought == -0.000001
 }
 
 // Round areas often make an owner's part a whole number of tags.

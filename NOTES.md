@@ -1,7 +1,9 @@
 # Notes
 
 ## Open questions
-None.
+1. **Should an old book get back a midseason that an empty report used up?** The ticket says that a
+   saved book's next midseason follows the new rules. Such a book is taken to have had this
+   season's, so it refuses another report. Setting its `is_reassigned` to false by hand undoes that.
 
 ## Rules that must always hold
 1. No more tags are issued in a class than its quota, even after midseason.
@@ -20,11 +22,10 @@ None.
 10. Spreading a season never changes what anyone earns in it, or who gets its coveted tags.
 11. Once my name has changed, the book has no owner by my old name.
 12. A rename never changes which holdings make up a group, or which group has a tag.
-13. A season's one midseason is never spent without a tag being handed back.
-14. A rename never gives me another owner's land or awards.
-15. What I earn in a class is within a millionth of my land's part, however my qualifying land is
+13. A rename never gives me another owner's land or awards.
+14. What I earn in a class is within a millionth of my land's part, however my qualifying land is
     divided into groups. If my part is a whole number of tags, I earn exactly that.
-16. While my spread tag waits for its class, nobody with a smaller sum than my largest is served.
+15. While my spread tag waits for its class, nobody with a smaller sum than my largest is served.
 
 ## Other rules
 - Land outside a qualifying group earns nothing. Its owner's credit or debt waits, and never expires.
@@ -39,7 +40,6 @@ None.
   owner's adjoining land, even if the partners don't adjoin, which can leave both parts too small.
 - A saved season or report can be undone only from a copy of the book, or by hand. Everyone who can
   write to the book is trusted.
-- An old book whose midseason was spent on an empty report takes no other report that season.
 - A group is named after its first holding. Names sort by their bytes, so capitals come first.
 - Two owners, or two holdings, are refused if their names differ only in case, in invisible
   characters, in the kind or number of spaces around their words, or in how an accent is encoded.

@@ -137,8 +137,8 @@ characters or how an accent is encoded, as "Ann" and "ann " do. Spotting those i
 lookalikes, such as "O’Neil" for "O'Neil", aren't caught.
 
 *The rules say who gets the next tag, and not that tags even out over the years.* A qualifying wood
-may never get one, if its owners have other woods. If every season is spread, an owner may never get
-a tag of one class, while their credit in it keeps growing. REVIEWS.md has an example of each.
+may never get one, if its owners have other woods, and REVIEWS.md has an example. If every season is
+spread, an owner may never get a tag of one class, as "Spreading a season" says.
 
 - **Quotas.** No class has more tags than its quota, before or after midseason, and the whole quota
   is issued if any group qualifies. In each class, a season's owners earn exactly as many tags as it
@@ -147,8 +147,10 @@ a tag of one class, while their credit in it keeps growing. REVIEWS.md has an ex
   holdings in a group are partners, or had the same owner and no partnership when the season opened.
   Two such holdings that adjoin are never left apart. A group qualifies if and only if it meets the
   minimum. Only owners in qualifying groups earn or hold tags.
-- **Shares.** Each owner in each qualifying group has one share of each quota. When the season
-  opens, it's in proportion to their land there, with its bonus for damage, to a millionth of a tag.
+- **Shares.** When a season opens, what an owner earns in a class is within a millionth of their
+  qualifying land's part, with its bonus for damage, however that land is divided into groups. If
+  that part is a whole number of tags, they earn exactly that. They have one share in each of their
+  qualifying groups, which is within a millionth of that land's part of their earnings.
 - **Balances.** Nobody gets a tag while their balance is zero or less and another owner in line has
   more than zero. While an owner in line has a balance of a whole tag or more, nobody with a smaller
   balance gets the tag, and it's for the group in line where its taker is owed most. For a spread
@@ -157,19 +159,22 @@ a tag of one class, while their credit in it keeps growing. REVIEWS.md has an ex
   those that aren't skipped. A coveted tag never passes over a group that's in the rotation and has
   waited longer. Nor does it pass over one that's owed over half a tag more, unless that one is
   skipped. The same goes for the owners within the group. Balances, what's owed and last turns are
-  all worked out correctly from the book's awards and the tags given so far. An owner's credit is
-  divided among their groups to within a millionth. src/round.stet states the rule.
+  all worked out correctly from the book's awards and the tags given so far, with turns counted as
+  "Waiting" says. An owner's credit is divided among their groups to within a millionth.
+  src/round.stet states the rule.
 - **Spreading.** A season opens with the same earnings and the same holders of its coveted tags,
-  whether it's spread or not. The totals count every coveted tag, and the ordinary ones dealt so
-  far. Each ordinary tag's class is chosen as "Which class" says above. src/spread.stet states the
-  rule.
+  whether it's spread or not. The totals count every coveted tag, and the ordinary ones settled so
+  far. Each tag goes to the taker who was settled for it, and its class and number are chosen as
+  "Which class" says above, ties included. So while a tag waits for its class, nobody with a smaller
+  sum than its taker's largest is served. src/spread.stet states the rule.
 - **Carrying over.** Opening a season leaves everyone's credit, debt and turns as they were, however
   the groups change.
 - **Midseason.** Only tags that were handed back change. Each goes to whoever is next by the same
   rule, among the groups that didn't decline or hand back one of that class, and stays only if
   there's no such group. Until all are dealt, a tag that's handed back still counts against whoever
   held it, as well as against its taker. Whoever handed back a coveted tag has still had their turn.
-  A spread season stays spread, and its tags are reassigned in the order given for spreading.
+  A spread season stays spread, and its tags are reassigned in the order given for spreading. A
+  midseason is never spent without a tag being handed back.
 - **Renaming.** Once a name has changed, no award, holding, share or tag has the old one as its
   owner. The earlier awards, the groups and the tags differ in nothing but that name, so each group
   keeps its holdings and its tags. The new name has the old one's credit, debt and turns, and no
@@ -212,10 +217,12 @@ the saved minimum, or passing a tag to another owner who has a share.
   statement's count of tags, and the order of the totals. The histories have renames too, which
   tests that later ties go by the new name, and that an owner's shares stay with their groups.
 - On generated seasons: that spreading doesn't change who takes a coveted tag at midseason.
+- On generated land: that an owner earns the very same whether their woods adjoin or not, and that
+  coveted tags go round equal owners in order, through a midseason.
 - On generated names: which ones count as the same.
-- By examples: which reason a refusal gives, refusing a malformed file, the statement's order, the
-  printed text, an association of 100,000 holdings, the largest quotas, and that books from before
-  the limits, or from before spreading, still open.
+- By examples: the mix of classes over many spread seasons, which reason a refusal gives, refusing a
+  malformed file, the statement's order, the printed text, an association of 100,000 holdings, the
+  largest quotas, and that books from before the limits, spreading or rounding by owner still open.
 - That the command saves and prints what the library worked out, and that a saved book reads back
   the same.
 - That another project can add the library and call it.

@@ -1,4 +1,6 @@
 # Reviews
+Both bugs below have since been mended, and so have gap 2 of the first review, gaps 5 and 6 of the
+second, and the empty report in its gap 2. The owner accepts the other gaps as they stand.
 
 ## 2027-01-09, at af015af
 One bug was found. A hind is `adult_female`, and a calf is `male_calf`.

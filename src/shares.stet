@@ -148,7 +148,8 @@ pub fn share_out(groups: [Group], damage_bonus: Percent, tags: TagCount) -> List
 }
 
 // Each owner's earnings are rounded once, or an owner of several woods could gain or lose a
-// millionth for each, and a whole tag with them. A tie for one goes to whoever is listed first.
+// millionth for each, and a whole tag with them. `seats` is in order of owner, so a tie for a
+// millionth goes to the earlier name.
 fn share_by_owner(seats: [(Seat, Int)], tags: TagCount) -> List<Share> {
   proved require seats.all_distinct(item => item.0)
 

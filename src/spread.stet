@@ -1,5 +1,5 @@
-// Deals a spread season's ordinary tags together. Totals in all six classes settle who takes
-// them, and then each class's own balances decide which class each one is from.
+// Deals a spread season's ordinary tags together. Totals in all six classes settle who takes them,
+// and then each class's own balances decide which class each one is from.
 
 part of pool
 

@@ -1,18 +1,9 @@
 import ./allocation { TagId }
 import ./ledger { HistoryTooLarge }
-import ./pool { Quota }
-import ./samples { holders, valley }
+import ./samples { carried, handing_back, hind, tag_owners, valley }
 import ./shares { Seat }
 
-fn one_hind(year: Year) -> Season {
-  Season { ..valley([Quota { class: :adult_female, tags: 1 }]), year }
-}
-
-fn carried(book: Book) -> Text {
-  book.statement()
-    .map(row => "{row.owner} {row.carried.text().without_trailing_zeros()}")
-    .join(", ")
-}
+fn one_hind(year: Year) -> Season { Season { ..valley([hind]), year } }
 
 test "credit and debt wait for owners whose partnership ends, or who sell up" {
   var book = Book([])
@@ -47,7 +38,7 @@ test "awards from before the book count, and midseason shows in the statement" {
 
   expect book.statement().last() == di
 
-  book.reassign(Report { year: 2027, unused: [TagId { class: :adult_female, number: 1 }] })
+  book.reassign(handing_back([(:adult_female, 1)]))
   expect book.statement().last() == Balance { ..di, tags: 0, carried: 0.95 }
   expect json.decode_saved<Book>(json.encode(book)) == book
 }
@@ -97,7 +88,7 @@ test "a book can't start with a history that would overflow" {
 fn flaw_after_edit(from: Str, to: Str) -> Text {
   var book = Book([])
   book.open_season(one_hind(2027))
-  book.reassign(Report { year: 2027, unused: [TagId { class: :adult_female, number: 1 }] })
+  book.reassign(handing_back([(:adult_female, 1)]))
   saved = json.encode(book)
   expect saved.count(from) == 1 and flaw_in_json(saved) is none
 
@@ -153,7 +144,7 @@ const book_without_terms: Str = embed "../test/data/book_without_terms.json"
 test "a book that was saved without its terms is still read, and goes on" {
   var book = json.decode_saved<Book>(book_without_terms)
   expect book.current?.year == 2027 and book.current?.terms is none
-  book.reassign(Report { year: 2027, unused: [TagId { class: :adult_female, number: 1 }] })
+  book.reassign(handing_back([(:adult_female, 1)]))
   book.open_season(one_hind(2028))
   expect book.current?.terms is not none
 }
@@ -168,7 +159,7 @@ test "a book with names that only look the same is still read, and goes on once 
     .replace("Elm Corner", "Ash\u{a0}Hill")
     .replace(`"year":2026,"owner":"Ann"`, `"year":2026,"owner":"Ann\u200e"`)
   var book = json.decode_saved<Book>(saved)
-  book.reassign(Report { year: 2027, unused: [TagId { class: :adult_female, number: 1 }] })
+  book.reassign(handing_back([(:adult_female, 1)]))
   expect book.open_season(one_hind(2028)) fails :similar_owners("Ann\u{200e}", "Ann")
 
   book = json.decode_saved<Book>(saved.replace(`\u200e`, ""))
@@ -181,9 +172,9 @@ const book_of_20277: Str = embed "../test/data/book_of_20277.json"
 
 test "a book from before the limit on years keeps its tags, and goes on by today's rules" {
   var book = json.decode_saved<Book>(book_of_20277)
-  expect book.current.map(season => holders(season.pools[0])) == "Ann Ann"
+  expect tag_owners(book) == ["Ann Ann"]
   book.reassign(Report { year: 20_277, unused: [TagId { class: :adult_male, number: 1 }] })
-  expect book.current.map(season => holders(season.pools[0])) == "S01 Ann"
+  expect tag_owners(book) == ["S01 Ann"]
   expect book.open_season(one_hind(20_288)) fails :too_far_ahead(20_288, 20_277)
   book.open_season(one_hind(20_278))
 }

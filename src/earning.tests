@@ -1,34 +1,19 @@
 // What owners earn, and the tags that follow, when their land is in several groups.
 
 import json
-import ./allocation { Report, Season, TagId }
+import ./allocation { Season }
 import ./book { Book }
-import ./land { Area, Holding, Land }
+import ./land { Area, Holding }
 import ./ledger { Credit, TagCount }
 import ./pool { Quota }
+import ./samples { handing_back, hind, opened, season_of, tag_groups, wood }
 
-fn wood(name: Str, owner: Str, hectares: Area) -> Holding { Holding { name, owner, hectares } }
-
-// None of the holdings adjoin.
 fn sharing_hinds(holdings: [Holding], tags: TagCount) -> Season {
-  quotas = [Quota { class: :adult_female, tags }]
-  Season { year: 2027, minimum_hectares: 20, quotas, land: Land { holdings } }
-}
-
-fn opened(season: Season) -> Book {
-  var book = Book([])
-  book.open_season(season)
-  book
+  season_of(holdings, [Quota { ..hind, tags }])
 }
 
 // These are in order of owner.
 fn earnings(book: Book) -> List<Credit> { book.statement().map(row => row.earned) }
-
-// Returns the group that has each tag.
-fn takers(book: Book) -> List<Text> {
-  season = book.current else panic("a season is open")
-  season.pools[0].tags.map(tag => Text(tag.holder.group))
-}
 
 fn three_woods_and_three_owners() -> Season {
   anns = ["Ash", "Birch", "Cedar"].map(name => wood(name, "Ann", 20))
@@ -41,7 +26,7 @@ test "an owner of a third of the land, in three woods, earns and gets one of thr
   season.quotas[0].coveted = each(false, true)
   book = opened(season)
   expect earnings(book) == [1, 0.666667, 0.666667, 0.666666]
-  expect takers(book) == ["Ash", "Dell", "Elm"]
+  expect tag_groups(book) == ["Ash Dell Elm"]
 }
 
 test "an owner of half the land, in two woods, earns and gets just one of two hinds" {
@@ -54,14 +39,14 @@ test "an owner of half the land, in two woods, earns and gets just one of two hi
   ]
   book = opened(sharing_hinds(holdings, 2))
   expect earnings(book) == [1, 0.714286, 0.285714]
-  expect takers(book) == ["Ash", "Dell"]
+  expect tag_groups(book) == ["Ash Dell"]
 }
 
 test "a leftover millionth goes to the earlier owner, whatever the woods are called" {
   holdings = [wood("Ash", "Cy", 25), wood("Birch", "Bo", 25), wood("Cedar", "Ann", 25)]
   book = opened(sharing_hinds(holdings, 1))
   expect earnings(book) == [0.333334, 0.333333, 0.333333]
-  expect takers(book) == ["Cedar"]
+  expect tag_groups(book) == ["Cedar"]
 }
 
 // This has the season of three woods and three owners, saved when each group's share was rounded.
@@ -69,10 +54,10 @@ const book_rounded_by_group: Str = embed "../test/data/book_rounded_by_group.jso
 
 test "an old book keeps its earnings and tags, and its next season is rounded by owner" {
   var book = json.decode_saved<Book>(book_rounded_by_group)
-  expect takers(book) == ["Dell", "Elm", "Fir"]
+  expect tag_groups(book) == ["Dell Elm Fir"]
 
-  book.reassign(Report { year: 2027, unused: [TagId { class: :adult_female, number: 3 }] })
-  expect takers(book) == ["Dell", "Elm", "Ash"]
+  book.reassign(handing_back([(:adult_female, 3)]))
+  expect tag_groups(book) == ["Dell Elm Ash"]
   expect earnings(book) == [0.999999, 0.666667, 0.666667, 0.666667]
 
   book.open_season(Season { ..three_woods_and_three_owners(), year: 2028 })

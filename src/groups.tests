@@ -1,4 +1,4 @@
-fn wood(name: Str, owner: Str, hectares: Area) -> Holding { Holding { name, owner, hectares } }
+import ./samples { wood }
 
 fn names(groups: [Group]) -> List<Text> {
   groups.map(group => group.holdings.map(holding => holding.name).sorted().join("+"))

@@ -1,43 +1,20 @@
 // What a book is like after an owner changes their name.
 
 import json
-import ./allocation { Report, Season, TagId }
+import ./allocation { Season }
 import ./book { Book }
-import ./land { Area, Land }
 import ./pool { Quota }
+import ./samples { carried, current, handing_back, hind, opened, sharing, stag, wood }
 import ./summary { summarize }
 
-const hind = Quota { class: :adult_female, tags: 1 }
-const stag = Quota { class: :adult_male, tags: 1, coveted: true }
-const hind_handed_back = Report { year: 2027, unused: [TagId { class: :adult_female, number: 1 }] }
+const hind_handed_back = handing_back([(:adult_female, 1)])
 
-fn wood(owner: Str, hectares: Area = 25) -> Holding { Holding { name: owner, owner, hectares } }
-
-// `owners` has their names, with spaces between them.
-fn sharing(owners: Str, quota: Quota) -> Season {
-  land = Land { holdings: owners.words().map(owner => wood(owner)) }
-  Season { year: 2027, minimum_hectares: 20, quotas: [quota], land }
-}
-
-fn opened(season: Season, earlier: [Award] = []) -> Book {
-  var book = Book(earlier)
-  book.open_season(season)
-  book
-}
-
-fn holder(book: Book) -> Seat {
-  season = book.current else panic("a season is open")
-  season.pools[0].tags[0].holder
-}
-
-fn carried(book: Book) -> Text {
-  book.statement().map(row => "{row.owner} {row.carried}").join(", ")
-}
+fn holder(book: Book) -> Seat { current(book).pools[0].tags[0].holder }
 
 // Ann holds the hind, and Ed has too little land.
 fn with_ed() -> Book {
-  var season = sharing("Ann Bo", hind)
-  season.land.holdings.push(wood("Ed", 5))
+  var season = sharing("Ann Bo", [hind])
+  season.land.holdings.push(wood("Ed", "Ed", 5))
   opened(season)
 }
 
@@ -53,20 +30,20 @@ test "credit follows an owner who's renamed before the first season" {
 
     """
 
-  book.open_season(sharing("Zoe Bo", hind))
-  expect holder(book).owner == "Zoe" and carried(book) == "Bo 0.500000, Zoe 0.100000"
+  book.open_season(sharing("Zoe Bo", [hind]))
+  expect holder(book).owner == "Zoe" and carried(book) == "Bo 0.5, Zoe 0.1"
 }
 
 test "a new name doesn't get a new turn" {
   turn = Award { year: 2026, owner: "Ann", class: :adult_male, earned: 1, tags: 1, had_turn: true }
   var book = Book([turn])
   book.rename("Ann", "Abi")
-  book.open_season(sharing("Abi Bo", stag))
+  book.open_season(sharing("Abi Bo", [stag]))
   expect holder(book).owner == "Bo"
 }
 
 test "after midseason, the new name is on the land, the credit and the tag that was handed back" {
-  var book = opened(Season { ..sharing("Ann Bo Cy", hind), spread: true })
+  var book = opened(Season { ..sharing("Ann Bo Cy", [hind]), spread: true })
   book.reassign(hind_handed_back)
   book.rename("Ann", "Zoe")
   expect summarize(book) == """
@@ -108,7 +85,7 @@ test "after midseason, the new name is on the land, the credit and the tag that 
 }
 
 test "a tie at midseason is settled by the new name" {
-  var season = Season { ..sharing("Ann Bo Cy", hind), spread: each(false, true) }
+  var season = Season { ..sharing("Ann Bo Cy", [hind]), spread: each(false, true) }
   season.land.holdings[0].hectares = 150
   season.land.borders = [("Bo", "Cy")]
   season.land.partnerships = [["Bo", "Cy"]]
@@ -132,14 +109,14 @@ test "an owner whose only land is below the minimum can be renamed" {
 }
 
 test "a name can be spelled another way, or left as it is" {
-  var book = opened(sharing("ann", hind))
+  var book = opened(sharing("ann", [hind]))
   book.rename("ann", "Ann")
   expect holder(book) == Seat { group: "ann", owner: "Ann" }
 
   before = book
   book.rename("Ann", "Ann")
   expect book == before
-  book.open_season(Season { ..sharing("Ann", hind), year: 2028 })
+  book.open_season(Season { ..sharing("Ann", [hind]), year: 2028 })
 }
 
 test "the old name has to be an owner's, spelled exactly" {
@@ -153,8 +130,8 @@ test "the old name is forgotten, though a holding still has it" {
   var book = with_ed()
   book.rename("Ann", "Zoe")
   expect book.rename("Ann", "Abi") fails :unknown_owner("Ann")
-  book.open_season(Season { ..sharing("Ann", hind), year: 2028 })
-  expect carried(book) == "Ann 0.000000, Bo 0.500000, Zoe -0.500000"
+  book.open_season(Season { ..sharing("Ann", [hind]), year: 2028 })
+  expect carried(book) == "Ann 0, Bo 0.5, Zoe -0.5"
 }
 
 test "the new name can't be another spelling of someone else's" {
@@ -186,21 +163,21 @@ test "two owners stay apart if one has an earlier credit, debt or turn" {
 }
 
 test "two owners stay apart though each holds just the tag that they earned" {
-  var book = opened(sharing("Ann Bo", Quota { ..hind, tags: 2 }))
-  expect carried(book) == "Ann 0.000000, Bo 0.000000"
+  var book = opened(sharing("Ann Bo", [Quota { ..hind, tags: 2 }]))
+  expect carried(book) == "Ann 0, Bo 0"
   expect book.rename("Ann", "Bo") fails :name_taken("Bo")
 }
 
 test "an owner's land stays their own, though it's below the minimum and has no awards" {
-  var season = sharing("Ann", hind)
-  season.land.holdings.append([wood("Ed", 5), wood("Fay", 5)])
+  var season = sharing("Ann", [hind])
+  season.land.holdings.append([wood("Ed", "Ed", 5), wood("Fay", "Fay", 5)])
   var book = opened(season)
   expect book.rename("Ed", "Fay") fails :name_taken("Fay")
   expect book == opened(season)
 }
 
 test "two owners stay apart in a season with no quotas" {
-  season = Season { ..sharing("Ann Bo", hind), quotas: [] }
+  season = Season { ..sharing("Ann Bo", [hind]), quotas: [] }
   var book = opened(season)
   expect book.rename("Ann", "Bo") fails :name_taken("Bo")
   expect book == opened(season)
@@ -215,8 +192,8 @@ test "two owners stay apart though their earlier awards cancel out" {
 }
 
 test "a mistyped name stays another owner, though neither has anything at stake" {
-  var season = sharing("Ann", hind)
-  season.land.holdings.append([wood("Ed", 15), wood("Edd", 15)])
+  var season = sharing("Ann", [hind])
+  season.land.holdings.append([wood("Ed", "Ed", 15), wood("Edd", "Edd", 15)])
   season.land.borders = [("Ed", "Edd")]
   settled = Award { year: 2026, owner: "Ed", class: :male_calf, earned: 1, tags: 1 }
   var book = opened(season, [settled])
@@ -242,7 +219,7 @@ fn with_bo_twice() -> Book {
 
 test "an owner whom an old book spells in two ways can be made one, and the book goes on" {
   var book = with_bo_twice()
-  next = Season { ..sharing("Ann", hind), year: 2028 }
+  next = Season { ..sharing("Ann", [hind]), year: 2028 }
   expect book.open_season(next) fails :similar_owners(_, _)
 
   (from, to) = each(("Bo\u{200e}", "Bo"), ("Bo", "Bo\u{200e}"))

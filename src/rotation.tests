@@ -1,69 +1,43 @@
 // How coveted tags rotate within one season.
 
-import json
-import ./allocation { Report, Season, TagId }
-import ./book { Book }
-import ./land { Holding, Land }
+import ./allocation { Season }
 import ./ledger { Class }
 import ./pool { Quota }
-import ./samples { holders }
+import ./samples { after_midseason, opened, sharing, tag_owners }
 
-// The owners have equal woods, and share one coveted tag in each of the first classes.
-fn sharing(owners: [Text], class_count: Int) -> Season {
-  Season {
-    year: 2027,
-    minimum_hectares: 20,
-    quotas: Class.all[..class_count].map(class => Quota { class, tags: 1, coveted: true }),
-    land: Land { holdings: owners.map(owner => Holding { name: owner, owner, hectares: 25 }) },
-  }
-}
-
-fn opened(season: Season) -> Book {
-  var book = Book([])
-  book.open_season(season)
-  book
-}
-
-fn takers(book: Book) -> List<Text> {
-  season = book.current else panic("a season is open")
-  season.pools.map(holders)
-}
-
-// Hands back the tags of these classes, in a book that has been saved and read again.
-fn after_midseason(book: Book, classes: [Class]) -> Book {
-  var saved = json.decode_saved<Book>(json.encode(book))
-  saved.reassign(Report { year: 2027, unused: classes.map(class => TagId { class, number: 1 }) })
-  saved
+// Returns a quota of one coveted tag in each of the first `count` classes.
+fn coveted(count: Int) -> List<Quota> {
+  Class.all[..count].map(class => Quota { class, tags: 1, coveted: true })
 }
 
 test "two equal owners take turns at six coveted classes, and swap them the next year" {
-  season = Season { ..sharing(["Ann", "Bo"], 6), spread: each(false, true) }
+  season = Season { ..sharing("Ann Bo", coveted(6)), spread: each(false, true) }
   var book = opened(season)
-  expect takers(book) == ["Ann", "Bo", "Ann", "Bo", "Ann", "Bo"]
+  expect tag_owners(book) == ["Ann", "Bo", "Ann", "Bo", "Ann", "Bo"]
 
   book.open_season(Season { ..season, year: 2028 })
-  expect takers(book) == ["Bo", "Ann", "Bo", "Ann", "Bo", "Ann"]
+  expect tag_owners(book) == ["Bo", "Ann", "Bo", "Ann", "Bo", "Ann"]
 }
 
 test "at midseason, whoever's last turn came earlier in the season has waited longer" {
-  book = opened(Season { ..sharing(["Ann", "Bo", "Cy"], 4), spread: each(false, true) })
-  expect takers(book) == ["Ann", "Bo", "Cy", "Ann"]
-  expect takers(after_midseason(book, [:yearling_male])) == ["Ann", "Bo", "Bo", "Ann"]
+  book = opened(Season { ..sharing("Ann Bo Cy", coveted(4)), spread: each(false, true) })
+  expect tag_owners(book) == ["Ann", "Bo", "Cy", "Ann"]
+  expect tag_owners(after_midseason(book, [(:yearling_male, 1)])) == ["Ann", "Bo", "Bo", "Ann"]
 }
 
 test "a turn keeps its place though the tag is handed back, and a taker's comes last" {
-  book = opened(sharing(["Ann", "Bo", "Cy"], 4))
-  after = after_midseason(book, [:adult_male, :adult_female, :yearling_male])
-  expect takers(after) == ["Bo", "Cy", "Ann", "Ann"]
+  book = opened(sharing("Ann Bo Cy", coveted(4)))
+  after = after_midseason(book, [(:adult_male, 1), (:adult_female, 1), (:yearling_male, 1)])
+  expect tag_owners(after) == ["Bo", "Cy", "Ann", "Ann"]
 }
 
 test "turns from an earlier season count by their year alone" {
-  var book = opened(sharing(["Ann", "Bo"], 3))
-  expect takers(book) == ["Ann", "Bo", "Ann"]
+  var book = opened(sharing("Ann Bo", coveted(3)))
+  expect tag_owners(book) == ["Ann", "Bo", "Ann"]
 
   quota = Quota { class: :female_calf, tags: 1, coveted: true }
-  book.open_season(Season { ..sharing(["Ann", "Bo"], 0), year: 2028, quotas: [quota] })
-  expect takers(book) == ["Ann"]
+  book.open_season(Season { ..sharing("Ann Bo", [quota]), year: 2028 })
+  expect tag_owners(book) == ["Ann"]
 }
 
 type OwnerCount = Int where 2 <= it <= 7
@@ -75,14 +49,14 @@ test "among equal owners, each tag goes to whoever has gone longest without one"
 ) {
   // Those who have waited longest are first.
   var waiting = List.filled_by(owner_count, at => "o{at}"), expected = List<Text>()
-  book = opened(Season { ..sharing(waiting, 6), spread })
+  book = opened(Season { ..sharing(waiting.join(" "), coveted(6)), spread })
   for _ in Class.all {
     taker = waiting.remove(0)
     expected.push(taker)
     waiting.push(taker)
   }
 
-  expect takers(book) == expected
+  expect tag_owners(book) == expected
 
   unused = Class.all.filter(class => is_unused[Int(class)])
   if unused.is_empty() { return }
@@ -92,5 +66,5 @@ test "among equal owners, each tag goes to whoever has gone longest without one"
     waiting.push(taker)
   }
 
-  expect takers(after_midseason(book, unused)) == expected
+  expect tag_owners(after_midseason(book, unused.map(class => (class, 1)))) == expected
 }

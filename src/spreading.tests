@@ -1,51 +1,20 @@
 // Who gets each tag in a spread season.
 
-import json
-import ./allocation { GroupTotal, Report, Season, TagId }
+import ./allocation { GroupTotal, Season }
 import ./book { Book, Total }
-import ./land { Area, Holding, Land, Name }
 import ./ledger { Award, Class, Credit }
 import ./pool { Quota }
-import ./samples { holders }
+import ./samples {
+  after_midseason, calf, current, hind, join, opened, sharing, stag, tag_groups, tag_owners, wood,
+  yearly,
+}
 import ./summary { summarize }
 
-const hind = Quota { class: :adult_female, tags: 1 }
-const calf = Quota { class: :male_calf, tags: 1 }
-const stag = Quota { class: :adult_male, tags: 1, coveted: true }
-
-fn wood(owner: Str, hectares: Area = 25) -> Holding { Holding { name: owner, owner, hectares } }
-
-// `owners` has their names, with spaces between them.
 fn spread(owners: Str, quotas: [Quota]) -> Season {
-  land = Land { holdings: owners.words().map(owner => wood(owner)) }
-  Season { year: 2027, minimum_hectares: 20, quotas, land, spread: true }
+  Season { ..sharing(owners, quotas), spread: true }
 }
 
-// Makes partners of the first `count` holdings, in a row.
-fn join(edit land: Land, count: Int) {
-  names = land.holdings[..count].map(holding => Name(holding.name))
-  for at in 1..count { land.borders.push((names[at - 1], names[at])) }
-  land.partnerships.push(names)
-}
-
-fn opened(season: Season, earlier: [Award] = []) -> Book {
-  var book = Book(earlier)
-  book.open_season(season)
-  book
-}
-
-// Returns the owners who hold each quota's tags.
-fn takers(book: Book) -> List<Text> {
-  season = book.current else panic("a season is open")
-  season.pools.map(holders)
-}
-
-fn groups(book: Book) -> List<GroupTotal> {
-  season = book.current else panic("a season is open")
-  season.tags_by_group()
-}
-
-fn carried(book: Book) -> List<Credit> { book.totals().map(total => total.carried) }
+fn totals_carried(book: Book) -> List<Credit> { book.totals().map(total => total.carried) }
 
 fn one_of_each() -> Season {
   spread("Ann Bo Cy Di Ed Flo", Class.all.map(class => Quota { class, tags: 1 }))
@@ -53,37 +22,37 @@ fn one_of_each() -> Season {
 
 test "six equal owners get one tag each, and another class the next year" {
   var book = opened(one_of_each())
-  expect takers(book) == ["Ann", "Bo", "Cy", "Di", "Ed", "Flo"]
+  expect tag_owners(book) == ["Ann", "Bo", "Cy", "Di", "Ed", "Flo"]
 
   book.open_season(Season { ..one_of_each(), year: 2028 })
-  expect takers(book) == ["Bo", "Ann", "Di", "Cy", "Flo", "Ed"]
+  expect tag_owners(book) == ["Bo", "Ann", "Di", "Cy", "Flo", "Ed"]
 }
 
 test "so do six partners" {
   var season = one_of_each()
-  join(edit season.land, 6)
-  expect takers(opened(season)) == ["Ann", "Bo", "Cy", "Di", "Ed", "Flo"]
+  join(edit season.land, ["Ann", "Bo", "Cy", "Di", "Ed", "Flo"])
+  expect tag_owners(opened(season)) == ["Ann", "Bo", "Cy", "Di", "Ed", "Flo"]
 }
 
 test "if the season isn't spread, the first by name gets all six" {
   book = opened(Season { ..one_of_each(), spread: false })
-  expect takers(book) == List.filled(6, Text("Ann"))
+  expect tag_owners(book) == List.filled(6, Text("Ann"))
   expect not summarize(book).contains(each("spread", "Tags by group", "Totals to carry forward"))
 }
 
 test "a coveted tag goes first wherever it's listed, and counts in the totals" {
   book = opened(spread("Ann Bo Cy Di", [hind, calf, stag]))
-  expect takers(book) == ["Bo", "Cy", "Ann"]
-  expect groups(book).map(row => (row.earned, row.tags))
+  expect tag_owners(book) == ["Bo", "Cy", "Ann"]
+  expect current(book).tags_by_group().map(row => (row.earned, row.tags))
     == [(0.75, 1), (0.75, 1), (0.75, 1), (0.75, 0)]
-  expect carried(book) == [-0.25, -0.25, -0.25, 0.75]
+  expect totals_carried(book) == [-0.25, -0.25, -0.25, 0.75]
 }
 
 fn ten_woods_and_small_owners() -> Season {
   owners = List.filled_by(28, at => "S{(at + 1).zero_pad(2)}").join(" ")
   var season = spread(owners, [Quota { ..hind, tags: 5 }, Quota { ..calf, tags: 5 }])
   for number in 1..=10 {
-    season.land.holdings.push(Holding { name: "A{number.zero_pad(2)}", owner: "Ann", hectares: 30 })
+    season.land.holdings.push(wood("A{number.zero_pad(2)}", "Ann", 30))
   }
 
   season
@@ -91,11 +60,9 @@ fn ten_woods_and_small_owners() -> Season {
 
 test "an owner of ten woods gets her three whole tags first, in a mix of classes" {
   book = opened(ten_woods_and_small_owners())
-  season = book.current else panic("a season is open")
-  expect season.pools.map(pool => pool.tags.map(tag => tag.holder.group).join(" "))
-    == ["A01 A03 S01 S02 S03", "A02 S04 S05 S06 S07"]
+  expect tag_groups(book) == ["A01 A03 S01 S02 S03", "A02 S04 S05 S06 S07"]
   expect book.statement().filter(row => row.owner == "Ann").map(row => row.carried) == [-0.5, 0.5]
-  expect carried(book)[0] == 0
+  expect totals_carried(book)[0] == 0
 }
 
 fn bos_old_credit() -> List<Award> {
@@ -104,49 +71,40 @@ fn bos_old_credit() -> List<Award> {
 
 test "credit in a class with no quota counts in the total, and stays in its class" {
   var book = opened(spread("Ann Bo", [hind]), bos_old_credit())
-  expect takers(book) == ["Bo"]
+  expect tag_owners(book) == ["Bo"]
   expect book.totals()[1] == Total { owner: "Bo", brought: 0.6, earned: 0.5, tags: 1, carried: 0.1 }
   expect book.statement().last().map(row => (row.class, row.carried)) == (:female_calf, 0.6)
 
   (is_spread, taker) = each((false, "Bo"), (true, "Ann"))
   next = spread("Ann Bo", [Quota { class: :female_calf, tags: 1 }])
   book.open_season(Season { ..next, year: 2028, spread: is_spread })
-  expect takers(book) == [taker]
+  expect tag_owners(book) == [taker]
 }
 
 test "the class goes by the taker's balance and by what her whole group is owed" {
   var season = spread("", [hind, calf])
-  season.land.holdings = [wood("Ann", 50), wood("Bo", 10), wood("Cy", 40)]
-  join(edit season.land, 2)
-  expect takers(opened(season)) == ["Ann", "Cy"]
+  season.land.holdings = [wood("Ann", "Ann", 50), wood("Bo", "Bo", 10), wood("Cy", "Cy", 40)]
+  join(edit season.land, ["Ann", "Bo"])
+  expect tag_owners(opened(season)) == ["Ann", "Cy"]
 
   bos_hind = Award { year: 2026, owner: "Bo", class: :adult_female, tags: 1 }
-  expect takers(opened(season, [bos_hind])) == ["Cy", "Ann"]
+  expect tag_owners(opened(season, [bos_hind])) == ["Cy", "Ann"]
 
   anns = Award { year: 2026, owner: "Ann", class: :adult_female, earned: 0.5 }
-  expect takers(opened(season, [bos_hind, anns])) == ["Ann", "Cy"]
-  expect takers(opened(season, [bos_hind, Award { ..anns, earned: 0.499999 }])) == ["Cy", "Ann"]
+  expect tag_owners(opened(season, [bos_hind, anns])) == ["Ann", "Cy"]
+  expect tag_owners(opened(season, [bos_hind, Award { ..anns, earned: 0.499999 }])) == ["Cy", "Ann"]
 }
 
 test "a class with no tags left is never chosen, however much it's needed" {
   season = spread("Ann Bo", [Quota { class: :female_calf, tags: 0 }, hind])
-  expect takers(opened(season, bos_old_credit())) == ["", "Bo"]
+  expect tag_owners(opened(season, bos_old_credit())) == ["", "Bo"]
 }
 
 test "a spread season may have no ordinary quota, no quota at all, or no qualifying group" {
-  expect takers(opened(spread("Ann Bo", [stag]))) == ["Ann"]
-  expect takers(opened(spread("Ann Bo", []))) == []
-  expect takers(opened(Season { ..spread("Ann Bo", [hind, stag]), minimum_hectares: 26 }))
+  expect tag_owners(opened(spread("Ann Bo", [stag]))) == ["Ann"]
+  expect tag_owners(opened(spread("Ann Bo", []))) == []
+  expect tag_owners(opened(Season { ..spread("Ann Bo", [hind, stag]), minimum_hectares: 26 }))
     == ["", ""]
-}
-
-// Opens the same season year after year in a new book, and returns the book as of each year.
-fn yearly(season: Season, years: Int) -> List<Book> {
-  var book = Book([])
-  List.filled_by(years, at => {
-    book.open_season(Season { ..season, year: u16(season.year + at) })
-    copy book
-  })
 }
 
 // Returns how many hinds and how many calves the owner has had.
@@ -159,25 +117,21 @@ fn mix(book: Book, owner: Str) -> List<Int> {
 
 test "a partner and a small owner both get their part of each class" {
   var season = spread("", [hind, calf])
-  season.land.holdings = [
-    Holding { name: "Ash", owner: "Ann", hectares: 60 },
-    Holding { name: "Birch", owner: "Bo", hectares: 40 },
-    Holding { name: "Cedar", owner: "Cy", hectares: 20 },
-  ]
-  join(edit season.land, 2)
+  season.land.holdings = [wood("Ash", "Ann", 60), wood("Birch", "Bo", 40), wood("Cedar", "Cy", 20)]
+  join(edit season.land, ["Ash", "Birch"])
   books = yearly(season, 30)
   expect ["Ann", "Bo", "Cy"].map(owner => mix(books[29], owner)) == [[15, 15], [10, 10], [5, 5]]
-  expect books[..6].map(book => takers(book)[0]) == ["Ann", "Cy", "Bo", "Ann", "Ann", "Bo"]
-  expect books[..6].map(book => takers(book)[1]) == ["Bo", "Ann", "Ann", "Bo", "Cy", "Ann"]
+  expect books[..6].map(book => tag_owners(book)[0]) == ["Ann", "Cy", "Bo", "Ann", "Ann", "Bo"]
+  expect books[..6].map(book => tag_owners(book)[1]) == ["Bo", "Ann", "Ann", "Bo", "Cy", "Ann"]
 }
 
 test "beside a large owner, nobody strays by a whole tag in a class" {
   var season = spread("", [Quota { ..hind, tags: 2 }, calf])
   season.land.holdings = [
-    Holding { name: "Ash", owner: "Ann", hectares: 40 },
-    Holding { name: "Birch", owner: "Bo", hectares: 100 },
-    Holding { name: "Beech", owner: "Bo", hectares: 20 },
-    Holding { name: "Cedar", owner: "Cy", hectares: 20 },
+    wood("Ash", "Ann", 40),
+    wood("Birch", "Bo", 100),
+    wood("Beech", "Bo", 20),
+    wood("Cedar", "Cy", 20),
   ]
   books = yearly(season, 40)
   expect ["Ann", "Bo", "Cy"].map(owner => mix(books[39], owner)) == [[18, 9], [54, 26], [8, 5]]
@@ -194,49 +148,42 @@ test "if hinds and calves are offered in alternate years, one owner may get all 
   expect mix(book, "Ann") == [5, 0] and mix(book, "Bo") == [0, 5]
 }
 
-// Hands back the tags with these numbers, in a book that has been saved and read again.
-fn after_midseason(book: Book, unused: [(Quota, Int)], declined: [Text] = []) -> Book {
-  var saved = json.decode_saved<Book>(json.encode(book))
-  tags = unused.map(((quota, number)) => TagId { class: quota.class, number })
-  saved.reassign(Report { year: 2027, unused: tags, declined })
-  saved
-}
-
 fn two_hinds_and_a_calf() -> Book {
   opened(spread("Ann Bo Cy Di", [Quota { ..hind, tags: 2 }, calf]))
 }
 
 test "a tag that's handed back counts against its holder until every class is dealt" {
   book = two_hinds_and_a_calf()
-  expect takers(book) == ["Ann Bo", "Cy"]
+  expect tag_owners(book) == ["Ann Bo", "Cy"]
 
-  after = after_midseason(book, [(calf, 1), (hind, 2)])
-  expect takers(after) == ["Ann Di", "Ann"]
-  expect carried(after) == [-1.25, 0.75, 0.75, -0.25]
-  expect groups(after).map(row => row.tags) == [2, 0, 0, 1]
+  after = after_midseason(book, [(:male_calf, 1), (:adult_female, 2)])
+  expect tag_owners(after) == ["Ann Di", "Ann"]
+  expect totals_carried(after) == [-1.25, 0.75, 0.75, -0.25]
+  expect current(after).tags_by_group().map(row => row.tags) == [2, 0, 0, 1]
 }
 
 test "a coveted tag is reassigned first, and counts in its taker's total" {
   book = opened(spread("Ann Bo Cy Di", [hind, calf, stag]))
-  expect takers(after_midseason(book, [(stag, 1), (hind, 1)], ["Bo", "Cy"])) == ["Ann", "Cy", "Di"]
+  expect tag_owners(after_midseason(book, [(:adult_male, 1), (:adult_female, 1)], ["Bo", "Cy"]))
+    == ["Ann", "Cy", "Di"]
 }
 
 test "a group that hands back a tag may still take one of another class" {
   book = opened(spread("Ann Bo", [hind, calf]))
-  expect takers(book) == ["Ann", "Bo"]
-  expect takers(after_midseason(book, [(hind, 1), (calf, 1)])) == ["Bo", "Ann"]
+  expect tag_owners(book) == ["Ann", "Bo"]
+  expect tag_owners(after_midseason(book, [(:adult_female, 1), (:male_calf, 1)])) == ["Bo", "Ann"]
 }
 
 test "a tag that nobody can take stays with its holder, who is still charged" {
   book = opened(spread("Ann Bo", [hind, calf]))
-  after = after_midseason(book, [(hind, 1)], ["Bo"])
-  expect takers(after) == ["Ann", "Bo"] and after.statement() == book.statement()
+  after = after_midseason(book, [(:adult_female, 1)], ["Bo"])
+  expect tag_owners(after) == ["Ann", "Bo"] and after.statement() == book.statement()
 }
 
 test "a group is listed though it earns nothing, and an owner though her rows cancel out" {
   credit = Award { year: 2026, owner: "Cy", class: :male_calf, earned: 1 }
   book =
     opened(spread("Ann", []), [credit, Award { ..credit, class: :adult_male, earned: 0, tags: 1 }])
-  expect groups(book) == [GroupTotal { group: "Ann", earned: 0, tags: 0 }]
+  expect current(book).tags_by_group() == [GroupTotal { group: "Ann", earned: 0, tags: 0 }]
   expect book.totals() == [Total { owner: "Cy", brought: 0, earned: 0, tags: 0, carried: 0 }]
 }

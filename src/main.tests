@@ -20,6 +20,16 @@ fn with_open_season(scene: fn()) {
   })
 }
 
+// Runs a test's commands on a machine whose book has just this season, which is in the file 2027.
+fn with_first_season(season: Str, scene: fn()) {
+  scenarios.run(main, autostart: false, () => {
+    write_file("2027", season)
+    expect run_command("start book").exit_code == 0
+    expect run_command("allocate book 2027").exit_code == 0
+    scene()
+  })
+}
+
 fn refusal(exit_code: u8, message: Str) -> CommandResult {
   CommandResult { exit_code, stderr: "tags: {message}\n" }
 }
@@ -188,7 +198,8 @@ test "a rename saves and prints what the library works out" with scenarios {
   })
 }
 
-const with_ed_json = `
+// Ann and Bo share one hind, which Ann gets, and Ed has too little land.
+const ann_bo_and_ed = `
   {"year": 2027, "minimum_hectares": 20,
    "quotas": [{"class": "adult_female", "tags": 1}],
    "land": {"holdings": [{"name": "Ann", "owner": "Ann", "hectares": 25},
@@ -198,12 +209,8 @@ const with_ed_json = `
 
 test "a rename that's refused, only tried or to the same name leaves the book alone"
     with scenarios {
-  scenarios.run(main, autostart: false, () => {
-    write_file("2027", with_ed_json)
-    for command in ["start book", "allocate book 2027", "rename book Ed Ted"] {
-      expect run_command(command).exit_code == 0
-    }
-
+  with_first_season(ann_bo_and_ed, () => {
+    expect run_command("rename book Ed Ted").exit_code == 0
     before = read_file("book")
     expect run_command("rename book Al Zoe") == refusal(1, "no owner is named 'Al'")
     expect run_command("rename book ANN Zoe") == refusal(1, "no owner is named 'ANN'")
@@ -221,18 +228,6 @@ test "a rename that's refused, only tried or to the same name leaves the book al
   })
 }
 
-// Runs a test's commands on a machine where Ann and Bo share one hind, which Ann has.
-fn with_ann_bo_and_ed(scene: fn()) {
-  scenarios.run(main, autostart: false, () => {
-    write_file("2027", with_ed_json)
-    for command in ["start book", "allocate book 2027"] {
-      expect run_command(command).exit_code == 0
-    }
-
-    scene()
-  })
-}
-
 const hind_handed_back = `{"class": "adult_female", "number": 1}`
 
 fn write_report(unused: Str, declined: Str = "") {
@@ -240,12 +235,7 @@ fn write_report(unused: Str, declined: Str = "") {
 }
 
 test "a rename to another owner's name is refused, though neither has an award" with scenarios {
-  scenarios.run(main, autostart: false, () => {
-    write_file("2027", with_ed_json.replace(`"Bo", "hectares": 25`, `"Fay", "hectares": 5`))
-    for command in ["start book", "allocate book 2027"] {
-      expect run_command(command).exit_code == 0
-    }
-
+  with_first_season(ann_bo_and_ed.replace(`"Bo", "hectares": 25`, `"Fay", "hectares": 5`), () => {
     before = read_file("book")
     expect run_command("rename book Ed Fay")
       == refusal(1, "'Fay' is another owner, and a rename can't mix two owners' accounts")
@@ -255,7 +245,7 @@ test "a rename to another owner's name is refused, though neither has an award" 
 
 test "a report that hands back no tag is refused, and doesn't block the real one" with scenarios {
   declined = each("", `"Bo"`)
-  with_ann_bo_and_ed(() => {
+  with_first_season(ann_bo_and_ed, () => {
     before = read_file("book")
     write_report("", declined)
     for command in ["reassign book report", "reassign book report -n"] {
@@ -271,7 +261,7 @@ test "a report that hands back no tag is refused, and doesn't block the real one
 }
 
 test "a report whose tag nobody can take still counts as the midseason" with scenarios {
-  with_ann_bo_and_ed(() => {
+  with_first_season(ann_bo_and_ed, () => {
     write_report(hind_handed_back, `"Bo"`)
     expect run_command("reassign book report").stdout.contains("Ann     kept, as no other group")
 

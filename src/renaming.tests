@@ -4,7 +4,7 @@ import json
 import ./allocation { Season }
 import ./book { Book }
 import ./pool { Quota }
-import ./samples { carried, current, handing_back, hind, opened, sharing, stag, wood }
+import ./samples { carried, current, handing_back, hind, opened, season_of, sharing, stag, wood }
 import ./summary { summarize }
 
 const hind_handed_back = handing_back([(:adult_female, 1)])
@@ -141,64 +141,50 @@ test "the new name can't be another spelling of someone else's" {
   expect book == with_ed()
 }
 
-test "a debt can't be paid with another owner's credit, or passed to them" {
-  var book = with_ed()
-  (from, to) = each(("Ann", "Bo"), ("Bo", "Ann"), ("Ann", "Ed"), ("Ed", "Bo"))
-  expect book.rename(from, to) fails :name_taken(_)
-  expect book == with_ed()
+fn expect_name_taken(before: Book, from: Name, to: Name) {
+  var book = copy before
+  expect book.rename(from, to) fails :name_taken(taken) and taken == to
+  expect book == before
 }
 
-test "two owners stay apart if one has an earlier credit, debt or turn" {
-  settled = Award { year: 2026, owner: "Al", class: :male_calf, earned: 1, tags: 1 }
-  ann = Award { ..settled, owner: "Ann" }
-  awards: List<Award> = each(
+test "the new name can't be another owner's, whatever either of them has in the open season" {
+  // Ann has a debt, Bo has credit, and Ed has neither.
+  for (from, to) in [("Ann", "Bo"), ("Bo", "Ann"), ("Ann", "Ed"), ("Ed", "Bo")] {
+    expect_name_taken(with_ed(), from, to)
+  }
+
+  even = opened(sharing("Ann Bo", [Quota { ..hind, tags: 2 }]))
+  expect carried(even) == "Ann 0, Bo 0"
+  expect_name_taken(even, "Ann", "Bo")
+
+  expect_name_taken(opened(sharing("Ann Bo", [])), "Ann", "Bo")
+
+  too_small = season_of([wood("Ann", "Ann"), wood("Ed", "Ed", 5), wood("Fay", "Fay", 5)], [hind])
+  expect_name_taken(opened(too_small), "Ed", "Fay")
+}
+
+test "the new name can't be another owner's, whatever their earlier awards add up to" {
+  al = Award { year: 2026, owner: "Al", class: :male_calf, earned: 1, tags: 1 }
+  ann = Award { ..al, owner: "Ann" }
+  anns_awards: List<List<Award>> = [
     [Award { ..ann, earned: 1.000001 }],
     [Award { ..ann, tags: 2 }],
     [Award { ..ann, had_turn: true }],
     [Award { ..ann, tags: 0 }, Award { ..ann, class: :adult_male, earned: 0 }],
-  )
-  var book = Book(awards + [settled])
-  expect book.rename("Ann", "Al") fails :name_taken("Al")
-  expect book.rename("Al", "Ann") fails :name_taken("Ann")
-}
+  ]
+  for awards in anns_awards {
+    expect_name_taken(Book(awards + [al]), "Ann", "Al")
+    expect_name_taken(Book(awards + [al]), "Al", "Ann")
+  }
 
-test "two owners stay apart though each holds just the tag that they earned" {
-  var book = opened(sharing("Ann Bo", [Quota { ..hind, tags: 2 }]))
-  expect carried(book) == "Ann 0, Bo 0"
-  expect book.rename("Ann", "Bo") fails :name_taken("Bo")
-}
+  even = Award { ..ann, class: :adult_female }
+  expect_name_taken(Book([even, Award { ..even, owner: "Bo" }]), "Ann", "Bo")
 
-test "an owner's land stays their own, though it's below the minimum and has no awards" {
-  var season = sharing("Ann", [hind])
-  season.land.holdings.append([wood("Ed", "Ed", 5), wood("Fay", "Fay", 5)])
-  var book = opened(season)
-  expect book.rename("Ed", "Fay") fails :name_taken("Fay")
-  expect book == opened(season)
-}
-
-test "two owners stay apart in a season with no quotas" {
-  season = Season { ..sharing("Ann Bo", [hind]), quotas: [] }
-  var book = opened(season)
-  expect book.rename("Ann", "Bo") fails :name_taken("Bo")
-  expect book == opened(season)
-}
-
-test "two owners stay apart though their earlier awards cancel out" {
-  ann = Award { year: 2026, owner: "Ann", class: :adult_female, earned: 1, tags: 1 }
-  awards = [ann, Award { ..ann, owner: "Bo" }]
-  var book = Book(awards)
-  expect book.rename("Ann", "Bo") fails :name_taken("Bo")
-  expect book == Book(awards)
-}
-
-test "a mistyped name stays another owner, though neither has anything at stake" {
-  var season = sharing("Ann", [hind])
-  season.land.holdings.append([wood("Ed", "Ed", 15), wood("Edd", "Edd", 15)])
-  season.land.borders = [("Ed", "Edd")]
-  settled = Award { year: 2026, owner: "Ed", class: :male_calf, earned: 1, tags: 1 }
-  var book = opened(season, [settled])
-  expect book.rename("Edd", "Ed") fails :name_taken("Ed")
-  expect book == opened(season, [settled])
+  // Edd is a slip for Ed, whose two woods would have qualified together.
+  var mistyped = sharing("Ann", [hind])
+  mistyped.land.holdings.append([wood("Ed", "Ed", 15), wood("Edd", "Edd", 15)])
+  mistyped.land.borders = [("Ed", "Edd")]
+  expect_name_taken(opened(mistyped, [Award { ..al, owner: "Ed" }]), "Edd", "Ed")
 }
 
 const book_without_terms: Str = embed "../test/data/book_without_terms.json"

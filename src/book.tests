@@ -1,7 +1,9 @@
 import ./allocation { TagId }
 import ./ledger { HistoryTooLarge }
-import ./samples { carried, handing_back, hind, tag_owners, valley }
+import ./pool { Quota }
+import ./samples { calf, carried, handing_back, hind, opened, sharing, tag_owners, valley, wood }
 import ./shares { Seat }
+import ./summary { summarize }
 
 fn one_hind(year: Year) -> Season { Season { ..valley([hind]), year } }
 
@@ -58,6 +60,50 @@ test "a season can be ten years after the latest award, and no more" {
     Book([2026, 2001].map(year => Award { year: Year(year), owner: "Di", class: :male_calf }))
   expect book.open_season(one_hind(2037)) fails :too_far_ahead(2037, 2026)
   book.open_season(one_hind(2036))
+}
+
+test "a season with no quotas bridges a gap of more than ten years" {
+  season = Season { ..sharing("Ann Bo", [hind]), year: 2045 }
+  var book = opened(Season { ..season, year: 2027 })
+  expect tag_owners(book) == ["Ann"]
+  expect book.open_season(season) fails :too_far_ahead(2045, 2027)
+
+  book.open_season(Season { ..season, year: 2037, quotas: [] })
+  book.open_season(season)
+  expect book.statement()[1].brought == 0.5 and tag_owners(book) == ["Bo"]
+}
+
+test "a season with several slips is refused for one after another, as they're mended" {
+  var book = opened(sharing("Ann Bo", [hind]))
+  var season = sharing("ann Bo", [hind, hind, Quota { ..calf, tags: 10_001 }])
+  season.land.borders = [("Bo", "Elm")]
+  expect book.open_season(season) fails :not_later(2027)
+
+  season.year = 2028
+  expect book.open_season(season) fails :similar_owners("Ann", "ann")
+
+  season.land.holdings[0] = wood("Ann", "Ann")
+  expect book.open_season(season) fails QuotaTooLarge { class: :male_calf }
+
+  season.quotas[2] = calf
+  expect book.open_season(season) fails :unknown_holding("Elm")
+
+  season.land.borders = []
+  expect book.open_season(season) fails RepeatedQuota { class: :adult_female }
+
+  season.quotas = [hind, calf]
+  book.open_season(season)
+}
+
+test "a report with several slips is refused for one after another, as they're mended" {
+  var book = opened(sharing("Ann Bo", [hind]))
+  report = handing_back([(:adult_female, 2)], declined: ["Elm"])
+  expect book.reassign(Report { ..report, year: 2026 }) fails :wrong_year(2027)
+  expect book.reassign(report) fails :unknown_tag(TagId { class: :adult_female, number: 2 })
+  expect book.reassign(Report { ..report, unused: [] }) fails :unknown_group("Elm")
+
+  book.reassign(handing_back([(:adult_female, 1)]))
+  expect book.reassign(handing_back([])) fails :already_reassigned
 }
 
 test "a book with no year in it accepts any, and can go on to the last one" {
@@ -190,4 +236,16 @@ test "a book with a quota over the limit is still read, and has its midseason" {
   book.reassign(Report { year: 20_277, unused: [TagId { class: :adult_male, number: 10_002 }] })
   expect book.statement().map(row => row.tags) == [1, 1, 0, 10_000]
   book.open_season(one_hind(20_278))
+}
+
+test "an old book whose midseason went on an empty report refuses another, and goes on" {
+  season = sharing("Ann Bo", [hind])
+  saved = json.encode(opened(season)).replace(`"is_reassigned":false`, `"is_reassigned":true`)
+  var book = json.decode_saved<Book>(saved)
+  expect summarize(book).starts_with("Season 2027, after midseason\n")
+  expect book.reassign(handing_back([(:adult_female, 1)])) fails :already_reassigned
+  expect tag_owners(book) == ["Ann"]
+
+  book.open_season(Season { ..season, year: 2028 })
+  expect tag_owners(book) == ["Bo"] and carried(book) == "Ann 0, Bo 0"
 }

@@ -5,7 +5,9 @@ import ./book { Book }
 import ./land { Area, Holding }
 import ./ledger { Award, Earned, TagCount }
 import ./pool { Quota }
-import ./samples { carried, handing_back, join, opened, season_of, stag, tag_groups, wood, yearly }
+import ./samples {
+  carried, current, handing_back, hind, join, opened, season_of, stag, tag_groups, wood, yearly,
+}
 
 // Returns names such as S01, S02 and S03.
 fn numbered(letter: Str, first: Int, last: Int) -> List<Text> {
@@ -68,6 +70,22 @@ test "so does a partnership with half the land, though none of its owners is due
   var season = sharing_stags(holdings + small_owners(30), 1, coveted: true)
   join(edit season.land, partners)
   expect yearly(season, 8).flat_map(tag_groups).join(" ") == "A01 S01 S02 A01 S03 A01 S04 A01"
+}
+
+test "a qualifying wood may never get a tag, though its owners get their due" {
+  holdings = [
+    wood("Ash", "Ann", 20),
+    wood("Birch", "Bo", 60),
+    wood("Cedar", "Ann", 20),
+    wood("Dell", "Bo", 20),
+  ]
+  var season = season_of(holdings, [Quota { ..hind, tags: 3 }])
+  join(edit season.land, ["Ash", "Birch"])
+  join(edit season.land, ["Cedar", "Dell"])
+  for book in yearly(season, 20) {
+    expect current(book).tags_by_group().map(row => (row.earned, row.tags)) == [(2, 3), (1, 0)]
+    expect carried(book) == "Ann 0, Bo 0"
+  }
 }
 
 fn ann_and_bo(anns: Area, bos: Area) -> Season {

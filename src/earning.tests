@@ -7,6 +7,7 @@ import ./land { Area, Holding }
 import ./ledger { Credit, TagCount }
 import ./pool { Quota }
 import ./samples { handing_back, hind, opened, season_of, tag_groups, wood }
+import ./shares { Percent }
 
 fn sharing_hinds(holdings: [Holding], tags: TagCount) -> Season {
   season_of(holdings, [Quota { ..hind, tags }])
@@ -47,6 +48,18 @@ test "a leftover millionth goes to the earlier owner, whatever the woods are cal
   book = opened(sharing_hinds(holdings, 1))
   expect earnings(book) == [0.333334, 0.333333, 0.333333]
   expect tag_groups(book) == ["Cedar"]
+}
+
+test "the bonus for damage changes what an owner earns, and which of her woods gets a tag" {
+  (bonus, earned, groups) = each(
+    (Percent(0), Credit(1.2), "Cedar Ash Cedar"),
+    (Percent(50), Credit(1.363636), "Cedar Birch Cedar"),
+    (Percent(250), Credit(1.8), "Birch Cedar Ash"),
+  )
+  damaged = Holding { ..wood("Birch", "Ann", 20), damaged_hectares: 20 }
+  season = sharing_hinds([wood("Ash", "Ann", 20), damaged, wood("Cedar", "Bo", 60)], 3)
+  book = opened(Season { ..season, damage_bonus_percent: bonus })
+  expect earnings(book)[0] == earned and tag_groups(book) == [groups]
 }
 
 // This has the season of three woods and three owners, saved when each group's share was rounded.

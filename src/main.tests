@@ -2,6 +2,7 @@
 import server/scenarios {
   CommandResult, check_all_or_nothing, check_concurrent, read_file, run_command, write_file,
 }
+import ./samples { hind, sharing }
 
 const earlier_json: Str = embed "../examples/earlier.json"
 const season_json: Str = embed "../examples/season.json"
@@ -225,6 +226,17 @@ test "a rename that's refused, only tried or to the same name leaves the book al
     expect run_command("rename book Ann Zoe --dry-run").stdout.contains("\n     1  Ann    Zoe\n")
     expect run_command("rename book Ann Ann") == run_command("show book")
     expect read_file("book") == before
+  })
+}
+
+test "capitals sort first, and a name that starts with a dash needs `--`" with scenarios {
+  with_first_season(json.encode(sharing("ann Zoe", [hind])), () => {
+    before = read_file("book")
+    shown = run_command("show book").stdout
+    expect shown.contains("holding  owner\nZoe ") and shown.contains("carried\nZoe ")
+    expect shown.contains("\n     1  Zoe    Zoe\n")
+    expect run_command("rename book Zoe -Zoe").exit_code == 2 and read_file("book") == before
+    expect run_command("rename book -- Zoe -Zoe").stdout.contains("\n     1  Zoe    -Zoe\n")
   })
 }
 

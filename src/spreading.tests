@@ -5,8 +5,8 @@ import ./book { Book, Total }
 import ./ledger { Award, Class, Credit }
 import ./pool { Quota }
 import ./samples {
-  after_midseason, calf, current, hind, join, opened, sharing, stag, tag_groups, tag_owners, wood,
-  yearly,
+  after_midseason, calf, current, hind, join, opened, season_of, sharing, stag, tag_groups,
+  tag_owners, wood, yearly,
 }
 import ./summary { summarize }
 
@@ -166,6 +166,43 @@ test "a coveted tag is reassigned first, and counts in its taker's total" {
   book = opened(spread("Ann Bo Cy Di", [hind, calf, stag]))
   expect tag_owners(after_midseason(book, [(:adult_male, 1), (:adult_female, 1)], ["Bo", "Cy"]))
     == ["Ann", "Cy", "Di"]
+}
+
+// Ann has Ash to herself, and her Birch is in a partnership with Bo's Cedar.
+fn five_woods() -> Season {
+  holdings = [
+    wood("Ash", "Ann", 40),
+    wood("Birch", "Ann", 20),
+    wood("Cedar", "Bo", 20),
+    wood("Dell", "Cy", 30),
+    wood("Elm", "Di", 30),
+  ]
+  var season = season_of(holdings, [Quota { ..hind, tags: 2 }, Quota { ..calf, tags: 2 }, stag])
+  join(edit season.land, ["Birch", "Cedar"])
+  season
+}
+
+const one_of_each_class: List<(Class, Int)> = [
+  (:male_calf, 1),
+  (:adult_female, 2),
+  (:adult_male, 1),
+]
+
+test "tags of three classes that are handed back go to three owners" {
+  book = opened(Season { ..five_woods(), spread: true })
+  expect tag_owners(book) == ["Ann Cy", "Ann Di", "Ann"]
+  expect tag_groups(book) == ["Ash Dell", "Birch Elm", "Ash"]
+
+  after = after_midseason(book, one_of_each_class)
+  expect tag_owners(after) == ["Ann Bo", "Di Di", "Cy"]
+  expect totals_carried(after) == [1.142857, -0.285715, 0.07143, -0.928572]
+}
+
+test "if the season isn't spread, one owner takes all three" {
+  book = opened(five_woods())
+  expect tag_owners(book) == ["Ann Bo", "Ann Bo", "Ann"]
+  expect tag_groups(book) == ["Ash Birch", "Ash Birch", "Ash"]
+  expect tag_owners(after_midseason(book, one_of_each_class)) == ["Ann Cy", "Cy Bo", "Cy"]
 }
 
 test "a group that hands back a tag may still take one of another class" {

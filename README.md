@@ -166,7 +166,7 @@ spread, an owner may never get a tag of one class, as "Spreading a season" says.
   whether it's spread or not. The totals count every coveted tag, and the ordinary ones settled so
   far. Each tag goes to the taker who was settled for it, and its class and number are chosen as
   "Which class" says above, ties included. So while a tag waits for its class, nobody with a smaller
-  sum than its taker's largest is served. src/spread.stet states the rule.
+  sum than its taker's largest is served. src/spread_rule.stet states the rule.
 - **Carrying over.** Opening a season leaves everyone's credit, debt and turns as they were, however
   the groups change.
 - **Midseason.** Only tags that were handed back change. Each goes to whoever is next by the same

@@ -1,6 +1,6 @@
 // One class's tags in one season: who earned them, and who holds them.
 
-part spread, proofs/pool, proofs/spread
+part spread, spread_rule, proofs/pool, proofs/spread
 
 import json { Json }
 import ./groups { Group }

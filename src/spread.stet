@@ -1,162 +1,21 @@
 // Deals a spread season's ordinary tags together. Totals in all six classes settle who takes them,
-// and then each class's own balances decide which class each one is from.
+// and then each class's own balances decide which class each one is from. spread_rule.stet states
+// the rule.
 
 part of pool
-
-// All six classes count, with all that's earned in these pools.
-internal spec fn totals_in(pools: [Pool], holders: [Seat]) -> Tally {
-  Tally { classes: Class.all, earnings: pools.flat_map(pool => pool.shares), holders }
-}
-
-internal spec fn holders_in(pools: [Pool]) -> [Seat] {
-  pools.flat_map(pool => pool.tags.map(tag => tag.holder))
-}
-
-// What the ordinary tags go by is the sum of an owner's six balances, as the statement has them.
-pub proof fn total_is_sum_of_balances(round: Round, pools: [Pool], owner: Text) {
-  require round.tally() == totals_in(pools, holders_in(pools))
-  claim round.balance(owner) == Class.all.sum(class => {
-    credit_in(round.earlier, owner, class) + pools.sum(pool => pool.gain(owner, class))
-  })
-
-  gains_add_up(pools, owner)
-}
-
-// The seat's tag, which has this position among those settled, came from the ordinary quota at this
-// position.
-spec data Deal { seat: Seat, tag: Int, quota: Int }
-
-spec fn seats_dealt(deals: [Deal], quota: Int) -> [Seat] {
-  deals.filter(deal => deal.quota == quota).map(deal => deal.seat)
-}
-
-// Where the totals and each ordinary class started, the order in which the takers were settled, and
-// the order in which their tags got a class.
-spec data Dealing { totals: Round, classes: List<Round>, takers: List<Seat>, deals: List<Deal> }
-
-// The takers can be put in an order in which each was next by totals, and their tags in one in
-// which each had the largest sum of all that were waiting. The coveted tags count from the start.
-internal spec fn are_dealt_together(
-  ordinary: [Pool],
-  coveted: [Pool],
-  groups: [Group],
-  damage_bonus: Percent,
-  earlier: [Award],
-) -> Bool {
-  opaque
-  any dealing: Dealing {
-    dealing.explains(ordinary, coveted, groups, damage_bonus, earlier)
-  }
-}
-
-spec fn Dealing.explains(
-  self,
-  ordinary: [Pool],
-  coveted: [Pool],
-  groups: [Group],
-  damage_bonus: Percent,
-  earlier: [Award],
-) -> Bool {
-  follow_land(@totals.shares, groups, damage_bonus, 0)
-    and @totals.starts_from(
-      totals_in(coveted + ordinary, holders_in(coveted)),
-      false,
-      @totals.shares,
-      earlier,
-    )
-    and @totals.passing.is_empty()
-    and @classes.size == ordinary.size
-    and (every at, pool in ordinary {
-      @classes[at].starts_from(pool.tally([]), false, @totals.shares, earlier)
-        and pool.tags.map(tag => tag.holder) == seats_dealt(@deals, at)
-    })
-    and are_settled_in_turn(@takers, @totals)
-    and @deals.size == @takers.size
-    and are_dealt_by_need(@deals, @takers, ordinary.map(pool => pool.quota), @classes)
-    and @passes_nobody_over(ordinary.map(pool => pool.quota))
-}
-
-// While my tag waits for its class, nobody with a smaller sum than my largest is served.
-spec fn Dealing.passes_nobody_over(self, quotas: [Quota]) -> Bool {
-  opaque
-  every at, deal in @deals {
-    need_if_left(deal.seat, deal.quota, @deals[..at], quotas, @classes) is some(served)
-      and every mine in @deals[at..] {
-        every quota in 0..quotas.size {
-          if need_if_left(mine.seat, quota, @deals[..at], quotas, @classes) is some(sum) {
-            sum <= served
-          }
-        }
-      }
-  }
-}
-
-spec fn are_settled_in_turn(takers: [Seat], totals: Round) -> Bool {
-  every at, seat in takers { totals.after(takers[..at]).is_next(seat, []) }
-}
-
-spec fn are_dealt_by_need(
-  deals: [Deal],
-  takers: [Seat],
-  quotas: [Quota],
-  classes: [Round],
-) -> Bool {
-  every at, deal in deals { is_needed_most(deal, deals[..at], takers, quotas, classes) }
-}
-
-spec fn is_waiting(tag: Int, deals: [Deal]) -> Bool {
-  every deal in deals { deal.tag != tag }
-}
-
-// The tag is waiting, its class has tags left, and no other such pair has a larger sum. A tie goes
-// to the tag that was settled first, and then to the quota that's listed first.
-spec fn is_needed_most(
-  deal: Deal,
-  before: [Deal],
-  takers: [Seat],
-  quotas: [Quota],
-  classes: [Round],
-) -> Bool {
-  opaque
-  own = need_if_left(deal.seat, deal.quota, before, quotas, classes) else return false
-  takers.get(deal.tag) == deal.seat and is_waiting(deal.tag, before) and every tag, seat in takers {
-    every at in 0..quotas.size {
-      if is_waiting(tag, before)
-          and need_if_left(seat, at, before, quotas, classes) is some(other) {
-        other < own or (other == own and (deal.tag < tag or (deal.tag == tag and deal.quota <= at)))
-      }
-    }
-  }
-}
-
-spec fn need_if_left(
-  seat: Seat,
-  at: Int,
-  before: [Deal],
-  quotas: [Quota],
-  classes: [Round],
-) -> Int? {
-  holders = seats_dealt(before, at)
-  if holders.size >= (try quotas.get(at)).tags { return none }
-  need_in((try classes.get(at)).after(holders), seat)
-}
-
-spec fn need_in(round: Round, seat: Seat) -> Int {
-  round.balance(seat.owner) + round.owed_to(seat.group)
-}
 
 // An ordinary quota whose tags are being dealt.
 type Stock {
   quota: Quota,
   shares: List<Share>,
   holders: List<Seat>,
-  needs: List<Credit>,  // For each seat in line, its sum in this class.
+  sums: List<Credit>,  // For each seat in line, its sum in this class.
   start: ProofOnly<Round>,
 }
   claim has_distinct_seats(@start.shares)
   claim every share in @start.shares { has_seat(@shares, share.seat) }
   claim @holders.size <= @quota.tags, every seat in @holders { has_seat(@shares, seat) }
-  claim are_needs(@needs, @start.after(@holders))
+  claim are_sums(@sums, @start.after(@holders))
 
 // `in_line` has the same seats as `shares`.
 fn Stock.new(quota: Quota, shares: [Share], in_line: [Share], ledger: Ledger) -> Stock {
@@ -171,13 +30,13 @@ fn Stock.new(quota: Quota, shares: [Share], in_line: [Share], ledger: Ledger) ->
   owed = line.owed_by_group()
 
   // Both the owner and the group count, so that both get a fair mix of classes.
-  needs = in_line.map(share => balances[share.seat.owner] + owed[share.seat.group])
-  Stock { quota, shares, holders: [], needs, start: line.round }
+  sums = in_line.map(share => balances[share.seat.owner] + owed[share.seat.group])
+  Stock { quota, shares, holders: [], sums, start: line.round }
 }
 
 fn Stock.has_left(self) -> Bool { @holders.size < @quota.tags }
 
-// The lists have the positions in line of all the owner's seats, and of all the group's.
+// The lists have the indexes of all the owner's seats, and of all the group's.
 fn Stock.give(edit self, seat: Seat, of_owner: [Int], of_group: [Int]) {
   proved require @has_left(), has_seat(@start.shares, seat)
   proved require of_owner == positions_of_owner(@start.shares, seat.owner)
@@ -185,9 +44,9 @@ fn Stock.give(edit self, seat: Seat, of_owner: [Int], of_group: [Int]) {
 
   claim @follows(old self), @holders == old @holders + [seat]
 
-  charge(edit @needs, of_owner)
-  charge(edit @needs, of_group)
-  proof charge_keeps_needs(old @needs, @needs, @start.after(@holders), seat)
+  charge(edit @sums, of_owner)
+  charge(edit @sums, of_group)
+  proof charge_keeps_sums(old @sums, @sums, @start.after(@holders), seat)
   @holders.push(seat)
 }
 
@@ -275,8 +134,8 @@ internal fn deal_together(
   pools
 }
 
-// The seat that takes a tag, and its position in line.
-data Taker { seat: Seat, position: Size }
+// The seat that takes one tag, and its index among the seats in line.
+data Taker { seat: Seat, seat_index: Size }
 
 // Returns the takers of `count` tags, in the order that they're settled. `shares` has the seats in
 // the line.
@@ -295,8 +154,8 @@ fn settle_takers(take line: Line, shares: [Share], count: Int, edit ledger: Ledg
     invariant line.round == totals.after(takers.map(taker => taker.seat))
     invariant are_settled_in_turn(takers.map(taker => taker.seat), totals)
 
-    position = line.serve(edit ledger) else panic("every share's group is in line")
-    takers.push(Taker { seat: shares[position].seat, position })
+    seat_index = line.serve(edit ledger) else panic("every share's group is in line")
+    takers.push(Taker { seat: shares[seat_index].seat, seat_index })
   }
 
   takers
@@ -317,7 +176,7 @@ fn give_classes(
   }
 
   claim tags_left(stocks) == tags_left(old stocks) - takers.size
-  claim are_dealt_by_need(
+  claim are_dealt_by_sum(
     result,
     takers.map(taker => taker.seat),
     (old stocks).map(stock => stock.quota),
@@ -326,7 +185,7 @@ fn give_classes(
 
   by_owner = positions_by_owner(shares)
   by_group = positions_by_group(shares)
-  var waiting = tags_by_position(takers)
+  var waiting = waiting_by_seat(takers)
   spec seats = takers.map(taker => taker.seat)
   spec quotas = stocks.map(stock => stock.quota)
   spec classes = stocks.map(stock => Round { ..stock.start })
@@ -339,21 +198,21 @@ fn give_classes(
 
     invariant tags_left(stocks) == tags_left(old stocks) - done
     invariant are_waiting(waiting, takers, deals)
-    invariant are_dealt_by_need(deals, seats, quotas, classes)
+    invariant are_dealt_by_sum(deals, seats, quotas, classes)
 
-    next = most_needed(waiting, stocks) else panic("a tag is waiting, and a class has one left")
-    Taker { seat, position } = takers[next.tag]
-    spec deal = Deal { seat, tag: next.tag, quota: next.quota }
+    next = largest_sum(waiting, stocks) else panic("a tag is waiting, and a class has one left")
+    Taker { seat, seat_index } = takers[next.taker_index]
+    spec deal = Deal { seat, taker_index: next.taker_index, quota_index: next.quota_index }
     prove stocks.map(stock => stock.quota) == quotas
     prove stocks.map(stock => Round { ..stock.start }) == classes
-    proof best_is_needed_most(next, waiting, stocks, takers, shares, deals)
+    proof best_has_largest_sum(next, waiting, stocks, takers, shares, deals)
     proof deal_is_added(deals, deal, seats, quotas, classes)
     prove by_owner.get(seat.owner) == positions_of_owner(shares, seat.owner)
     prove by_group.get(seat.group) == positions_of_group(shares, seat.group)
-    stocks[next.quota].give(seat, by_owner[seat.owner], by_group[seat.group])
+    stocks[next.quota_index].give(seat, by_owner[seat.owner], by_group[seat.group])
     spec before = waiting
-    waiting[position].remove(0)
-    if waiting[position].is_empty() { waiting.swap_remove(position) }
+    waiting[seat_index].remove(0)
+    if waiting[seat_index].is_empty() { waiting.swap_remove(seat_index) }
     proof first_stops_waiting(before, waiting, takers, deals, deal)
     spec deals = deals + [deal]
   }
@@ -380,53 +239,54 @@ fn positions_by_group(shares: [Share]) -> Map<Text, List<Int>> {
   positions
 }
 
-// Returns the tags of each position in line that takes any, in the order settled.
-fn tags_by_position(takers: [Taker]) -> Map<Int, List<Int>> {
+// Returns the indexes of each seat's takers, in the order settled, by the seat's own index.
+fn waiting_by_seat(takers: [Taker]) -> Map<Int, List<Int>> {
   claim are_waiting(result, takers, [])
 
   var waiting = Map<Int, List<Int>>()
-  for tag, taker in takers {
-    invariant are_waiting(waiting, takers[..tag], [])
+  for at, taker in takers {
+    invariant are_waiting(waiting, takers[..at], [])
 
-    waiting.get_or_insert(taker.position, []).push(tag)
+    waiting.get_or_insert(taker.seat_index, []).push(at)
   }
 
   waiting
 }
 
-// A waiting tag, and its taker's sum in the class of an ordinary quota.
-data Candidate { tag: Int, quota: Int, sum: Credit }
+// A waiting taker, an ordinary quota, and the taker's sum in that quota's class.
+data Candidate { taker_index: Int, quota_index: Int, sum: Credit }
 
-// For each position in line whose seat has tags without a class, `waiting` has them in the order
-// settled. They all have the same sums, so only the first can be next.
-fn most_needed(waiting: Map<Int, List<Int>>, stocks: [Stock]) -> Candidate? {
+// `waiting` has a queue for each seat whose tags don't all have a class. Those in one queue have
+// the same sums, so only its first can be next.
+fn largest_sum(waiting: Map<Int, List<Int>>, stocks: [Stock]) -> Candidate? {
   claim is_candidate_or_none(result, waiting, stocks)
-  claim every quota, stock in stocks {
-    every position, tags in waiting {
-      not stock.has_left() or yields(position, tags, quota, stock, result)
+  claim every quota_index, stock in stocks {
+    every seat_index, queue in waiting {
+      not stock.has_left() or yields(seat_index, queue, quota_index, stock, result)
     }
   }
 
   var best: Candidate? = none
-  for quota, stock in stocks {
+  for quota_index, stock in stocks {
     if not stock.has_left() { continue }
-    for position, tags in waiting {
+    for seat_index, queue in waiting {
       invariant is_candidate_or_none(best, waiting, stocks),
-        if best is some(other) { other.quota <= quota }
-      invariant every at, done in stocks[..quota] {
+        if best is some(other) { other.quota_index <= quota_index }
+      invariant every at, done in stocks[..quota_index] {
         every other, own in waiting { not done.has_left() or yields(other, own, at, done, best) }
       }
 
       invariant every other, own in waiting {
-        _rest.has(other) or yields(other, own, quota, stock, best)
+        _rest.has(other) or yields(other, own, quota_index, stock, best)
       }
 
-      sum = stock.needs[position]
-      if best is some(other) and (sum < other.sum or (sum == other.sum and tags[0] >= other.tag)) {
+      sum = stock.sums[seat_index]
+      if best is some(other)
+          and (sum < other.sum or (sum == other.sum and queue[0] >= other.taker_index)) {
         continue
       }
 
-      best = Candidate { tag: tags[0], quota, sum }
+      best = Candidate { taker_index: queue[0], quota_index, sum }
     }
   }
 

@@ -18,9 +18,9 @@ spec fn Stock.follows(self, before: Stock) -> Bool {
   @quota == before.quota and @shares == before.shares and @start == before.start
 }
 
-spec fn are_needs(needs: [Credit], round: Round) -> Bool {
-  needs.size == round.shares.size
-    and every at, share in round.shares { needs[at].units == need_in(round, share.seat) }
+spec fn are_sums(sums: [Credit], round: Round) -> Bool {
+  sums.size == round.shares.size
+    and every at, share in round.shares { sums[at].units == sum_in(round, share.seat) }
 }
 
 spec fn tags_left(stocks: [Stock]) -> Int {
@@ -29,22 +29,22 @@ spec fn tags_left(stocks: [Stock]) -> Int {
 
 spec fn are_in_line(takers: [Taker], shares: [Share]) -> Bool {
   every taker in takers {
-    taker.position < shares.size and shares[taker.position].seat == taker.seat
+    taker.seat_index < shares.size and shares[taker.seat_index].seat == taker.seat
   }
 }
 
 // Charging the owner's seats and the group's is what the round does when the seat is given a tag.
-proof fn charge_keeps_needs(before: [Credit], after: [Credit], round: Round, seat: Seat) {
+proof fn charge_keeps_sums(before: [Credit], after: [Credit], round: Round, seat: Seat) {
   require has_distinct_seats(round.shares), has_seat(round.shares, seat)
-  require are_needs(before, round), after.size == before.size
-  require every at, need in after {
-    need.units
+  require are_sums(before, round), after.size == before.size
+  require every at, sum in after {
+    sum.units
       == before[at].units
         - 1_000_000 * positions_of_owner(round.shares, seat.owner).count_of(at)
         - 1_000_000 * positions_of_group(round.shares, seat.group).count_of(at)
   }
 
-  claim are_needs(after, round.after([seat]))
+  claim are_sums(after, round.after([seat]))
 
   tag_is_charged(round, seat)
   prove every at, share in round.shares {
@@ -88,22 +88,26 @@ proof fn group_is_charged(round: Round, seat: Seat, group: Text) {
   }
 }
 
-// Each seat that has any tags without a class has just those, in the order settled.
+// Each seat's queue has just its takers whose tags have no class yet, in the order settled.
 spec fn are_waiting(waiting: Map<Int, List<Int>>, takers: [Taker], deals: [Deal]) -> Bool {
   opaque
-  (every position, tags in waiting {
-    tags.size > 0 and is_rising(tags) and every tag in tags {
-      0 <= tag < takers.size and takers[tag].position == position and is_waiting(tag, deals)
+  (every seat_index, queue in waiting {
+    queue.size > 0 and is_rising(queue) and every taker_index in queue {
+      0 <= taker_index < takers.size
+        and takers[taker_index].seat_index == seat_index
+        and is_waiting(taker_index, deals)
     }
   })
-    and every tag, taker in takers {
-      if is_waiting(tag, deals) { waiting.get(taker.position) is some(tags) and tags.has(tag) }
+    and every taker_index, taker in takers {
+      if is_waiting(taker_index, deals) {
+        waiting.get(taker.seat_index) is some(queue) and queue.has(taker_index)
+      }
     }
 }
 
-spec fn is_rising(tags: [Int]) -> Bool {
-  every i in 0..tags.size {
-    every j in 0..i { tags[j] < tags[i] }
+spec fn is_rising(queue: [Int]) -> Bool {
+  every i in 0..queue.size {
+    every j in 0..i { queue[j] < queue[i] }
   }
 }
 
@@ -114,47 +118,54 @@ proof fn first_stops_waiting(
   deals: [Deal],
   deal: Deal,
 ) {
-  require are_waiting(before, takers, deals), 0 <= deal.tag < takers.size
-  require before.get(takers[deal.tag].position) is some(tags)
-    and tags.first() == deal.tag
-    and if tags.size > 1 {
-      after.get(takers[deal.tag].position) == tags[1..]
+  require are_waiting(before, takers, deals), 0 <= deal.taker_index < takers.size
+  require before.get(takers[deal.taker_index].seat_index) is some(queue)
+    and queue.first() == deal.taker_index
+    and if queue.size > 1 {
+      after.get(takers[deal.taker_index].seat_index) == queue[1..]
     } else {
-      not after.has(takers[deal.tag].position)
+      not after.has(takers[deal.taker_index].seat_index)
     }
 
   require every other: Int {
-    other == takers[deal.tag].position or after.get(other) == before.get(other)
+    other == takers[deal.taker_index].seat_index or after.get(other) == before.get(other)
   }
 
   claim are_waiting(after, takers, deals + [deal])
 }
 
-// If there's a candidate, it's a seat's first waiting tag, with its sum in a class that has tags
-// left.
+// If there's a candidate, it's a seat's first waiting taker, with their sum in a class that has
+// tags left.
 spec fn is_candidate_or_none(
   best: Candidate?,
   waiting: Map<Int, List<Int>>,
   stocks: [Stock],
 ) -> Bool {
   own = best else return true
-  stock = stocks.get(own.quota) else return false
-  stock.has_left() and any position, tags in waiting {
-    tags.first() == own.tag and stock.needs.get(position) == own.sum
+  stock = stocks.get(own.quota_index) else return false
+  stock.has_left() and any seat_index, queue in waiting {
+    queue.first() == own.taker_index and stock.sums.get(seat_index) == own.sum
   }
 }
 
-// The seat's first waiting tag has no better right to this stock than `best` has to its own.
-spec fn yields(position: Int, tags: [Int], quota: Int, stock: Stock, best: Candidate?) -> Bool {
+// The seat's first waiting taker has no better right to this stock than `best` has to its own.
+spec fn yields(
+  seat_index: Int,
+  queue: [Int],
+  quota_index: Int,
+  stock: Stock,
+  best: Candidate?,
+) -> Bool {
   own = best else return false
-  sum = stock.needs.get(position) else return false
+  sum = stock.sums.get(seat_index) else return false
   sum < own.sum
     or (sum == own.sum
-      and tags.first() is some(tag)
-      and (own.tag < tag or (own.tag == tag and own.quota <= quota)))
+      and queue.first() is some(taker_index)
+      and (own.taker_index < taker_index
+        or (own.taker_index == taker_index and own.quota_index <= quota_index)))
 }
 
-proof fn best_is_needed_most(
+proof fn best_has_largest_sum(
   best: Candidate,
   waiting: Map<Int, List<Int>>,
   stocks: [Stock],
@@ -164,32 +175,37 @@ proof fn best_is_needed_most(
 ) {
   require are_waiting(waiting, takers, deals),
     are_in_line(takers, shares),
-    0 <= best.tag < takers.size
+    0 <= best.taker_index < takers.size
   require every at, stock in stocks {
     stock.start.shares == shares and stock.holders == seats_dealt(deals, at)
   }
 
   require is_candidate_or_none(best, waiting, stocks)
-  require every quota, stock in stocks {
-    every position, tags in waiting {
-      not stock.has_left() or yields(position, tags, quota, stock, best)
+  require every quota_index, stock in stocks {
+    every seat_index, queue in waiting {
+      not stock.has_left() or yields(seat_index, queue, quota_index, stock, best)
     }
   }
 
-  claim waiting.get(takers[best.tag].position) is some(tags) and tags.first() == best.tag
-  claim is_needed_most(
-    Deal { seat: takers[best.tag].seat, tag: best.tag, quota: best.quota },
+  claim waiting.get(takers[best.taker_index].seat_index) is some(queue)
+    and queue.first() == best.taker_index
+  claim has_largest_sum(
+    Deal {
+      seat: takers[best.taker_index].seat,
+      taker_index: best.taker_index,
+      quota_index: best.quota_index,
+    },
     deals,
     takers.map(taker => taker.seat),
     stocks.map(stock => stock.quota),
     stocks.map(stock => Round { ..stock.start }),
   )
 
-  prove is_waiting(best.tag, deals)
-    and stocks[best.quota].needs[takers[best.tag].position] == best.sum
-  prove every tag, taker in takers {
-    if is_waiting(tag, deals) {
-      waiting.get(taker.position) is some(tags) and tags.size > 0 and tags[0] <= tag
+  prove is_waiting(best.taker_index, deals)
+    and stocks[best.quota_index].sums[takers[best.taker_index].seat_index] == best.sum
+  prove every taker_index, taker in takers {
+    if is_waiting(taker_index, deals) {
+      waiting.get(taker.seat_index) is some(queue) and queue.size > 0 and queue[0] <= taker_index
     }
   }
 }
@@ -201,13 +217,13 @@ proof fn deal_is_added(
   quotas: [Quota],
   classes: [Round],
 ) {
-  require are_dealt_by_need(deals, takers, quotas, classes)
-  require is_needed_most(deal, deals, takers, quotas, classes)
-  claim are_dealt_by_need(deals + [deal], takers, quotas, classes)
+  require are_dealt_by_sum(deals, takers, quotas, classes)
+  require has_largest_sum(deal, deals, takers, quotas, classes)
+  claim are_dealt_by_sum(deals + [deal], takers, quotas, classes)
 }
 
 proof fn largest_sums_go_first(dealing: Dealing, quotas: [Quota]) {
-  require are_dealt_by_need(dealing.deals, dealing.takers, quotas, dealing.classes)
+  require are_dealt_by_sum(dealing.deals, dealing.takers, quotas, dealing.classes)
   claim dealing.passes_nobody_over(quotas)
 }
 

@@ -3,12 +3,12 @@
 
 part proofs/line
 
-import ./ledger { Award, Class, Credit, Ledger, credit_in, last_turn_in, no_turn }
+import ./accounts { Accounts, are_balances, are_positions, charge, positions_by }
+import ./ledger { Class, Credit, Ledger, last_turn_in, no_turn }
 import ./round {
-  Place, Round, Tally, gain_at, gain_in, groups_where, is_brought_from, is_divided, is_first,
-  latest, positions_of_group, positions_of_owner,
+  Place, Round, Tally, groups_where, is_first, latest, positions_of_group, positions_of_owner,
 }
-import ./shares { Seat, Share, has_distinct_seats, is_proportional }
+import ./shares { Seat, Share, has_distinct_seats }
 
 // How strong a group's or an owner's claim is. It has credit if an owner's balance is above zero.
 data Standing { owed: Credit, last_turn: Int, has_credit: Bool }
@@ -53,8 +53,7 @@ pub type Line {
   claim stand_for(@parties, @round)
   claim are_balances(@balances, @round), are_positions(@positions, @round.shares)
 
-// Lines up the seats of `shares`. Each is owed its part of its owner's credit in each of the
-// classes, and what it has in `earnings`, less a tag for each time that it's in `holders`.
+// Lines up the seats of `shares`, which are owed what `Accounts.new` says.
 pub fn Line.new(
   classes: [Class],
   is_coveted: Bool,
@@ -73,20 +72,9 @@ pub fn Line.new(
   )
   claim result.round.passing.is_empty()
 
-  positions = positions_by_owner(shares)
-  brought = classes.map(class => credit_brought(class, shares, positions, ledger))
-  seat_gains = gains_by_seat(earnings, holders)
-  spec round = Round {
-    classes,
-    is_coveted,
-    earlier: ledger.awards,
-    shares,
-    brought,
-    earnings,
-    holders,
-    passing: [],
-  }
-
+  positions = positions_by(shares, seat => seat.owner)
+  accounts = Accounts(classes, shares, positions, earnings, holders, ledger)
+  spec round = Round { ..accounts.round, is_coveted }
   var members = Map<Text, List<Member>>()
   for at, share in shares {
     invariant every group: Text {
@@ -100,161 +88,12 @@ pub fn Line.new(
     invariant every _, list in members { list.size > 0 }
     invariant every done in shares[..at] { members.has(done.seat.group) }
 
-    owed = brought.sum(parts => parts[at]) + (seat_gains.get(share.seat) else 0)
     members.get_or_insert(share.seat.group, [])
-      .push(Member { share: at, owner: share.seat.owner, owed })
+      .push(Member { share: at, owner: share.seat.owner, owed: accounts.owed[at] })
   }
 
   parties = members.map((group, list) => Party { group, members: list })
-  gains = gains_by_owner(earnings, holders)
-  balances = shares.map(share => {
-    credit_across(classes, share.seat.owner, ledger) + (gains.get(share.seat.owner) else 0)
-  })
-
-  Line { is_coveted, parties, balances, positions, round: proof_only(round) }
-}
-
-fn credit_across(classes: [Class], owner: Text, ledger: Ledger) -> Credit {
-  claim result.units == classes.sum(class => credit_in(ledger.awards, owner, class))
-
-  classes.sum(class => ledger.credit(owner, class))
-}
-
-// Returns what each seat earns, less the tags that it holds.
-fn gains_by_seat(shares: [Share], holders: [Seat]) -> Map<Seat, Credit> {
-  claim every seat: Seat {
-    (result.get(seat) else 0).units == gain_at(shares, holders, seat)
-  }
-
-  var gains = Map<Seat, Credit>()
-  for share in shares { gains.get_or_insert(share.seat, 0) += share.earned }
-  for seat in holders { gains.get_or_insert(seat, 0) -= 1 }
-  gains
-}
-
-// Returns what each owner earns in all their groups, less the tags that they hold.
-fn gains_by_owner(shares: [Share], holders: [Seat]) -> Map<Text, Credit> {
-  claim every owner: Text {
-    (result.get(owner) else 0).units == gain_in(shares, holders, owner)
-  }
-
-  var gains = Map<Text, Credit>()
-  for share in shares { gains.get_or_insert(share.seat.owner, 0) += share.earned }
-  for seat in holders { gains.get_or_insert(seat.owner, 0) -= 1 }
-  gains
-}
-
-pub fn positions_by_owner(shares: [Share]) -> Map<Text, List<Int>> {
-  claim are_positions(result, shares)
-
-  var positions = Map<Text, List<Int>>()
-  for at, share in shares {
-    invariant every owner: Text {
-      (positions.get(owner) else []) == range_list(0, at).filter(i => shares[i].seat.owner == owner)
-    }
-
-    invariant every done in shares[..at] { positions.has(done.seat.owner) }
-
-    positions.get_or_insert(share.seat.owner, []).push(at)
-  }
-
-  positions
-}
-
-// Returns the earlier credit that goes with each share. An owner who is in several groups brings a
-// part to each, by weight, so that it isn't counted twice.
-fn credit_brought(
-  class: Class,
-  shares: [Share],
-  positions: Map<Text, List<Int>>,
-  ledger: Ledger,
-) -> List<Credit> {
-  proved require are_positions(positions, shares)
-  claim is_brought_from(result, shares, ledger.awards, class)
-
-  var brought = List.filled(shares.size, Credit(0))
-  for owner, own in positions {
-    invariant brought.size == shares.size
-    invariant every other, _ in positions {
-      _rest.has(other)
-        or is_divided(
-          credit_in(ledger.awards, other, class),
-          positions_of_owner(shares, other),
-          brought,
-          shares,
-        )
-    }
-
-    parts = ledger.credit(owner, class).split_by_weights(own.map(at => shares[at].weight))
-      else panic("every weight is positive")
-    spec before = brought
-    prove own.all_distinct(at => at)
-    prove every at in own { 0 <= at < shares.size and shares[at].seat.owner == owner }
-    for index, at in own {
-      invariant brought.size == shares.size
-      invariant every i in 0..index { brought[own[i]] == parts[i] }
-      invariant every i in 0..shares.size {
-        shares[i].seat.owner == owner or brought[i] == before[i]
-      }
-
-      brought[at] = parts[index]
-    }
-
-    spec credit = credit_in(ledger.awards, owner, class)
-    spec total = own.sum(at => shares[at].weight)
-    prove own.map(at => brought[at]) == parts
-    prove own.sum(at => brought[at].units) == parts.sum(part => part.units)
-    prove total == own.map(at => shares[at].weight).sum()
-    prove every at in own {
-      is_proportional(brought[at].units, credit, shares[at].weight, total)
-    }
-
-    prove own.sum(at => brought[at].units) == credit
-    prove is_divided(credit, own, brought, shares)
-    proof others_stay_divided(owner, before, brought, shares, ledger.awards, class)
-  }
-
-  brought
-}
-
-pub fn Line.balances_by_owner(self) -> Map<Text, Credit> {
-  claim every share in @round.shares {
-    (result.get(share.seat.owner) else 0).units == @round.balance(share.seat.owner)
-  }
-
-  var balances = Map<Text, Credit>()
-  for owner, own in @positions {
-    invariant every other, _ in @positions {
-      _rest.has(other) or (balances.get(other) else 0).units == @round.balance(other)
-    }
-
-    at = own[0]
-    prove positions_of_owner(@round.shares, owner).has(at)
-    balances[owner] = @balances[at]
-  }
-
-  balances
-}
-
-// Returns what each group in line is owed.
-pub fn Line.owed_by_group(self) -> Map<Text, Credit> {
-  claim every share in @round.shares {
-    @round.passing.has(share.seat.group)
-      or (result.get(share.seat.group) else 0).units == @round.owed_to(share.seat.group)
-  }
-
-  var owed = Map<Text, Credit>()
-  for at, party in @parties {
-    invariant every done in @parties[..at] {
-      (owed.get(done.group) else 0).units == @round.owed_to(done.group)
-    }
-
-    prove party.members.map(member => Int(member.owed.units))
-      == positions_of_group(@round.shares, party.group).map(i => @round.owed(i))
-    owed[party.group] = party.members.sum(member => member.owed)
-  }
-
-  owed
+  Line { is_coveted, parties, balances: accounts.balances, positions, round: proof_only(round) }
 }
 
 pub fn Line.remove_groups(edit self, names: Set<Text>) {
@@ -298,16 +137,6 @@ pub fn Line.serve(edit self, edit ledger: Ledger) -> Size? {
   proof charge_keeps_balances(old @balances, @balances, at, @round, served)
   @round = proof_only(served)
   at
-}
-
-// Takes a whole tag off the balance at each position.
-pub fn charge(edit balances: List<Credit>, positions: [Int]) {
-  claim balances.size == old balances.size
-  claim every at, balance in balances {
-    balance.units == (old balances)[at].units - 1_000_000 * positions.count_of(at)
-  }
-
-  for at in positions { balances[at] -= 1 }
 }
 
 // Returns the position of the party that goes next, and of the member within it.

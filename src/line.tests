@@ -1,4 +1,4 @@
-import ./ledger { Earned, Year }
+import ./ledger { Award, Earned, Year }
 import ./shares { Weight }
 
 fn share(group: Str, owner: Str, earned: Earned, weight: Weight = 1) -> Share {

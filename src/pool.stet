@@ -3,9 +3,10 @@
 part spread, spread_rule, proofs/pool, proofs/spread
 
 import json { Json }
+import ./accounts { Accounts, charge, positions_by }
 import ./groups { Group }
 import ./ledger { Award, Class, Credit, Ledger, TagCount, Year, credit_in, dated, turns_in }
-import ./line { Line, charge, positions_by_owner }
+import ./line { Line }
 import ./renaming { Renaming, are_in_order }
 import ./round { Round, Tally, gain_in, positions_of_group, positions_of_owner }
 import ./shares {

@@ -17,7 +17,8 @@ type Stock {
   claim @holders.size <= @quota.tags, every seat in @holders { has_seat(@shares, seat) }
   claim are_sums(@sums, @start.after(@holders))
 
-// `in_line` has the same seats as `shares`.
+// `shares` has what each seat earns of this quota. `in_line` has the same seats, and every stock
+// follows its order, so that a taker's `seat_index` finds their sum in any class.
 fn Stock.new(quota: Quota, shares: [Share], in_line: [Share], ledger: Ledger) -> Stock {
   proved require has_distinct_seats(in_line),
     every share in in_line { has_seat(shares, share.seat) }
@@ -25,13 +26,26 @@ fn Stock.new(quota: Quota, shares: [Share], in_line: [Share], ledger: Ledger) ->
   claim result.quota == quota, result.shares == shares, result.holders.is_empty()
   claim result.starts_from(in_line, ledger.awards)
 
-  line = Line([quota.class], false, in_line, shares, [], ledger)
-  balances = line.balances_by_owner()
-  owed = line.owed_by_group()
+  by_owner = positions_by(in_line, seat => seat.owner)
+  accounts = Accounts([quota.class], in_line, by_owner, shares, [], ledger)
+  var owed_by_group = Map<Text, Credit>()
+  for at, share in in_line {
+    invariant every group: Text {
+      (owed_by_group.get(group) else 0).units
+        == range_list(0, at)
+          .filter(i => in_line[i].seat.group == group)
+          .sum(i => accounts.round.owed(i))
+    }
+
+    owed_by_group.get_or_insert(share.seat.group, 0) += accounts.owed[at]
+  }
 
   // Both the owner and the group count, so that both get a fair mix of classes.
-  sums = in_line.map(share => balances[share.seat.owner] + owed[share.seat.group])
-  Stock { quota, shares, holders: [], sums, start: line.round }
+  sums = List.filled_by(in_line.size, at => {
+    accounts.balances[at] + owed_by_group[in_line[at].seat.group]
+  })
+
+  Stock { quota, shares, holders: [], sums, start: accounts.round }
 }
 
 fn Stock.has_left(self) -> Bool { @holders.size < @quota.tags }
@@ -81,30 +95,30 @@ internal fn deal_together(
 
   claim are_dealt_together(result, coveted, groups, damage_bonus, old ledger.awards)
 
-  // Every class has these same seats and weights.
-  shares = share_out(groups, damage_bonus, 0)
+  // Every class has these same seats and weights. They stand in line, and earn nothing themselves.
+  in_line = share_out(groups, damage_bonus, 0)
   var stocks = List<Stock>()
   for at, quota in quotas {
     invariant stocks.size == at
     invariant every i, stock in stocks {
       stock.quota == quotas[i]
         and stock.holders.is_empty()
-        and stock.starts_from(shares, ledger.awards)
+        and stock.starts_from(in_line, ledger.awards)
         and stock.shares == share_out(groups, damage_bonus, stock.quota.tags)
         and stock.is_shared_among(groups, damage_bonus)
     }
 
-    stocks.push(Stock(quota, share_out(groups, damage_bonus, quota.tags), shares, ledger))
+    stocks.push(Stock(quota, share_out(groups, damage_bonus, quota.tags), in_line, ledger))
   }
 
   earnings = coveted.flat_map(pool => pool.shares) + stocks.flat_map(stock => stock.shares)
   holders = coveted.flat_map(pool => pool.tags.map(tag => tag.holder))
-  line = Line(Class.all, false, shares, earnings, holders, ledger)
+  line = Line(Class.all, false, in_line, earnings, holders, ledger)
   spec totals = line.round
   spec first = stocks
-  count = if shares.is_empty() { 0 } else { stocks.sum(stock => Int(stock.quota.tags)) }
-  takers = settle_takers(line, shares, count, edit ledger)
-  deals = give_classes(edit stocks, takers, shares)
+  count = if in_line.is_empty() { 0 } else { stocks.sum(stock => Int(stock.quota.tags)) }
+  takers = settle_takers(line, in_line, count, edit ledger)
+  deals = give_classes(edit stocks, takers, in_line)
   spec dealing = Dealing {
     totals,
     classes: first.map(stock => Round { ..stock.start }),
@@ -137,25 +151,29 @@ internal fn deal_together(
 // The seat that takes one tag, and its index among the seats in line.
 data Taker { seat: Seat, seat_index: Size }
 
-// Returns the takers of `count` tags, in the order that they're settled. `shares` has the seats in
-// the line.
-fn settle_takers(take line: Line, shares: [Share], count: Int, edit ledger: Ledger) -> List<Taker> {
-  proved require count >= 0, line.round.shares == shares, not line.round.is_coveted
+// Returns the takers of `count` tags, in the order that they're settled.
+fn settle_takers(
+  take line: Line,
+  in_line: [Share],
+  count: Int,
+  edit ledger: Ledger,
+) -> List<Taker> {
+  proved require count >= 0, line.round.shares == in_line, not line.round.is_coveted
   proved require line.round.earlier == ledger.awards, ledger.turns.is_empty()
 
-  claim result.size == count, are_in_line(result, shares)
+  claim result.size == count, are_in_line(result, in_line)
   claim are_settled_in_turn(result.map(taker => taker.seat), (old line).round)
 
   spec totals = line.round
   var takers = List<Taker>()
   for done in 0..count {
-    invariant takers.size == done, are_in_line(takers, shares)
+    invariant takers.size == done, are_in_line(takers, in_line)
     invariant ledger.awards == old ledger.awards, ledger.turns.is_empty()
     invariant line.round == totals.after(takers.map(taker => taker.seat))
     invariant are_settled_in_turn(takers.map(taker => taker.seat), totals)
 
     seat_index = line.serve(edit ledger) else panic("every share's group is in line")
-    takers.push(Taker { seat: shares[seat_index].seat, seat_index })
+    takers.push(Taker { seat: in_line[seat_index].seat, seat_index })
   }
 
   takers
@@ -165,10 +183,12 @@ fn settle_takers(take line: Line, shares: [Share], count: Int, edit ledger: Ledg
 fn give_classes(
   edit stocks: List<Stock>,
   takers: [Taker],
-  shares: [Share],
+  in_line: [Share],
 ) -> ProofOnly<List<Deal>> {
-  proved require are_in_line(takers, shares)
-  proved require every stock in stocks { stock.holders.is_empty() and stock.start.shares == shares }
+  proved require are_in_line(takers, in_line)
+  proved require every stock in stocks {
+    stock.holders.is_empty() and stock.start.shares == in_line
+  }
 
   claim result.size == takers.size, stocks.size == old stocks.size
   claim every at, stock in stocks {
@@ -183,8 +203,8 @@ fn give_classes(
     (old stocks).map(stock => Round { ..stock.start }),
   )
 
-  by_owner = positions_by_owner(shares)
-  by_group = positions_by_group(shares)
+  by_owner = positions_by(in_line, seat => seat.owner)
+  by_group = positions_by(in_line, seat => seat.group)
   var waiting = waiting_by_seat(takers)
   spec seats = takers.map(taker => taker.seat)
   spec quotas = stocks.map(stock => stock.quota)
@@ -205,10 +225,10 @@ fn give_classes(
     spec deal = Deal { seat, taker_index: next.taker_index, quota_index: next.quota_index }
     prove stocks.map(stock => stock.quota) == quotas
     prove stocks.map(stock => Round { ..stock.start }) == classes
-    proof best_has_largest_sum(next, waiting, stocks, takers, shares, deals)
+    proof best_has_largest_sum(next, waiting, stocks, takers, in_line, deals)
     proof deal_is_added(deals, deal, seats, quotas, classes)
-    prove by_owner.get(seat.owner) == positions_of_owner(shares, seat.owner)
-    prove by_group.get(seat.group) == positions_of_group(shares, seat.group)
+    prove by_owner.get(seat.owner) == positions_of_owner(in_line, seat.owner)
+    prove by_group.get(seat.group) == positions_of_group(in_line, seat.group)
     stocks[next.quota_index].give(seat, by_owner[seat.owner], by_group[seat.group])
     spec before = waiting
     waiting[seat_index].remove(0)
@@ -218,25 +238,6 @@ fn give_classes(
   }
 
   proof_only(deals)
-}
-
-fn positions_by_group(shares: [Share]) -> Map<Text, List<Int>> {
-  claim every share in shares {
-    result.get(share.seat.group) == positions_of_group(shares, share.seat.group)
-  }
-
-  var positions = Map<Text, List<Int>>()
-  for at, share in shares {
-    invariant every group: Text {
-      (positions.get(group) else []) == range_list(0, at).filter(i => shares[i].seat.group == group)
-    }
-
-    invariant every done in shares[..at] { positions.has(done.seat.group) }
-
-    positions.get_or_insert(share.seat.group, []).push(at)
-  }
-
-  positions
 }
 
 // Returns the indexes of each seat's takers, in the order settled, by the seat's own index.

@@ -6,16 +6,6 @@ spec fn Standing.place(self) -> Place {
   Place { owed: @owed.units, last_turn: @last_turn, has_credit: @has_credit }
 }
 
-spec fn are_balances(balances: [Credit], round: Round) -> Bool {
-  balances.size == round.shares.size
-    and every at, share in round.shares { balances[at].units == round.balance(share.seat.owner) }
-}
-
-spec fn are_positions(positions: Map<Text, List<Int>>, shares: [Share]) -> Bool {
-  (every owner, own in positions { own == positions_of_owner(shares, owner) })
-    and every share in shares { positions.has(share.seat.owner) }
-}
-
 // The members are the shares at these positions, and each is owed what the round says.
 spec fn are_members(members: [Member], positions: [Int], round: Round) -> Bool {
   members.size == positions.size and every i, member in members {
@@ -65,30 +55,6 @@ proof fn positions_are_exact(shares: [Share], group: Text) {
   }
 
   claim positions_of_group(shares, group).all_distinct(at => at)
-}
-
-// Dividing one owner's credit leaves the others' as it was.
-proof fn others_stay_divided(
-  owner: Text,
-  before: [Credit],
-  after: [Credit],
-  shares: [Share],
-  earlier: [Award],
-  class: Class,
-) {
-  require before.size == shares.size, after.size == shares.size
-  require every i in 0..shares.size { shares[i].seat.owner == owner or after[i] == before[i] }
-  claim every other: Text {
-    if other != owner
-        and is_divided(
-          credit_in(earlier, other, class),
-          positions_of_owner(shares, other),
-          before,
-          shares,
-        ) {
-      is_divided(credit_in(earlier, other, class), positions_of_owner(shares, other), after, shares)
-    }
-  }
 }
 
 // Charging one member a tag is what the round does when it adds that seat to its holders.

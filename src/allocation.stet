@@ -8,7 +8,9 @@ import ./groups {
   Group, Grouping, form_groups, is_connected, neighbors_over, lists, adjoin, times_counted,
 }
 import ./land { Area, Border, Holding, Land, Name }
-import ./ledger { Award, Class, Credit, Ledger, Year, credit_in, dated, is_within_limit, turns_in }
+import ./ledger {
+  Award, Class, Credit, Ledger, OpenTurn, Year, credit_in, dated, is_within_limit, dated_turns_in,
+}
 import ./line { Line }
 import ./pool { Pool, Quota, are_dealt_together, deal_together, holders_in, takers, totals_in }
 import ./renaming { Renaming }
@@ -208,7 +210,7 @@ spec fn ordinary_of(pools: [Pool]) -> [Pool] { pools.filter(pool => not pool.quo
 
 // The season's turns so far are those of the classes dealt before.
 spec fn are_each_dealt_in_turn(pools: [Pool], earlier: [Award]) -> Bool {
-  every at, pool in pools { pool.is_dealt_in_turn(earlier, turns_of(pools[..at])) }
+  every at, pool in pools { pool.is_dealt_in_turn(earlier, open_turns_in(pools[..at])) }
 }
 
 // Deals one quota after another, each by its own class's balances.
@@ -218,7 +220,7 @@ fn deal_each(
   damage_bonus: Percent,
   take ledger: Ledger,
 ) -> List<Pool> {
-  proved require ledger.turns.is_empty()
+  proved require ledger.open_turns.is_empty()
   proved require every quota in quotas { quota.tags <= 10_000 }
 
   claim result.map(pool => pool.quota) == quotas
@@ -231,7 +233,7 @@ fn deal_each(
 
   var pools = List<Pool>()
   for quota in quotas {
-    invariant ledger.awards == old ledger.awards, ledger.turns == turns_of(pools)
+    invariant ledger.awards == old ledger.awards, ledger.open_turns == open_turns_in(pools)
 
     shares = share_out(groups, damage_bonus, quota.tags)
     pools.push(Pool.deal(quota, shares, edit ledger))
@@ -271,7 +273,7 @@ internal spec fn Allocation.gain(self, owner: Text, class: Class) -> Int {
   @pools.sum(pool => pool.gain(owner, class))
 }
 
-pub spec fn turns_of(pools: [Pool]) -> [Text] { pools.flat_map(pool => pool.turns()) }
+pub spec fn open_turns_in(pools: [Pool]) -> [OpenTurn] { pools.flat_map(pool => pool.open_turns()) }
 
 // What one group earned this season in all classes, and how many tags it holds now.
 pub data GroupTotal { group: Text, earned: Credit, tags: Int }
@@ -318,7 +320,7 @@ spec fn earned_by(group: Text, shares: [Share]) -> Int {
 // Returns this season's lines for the association's history.
 internal fn Allocation.awards(self) -> List<Award> {
   claim every owner: Text, class: Class { credit_in(result, owner, class) == @gain(owner, class) }
-  claim turns_in(result) == dated(turns_of(@pools), @year)
+  claim dated_turns_in(result) == dated(open_turns_in(@pools), @year)
 
   var awards = List<Award>()
   for at, pool in @pools {
@@ -326,7 +328,7 @@ internal fn Allocation.awards(self) -> List<Award> {
       credit_in(awards, owner, class) == @pools[..at].sum(done => done.gain(owner, class))
     }
 
-    invariant turns_in(awards) == dated(turns_of(@pools[..at]), @year)
+    invariant dated_turns_in(awards) == dated(open_turns_in(@pools[..at]), @year)
 
     awards.append(pool.awards(@year))
   }
@@ -378,7 +380,7 @@ internal fn Allocation.renamed(self, renaming: Renaming) -> Allocation {
   claim result.is_renamed(self, renaming)
   claim result.is_sound()
   claim renaming.to == renaming.from or not result.names(renaming.from)
-  claim turns_of(result.pools) == renaming.names_of(turns_of(@pools))
+  claim open_turns_in(result.pools) == renaming.open_turns(open_turns_in(@pools))
   claim every owner: Text, class: Class {
     result.gain(owner, class)
       == renaming.amount(owner, @gain(owner, class), @gain(renaming.from, class))

@@ -3,12 +3,12 @@
 import json { Json }
 import ./allocation {
   Allocation, Flaw, QuotaTooLarge, RepeatedQuota, Report, ReportError, Season, allocate,
-  gain_needs_land, turns_of,
+  gain_needs_land, open_turns_in,
 }
 import ./land { LandError, Name }
 import ./ledger {
-  Award, Class, Credit, HistoryTooLarge, Ledger, Turn, Year, credit_in, dated, is_within_limit,
-  turns_in,
+  Award, Class, Credit, HistoryTooLarge, Ledger, DatedTurn, Year, credit_in, dated, is_within_limit,
+  dated_turns_in,
 }
 import ./renaming { Renaming, turns_are_renamed }
 import ./spelling { spelled_out, spelling_key }
@@ -75,16 +75,16 @@ internal spec fn Book.credit(self, owner: Text, class: Class) -> Int {
     + if @current is some(season) { season.gain(owner, class) } else { 0 }
 }
 
-// Every turn that anyone has had at a coveted tag.
-internal spec fn Book.turns(self) -> [Turn] {
-  turns_in(@earlier)
-    + if @current is some(season) { dated(turns_of(season.pools), season.year) } else { [] }
+// Every turn that anyone has had at a coveted tag, in the earlier seasons and the current one.
+internal spec fn Book.all_dated_turns(self) -> [DatedTurn] {
+  dated_turns_in(@earlier)
+    + if @current is some(season) { dated(open_turns_in(season.pools), season.year) } else { [] }
 }
 
 // Returns the awards of every season, including the current one.
 pub fn Book.awards(self) -> List<Award> {
   claim @earlier.is_prefix_of(result)
-  claim turns_in(result) == @turns()
+  claim dated_turns_in(result) == @all_dated_turns()
   claim every owner: Text, class: Class { credit_in(result, owner, class) == @credit(owner, class) }
 
   if @current is some(season) { @earlier + season.awards() } else { @earlier }
@@ -119,7 +119,7 @@ pub fn Book.open_season(edit self, season: Season)
   }
 
   // They keep their place in the rotation too.
-  claim if succeeds { turns_in(@earlier) == (old self).turns() }
+  claim if succeeds { dated_turns_in(@earlier) == (old self).all_dated_turns() }
 
   if @last_year() is some(last) {
     if season.year <= last { fail BookError.not_later(last) }
@@ -217,7 +217,9 @@ pub fn Book.rename(edit self, from: Name, to: Name) fails BookError {
     }
   }
 
-  claim if succeeds { @turns() == Renaming { from, to }.turns((old self).turns()) }
+  claim if succeeds {
+    @all_dated_turns() == Renaming { from, to }.dated_turns((old self).all_dated_turns())
+  }
 
   // No owner gains or loses by a rename, unless it joins two spellings of their own name.
   claim if succeeds and not ((old self).has_owner(to) and spelling_key(to) == spelling_key(from)) {

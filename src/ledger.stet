@@ -1,6 +1,8 @@
 // Adds up awards into each owner's credit. Nothing here knows about groups or land, which is why
 // changing either can't touch a balance.
 
+part turns
+
 import json { Json }
 import ./land { Name }
 
@@ -43,45 +45,6 @@ pub spec fn credit_in(awards: [Award], owner: Text, class: Class) -> Int {
   })
 }
 
-// An owner was given a coveted tag.
-pub data Turn { owner: Text, year: Year }
-
-// The last turn of someone who has never had one, which is before every Year.
-pub const no_turn: Int = -1
-
-// The open season's turns are numbered from here, so that they come after every Year.
-const first_open_turn: Int = 65_536
-
-pub spec fn turns_in(awards: [Award]) -> [Turn] {
-  awards.filter(award => award.had_turn).map(award => Turn { owner: award.owner, year: award.year })
-}
-
-// A season's turns as the history keeps them, where their order no longer counts.
-pub spec fn dated(owners: [Text], year: Year) -> [Turn] {
-  owners.map(owner => Turn { owner, year })
-}
-
-// When the owner last had a turn. Those of earlier seasons count by their year alone. `turns` has
-// the open season's, which count in the order that they were given.
-pub spec fn last_turn_in(earlier: [Award], turns: [Text], owner: Text) -> Int {
-  claim no_turn <= result < first_open_turn + turns.size
-
-  last = turns.last() else return last_year_in(turns_in(earlier), owner)
-  at = turns.size - 1
-  if last == owner { first_open_turn + at } else { last_turn_in(earlier, turns[..at], owner) }
-}
-
-// The year of the owner's latest turn.
-spec fn last_year_in(turns: [Turn], owner: Text) -> Int {
-  claim no_turn <= result < first_open_turn
-  claim every turn in turns { turn.owner != owner or turn.year <= result }
-  claim result == no_turn or any turn in turns { turn.owner == owner and turn.year == result }
-
-  last = turns.last() else return no_turn
-  before = last_year_in(turns[..turns.size - 1], owner)
-  if last.owner == owner { max(before, Int(last.year)) } else { before }
-}
-
 // With a history below this, any sum of balances fits in 64 bits.
 const max_turnover: Credit = 1_000_000_000_000
 
@@ -104,16 +67,16 @@ pub type Ledger {
   balances: Map<(Text, Class), Credit>,
   last_turns: Map<Text, Int>,
   turn_count: Size,
-  pub readonly awards: ProofOnly<List<Award>>,  // Those that it was made from.
-  pub readonly turns: ProofOnly<List<Text>>,    // Who has had a turn since, in order.
+  pub readonly awards: ProofOnly<List<Award>>,         // Those that it was made from.
+  pub readonly open_turns: ProofOnly<List<OpenTurn>>,  // Those recorded since, in order.
 }
   claim every owner: Text, class: Class {
     (@balances.get((owner, class)) else 0).units == credit_in(@awards, owner, class)
   }
   claim every owner: Text {
-    (@last_turns.get(owner) else no_turn) == last_turn_in(@awards, @turns, owner)
+    (@last_turns.get(owner) else no_turn) == last_turn_in(@awards, @open_turns, owner)
   }
-  claim @turn_count == @turns.size
+  claim @turn_count == @open_turns.size
 
 // The awards may be in any order.
 pub fn Ledger.of(awards: [Award]) -> Ledger fails HistoryTooLarge {
@@ -124,7 +87,7 @@ pub fn Ledger.of(awards: [Award]) -> Ledger fails HistoryTooLarge {
     }
   }
 
-  claim if succeeds { result.awards == awards and result.turns.is_empty() }
+  claim if succeeds { result.awards == awards and result.open_turns.is_empty() }
 
   var balances = Map<(Text, Class), Credit>(), last_turns = Map<Text, Int>(), turnover: Credit = 0
   for at, award in awards {
@@ -134,7 +97,7 @@ pub fn Ledger.of(awards: [Award]) -> Ledger fails HistoryTooLarge {
     }
 
     invariant every owner: Text {
-      (last_turns.get(owner) else no_turn) == last_year_in(turns_in(awards[..at]), owner)
+      (last_turns.get(owner) else no_turn) == last_year_in(dated_turns_in(awards[..at]), owner)
     }
 
     turnover += award.earned + Credit(award.tags)
@@ -146,7 +109,13 @@ pub fn Ledger.of(awards: [Award]) -> Ledger fails HistoryTooLarge {
     }
   }
 
-  Ledger { balances, last_turns, turn_count: 0, awards: proof_only(awards), turns: proof_only([]) }
+  Ledger {
+    balances,
+    last_turns,
+    turn_count: 0,
+    awards: proof_only(awards),
+    open_turns: proof_only([]),
+  }
 }
 
 // An owner who has no awards yet starts at 0.
@@ -160,15 +129,16 @@ pub fn Ledger.last_turn(self, owner: Str) -> Int { @last_turns.get(owner) else n
 
 // Records the open season's next turn.
 pub fn Ledger.record_turn(edit self, owner: Text) {
-  claim @turns == old @turns + [owner]
+  claim @open_turns == old @open_turns + [OpenTurn { owner }]
   claim @awards == old @awards
 
   // Everyone else has now waited longer.
   claim every other: Text {
-    other == owner or last_turn_in(@awards, @turns, other) < last_turn_in(@awards, @turns, owner)
+    other == owner
+      or last_turn_in(@awards, @open_turns, other) < last_turn_in(@awards, @open_turns, owner)
   }
 
   @last_turns[owner] = first_open_turn + @turn_count
   @turn_count += 1
-  @turns = proof_only(@turns + [owner])
+  @open_turns = proof_only(@open_turns + [OpenTurn { owner }])
 }

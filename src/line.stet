@@ -4,7 +4,7 @@
 part proofs/line
 
 import ./accounts { Accounts, are_balances, are_positions, charge, positions_by }
-import ./ledger { Class, Credit, Ledger, last_turn_in, no_turn }
+import ./ledger { Class, Credit, Ledger, OpenTurn, last_turn_in, no_turn }
 import ./round {
   Place, Round, Tally, groups_where, is_first, latest, positions_of_group, positions_of_owner,
 }
@@ -115,13 +115,13 @@ pub fn Line.serve(edit self, edit ledger: Ledger) -> Size? {
   claim ledger.awards == old ledger.awards
   claim match result {
     some(at) => at < @round.shares.size
-      and (old @round).is_next(@round.shares[at].seat, old ledger.turns)
+      and (old @round).is_next(@round.shares[at].seat, old ledger.open_turns)
       and @round == Round { ..old @round, holders: old @round.holders + [@round.shares[at].seat] }
-      and ledger.turns
-        == old ledger.turns
-          + if @round.is_coveted { [Text(@round.shares[at].seat.owner)] } else { [] }
+      and ledger.open_turns
+        == old ledger.open_turns
+          + if @round.is_coveted { [OpenTurn { owner: @round.shares[at].seat.owner }] } else { [] }
     none => @round == old @round
-      and ledger.turns == old ledger.turns
+      and ledger.open_turns == old ledger.open_turns
       and every share in @round.shares { @round.passing.has(share.seat.group) }
   }
 
@@ -146,17 +146,20 @@ fn Line.next(self, ledger: Ledger) -> (Int, Int)? {
   claim match result {
     some((party, member)) => 0 <= party < @parties.size
       and 0 <= member < @parties[party].members.size
-      and @round.is_next(@round.shares[@parties[party].members[member].share].seat, ledger.turns)
+      and @round.is_next(
+        @round.shares[@parties[party].members[member].share].seat,
+        ledger.open_turns,
+      )
     none => @parties.is_empty()
   }
 
   if @next_due_whole_tag() is some((party, member)) {
-    proof whole_tag_is_next(self, party, member, ledger.turns)
+    proof whole_tag_is_next(self, party, member, ledger.open_turns)
     return (party, member)
   }
 
   (party, member) = try @next_by_group(ledger)
-  proof first_in_group_is_next(self, party, member, ledger.turns)
+  proof first_in_group_is_next(self, party, member, ledger.open_turns)
   (party, member)
 }
 
@@ -208,16 +211,16 @@ fn Line.next_by_group(self, ledger: Ledger) -> (Int, Int)? {
       and @round.wrongs_nobody(
         @parties[party].members[member].share,
         @parties[party].group,
-        ledger.turns,
+        ledger.open_turns,
       )
     none => @parties.is_empty()
   }
 
   groups = @parties.map(party => party.standing(@balances, ledger))
   prove every i, party in @parties {
-    groups[i].place() == @round.group_place(party.group, ledger.turns)
+    groups[i].place() == @round.group_place(party.group, ledger.open_turns)
   } by {
-    place_of_party(party, @round, ledger.turns)
+    place_of_party(party, @round, ledger.open_turns)
   }
 
   party = try first_in_line(groups, @is_coveted)
@@ -225,24 +228,25 @@ fn Line.next_by_group(self, ledger: Ledger) -> (Int, Int)? {
   owners = members.map(member => member.standing(@balances, ledger))
   member = first_in_line(owners, @is_coveted) else panic("a group has an owner")
   spec places = groups.map(group => group.place())
-  proof parties_are_the_line(@parties, places, @round, ledger.turns)
+  proof parties_are_the_line(@parties, places, @round, ledger.open_turns)
   proof first_of_same_places(
     groups[party].place(),
     places,
-    @round.groups_in_line(ledger.turns),
+    @round.groups_in_line(ledger.open_turns),
     @is_coveted,
   )
   prove every i, own in members {
-    owners[i].place() == @round.seat_place(own.share, ledger.turns)
+    owners[i].place() == @round.seat_place(own.share, ledger.open_turns)
   }
 
-  prove owners.map(owner => owner.place()) == @round.seats_of(@parties[party].group, ledger.turns)
+  prove owners.map(owner => owner.place())
+    == @round.seats_of(@parties[party].group, ledger.open_turns)
   (party, member)
 }
 
 fn Member.standing(self, balances: [Credit], ledger: Ledger) -> Standing {
   claim result.owed == @owed
-    and result.last_turn == last_turn_in(ledger.awards, ledger.turns, @owner)
+    and result.last_turn == last_turn_in(ledger.awards, ledger.open_turns, @owner)
   claim result.has_credit == (balances[@share] > 0)
 
   Standing { owed: @owed, last_turn: ledger.last_turn(@owner), has_credit: balances[@share] > 0 }
@@ -252,7 +256,7 @@ fn Member.standing(self, balances: [Credit], ledger: Ledger) -> Standing {
 fn Party.standing(self, balances: [Credit], ledger: Ledger) -> Standing {
   claim result.owed.units == @members.sum(member => member.owed.units)
   claim result.last_turn
-    == latest(@members.map(member => last_turn_in(ledger.awards, ledger.turns, member.owner)))
+    == latest(@members.map(member => last_turn_in(ledger.awards, ledger.open_turns, member.owner)))
   claim result.has_credit == any member in @members { balances[member.share] > 0 }
 
   var total = Standing { owed: 0, last_turn: no_turn, has_credit: false }

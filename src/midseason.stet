@@ -45,11 +45,11 @@ internal fn Allocation.reassign(edit self, report: Report, earlier: [Award]) {
   @check(report)
   var ledger = Ledger.of(earlier)
 
-  // The season's awards have its turns in the order that they were given.
+  // Until now, the season's awards have its turns in the order that they were given.
   awards = @awards()
   for at, award in awards {
     invariant ledger.awards == earlier,
-      ledger.turns == turns_in(awards[..at]).map(turn => turn.owner)
+      ledger.open_turns == dated_turns_in(awards[..at]).map(turn => OpenTurn { owner: turn.owner })
 
     if award.had_turn { ledger.record_turn(award.owner) }
   }
@@ -63,7 +63,8 @@ internal fn Allocation.reassign(edit self, report: Report, earlier: [Award]) {
     @reassign_by_totals(report, holders, edit ledger, proof_only(before))
     proof coveted_takers_stay(before.pools, middle, @pools)
     prove every at in 0..@pools.size {
-      turns_of_takers(before.pools, @pools[..at]) == turns_of_takers(before.pools, middle[..at])
+      open_turns_of_takers(before.pools, @pools[..at])
+        == open_turns_of_takers(before.pools, middle[..at])
     }
   }
 
@@ -73,11 +74,11 @@ internal fn Allocation.reassign(edit self, report: Report, earlier: [Award]) {
 
 // Reassigns the tags that go by their own class's balances, and returns their takers.
 fn Allocation.reassign_alone(edit self, report: Report, edit ledger: Ledger) -> List<Seat> {
-  proved require @is_sound(), ledger.turns == turns_of(@pools)
+  proved require @is_sound(), ledger.open_turns == open_turns_in(@pools)
 
   claim @follows(old self, report), @is_sound()
   claim ledger.awards == old ledger.awards
-  claim ledger.turns == old ledger.turns + turns_of_takers(old @pools, @pools)
+  claim ledger.open_turns == old ledger.open_turns + open_turns_of_takers(old @pools, @pools)
   claim if @is_spread { result == takers_in(old @pools, @pools, coveted: true) }
   claim every at, pool in @pools {
     if @goes_by_totals(pool.quota) {
@@ -92,7 +93,8 @@ fn Allocation.reassign_alone(edit self, report: Report, edit ledger: Ledger) -> 
   for at in 0..@pools.size {
     invariant @follows(before, report), @is_sound()
     invariant every i in at..@pools.size { @pools[i] == before.pools[i] }
-    invariant ledger.turns == old ledger.turns + turns_of_takers(before.pools, @pools[..at])
+    invariant ledger.open_turns
+      == old ledger.open_turns + open_turns_of_takers(before.pools, @pools[..at])
     invariant if @is_spread {
       taken == takers_in(before.pools, @pools[..at], coveted: true)
     }
@@ -141,7 +143,7 @@ fn Allocation.reassign_by_totals(
         report.listed(pool.quota.class),
         report.declined,
         old ledger.awards,
-        old ledger.turns,
+        old ledger.open_turns,
       )
     }
   }
@@ -151,7 +153,7 @@ fn Allocation.reassign_by_totals(
   for at in 0..@pools.size {
     invariant @follows(before, report), @is_sound()
     invariant every i in at..@pools.size { @pools[i] == (old @pools)[i] }
-    invariant ledger.awards == old ledger.awards, ledger.turns == old ledger.turns
+    invariant ledger.awards == old ledger.awards, ledger.open_turns == old ledger.open_turns
     invariant holders == old holders + takers_in(before.pools, @pools[..at], coveted: false)
     invariant every i in 0..at {
       if @pools[i].quota.coveted {
@@ -166,7 +168,7 @@ fn Allocation.reassign_by_totals(
           report.listed(@pools[i].quota.class),
           report.declined,
           ledger.awards,
-          ledger.turns,
+          ledger.open_turns,
         )
       }
     }
@@ -234,7 +236,7 @@ spec fn is_reassigned_alone(
     report.listed(pool.quota.class),
     report.declined,
     earlier,
-    turns_of(before.pools) + turns_of_takers(before.pools, done),
+    open_turns_in(before.pools) + open_turns_of_takers(before.pools, done),
   )
 }
 
@@ -258,7 +260,7 @@ spec fn is_reassigned_by_totals(
     report.listed(pool.quota.class),
     report.declined,
     earlier,
-    turns_of(before.pools) + turns_of_takers(before.pools, after),
+    open_turns_in(before.pools) + open_turns_of_takers(before.pools, after),
   )
 }
 
@@ -270,11 +272,11 @@ spec fn takers_in(before: [Pool], after: [Pool], coveted: Bool) -> [Seat] {
     + if last.quota.coveted == coveted { takers(was.tags, last.tags) } else { [] }
 }
 
-spec fn turns_of_takers(before: [Pool], after: [Pool]) -> [Text] {
+spec fn open_turns_of_takers(before: [Pool], after: [Pool]) -> [OpenTurn] {
   last = after.last() else return []
   at = after.size - 1
   was = before.get(at) else return []
-  turns_of_takers(before, after[..at]) + last.quota.turns(takers(was.tags, last.tags))
+  open_turns_of_takers(before, after[..at]) + last.quota.open_turns(takers(was.tags, last.tags))
 }
 
 // The groups are as they were before, and so is every tag that the report doesn't list.

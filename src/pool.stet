@@ -5,7 +5,9 @@ part spread, spread_rule, proofs/pool, proofs/spread
 import json { Json }
 import ./accounts { Accounts, charge, positions_by }
 import ./groups { Group }
-import ./ledger { Award, Class, Credit, Ledger, TagCount, Year, credit_in, dated, turns_in }
+import ./ledger {
+  Award, Class, Credit, Ledger, OpenTurn, TagCount, Year, credit_in, dated, dated_turns_in,
+}
 import ./line { Line }
 import ./renaming { Renaming, are_in_order }
 import ./round { Round, Tally, gain_in, positions_of_group, positions_of_owner }
@@ -51,7 +53,7 @@ internal spec fn Pool.is_issued_to(self, groups: [Group], damage_bonus: Percent)
 
 // Each tag went to the seat that was next, given the earlier awards, this season's turns from
 // before this class was dealt, and the tags that came before it.
-internal spec fn Pool.is_dealt_in_turn(self, earlier: [Award], turns: [Text]) -> Bool {
+internal spec fn Pool.is_dealt_in_turn(self, earlier: [Award], turns: [OpenTurn]) -> Bool {
   opaque
   @shares.is_empty() or any start: Round {
     start.starts_from(@tally([]), @quota.coveted, @shares, earlier)
@@ -61,9 +63,9 @@ internal spec fn Pool.is_dealt_in_turn(self, earlier: [Award], turns: [Text]) ->
 }
 
 // Each of the seats was next, once those before it had been given their tags.
-spec fn are_in_turn(seats: [Seat], start: Round, quota: Quota, turns: [Text]) -> Bool {
+spec fn are_in_turn(seats: [Seat], start: Round, quota: Quota, turns: [OpenTurn]) -> Bool {
   every at, seat in seats {
-    start.after(seats[..at]).is_next(seat, turns + quota.turns(seats[..at]))
+    start.after(seats[..at]).is_next(seat, turns + quota.open_turns(seats[..at]))
   }
 }
 
@@ -76,8 +78,9 @@ internal fn Pool.deal(quota: Quota, shares: [Share], edit ledger: Ledger) -> Poo
   claim result.quota == quota and result.shares == shares
   claim result.tags.size == if shares.is_empty() { 0 } else { quota.tags }
   claim result.has_seated_tags(), every tag in result.tags { tag.handed_back_by is none }
-  claim result.is_dealt_in_turn(old ledger.awards, old ledger.turns)
-  claim ledger.awards == old ledger.awards, ledger.turns == old ledger.turns + result.turns()
+  claim result.is_dealt_in_turn(old ledger.awards, old ledger.open_turns)
+  claim ledger.awards == old ledger.awards,
+    ledger.open_turns == old ledger.open_turns + result.open_turns()
 
   if shares.is_empty() { return Pool { quota, shares, tags: [] } }
 
@@ -86,8 +89,9 @@ internal fn Pool.deal(quota: Quota, shares: [Share], edit ledger: Ledger) -> Poo
   for count in 0..quota.tags {
     invariant tags.size == count, ledger.awards == old ledger.awards
     invariant line.round == start.after(tags.map(tag => tag.holder))
-    invariant ledger.turns == old ledger.turns + quota.turns(tags.map(tag => tag.holder))
-    invariant are_in_turn(tags.map(tag => tag.holder), start, quota, old ledger.turns)
+    invariant ledger.open_turns
+      == old ledger.open_turns + quota.open_turns(tags.map(tag => tag.holder))
+    invariant are_in_turn(tags.map(tag => tag.holder), start, quota, old ledger.open_turns)
 
     at = line.serve(edit ledger) else panic("every share's group is in line")
     tags.push(Tag { holder: shares[at].seat })
@@ -130,7 +134,7 @@ internal spec fn Pool.is_reassigned_in_turn(
   unused: [Int],
   declined: [Text],
   earlier: [Award],
-  turns: [Text],
+  turns: [OpenTurn],
 ) -> Bool {
   opaque
   is_wanted = any share in @shares { not before.is_passing(share.seat.group, unused, declined) }
@@ -185,10 +189,10 @@ internal fn Pool.reassign(
     unused,
     declined,
     old ledger.awards,
-    old ledger.turns,
+    old ledger.open_turns,
   )
   claim ledger.awards == old ledger.awards
-  claim ledger.turns == old ledger.turns + @quota.turns(takers(old @tags, @tags))
+  claim ledger.open_turns == old ledger.open_turns + @quota.open_turns(takers(old @tags, @tags))
 
   spec before = self
   numbers = Set.of(unused)
@@ -230,8 +234,9 @@ internal fn Pool.reassign(
 
     invariant ledger.awards == old ledger.awards, taken == takers(before.tags, @tags[..at])
     invariant line.round == start.after(takers(before.tags, @tags[..at]))
-    invariant ledger.turns == old ledger.turns + @quota.turns(takers(before.tags, @tags[..at]))
-    invariant are_in_turn(takers(before.tags, @tags[..at]), start, @quota, old ledger.turns)
+    invariant ledger.open_turns
+      == old ledger.open_turns + @quota.open_turns(takers(before.tags, @tags[..at]))
+    invariant are_in_turn(takers(before.tags, @tags[..at]), start, @quota, old ledger.open_turns)
 
     if not numbers.has(at + 1) { continue }
     spec done = @tags[..at]
@@ -274,7 +279,7 @@ internal fn Pool.renamed(self, renaming: Renaming) -> Pool {
   }
 
   claim if @has_seated_tags() { result.has_seated_tags() }
-  claim result.turns() == renaming.names_of(@turns())
+  claim result.open_turns() == renaming.open_turns(@open_turns())
   claim every owner: Text, class: Class {
     result.gain(owner, class)
       == renaming.amount(owner, @gain(owner, class), @gain(renaming.from, class))
@@ -297,21 +302,23 @@ internal spec fn Pool.gain(self, owner: Text, class: Class) -> Int {
     - @tags.sum(tag => if tag.holder.owner == owner { 1_000_000 } else { 0 })
 }
 
-// The owners who use up a turn, if these seats are each given a tag of this quota.
-internal spec fn Quota.turns(self, seats: [Seat]) -> [Text] {
-  if @coveted { seats.map(seat => Text(seat.owner)) } else { [] }
+// The turns that are used up, if these seats are each given a tag of this quota.
+internal spec fn Quota.open_turns(self, seats: [Seat]) -> [OpenTurn] {
+  if @coveted { seats.map(seat => OpenTurn { owner: seat.owner }) } else { [] }
 }
 
-// Everyone who holds a coveted tag has had a turn, and so has everyone who handed one back.
-internal spec fn Pool.turns(self) -> [Text] {
-  @quota.turns(@tags.map(tag => tag.holder))
-    + @quota.turns(@tags.filter_map(tag => tag.handed_back_by))
+// Everyone who holds a coveted tag has had a turn, and so has everyone who handed one back. The
+// holders come first, so this is the order in which the turns were given only until midseason.
+internal spec fn Pool.open_turns(self) -> [OpenTurn] {
+  @quota.open_turns(@tags.map(tag => tag.holder))
+    + @quota.open_turns(@tags.filter_map(tag => tag.handed_back_by))
 }
 
-// Returns this pool's lines for the association's history, with the turns in the order given.
+// Returns this pool's lines for the association's history. Their turns are in the order of
+// `open_turns`, so after a midseason, those who handed a tag back come after those who took one.
 internal fn Pool.awards(self, year: Year) -> List<Award> {
   claim every owner: Text, class: Class { credit_in(result, owner, class) == @gain(owner, class) }
-  claim turns_in(result) == dated(@turns(), year)
+  claim dated_turns_in(result) == dated(@open_turns(), year)
 
   earnings = @shares.map(share => Award {
     year,
@@ -337,9 +344,9 @@ internal fn Pool.awards(self, year: Year) -> List<Award> {
     credit_in(earnings + charges, owner, class) == @gain(owner, class)
   }
 
-  prove turns_in(earnings) == []
-  prove turns_in(charges) == dated(@quota.turns(@tags.map(tag => tag.holder)), year)
-  prove turns_in(spent_turns)
-    == dated(@quota.turns(@tags.filter_map(tag => tag.handed_back_by)), year)
+  prove dated_turns_in(earnings) == []
+  prove dated_turns_in(charges) == dated(@quota.open_turns(@tags.map(tag => tag.holder)), year)
+  prove dated_turns_in(spent_turns)
+    == dated(@quota.open_turns(@tags.filter_map(tag => tag.handed_back_by)), year)
   earnings + charges + spent_turns
 }

@@ -2,7 +2,7 @@
 
 import ./groups { Group }
 import ./land { Holding, Name }
-import ./ledger { Award, Credit, Turn, turns_in }
+import ./ledger { Award, Credit, DatedTurn, OpenTurn, dated_turns_in }
 import ./shares { Seat, Share, has_distinct_seats, has_seat }
 
 pub data Renaming { from: Name, to: Name }
@@ -12,8 +12,8 @@ pub spec fn Renaming.name_of(self, owner: Text) -> Text {
   if owner == @from { @to } else { owner }
 }
 
-pub spec fn Renaming.names_of(self, owners: [Text]) -> [Text] {
-  owners.map(owner => @name_of(owner))
+pub spec fn Renaming.open_turns(self, turns: [OpenTurn]) -> [OpenTurn] {
+  turns.map(turn => OpenTurn { owner: @name_of(turn.owner) })
 }
 
 pub spec fn Renaming.keeps_seat(self, before: Seat, after: Seat) -> Bool {
@@ -30,8 +30,8 @@ pub spec fn Renaming.earning(self, share: Share, owner: Text) -> Int {
   if @name_of(share.seat.owner) == owner { share.earned.units } else { 0 }
 }
 
-pub spec fn Renaming.turns(self, turns: [Turn]) -> [Turn] {
-  turns.map(turn => Turn { owner: @name_of(turn.owner), year: turn.year })
+pub spec fn Renaming.dated_turns(self, turns: [DatedTurn]) -> [DatedTurn] {
+  turns.map(turn => DatedTurn { owner: @name_of(turn.owner), year: turn.year })
 }
 
 // The groups have the same holdings, in the same order, and only their owners' names differ.
@@ -51,7 +51,8 @@ pub fn Renaming.owner(self, owner: Name) -> Name {
 pub fn Renaming.award(self, award: Award) -> Award { Award { ..award, owner: @owner(award.owner) } }
 
 pub proof fn turns_are_renamed(awards: [Award], renaming: Renaming) {
-  claim turns_in(awards.map(award => renaming.award(award))) == renaming.turns(turns_in(awards))
+  claim dated_turns_in(awards.map(award => renaming.award(award)))
+    == renaming.dated_turns(dated_turns_in(awards))
 
   if awards.size > 0 { turns_are_renamed(awards[..awards.size - 1], renaming) }
 }

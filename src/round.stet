@@ -1,7 +1,7 @@
 // Says who's next for a tag, from the book's own facts. Only claims use this, and line.stet is
 // proved to follow it.
 
-import ./ledger { Award, Class, Credit, credit_in, last_turn_in, no_turn }
+import ./ledger { Award, Class, Credit, OpenTurn, credit_in, last_turn_in, no_turn }
 import ./shares { Seat, Share, is_proportional }
 
 // What a group or an owner is owed, in millionths of a tag, when they last had a turn, and
@@ -148,7 +148,7 @@ pub spec fn Round.balance(self, owner: Text) -> Int {
   @classes.sum(class => credit_in(@earlier, owner, class)) + gain_in(@earnings, @holders, owner)
 }
 
-pub spec fn Round.last_turn(self, at: Int, turns: [Text]) -> Int {
+pub spec fn Round.last_turn(self, at: Int, turns: [OpenTurn]) -> Int {
   share = @shares.get(at) else return no_turn
   last_turn_in(@earlier, turns, share.seat.owner)
 }
@@ -166,12 +166,12 @@ pub spec fn Round.has_credit(self, at: Int) -> Bool {
   @shares.get(at) is some(share) and @balance(share.seat.owner) > 0
 }
 
-pub spec fn Round.seat_place(self, at: Int, turns: [Text]) -> Place {
+pub spec fn Round.seat_place(self, at: Int, turns: [OpenTurn]) -> Place {
   Place { owed: @owed(at), last_turn: @last_turn(at, turns), has_credit: @has_credit(at) }
 }
 
 // A group is owed all that its seats are, and its last turn is the latest of theirs.
-pub spec fn Round.group_place(self, group: Text, turns: [Text]) -> Place {
+pub spec fn Round.group_place(self, group: Text, turns: [OpenTurn]) -> Place {
   opaque
   positions = positions_of_group(@shares, group)
   Place {
@@ -182,7 +182,7 @@ pub spec fn Round.group_place(self, group: Text, turns: [Text]) -> Place {
 }
 
 // The seat is in line, and giving it the tag passes nobody over.
-pub spec fn Round.is_next(self, seat: Seat, turns: [Text]) -> Bool {
+pub spec fn Round.is_next(self, seat: Seat, turns: [OpenTurn]) -> Bool {
   opaque
   any at, share in @shares {
     share.seat == seat
@@ -213,18 +213,18 @@ pub spec fn Round.is_owed_most_at(self, at: Int, owner: Text) -> Bool {
   }
 }
 
-pub spec fn Round.groups_in_line(self, turns: [Text]) -> [Place] {
+pub spec fn Round.groups_in_line(self, turns: [OpenTurn]) -> [Place] {
   @shares
     .filter(share => not @passing.has(share.seat.group))
     .map(share => @group_place(share.seat.group, turns))
 }
 
-pub spec fn Round.seats_of(self, group: Text, turns: [Text]) -> [Place] {
+pub spec fn Round.seats_of(self, group: Text, turns: [OpenTurn]) -> [Place] {
   positions_of_group(@shares, group).map(at => @seat_place(at, turns))
 }
 
 // The group is first among those in line, and the seat is first within it.
-pub spec fn Round.wrongs_nobody(self, at: Int, group: Text, turns: [Text]) -> Bool {
+pub spec fn Round.wrongs_nobody(self, at: Int, group: Text, turns: [OpenTurn]) -> Bool {
   is_first(@group_place(group, turns), @groups_in_line(turns), @is_coveted)
     and is_first(@seat_place(at, turns), @seats_of(group, turns), @is_coveted)
 }

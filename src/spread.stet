@@ -84,7 +84,7 @@ internal fn deal_together(
   damage_bonus: Percent,
   take ledger: Ledger,
 ) -> List<Pool> {
-  proved require ledger.turns.is_empty()
+  proved require ledger.open_turns.is_empty()
   proved require every quota in quotas { quota.tags <= 10_000 }
 
   claim result.map(pool => pool.quota) == quotas
@@ -159,7 +159,7 @@ fn settle_takers(
   edit ledger: Ledger,
 ) -> List<Taker> {
   proved require count >= 0, line.round.shares == in_line, not line.round.is_coveted
-  proved require line.round.earlier == ledger.awards, ledger.turns.is_empty()
+  proved require line.round.earlier == ledger.awards, ledger.open_turns.is_empty()
 
   claim result.size == count, are_in_line(result, in_line)
   claim are_settled_in_turn(result.map(taker => taker.seat), (old line).round)
@@ -168,7 +168,7 @@ fn settle_takers(
   var takers = List<Taker>()
   for done in 0..count {
     invariant takers.size == done, are_in_line(takers, in_line)
-    invariant ledger.awards == old ledger.awards, ledger.turns.is_empty()
+    invariant ledger.awards == old ledger.awards, ledger.open_turns.is_empty()
     invariant line.round == totals.after(takers.map(taker => taker.seat))
     invariant are_settled_in_turn(takers.map(taker => taker.seat), totals)
 

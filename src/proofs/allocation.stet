@@ -25,7 +25,7 @@ proof fn coveted_takers_stay(before: [Pool], first: [Pool], second: [Pool]) {
     pool.quota == second[at].quota and (not pool.quota.coveted or pool == second[at])
   }
 
-  claim turns_of_takers(before, first) == turns_of_takers(before, second)
+  claim open_turns_of_takers(before, first) == open_turns_of_takers(before, second)
   claim takers_in(before, first, coveted: true) == takers_in(before, second, coveted: true)
 
   if first.size > 0 {
@@ -72,8 +72,11 @@ proof fn renaming_counts_once(before: Grouping, after: Grouping, renaming: Renam
 
 proof fn pools_are_renamed(before: [Pool], after: [Pool], renaming: Renaming) {
   require after.size == before.size
-  require every at, pool in after { pool.turns() == renaming.names_of(before[at].turns()) }
-  claim turns_of(after) == renaming.names_of(turns_of(before))
+  require every at, pool in after {
+    pool.open_turns() == renaming.open_turns(before[at].open_turns())
+  }
+
+  claim open_turns_in(after) == renaming.open_turns(open_turns_in(before))
 
   if before.size > 0 {
     pools_are_renamed(before[..before.size - 1], after[..before.size - 1], renaming)

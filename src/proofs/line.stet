@@ -32,7 +32,7 @@ spec fn stand_for(parties: [Party], round: Round) -> Bool {
     }
 }
 
-proof fn place_of_party(party: Party, round: Round, turns: [Text]) {
+proof fn place_of_party(party: Party, round: Round, turns: [OpenTurn]) {
   require party.stands_for(round)
   claim round.group_place(party.group, turns) == Place {
     owed: party.members.sum(member => member.owed.units),
@@ -154,7 +154,7 @@ proof fn share_has_member(parties: [Party], round: Round, at: Int) {
   positions_are_exact(round.shares, round.shares[at].seat.group)
 }
 
-proof fn whole_tag_is_next(line: Line, party: Int, member: Int, turns: [Text]) {
+proof fn whole_tag_is_next(line: Line, party: Int, member: Int, turns: [OpenTurn]) {
   require line.is_due_or_none((party, member))
   require every other in line.parties {
     every own in other.members { line.yields(own, (party, member)) }
@@ -173,7 +173,7 @@ proof fn whole_tag_is_next(line: Line, party: Int, member: Int, turns: [Text]) {
   }
 }
 
-proof fn first_in_group_is_next(line: Line, party: Int, member: Int, turns: [Text]) {
+proof fn first_in_group_is_next(line: Line, party: Int, member: Int, turns: [OpenTurn]) {
   require 0 <= party < line.parties.size, 0 <= member < line.parties[party].members.size
   require every other in line.parties {
     every own in other.members { line.yields(own, none) }
@@ -205,7 +205,7 @@ proof fn first_in_group_is_next(line: Line, party: Int, member: Int, turns: [Tex
 }
 
 // If anyone in line has credit, so does the first group, and so does its first owner.
-proof fn credit_goes_first(round: Round, first: Int, group: Text, other: Int, turns: [Text]) {
+proof fn credit_goes_first(round: Round, first: Int, group: Text, other: Int, turns: [OpenTurn]) {
   require round.wrongs_nobody(first, group, turns)
   require 0 <= other < round.shares.size
   require not round.passing.has(round.shares[other].seat.group), round.has_credit(other)
@@ -218,7 +218,7 @@ proof fn credit_goes_first(round: Round, first: Int, group: Text, other: Int, tu
 }
 
 // The round lists a group once for each of its seats, and the line lists it once.
-proof fn parties_are_the_line(parties: [Party], places: [Place], round: Round, turns: [Text]) {
+proof fn parties_are_the_line(parties: [Party], places: [Place], round: Round, turns: [OpenTurn]) {
   require stand_for(parties, round), places.size == parties.size
   require every i, party in parties { places[i] == round.group_place(party.group, turns) }
   claim every place in places { round.groups_in_line(turns).has(place) }

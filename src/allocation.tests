@@ -1,4 +1,4 @@
-import ./ledger { no_turn }
+import ./ledger { LastTurn }
 import ./samples { holders, valley }
 
 test "each class is dealt to the groups that are owed most" {
@@ -80,7 +80,7 @@ test "an unused tag goes to the next in line, and its charge goes with it" {
   ledger = Ledger.of(allocation.awards())
   expect ledger.credit("Ann", :adult_female) == 1
   expect ledger.credit("Cy", :adult_female) == -0.52
-  expect ledger.last_turn("Ann") == no_turn
+  expect ledger.last_turn("Ann") == LastTurn.not_yet()
 }
 
 test "a group that declines gets no more" {
@@ -109,7 +109,8 @@ test "a coveted tag goes on round the rotation, and uses both owners' turns" {
 
   ledger = Ledger.of(allocation.awards())
   expect ledger.credit("Ann", :adult_male) == 0.5
-  expect ledger.last_turn("Ann") == 2027 and ledger.last_turn("Di") == 2027
+  expect ledger.last_turn("Ann") == LastTurn.in_earlier_year(2027)
+    and ledger.last_turn("Di") == LastTurn.in_earlier_year(2027)
 }
 
 test "a mistaken report is refused, and so is a second midseason" {

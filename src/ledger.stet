@@ -65,7 +65,7 @@ pub HistoryTooLarge is Shown {
 
 pub type Ledger {
   balances: Map<(Text, Class), Credit>,
-  last_turns: Map<Text, Int>,
+  last_turns: Map<Text, LastTurn>,
   turn_count: Size,
   pub readonly awards: ProofOnly<List<Award>>,         // Those that it was made from.
   pub readonly open_turns: ProofOnly<List<OpenTurn>>,  // Those recorded since, in order.
@@ -74,7 +74,8 @@ pub type Ledger {
     (@balances.get((owner, class)) else 0).units == credit_in(@awards, owner, class)
   }
   claim every owner: Text {
-    (@last_turns.get(owner) else no_turn) == last_turn_in(@awards, @open_turns, owner)
+    (@last_turns.get(owner) else LastTurn.not_yet()).rank
+      == last_turn_rank(@awards, @open_turns, owner)
   }
   claim @turn_count == @open_turns.size
 
@@ -89,7 +90,9 @@ pub fn Ledger.of(awards: [Award]) -> Ledger fails HistoryTooLarge {
 
   claim if succeeds { result.awards == awards and result.open_turns.is_empty() }
 
-  var balances = Map<(Text, Class), Credit>(), last_turns = Map<Text, Int>(), turnover: Credit = 0
+  var balances = Map<(Text, Class), Credit>()
+  var last_turns = Map<Text, LastTurn>()
+  var turnover: Credit = 0
   for at, award in awards {
     invariant turnover.units == turnover_of(awards[..at]), turnover <= max_turnover
     invariant every owner: Text, class: Class {
@@ -97,15 +100,16 @@ pub fn Ledger.of(awards: [Award]) -> Ledger fails HistoryTooLarge {
     }
 
     invariant every owner: Text {
-      (last_turns.get(owner) else no_turn) == last_year_in(dated_turns_in(awards[..at]), owner)
+      (last_turns.get(owner) else LastTurn.not_yet()).rank
+        == last_dated_rank(dated_turns_in(awards[..at]), owner)
     }
 
     turnover += award.earned + Credit(award.tags)
     if turnover > max_turnover { fail HistoryTooLarge {} }
     balances.get_or_insert((award.owner, award.class), 0) += award.earned - Credit(award.tags)
     if award.had_turn {
-      edit last_turn = last_turns.get_or_insert(award.owner, no_turn)
-      last_turn = max(last_turn, Int(award.year))
+      edit last_turn = last_turns.get_or_insert(award.owner, LastTurn.not_yet())
+      last_turn = later_of(last_turn, LastTurn.in_earlier_year(award.year))
     }
   }
 
@@ -123,9 +127,9 @@ pub fn Ledger.credit(self, owner: Text, class: Class) -> Credit {
   @balances.get((owner, class)) else 0
 }
 
-// When the owner was last given a coveted tag of any class. The smaller it is, the longer they've
-// waited.
-pub fn Ledger.last_turn(self, owner: Str) -> Int { @last_turns.get(owner) else no_turn }
+pub fn Ledger.last_turn(self, owner: Str) -> LastTurn {
+  @last_turns.get(owner) else LastTurn.not_yet()
+}
 
 // Records the open season's next turn.
 pub fn Ledger.record_turn(edit self, owner: Text) {
@@ -135,10 +139,10 @@ pub fn Ledger.record_turn(edit self, owner: Text) {
   // Everyone else has now waited longer.
   claim every other: Text {
     other == owner
-      or last_turn_in(@awards, @open_turns, other) < last_turn_in(@awards, @open_turns, owner)
+      or last_turn_rank(@awards, @open_turns, other) < last_turn_rank(@awards, @open_turns, owner)
   }
 
-  @last_turns[owner] = first_open_turn + @turn_count
+  @last_turns[owner] = LastTurn.in_open_season(@turn_count)
   @turn_count += 1
   @open_turns = proof_only(@open_turns + [OpenTurn { owner }])
 }

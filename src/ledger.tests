@@ -19,8 +19,25 @@ test "the last turn is the latest one, in any class and any order" {
     Award { year: 2026, owner: "Ann", class: :male_calf, tags: 1 },
     Award { year: 2026, owner: "Bo", class: :male_calf, tags: 1 },
   ])
-  expect ledger.last_turn("Ann") == 2025
-  expect ledger.last_turn("Bo") == no_turn
+  expect ledger.last_turn("Ann") == LastTurn.in_earlier_year(2025)
+  expect ledger.last_turn("Bo") == LastTurn.not_yet()
+}
+
+test "the open season's turns come after those of any year, in the order given" {
+  var ledger = Ledger.of([
+    Award { year: 0, owner: "Bo", class: :adult_male, had_turn: true },
+    Award { year: 65_535, owner: "Cy", class: :adult_male, had_turn: true },
+  ])
+  for owner in ["Ed", "Di", "Ed"] { ledger.record_turn(owner) }
+  turns = ["Ann", "Bo", "Cy", "Di", "Ed"].map(owner => ledger.last_turn(owner))
+  expect turns == [
+    LastTurn.not_yet(),
+    LastTurn.in_earlier_year(0),
+    LastTurn.in_earlier_year(65_535),
+    LastTurn.in_open_season(1),
+    LastTurn.in_open_season(2),
+  ]
+  for at in 1..turns.size { expect turns[at - 1].rank < turns[at].rank }
 }
 
 test "a history that would overflow is refused" {

@@ -4,14 +4,14 @@
 part proofs/line
 
 import ./accounts { Accounts, are_balances, are_positions, charge, positions_by }
-import ./ledger { Class, Credit, Ledger, OpenTurn, last_turn_in, no_turn }
+import ./ledger { Class, Credit, LastTurn, Ledger, OpenTurn, last_turn_rank, later_of }
 import ./round {
   Place, Round, Tally, groups_where, is_first, latest, positions_of_group, positions_of_owner,
 }
 import ./shares { Seat, Share, has_distinct_seats }
 
 // How strong a group's or an owner's claim is. It has credit if an owner's balance is above zero.
-data Standing { owed: Credit, last_turn: Int, has_credit: Bool }
+data Standing { owed: Credit, last_turn: LastTurn, has_credit: Bool }
 
 // Having waited longer for a coveted tag makes up for being owed this much less, and no more.
 const max_passed_over: Credit = 0.5
@@ -33,8 +33,8 @@ fn first_in_line(standings: [Standing], is_coveted: Bool) -> Int? {
     // Only those who are owed something rotate, or the smallest groups would sink ever deeper in
     // debt.
     is_rotating = standing.owed > 0 and standing.owed >= least_owed
-    turn = if is_rotating { standing.last_turn } else { Int.max_value() }
-    (not standing.has_credit, turn, -standing.owed)
+    turn_rank = if is_rotating { standing.last_turn.rank } else { Int.max_value() }
+    (not standing.has_credit, turn_rank, -standing.owed)
   })
 }
 
@@ -246,7 +246,7 @@ fn Line.next_by_group(self, ledger: Ledger) -> (Int, Int)? {
 
 fn Member.standing(self, balances: [Credit], ledger: Ledger) -> Standing {
   claim result.owed == @owed
-    and result.last_turn == last_turn_in(ledger.awards, ledger.open_turns, @owner)
+    and result.last_turn.rank == last_turn_rank(ledger.awards, ledger.open_turns, @owner)
   claim result.has_credit == (balances[@share] > 0)
 
   Standing { owed: @owed, last_turn: ledger.last_turn(@owner), has_credit: balances[@share] > 0 }
@@ -255,16 +255,17 @@ fn Member.standing(self, balances: [Credit], ledger: Ledger) -> Standing {
 // A group's last turn is the latest of any of its owners, so regrouping can't jump the line.
 fn Party.standing(self, balances: [Credit], ledger: Ledger) -> Standing {
   claim result.owed.units == @members.sum(member => member.owed.units)
-  claim result.last_turn
-    == latest(@members.map(member => last_turn_in(ledger.awards, ledger.open_turns, member.owner)))
+  claim result.last_turn.rank == latest(
+    @members.map(member => last_turn_rank(ledger.awards, ledger.open_turns, member.owner))
+  )
   claim result.has_credit == any member in @members { balances[member.share] > 0 }
 
-  var total = Standing { owed: 0, last_turn: no_turn, has_credit: false }
+  var total = Standing { owed: 0, last_turn: LastTurn.not_yet(), has_credit: false }
   for member in @members {
     own = member.standing(balances, ledger)
     total = Standing {
       owed: total.owed + own.owed,
-      last_turn: max(total.last_turn, own.last_turn),
+      last_turn: later_of(total.last_turn, own.last_turn),
       has_credit: total.has_credit or own.has_credit,
     }
   }

@@ -1,12 +1,12 @@
 // Says who's next for a tag, from the book's own facts. Only claims use this, and line.stet is
 // proved to follow it.
 
-import ./ledger { Award, Class, Credit, OpenTurn, credit_in, last_turn_in, no_turn }
+import ./ledger { Award, Class, Credit, OpenTurn, credit_in, last_turn_rank, no_turn_rank }
 import ./shares { Seat, Share, is_proportional }
 
-// What a group or an owner is owed, in millionths of a tag, when they last had a turn, and
+// What a group or an owner is owed, in millionths of a tag, the rank of their last turn, and
 // whether an owner there has a balance above zero.
-pub spec data Place { owed: Int, last_turn: Int, has_credit: Bool }
+pub spec data Place { owed: Int, turn_rank: Int, has_credit: Bool }
 
 spec fn is_skipped(place: Place, line: [Place]) -> Bool {
   not place.has_credit and any other in line { other.has_credit }
@@ -24,8 +24,8 @@ spec fn is_passed_over(other: Place, chosen: Place, line: [Place], is_coveted: B
   // However long someone has waited, that never outweighs more than half a tag.
   if other.owed - chosen.owed > 500_000 { return true }
   if other.owed > 0 and chosen.owed <= 0 { return true }
-  if is_coveted and is_in_rotation(other, line) and other.last_turn != chosen.last_turn {
-    other.last_turn < chosen.last_turn
+  if is_coveted and is_in_rotation(other, line) and other.turn_rank != chosen.turn_rank {
+    other.turn_rank < chosen.turn_rank
   } else {
     other.owed > chosen.owed
   }
@@ -148,18 +148,18 @@ pub spec fn Round.balance(self, owner: Text) -> Int {
   @classes.sum(class => credit_in(@earlier, owner, class)) + gain_in(@earnings, @holders, owner)
 }
 
-pub spec fn Round.last_turn(self, at: Int, turns: [OpenTurn]) -> Int {
-  share = @shares.get(at) else return no_turn
-  last_turn_in(@earlier, turns, share.seat.owner)
+pub spec fn Round.turn_rank(self, at: Int, turns: [OpenTurn]) -> Int {
+  share = @shares.get(at) else return no_turn_rank
+  last_turn_rank(@earlier, turns, share.seat.owner)
 }
 
-pub spec fn latest(times: [Int]) -> Int {
-  claim result >= no_turn
-  claim every time in times { time <= result }
-  claim result == no_turn or times.has(result)
+pub spec fn latest(ranks: [Int]) -> Int {
+  claim result >= no_turn_rank
+  claim every rank in ranks { rank <= result }
+  claim result == no_turn_rank or ranks.has(result)
 
-  last = times.last() else return no_turn
-  max(latest(times[..times.size - 1]), last)
+  last = ranks.last() else return no_turn_rank
+  max(latest(ranks[..ranks.size - 1]), last)
 }
 
 pub spec fn Round.has_credit(self, at: Int) -> Bool {
@@ -167,7 +167,7 @@ pub spec fn Round.has_credit(self, at: Int) -> Bool {
 }
 
 pub spec fn Round.seat_place(self, at: Int, turns: [OpenTurn]) -> Place {
-  Place { owed: @owed(at), last_turn: @last_turn(at, turns), has_credit: @has_credit(at) }
+  Place { owed: @owed(at), turn_rank: @turn_rank(at, turns), has_credit: @has_credit(at) }
 }
 
 // A group is owed all that its seats are, and its last turn is the latest of theirs.
@@ -176,7 +176,7 @@ pub spec fn Round.group_place(self, group: Text, turns: [OpenTurn]) -> Place {
   positions = positions_of_group(@shares, group)
   Place {
     owed: positions.sum(at => @owed(at)),
-    last_turn: latest(positions.map(at => @last_turn(at, turns))),
+    turn_rank: latest(positions.map(at => @turn_rank(at, turns))),
     has_credit: any at in positions { @has_credit(at) },
   }
 }

@@ -21,29 +21,47 @@ pub spec fn dated(turns: [OpenTurn], year: Year) -> [DatedTurn] {
   turns.map(turn => DatedTurn { owner: turn.owner, year })
 }
 
-// The last turn of someone who has never had one, which is before every Year.
-pub const no_turn: Int = -1
+// When an owner was last given a coveted tag of any class. Whoever has the lower rank has waited
+// longer. It's one number and not a variant, since each tag compares it for everyone in line.
+pub type LastTurn { pub readonly rank: Int }
 
-// The open season's turns are numbered from here, so that they come after every Year.
-const first_open_turn: Int = 65_536
+// Every Year lies between these two.
+pub const no_turn_rank: Int = -1
+const first_open_rank: Int = 65_536
 
-// When the owner last had a turn. Those of earlier seasons count by their year alone, and the open
-// season's in the order that they were given.
-pub spec fn last_turn_in(earlier: [Award], turns: [OpenTurn], owner: Text) -> Int {
-  claim no_turn <= result < first_open_turn + turns.size
+pub fn LastTurn.not_yet() -> LastTurn { LastTurn { rank: no_turn_rank } }
+pub fn LastTurn.in_earlier_year(year: Year) -> LastTurn { LastTurn { rank: year } }
 
-  last = turns.last() else return last_year_in(dated_turns_in(earlier), owner)
-  at = turns.size - 1
-  if last.owner == owner { first_open_turn + at } else { last_turn_in(earlier, turns[..at], owner) }
+// The open season's first turn has the place 0.
+pub fn LastTurn.in_open_season(place: Size) -> LastTurn {
+  LastTurn { rank: first_open_rank + place }
 }
 
-// The year of the owner's latest turn.
-spec fn last_year_in(turns: [DatedTurn], owner: Text) -> Int {
-  claim no_turn <= result < first_open_turn
-  claim every turn in turns { turn.owner != owner or turn.year <= result }
-  claim result == no_turn or any turn in turns { turn.owner == owner and turn.year == result }
+pub fn later_of(first: LastTurn, second: LastTurn) -> LastTurn {
+  LastTurn { rank: max(first.rank, second.rank) }
+}
 
-  last = turns.last() else return no_turn
-  before = last_year_in(turns[..turns.size - 1], owner)
+// The rank of the owner's last turn. Those of earlier seasons count by their year alone, and the
+// open season's in the order that they were given.
+pub spec fn last_turn_rank(earlier: [Award], turns: [OpenTurn], owner: Text) -> Int {
+  claim no_turn_rank <= result < first_open_rank + turns.size
+
+  last = turns.last() else return last_dated_rank(dated_turns_in(earlier), owner)
+  at = turns.size - 1
+  if last.owner == owner {
+    first_open_rank + at
+  } else {
+    last_turn_rank(earlier, turns[..at], owner)
+  }
+}
+
+// The year of the owner's latest turn is its rank.
+spec fn last_dated_rank(turns: [DatedTurn], owner: Text) -> Int {
+  claim no_turn_rank <= result < first_open_rank
+  claim every turn in turns { turn.owner != owner or turn.year <= result }
+  claim result == no_turn_rank or any turn in turns { turn.owner == owner and turn.year == result }
+
+  last = turns.last() else return no_turn_rank
+  before = last_dated_rank(turns[..turns.size - 1], owner)
   if last.owner == owner { max(before, Int(last.year)) } else { before }
 }

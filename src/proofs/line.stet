@@ -3,7 +3,7 @@
 part of line
 
 spec fn Standing.place(self) -> Place {
-  Place { owed: @owed.units, last_turn: @last_turn, has_credit: @has_credit }
+  Place { owed: @owed.units, turn_rank: @last_turn.rank, has_credit: @has_credit }
 }
 
 // The members are the shares at these positions, and each is owed what the round says.
@@ -36,16 +36,16 @@ proof fn place_of_party(party: Party, round: Round, turns: [OpenTurn]) {
   require party.stands_for(round)
   claim round.group_place(party.group, turns) == Place {
     owed: party.members.sum(member => member.owed.units),
-    last_turn: latest(
-      party.members.map(member => last_turn_in(round.earlier, turns, member.owner))
+    turn_rank: latest(
+      party.members.map(member => last_turn_rank(round.earlier, turns, member.owner))
     ),
     has_credit: any member in party.members { round.has_credit(member.share) },
   }
 
   positions = positions_of_group(round.shares, party.group)
   prove party.members.map(member => Int(member.owed.units)) == positions.map(at => round.owed(at))
-  prove party.members.map(member => last_turn_in(round.earlier, turns, member.owner))
-    == positions.map(at => round.last_turn(at, turns))
+  prove party.members.map(member => last_turn_rank(round.earlier, turns, member.owner))
+    == positions.map(at => round.turn_rank(at, turns))
 }
 
 proof fn positions_are_exact(shares: [Share], group: Text) {

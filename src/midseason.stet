@@ -44,140 +44,66 @@ internal fn Allocation.reassign(edit self, report: Report, earlier: [Award]) {
 
   @check(report)
   var ledger = Ledger.of(earlier)
+  for at, pool in @pools {
+    invariant ledger.awards == earlier, ledger.open_turns == open_turns_in(@pools[..at])
 
-  // Until now, the season's awards have its turns in the order that they were given.
-  awards = @awards()
-  for at, award in awards {
-    invariant ledger.awards == earlier,
-      ledger.open_turns == dated_turns_in(awards[..at]).map(turn => OpenTurn { owner: turn.owner })
-
-    if award.had_turn { ledger.record_turn(award.owner) }
+    pool.record_turns(edit ledger)
   }
 
-  // Whoever hands a tag back stays in this list, so it counts against them until all are dealt.
-  var holders = @pools.flat_map(pool => pool.tags.map(tag => tag.holder))
-  spec before = self
-  holders.append(@reassign_alone(report, edit ledger))
-  spec middle = @pools
-  if @is_spread {
-    @reassign_by_totals(report, holders, edit ledger, proof_only(before))
-    proof coveted_takers_stay(before.pools, middle, @pools)
-    prove every at in 0..@pools.size {
-      open_turns_of_takers(before.pools, @pools[..at])
-        == open_turns_of_takers(before.pools, middle[..at])
-    }
-  }
-
+  @reassign_pools(report, ledger)
   @is_reassigned = true
-  proof report_is_marked(self, before, report, earlier)
+  proof report_is_marked(self, old self, report, earlier)
 }
 
-// Reassigns the tags that go by their own class's balances, and returns their takers.
-fn Allocation.reassign_alone(edit self, report: Report, edit ledger: Ledger) -> List<Seat> {
+fn Allocation.reassign_pools(edit self, report: Report, take ledger: Ledger) {
   proved require @is_sound(), ledger.open_turns == open_turns_in(@pools)
 
   claim @follows(old self, report), @is_sound()
-  claim ledger.awards == old ledger.awards
-  claim ledger.open_turns == old ledger.open_turns + open_turns_of_takers(old @pools, @pools)
-  claim if @is_spread { result == takers_in(old @pools, @pools, coveted: true) }
-  claim every at, pool in @pools {
-    if @goes_by_totals(pool.quota) {
-      pool == (old @pools)[at]
-    } else {
-      is_reassigned_alone(pool, @pools[..at], old self, report, ledger.awards)
-    }
-  }
+  claim @is_reassigned_in_turn(old self, report, old ledger.awards)
+
+  // These make up the totals. Whoever hands a tag back stays among the holders, so it counts
+  // against them until all are dealt.
+  earnings = @pools.flat_map(pool => pool.shares)
+  var holders = @pools.flat_map(pool => pool.tags.map(tag => tag.holder))
 
   spec before = self
-  var taken = List<Seat>()
-  for at in 0..@pools.size {
-    invariant @follows(before, report), @is_sound()
-    invariant every i in at..@pools.size { @pools[i] == before.pools[i] }
+  order = @pools_to_reassign()
+  for step, at in order {
+    invariant @follows(before, report), @is_sound(), ledger.awards == old ledger.awards
+    invariant every left in order[step..] { @pools[left] == before.pools[left] }
+    invariant holders == holders_in(before.pools) + takers_in(before.pools, @pools, order[..step])
     invariant ledger.open_turns
-      == old ledger.open_turns + open_turns_of_takers(before.pools, @pools[..at])
-    invariant if @is_spread {
-      taken == takers_in(before.pools, @pools[..at], coveted: true)
+      == open_turns_in(before.pools) + open_turns_of_takers(before.pools, @pools, order[..step])
+    invariant every i in 0..step {
+      is_reassigned_after(order[i], order[..i], @pools, before, report, ledger.awards)
     }
 
-    invariant every i in 0..at {
-      if @goes_by_totals(@pools[i].quota) {
-        @pools[i] == before.pools[i]
-      } else {
-        is_reassigned_alone(@pools[i], @pools[..i], before, report, ledger.awards)
-      }
+    line = if @goes_by_totals(@pools[at].quota) {
+      Line(Class.all, false, @pools[at].shares, earnings, holders, ledger)
+    } else {
+      @pools[at].line_by_class(ledger)
     }
 
-    if @goes_by_totals(@pools[at].quota) { continue }
-    spec done = @pools[..at]
-    line = @pools[at].line(ledger)
-    unused = report.numbers(@pools[at].quota.class)
-    taken.append(@pools[at].reassign(line, unused, report.declined, edit ledger))
-    prove @pools[..at] == done
+    spec so_far = @pools
+    unused = report.unused_numbers(@pools[at].quota.class)
+    holders.append(@pools[at].reassign(line, unused, report.declined, edit ledger))
+    proof takers_stay(before.pools, so_far, @pools, order[..step])
+    prove every i in 0..step {
+      is_reassigned_after(order[i], order[..i], @pools, before, report, ledger.awards)
+    } by {
+      takers_stay(before.pools, so_far, @pools, order[..i])
+    }
   }
-
-  taken
 }
 
-// Reassigns a spread season's ordinary tags, once its coveted ones have been.
-fn Allocation.reassign_by_totals(
-  edit self,
-  report: Report,
-  take holders: List<Seat>,
-  edit ledger: Ledger,
-  before: ProofOnly<Allocation>,
-) {
-  proved require @follows(before, report), @is_sound()
-  proved require every at, pool in @pools { pool.quota.coveted or pool == before.pools[at] }
+// Returns the pools' positions. Those that go by totals are last, so that they count every coveted
+// tag's new holder.
+fn Allocation.pools_to_reassign(self) -> List<Int> {
+  claim result == @midseason_order()
 
-  claim @follows(before, report), @is_sound()
-  claim every at, pool in @pools {
-    if pool.quota.coveted {
-      pool == (old @pools)[at]
-    } else {
-      pool.is_reassigned_in_turn(
-        before.pools[at],
-        totals_in(
-          before.pools,
-          old holders + takers_in(before.pools, @pools[..at], coveted: false),
-        ),
-        report.listed(pool.quota.class),
-        report.declined,
-        old ledger.awards,
-        old ledger.open_turns,
-      )
-    }
-  }
-
-  earnings = @pools.flat_map(pool => pool.shares)
-  prove earnings == before.pools.flat_map(pool => pool.shares)
-  for at in 0..@pools.size {
-    invariant @follows(before, report), @is_sound()
-    invariant every i in at..@pools.size { @pools[i] == (old @pools)[i] }
-    invariant ledger.awards == old ledger.awards, ledger.open_turns == old ledger.open_turns
-    invariant holders == old holders + takers_in(before.pools, @pools[..at], coveted: false)
-    invariant every i in 0..at {
-      if @pools[i].quota.coveted {
-        @pools[i] == (old @pools)[i]
-      } else {
-        @pools[i].is_reassigned_in_turn(
-          before.pools[i],
-          totals_in(
-            before.pools,
-            old holders + takers_in(before.pools, @pools[..i], coveted: false),
-          ),
-          report.listed(@pools[i].quota.class),
-          report.declined,
-          ledger.awards,
-          ledger.open_turns,
-        )
-      }
-    }
-
-    if @pools[at].quota.coveted { continue }
-    line = Line(Class.all, false, @pools[at].shares, earnings, holders, ledger)
-    unused = report.numbers(@pools[at].quota.class)
-    holders.append(@pools[at].reassign(line, unused, report.declined, edit ledger))
-  }
+  positions = List.filled_by(@pools.size, at => at)
+  positions.filter(at => not @goes_by_totals(@pools[at].quota))
+    + positions.filter(at => @goes_by_totals(@pools[at].quota))
 }
 
 fn Allocation.goes_by_totals(self, quota: Quota) -> Bool { @is_spread and not quota.coveted }
@@ -211,39 +137,29 @@ internal spec fn Allocation.is_reassigned_in_turn(
   report: Report,
   earlier: [Award],
 ) -> Bool {
-  @pools.size == before.pools.size and every at, pool in @pools {
-    if before.is_spread and not pool.quota.coveted {
-      is_reassigned_by_totals(at, @pools, before, report, earlier)
-    } else {
-      is_reassigned_alone(pool, @pools[..at], before, report, earlier)
-    }
+  order = before.midseason_order()
+  @pools.size == before.pools.size and every step, at in order {
+    is_reassigned_after(at, order[..step], @pools, before, report, earlier)
   }
 }
 
-// The pool is listed just after `done`, and goes by its own class. The turns are those of the
-// season's opening, and then those of the takers in the classes that were reassigned before.
-spec fn is_reassigned_alone(
-  pool: Pool,
-  done: [Pool],
-  before: Allocation,
-  report: Report,
-  earlier: [Award],
-) -> Bool {
-  was = before.pools.get(done.size) else return false
-  pool.is_reassigned_in_turn(
-    was,
-    was.tally(was.tags.map(tag => tag.holder)),
-    report.listed(pool.quota.class),
-    report.declined,
-    earlier,
-    open_turns_in(before.pools) + open_turns_of_takers(before.pools, done),
-  )
+// The position of every pool, as listed, except that a spread season's ordinary ones come last.
+spec fn Allocation.midseason_order(self) -> [Int] {
+  claim result.all_distinct(at => at)
+  claim every at: Int { result.has(at) == (0 <= at < @pools.size) }
+
+  positions = range_list(0, @pools.size)
+  positions.filter(at => not @is_spread or @pools[at].quota.coveted)
+    + positions.filter(at => @is_spread and not @pools[at].quota.coveted)
 }
 
-// Every tag still counts against whoever held it. So do all the coveted tags that have been taken
-// since, and the ordinary ones of the quotas that are listed before this position.
-spec fn is_reassigned_by_totals(
+// The pool at this position was reassigned in turn, after those at the positions in `done`. Their
+// takers' turns follow those of the season's opening. It goes by its own class, unless it's a
+// spread season's ordinary pool. Then every tag still counts against whoever held it, and each in
+// `done` against its taker too.
+spec fn is_reassigned_after(
   at: Int,
+  done: [Int],
   after: [Pool],
   before: Allocation,
   report: Report,
@@ -251,32 +167,36 @@ spec fn is_reassigned_by_totals(
 ) -> Bool {
   pool = after.get(at) else return false
   was = before.pools.get(at) else return false
-  holders = holders_in(before.pools)
-    + takers_in(before.pools, after, coveted: true)
-    + takers_in(before.pools, after[..at], coveted: false)
+  tally = if before.is_spread and not pool.quota.coveted {
+    totals_in(before.pools, holders_in(before.pools) + takers_in(before.pools, after, done))
+  } else {
+    was.tally(was.tags.map(tag => tag.holder))
+  }
+
   pool.is_reassigned_in_turn(
     was,
-    totals_in(before.pools, holders),
-    report.listed(pool.quota.class),
+    tally,
+    report.handed_back(pool.quota.class),
     report.declined,
     earlier,
-    open_turns_in(before.pools) + open_turns_of_takers(before.pools, after),
+    open_turns_in(before.pools) + open_turns_of_takers(before.pools, after, done),
   )
 }
 
-spec fn takers_in(before: [Pool], after: [Pool], coveted: Bool) -> [Seat] {
-  last = after.last() else return []
-  at = after.size - 1
+// The new holders in the pools at these positions.
+spec fn takers_in(before: [Pool], after: [Pool], positions: [Int]) -> [Seat] {
+  at = positions.last() else return []
   was = before.get(at) else return []
-  takers_in(before, after[..at], coveted)
-    + if last.quota.coveted == coveted { takers(was.tags, last.tags) } else { [] }
+  pool = after.get(at) else return []
+  takers_in(before, after, positions[..positions.size - 1]) + takers(was.tags, pool.tags)
 }
 
-spec fn open_turns_of_takers(before: [Pool], after: [Pool]) -> [OpenTurn] {
-  last = after.last() else return []
-  at = after.size - 1
+spec fn open_turns_of_takers(before: [Pool], after: [Pool], positions: [Int]) -> [OpenTurn] {
+  at = positions.last() else return []
   was = before.get(at) else return []
-  open_turns_of_takers(before, after[..at]) + last.quota.open_turns(takers(was.tags, last.tags))
+  pool = after.get(at) else return []
+  open_turns_of_takers(before, after, positions[..positions.size - 1])
+    + pool.quota.open_turns(takers(was.tags, pool.tags))
 }
 
 // The groups are as they were before, and so is every tag that the report doesn't list.
@@ -296,22 +216,18 @@ spec fn only_unused_moved(before: Pool, after: Pool, report: Report) -> Bool {
     and after.shares == before.shares
     and after.tags.size == before.tags.size
     and every at, tag in after.tags {
-      (tag == before.tags[at] or report.lists(after.quota.class, at + 1))
+      (tag == before.tags[at] or report.handed_back(after.quota.class).has(at + 1))
         and (tag.holder == before.tags[at].holder or has_seat(after.shares, tag.holder))
     }
 }
 
-internal spec fn Report.lists(self, class: Class, number: Int) -> Bool {
-  any tag in @unused { tag.class == class and tag.number == number }
-}
-
-spec fn Report.listed(self, class: Class) -> [Int] {
+// The numbers of the tags of this class that the report hands back.
+spec fn Report.handed_back(self, class: Class) -> [Int] {
   @unused.filter(tag => tag.class == class).map(tag => tag.number)
 }
 
-fn Report.numbers(self, class: Class) -> List<Int> {
-  claim result == @listed(class)
-  claim every number: Int { result.has(number) == @lists(class, number) }
+fn Report.unused_numbers(self, class: Class) -> List<Int> {
+  claim result == @handed_back(class)
 
   @unused.filter(tag => tag.class == class).map(tag => tag.number)
 }

@@ -156,8 +156,8 @@ internal spec fn Pool.is_reassigned_in_turn(
     }
 }
 
-// Lines up the seats by this class alone.
-internal fn Pool.line(self, ledger: Ledger) -> Line {
+// Lines up the seats by their balances in this pool's class.
+internal fn Pool.line_by_class(self, ledger: Ledger) -> Line {
   proved require has_distinct_seats(@shares)
 
   Line([@quota.class], @quota.coveted, @shares, @shares, @tags.map(tag => tag.holder), ledger)
@@ -312,6 +312,21 @@ internal spec fn Quota.open_turns(self, seats: [Seat]) -> [OpenTurn] {
 internal spec fn Pool.open_turns(self) -> [OpenTurn] {
   @quota.open_turns(@tags.map(tag => tag.holder))
     + @quota.open_turns(@tags.filter_map(tag => tag.handed_back_by))
+}
+
+// Brings a ledger of the earlier seasons up to date with the turns that this pool has given.
+internal fn Pool.record_turns(self, edit ledger: Ledger) {
+  claim ledger.awards == old ledger.awards
+  claim ledger.open_turns == old ledger.open_turns + @open_turns()
+
+  if not @quota.coveted { return }
+  seats = @tags.map(tag => tag.holder) + @tags.filter_map(tag => tag.handed_back_by)
+  for at, seat in seats {
+    invariant ledger.awards == old ledger.awards
+    invariant ledger.open_turns == old ledger.open_turns + @quota.open_turns(seats[..at])
+
+    ledger.record_turn(seat.owner)
+  }
 }
 
 // Returns this pool's lines for the association's history. Their turns are in the order of

@@ -18,18 +18,16 @@ proof fn counts_add_up(groups: [Group], name: Text) {
     == times_counted(groups, name)
 }
 
-// What becomes of the ordinary tags changes nothing about who took the coveted ones.
-proof fn coveted_takers_stay(before: [Pool], first: [Pool], second: [Pool]) {
-  require first.size == second.size
-  require every at, pool in first {
-    pool.quota == second[at].quota and (not pool.quota.coveted or pool == second[at])
-  }
+// What becomes of the other pools changes nothing about who took the tags of these.
+proof fn takers_stay(before: [Pool], first: [Pool], second: [Pool], positions: [Int]) {
+  require every at in positions { first.get(at) == second.get(at) }
 
-  claim open_turns_of_takers(before, first) == open_turns_of_takers(before, second)
-  claim takers_in(before, first, coveted: true) == takers_in(before, second, coveted: true)
+  claim takers_in(before, first, positions) == takers_in(before, second, positions)
+  claim open_turns_of_takers(before, first, positions)
+    == open_turns_of_takers(before, second, positions)
 
-  if first.size > 0 {
-    coveted_takers_stay(before, first[..first.size - 1], second[..first.size - 1])
+  if positions.size > 0 {
+    takers_stay(before, first, second, positions[..positions.size - 1])
   }
 }
 
@@ -40,7 +38,12 @@ proof fn report_is_marked(after: Allocation, before: Allocation, report: Report,
   claim after.has_tag_handed_back()
 
   tag = report.unused[0]
-  prove report.listed(tag.class).has(tag.number)
+  prove report.handed_back(tag.class).has(tag.number)
+  at = before.pools.find_where(pool => pool.quota.class == tag.class) else return
+  order = before.midseason_order()
+  step = order.find(at) else return
+  prove is_reassigned_after(at, order[..step], after.pools, before, report, earlier)
+  prove after.pools[at].tags[tag.number - 1].handed_back_by is not none
 }
 
 proof fn holdings_keep_names(before: [Group], after: [Group], renaming: Renaming) {

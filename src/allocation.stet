@@ -12,7 +12,9 @@ import ./ledger {
   Award, Class, Credit, Ledger, OpenTurn, Year, credit_in, dated, is_within_limit, dated_turns_in,
 }
 import ./line { Line }
-import ./pool { Pool, Quota, are_dealt_together, deal_together, holders_in, takers, totals_in }
+import ./pool {
+  Pool, Quota, are_dealt_together, deal_together, holders_in, max_quota, takers, totals_in,
+}
 import ./renaming { Renaming }
 import ./shares {
   Percent, Seat, Share, follow_land, has_distinct_seats, has_seat, is_seat_in, share_out,
@@ -27,6 +29,7 @@ pub data Season is Json {
   spread: Bool = false,  // The ordinary tags go by everyone's totals in all classes.
 }
 
+// The limit is written out, so that a slip in `max_quota` can't change this rule too.
 internal spec fn Season.is_valid(self) -> Bool {
   @land.is_valid()
     and @quotas.all_distinct(quota => quota.class)
@@ -38,9 +41,6 @@ pub data RepeatedQuota { class: Class }
 pub RepeatedQuota is Shown {
   fn text(self) -> Text { "there are two quotas for {@class.name}" }
 }
-
-// Each tag takes memory, so a mistyped quota could use it all up. A saved season may have more.
-const max_quota = 10_000
 
 pub data QuotaTooLarge { class: Class }
 
@@ -69,109 +69,102 @@ pub type Allocation {
 
 pub Allocation is Json
 
-// Only owners of land in a qualifying group earn a share or hold a tag.
-internal spec fn Allocation.has_qualified_holders(self) -> Bool {
-  every pool in @pools {
-    (every share in pool.shares { is_seat_in(@grouping.qualified, share.seat) })
-      and every tag in pool.tags { is_seat_in(@grouping.qualified, tag.holder) }
-  }
-}
-
 // Forms the season's groups and gives out its tags, given the awards of all earlier seasons.
 pub fn allocate(season: Season, earlier: [Award]) -> Allocation {
   claim succeeds == (season.is_valid() and is_within_limit(earlier))
-  claim if succeeds {
-    result.year == season.year
-      and result.is_spread == season.spread
-      and result.has_qualified_holders()
-      and result.is_sound()
-  }
-
-  claim if succeeds {
-    result.grouping.divides(season.land, season.minimum_hectares)
-  }
-
-  claim if succeeds {
-    every name: Text { times_counted(result.grouping.qualified, name) <= 1 }
-  }
-
-  claim if succeeds {
-    result.terms
-      == Terms { minimum_hectares: season.minimum_hectares, borders: season.land.borders }
-  }
-
-  // Nothing is handed back yet, and midseason is still to come.
-  claim if succeeds {
-    not result.is_reassigned and every pool in result.pools {
-      every tag in pool.tags { tag.handed_back_by is none }
-    }
-  }
-
-  // Each quota is issued exactly, unless no group qualifies.
-  claim if succeeds {
-    result.pools.size == season.quotas.size and every i, pool in result.pools {
-      pool.quota == season.quotas[i]
-        and pool.tags.size == if result.grouping.qualified.is_empty() { 0 } else { pool.quota.tags }
-    }
-  }
-
-  claim if succeeds {
-    every pool in result.pools {
-      follow_land(
-        pool.shares, result.grouping.qualified, season.damage_bonus_percent, pool.quota.tags,
-      )
-    }
-  }
+  claim if succeeds { result.is_opening_of(season) and result.is_sound() }
 
   // Nobody is passed over.
-  claim if succeeds { are_each_dealt_in_turn(coveted_of(result.pools), earlier) }
-
-  claim if succeeds and not season.spread {
-    are_each_dealt_in_turn(ordinary_of(result.pools), earlier)
-  }
-
-  claim if succeeds and season.spread {
-    are_dealt_together(
-      ordinary_of(result.pools),
-      coveted_of(result.pools),
-      result.grouping.qualified,
-      season.damage_bonus_percent,
-      earlier,
-    )
-  }
-
-  // Everyone's shares, and the coveted pools, are worked out without looking at `spread`.
   claim if succeeds {
-    every pool in result.pools {
-      pool.shares
-        == share_out(result.grouping.qualified, season.damage_bonus_percent, pool.quota.tags)
-    }
+    are_dealt_in_turn(result.pools, season, result.grouping.qualified, earlier)
   }
 
+  // The groups, everyone's shares and the coveted pools are worked out without looking at `spread`.
   claim if succeeds {
+    groups = result.grouping.qualified
+    bonus = season.damage_bonus_percent
+    coveted_quotas = season.quotas.filter(quota => quota.coveted)
     result.grouping == form_groups(season.land, season.minimum_hectares)
-      and coveted_of(result.pools) == deal_each(
-        season.quotas.filter(quota => quota.coveted),
-        result.grouping.qualified,
-        season.damage_bonus_percent,
-        Ledger.of(earlier),
-      )
+      and coveted_of(result.pools) == deal_each(coveted_quotas, groups, bonus, Ledger.of(earlier))
+      and every pool in result.pools { pool.shares == share_out(groups, bonus, pool.quota.tags) }
   }
 
-  for quota in season.quotas {
+  // Each of these may refuse the season, and their order decides which of several slips is named.
+  check_quota_sizes(season.quotas)
+  grouping = form_groups(season.land, season.minimum_hectares)
+  ledger = Ledger.of(earlier)
+  check_quota_classes(season.quotas)
+
+  proof division_counts_once(grouping, season.land, season.minimum_hectares)
+  pools = deal_season(season, grouping.qualified, ledger)
+  terms = Terms { minimum_hectares: season.minimum_hectares, borders: season.land.borders }
+  Allocation { year: season.year, grouping, pools, terms, is_spread: season.spread }
+}
+
+// It has the season's groups and terms, and midseason is still to come.
+spec fn Allocation.is_opening_of(self, season: Season) -> Bool {
+  @year == season.year
+    and @is_spread == season.spread
+    and not @is_reassigned
+    and @terms == Terms { minimum_hectares: season.minimum_hectares, borders: season.land.borders }
+    and @grouping.divides(season.land, season.minimum_hectares)
+    and are_issued(@pools, season, @grouping.qualified)
+}
+
+// Each quota is earned by land, and issued exactly unless no group qualifies.
+spec fn are_issued(pools: [Pool], season: Season, groups: [Group]) -> Bool {
+  pools.map(pool => pool.quota) == season.quotas
+    and every pool in pools { pool.is_issued_to(groups, season.damage_bonus_percent) }
+}
+
+spec fn are_dealt_in_turn(
+  pools: [Pool],
+  season: Season,
+  groups: [Group],
+  earlier: [Award],
+) -> Bool {
+  (coveted, ordinary) = (coveted_of(pools), ordinary_of(pools))
+  are_each_dealt_in_turn(coveted, earlier)
+    and if season.spread {
+      are_dealt_together(ordinary, coveted, groups, season.damage_bonus_percent, earlier)
+    } else {
+      are_each_dealt_in_turn(ordinary, earlier)
+    }
+}
+
+fn check_quota_sizes(quotas: [Quota]) fails QuotaTooLarge {
+  for quota in quotas {
     if quota.tags > max_quota { fail QuotaTooLarge { class: quota.class } }
   }
+}
 
-  grouping = form_groups(season.land, season.minimum_hectares)
-  proof division_counts_once(grouping, season.land, season.minimum_hectares)
-  ledger = Ledger.of(earlier)
-  for at, quota in season.quotas {
-    if season.quotas[..at].any(other => other.class == quota.class) {
+fn check_quota_classes(quotas: [Quota]) fails RepeatedQuota {
+  claim succeeds == quotas.all_distinct(quota => quota.class)
+
+  for at, quota in quotas {
+    if quotas[..at].any(other => other.class == quota.class) {
       fail RepeatedQuota { class: quota.class }
     }
   }
+}
 
-  groups = grouping.qualified
+// Deals the coveted quotas and then the ordinary ones, and returns their pools as they're listed.
+fn deal_season(season: Season, groups: [Group], take ledger: Ledger) -> List<Pool> {
+  proved require season.is_valid(), ledger.open_turns.is_empty()
+
+  claim are_issued(result, season, groups),
+    are_dealt_in_turn(result, season, groups, old ledger.awards)
+  claim every pool in result {
+    pool.shares == share_out(groups, season.damage_bonus_percent, pool.quota.tags)
+  }
+
+  claim coveted_of(result) == deal_each(
+    season.quotas.filter(quota => quota.coveted),
+    groups,
+    season.damage_bonus_percent,
+    old ledger,
+  )
+
   bonus = season.damage_bonus_percent
   coveted_quotas = season.quotas.filter(quota => quota.coveted)
   ordinary_quotas = season.quotas.filter(quota => not quota.coveted)
@@ -182,17 +175,7 @@ pub fn allocate(season: Season, earlier: [Award]) -> Allocation {
     deal_each(ordinary_quotas, groups, bonus, ledger)
   }
 
-  pools = in_listed_order(season.quotas, coveted, ordinary)
-  prove every pool in pools { pool.is_issued_to(groups, bonus) }
-  prove every pool in pools {
-    (every share in pool.shares { is_seat_in(groups, share.seat) })
-      and every tag in pool.tags { is_seat_in(groups, tag.holder) }
-  } by {
-    prove every share in pool.shares { has_seat(pool.shares, share.seat) }
-  }
-
-  terms = Terms { minimum_hectares: season.minimum_hectares, borders: season.land.borders }
-  Allocation { year: season.year, grouping, pools, terms, is_spread: season.spread }
+  in_listed_order(season.quotas, coveted, ordinary)
 }
 
 // Spreading a season never changes what anyone earns in it, or who gets its coveted tags.
@@ -221,7 +204,7 @@ fn deal_each(
   take ledger: Ledger,
 ) -> List<Pool> {
   proved require ledger.open_turns.is_empty()
-  proved require every quota in quotas { quota.tags <= 10_000 }
+  proved require every quota in quotas { quota.tags <= max_quota }
 
   claim result.map(pool => pool.quota) == quotas
   claim every pool in result { pool.is_issued_to(groups, damage_bonus) }

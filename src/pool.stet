@@ -17,6 +17,9 @@ import ./shares {
 
 pub data Quota is Json { class: Class, tags: TagCount, coveted: Bool = false }
 
+// Each tag takes memory, so a mistyped quota could use it all up. A saved season may have more.
+pub const max_quota = 10_000
+
 // The tag is for the seat's group's land, and is charged to the seat's owner.
 pub data Tag is Json {
   holder: Seat,
@@ -71,7 +74,7 @@ spec fn are_in_turn(seats: [Seat], start: Round, quota: Quota, turns: [OpenTurn]
 
 // Issues the whole quota, unless there's nobody to issue it to. Coveted turns go in the ledger.
 internal fn Pool.deal(quota: Quota, shares: [Share], edit ledger: Ledger) -> Pool {
-  proved require quota.tags <= 10_000, has_distinct_seats(shares)
+  proved require quota.tags <= max_quota, has_distinct_seats(shares)
   proved require shares.is_empty()
     or shares.sum(share => share.earned.units) == quota.tags * 1_000_000
 

@@ -85,7 +85,7 @@ internal fn deal_together(
   take ledger: Ledger,
 ) -> List<Pool> {
   proved require ledger.open_turns.is_empty()
-  proved require every quota in quotas { quota.tags <= 10_000 }
+  proved require every quota in quotas { quota.tags <= max_quota }
 
   claim result.map(pool => pool.quota) == quotas
   claim every pool in result { pool.is_issued_to(groups, damage_bonus) }

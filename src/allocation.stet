@@ -17,7 +17,7 @@ import ./pool {
 }
 import ./renaming { Renaming }
 import ./shares {
-  Percent, Seat, Share, follow_land, has_distinct_seats, has_seat, is_seat_in, share_out,
+  Percent, Seat, earned_by_group, follow_land, has_distinct_seats, has_seat, is_seat_in, share_out,
 }
 
 pub data Season is Json {
@@ -266,7 +266,7 @@ pub fn Allocation.tags_by_group(self) -> List<GroupTotal> {
   claim result.size == @grouping.qualified.size
   claim every at, row in result {
     row.group == @grouping.qualified[at].holdings[0].name
-      and row.earned.units == earned_by(row.group, @pools.flat_map(pool => pool.shares))
+      and row.earned.units == earned_by_group(@pools.flat_map(pool => pool.shares), row.group)
       and row.tags == holders_in(@pools).count(seat => seat.group == row.group)
   }
 
@@ -275,7 +275,7 @@ pub fn Allocation.tags_by_group(self) -> List<GroupTotal> {
   var earned = Map<Text, Credit>(), held = Map<Text, Int>()
   for i, share in shares {
     invariant every group: Text {
-      (earned.get(group) else 0).units == earned_by(group, shares[..i])
+      (earned.get(group) else 0).units == earned_by_group(shares[..i], group)
     }
 
     earned.get_or_insert(share.seat.group, 0) += share.earned
@@ -294,10 +294,6 @@ pub fn Allocation.tags_by_group(self) -> List<GroupTotal> {
     earned: earned.get(group.name()) else 0,
     tags: held.get(group.name()) else 0,
   })
-}
-
-spec fn earned_by(group: Text, shares: [Share]) -> Int {
-  shares.sum(share => if share.seat.group == group { share.earned.units } else { 0 })
 }
 
 // Returns this season's lines for the association's history.

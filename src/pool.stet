@@ -12,7 +12,7 @@ import ./line { Line }
 import ./renaming { Renaming, are_in_order }
 import ./round { Round, Tally, gain_in, positions_of_group, positions_of_owner }
 import ./shares {
-  Percent, Seat, Share, earned_by, follow_land, has_distinct_seats, has_seat, share_out,
+  Percent, Seat, Share, earned_by_owner, follow_land, has_distinct_seats, has_seat, share_out,
 }
 
 pub data Quota is Json { class: Class, tags: TagCount, coveted: Bool = false }

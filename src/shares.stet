@@ -74,7 +74,7 @@ pub spec fn follow_land(
         and earns_by_land(share.seat.owner, shares, groups, damage_bonus, tags)
         and is_proportional(
           share.earned.units,
-          earned_by(shares, share.seat.owner),
+          earned_by_owner(shares, share.seat.owner),
           share.weight,
           area_owned(share.seat.owner, groups, damage_bonus),
         )
@@ -82,8 +82,13 @@ pub spec fn follow_land(
 }
 
 // What the owner earns in all their groups, in millionths.
-pub spec fn earned_by(shares: [Share], owner: Text) -> Int {
+pub spec fn earned_by_owner(shares: [Share], owner: Text) -> Int {
   shares.sum(share => if share.seat.owner == owner { share.earned.units } else { 0 })
+}
+
+// What all the group's owners earn there, in millionths.
+pub spec fn earned_by_group(shares: [Share], group: Text) -> Int {
+  shares.sum(share => if share.seat.group == group { share.earned.units } else { 0 })
 }
 
 // The owner earns their land's part of the tags to a millionth, however that land is grouped.
@@ -96,7 +101,7 @@ spec fn earns_by_land(
 ) -> Bool {
   opaque
   is_proportional(
-    earned_by(shares, owner),
+    earned_by_owner(shares, owner),
     tags * 1_000_000,
     area_owned(owner, groups, damage_bonus),
     total_area(groups, damage_bonus),
@@ -115,7 +120,7 @@ pub proof fn whole_tags_are_earned_exactly(
   require follow_land(shares, groups, damage_bonus, tags)
   require any share in shares { share.seat.owner == owner }
   require tags * area_owned(owner, groups, damage_bonus) == due * total_area(groups, damage_bonus)
-  claim earned_by(shares, owner) == due * 1_000_000
+  claim earned_by_owner(shares, owner) == due * 1_000_000
 }
 
 pub spec fn has_seat(shares: [Share], seat: Seat) -> Bool {
@@ -136,7 +141,10 @@ pub fn share_out(groups: [Group], damage_bonus: Percent, tags: TagCount) -> List
   var shares = share_by_owner(seats, tags)
   spec unsorted = shares
   shares.sort_by(share => (share.seat.group[..], share.seat.owner[..]))
-  prove every owner: Text { earned_by(shares, owner) == earned_by(unsorted, owner) }
+  prove every owner: Text {
+    earned_by_owner(shares, owner) == earned_by_owner(unsorted, owner)
+  }
+
   prove every share in shares { unsorted.has(share) }
   prove every seat: Seat { has_seat(shares, seat) == has_seat(unsorted, seat) }
   prove every seat: Seat { has_seat(unsorted, seat) == is_seat_in(groups, seat) }
@@ -157,7 +165,7 @@ fn share_by_owner(seats: [(Seat, Int)], tags: TagCount) -> List<Share> {
   claim every item in seats { has_seat(result, item.0) }
   claim result.sum(share => share.earned.units) == tags * 1_000_000
   claim every share in result {
-    is_weighed(share, earned_by(result, share.seat.owner), seats, tags)
+    is_weighed(share, earned_by_owner(result, share.seat.owner), seats, tags)
   }
 
   by_owner = seats.group_by(((seat, _)) => Text(seat.owner))
@@ -180,7 +188,7 @@ fn share_by_owner(seats: [(Seat, Int)], tags: TagCount) -> List<Share> {
     }
 
     invariant every share in shares {
-      is_weighed(share, earned_by(shares, share.seat.owner), seats, tags)
+      is_weighed(share, earned_by_owner(shares, share.seat.owner), seats, tags)
     }
 
     prove owner.value == seats.filter(item => item.0.owner == owner.key)

@@ -29,7 +29,10 @@ proof fn tags_are_renamed(before: [Tag], after: [Tag], renaming: Renaming) {
 
 proof fn earnings_are_moved(shares: [Share], renaming: Renaming) {
   claim every owner: Text {
-    shares.sum(share => renaming.earning(share, owner))
-      == renaming.amount(owner, earned_by(shares, owner), earned_by(shares, renaming.from))
+    shares.sum(share => renaming.earning(share, owner)) == renaming.amount(
+      owner,
+      earned_by_owner(shares, owner),
+      earned_by_owner(shares, renaming.from),
+    )
   }
 }

@@ -27,8 +27,8 @@ proof fn owner_is_added(shares: [Share], own: [Share], owner: Text) {
   require has_distinct_seats(shares), has_distinct_seats(own)
 
   claim has_distinct_seats(shares + own)
-  claim earned_by(shares + own, owner) == own.sum(share => share.earned.units)
+  claim earned_by_owner(shares + own, owner) == own.sum(share => share.earned.units)
   claim every other: Text {
-    other == owner or earned_by(shares + own, other) == earned_by(shares, other)
+    other == owner or earned_by_owner(shares + own, other) == earned_by_owner(shares, other)
   }
 }

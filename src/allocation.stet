@@ -9,13 +9,12 @@ import ./groups {
 }
 import ./land { Area, Border, Holding, Land, Name }
 import ./ledger {
-  Award, Class, Credit, Ledger, OpenTurn, Year, credit_in, dated, is_within_limit, dated_turns_in,
+  Award, Class, Credit, Ledger, OpenTurn, Year, credit_in, dated, dated_turns_in, is_within_limit,
 }
 import ./line { Line }
 import ./pool {
   Pool, Quota, are_dealt_together, deal_together, holders_in, max_quota, takers, totals_in,
 }
-import ./renaming { Renaming }
 import ./shares {
   Percent, Seat, earned_by_group, follow_land, has_distinct_seats, has_seat, is_seat_in, share_out,
 }
@@ -315,75 +314,34 @@ internal fn Allocation.awards(self) -> List<Award> {
   awards
 }
 
-internal spec fn Allocation.has_land(self, owner: Text) -> Bool {
-  any group in @grouping.qualified + @grouping.too_small {
-    any holding in group.holdings { holding.owner == owner }
-  }
+// Returns this season with the same land and quotas, under other owners' names.
+internal fn Allocation.with_owners(
+  self,
+  take grouping: Grouping,
+  take pools: List<Pool>,
+) -> Allocation {
+  proved require @is_sound()
+  proved require have_same_land(@grouping.qualified, grouping.qualified)
+  proved require have_same_land(@grouping.too_small, grouping.too_small)
+  proved require pools.size == @pools.size,
+    every at, pool in pools {
+      pool.quota == @pools[at].quota
+        and has_distinct_seats(pool.shares)
+        and pool.has_seated_tags()
+        and every share in pool.shares { is_seat_in(grouping.qualified, share.seat) }
+    }
+
+  claim result.is_sound()
+
+  proof same_land_counts_once(@grouping, grouping)
+  Allocation { ..self, grouping, pools }
 }
 
-// Returns the owner of each holding, even one that's below the minimum.
-internal fn Allocation.owners(self) -> List<Name> {
-  claim every name: Text {
-    (any owner in result { owner == name }) == @has_land(name)
-  }
-
-  (@grouping.qualified + @grouping.too_small).flat_map(
-    group => group.holdings.map(holding => holding.owner)
-  )
-}
-
-// The name is on a holding, a share or a tag.
-internal spec fn Allocation.names(self, owner: Text) -> Bool {
-  @has_land(owner) or any pool in @pools {
-    (any share in pool.shares { share.seat.owner == owner }) or any tag in pool.tags {
-      tag.holder.owner == owner or (tag.handed_back_by is some(seat) and seat.owner == owner)
+// The groups have the same holdings, in the same order, whoever owns them.
+spec fn have_same_land(before: [Group], after: [Group]) -> Bool {
+  after.size == before.size and every i, group in after {
+    group.holdings.size == before[i].holdings.size and every j, holding in group.holdings {
+      holding == Holding { ..before[i].holdings[j], owner: holding.owner }
     }
   }
-}
-
-// No group was formed again, and no tag was dealt again.
-internal spec fn Allocation.is_renamed(self, before: Allocation, renaming: Renaming) -> Bool {
-  @year == before.year
-    and @is_reassigned == before.is_reassigned
-    and @terms == before.terms
-    and @is_spread == before.is_spread
-    and renaming.keeps_groups(before.grouping.qualified, @grouping.qualified)
-    and renaming.keeps_groups(before.grouping.too_small, @grouping.too_small)
-    and @pools.size == before.pools.size
-    and every at, pool in @pools { pool.is_renamed(before.pools[at], renaming) }
-}
-
-internal fn Allocation.renamed(self, renaming: Renaming) -> Allocation {
-  proved require @is_sound()
-
-  claim result.is_renamed(self, renaming)
-  claim result.is_sound()
-  claim renaming.to == renaming.from or not result.names(renaming.from)
-  claim open_turns_in(result.pools) == renaming.open_turns(open_turns_in(@pools))
-  claim every owner: Text, class: Class {
-    result.gain(owner, class)
-      == renaming.amount(owner, @gain(owner, class), @gain(renaming.from, class))
-  }
-
-  grouping = Grouping {
-    qualified: @grouping.qualified.map(group => renaming.group(group)),
-    too_small: @grouping.too_small.map(group => renaming.group(group)),
-  }
-
-  pools = @pools.map(pool => pool.renamed(renaming))
-  proof renaming_counts_once(@grouping, grouping, renaming)
-  prove every pool in @pools {
-    every share in pool.shares { is_seat_in(grouping.qualified, renaming.seat(share.seat)) }
-  }
-
-  prove every pool in pools { is_within(pool, grouping.qualified) }
-  proof pools_are_renamed(@pools, pools, renaming)
-  prove every owner: Text, class: Class {
-    pools.sum(pool => pool.gain(owner, class))
-      == renaming.amount(owner, @gain(owner, class), @gain(renaming.from, class))
-  } by {
-    gains_are_moved(@pools, pools, owner, class, renaming)
-  }
-
-  Allocation { ..self, grouping, pools }
 }

@@ -1,18 +1,20 @@
 // The association's record from season to season. Callers of the library start here.
 
-part statement
+part renaming, renaming_rule, statement, proofs/renaming
 
 import json { Json }
 import ./allocation {
   Allocation, Flaw, QuotaTooLarge, RepeatedQuota, Report, ReportError, Season, allocate,
-  gain_needs_land, open_turns_in,
+  open_turns_in,
 }
-import ./land { LandError, Name }
+import ./groups { Group, Grouping }
+import ./land { Holding, LandError, Name }
 import ./ledger {
-  Award, Class, Credit, HistoryTooLarge, Ledger, DatedTurn, Year, credit_in, dated, is_within_limit,
-  dated_turns_in,
+  Award, Class, Credit, DatedTurn, HistoryTooLarge, Ledger, OpenTurn, Year, credit_in, dated,
+  dated_turns_in, is_within_limit,
 }
-import ./renaming { Renaming, turns_are_renamed }
+import ./pool { Pool, Tag }
+import ./shares { Seat, Share, earned_by_owner, has_distinct_seats, has_seat, is_seat_in }
 import ./spelling { spelled_out, spelling_key }
 
 // `earlier` has the awards of every season before the current one.
@@ -155,130 +157,6 @@ pub fn Book.reassign(edit self, report: Report) fails BookError | ReportError | 
 
   edit season = @current else fail BookError.no_season
   season.reassign(report, @earlier)
-}
-
-spec fn Book.has_owner(self, name: Text) -> Bool {
-  (any award in @earlier { award.owner == name })
-    or (@current is some(season) and season.has_land(name))
-}
-
-spec fn Book.accepts_rename(self, from: Text, to: Text) -> Bool {
-  is_free = every other: Text {
-    not @has_owner(other) or spelling_key(other) != spelling_key(to)
-  }
-
-  @has_owner(from) and (spelling_key(to) == spelling_key(from) or is_free)
-}
-
-// Changes an owner's name wherever the book has it. Holdings and groups keep theirs.
-pub fn Book.rename(edit self, from: Name, to: Name) fails BookError {
-  claim succeeds == (old self).accepts_rename(from, to)
-  claim if fails or to == from { self == old self }
-
-  // The old name is gone.
-  claim if succeeds and to != from {
-    (every award in @earlier { award.owner != from })
-      and if @current is some(season) { not season.names(from) }
-  }
-
-  // The awards, the groups and the tags differ in nothing but that name.
-  claim if succeeds {
-    @earlier.size == (old @earlier).size and every at, award in @earlier {
-      award.owner == Renaming { from, to }.name_of((old @earlier)[at].owner)
-        and award == Award { ..(old @earlier)[at], owner: award.owner }
-    }
-  }
-
-  claim if succeeds and to != from {
-    match old @current {
-      some(before) => @current is some(after) and after.is_renamed(before, Renaming { from, to })
-      none => @current is none
-    }
-  }
-
-  // Nobody is given another owner's land or awards: owners who end up with one name were already
-  // spellings of one.
-  claim if succeeds {
-    every first: Text, second: Text {
-      if (old self).has_owner(first)
-          and (old self).has_owner(second)
-          and Renaming { from, to }.name_of(first) == Renaming { from, to }.name_of(second) {
-        spelling_key(first) == spelling_key(second)
-      }
-    }
-  }
-
-  // The new name has the old one's credit and turns, and nobody else's change.
-  claim if succeeds {
-    every owner: Text, class: Class {
-      @credit(owner, class) == Renaming { from, to }.amount(
-        owner,
-        (old self).credit(owner, class),
-        (old self).credit(from, class),
-      )
-    }
-  }
-
-  claim if succeeds {
-    @all_dated_turns() == Renaming { from, to }.dated_turns((old self).all_dated_turns())
-  }
-
-  // No owner gains or loses by a rename, unless it joins two spellings of their own name.
-  claim if succeeds and not ((old self).has_owner(to) and spelling_key(to) == spelling_key(from)) {
-    every owner: Text, class: Class {
-      if (old self).has_owner(owner) {
-        @credit(if owner == from { to } else { owner }, class) == (old self).credit(owner, class)
-      }
-    }
-  }
-
-  @check_rename(from, to)
-  if to == from { return }
-
-  renaming = Renaming { from, to }
-  proof turns_are_renamed(@earlier, renaming)
-  prove every class: Class {
-    if not @has_owner(to) { @credit(to, class) == 0 }
-  } by {
-    credit_needs_owner(self, to, class)
-  }
-
-  self = Book {
-    earlier: @earlier.map(award => renaming.award(award)),
-    current: @current.map(season => season.renamed(renaming)),
-  }
-}
-
-proof fn credit_needs_owner(book: Book, owner: Text, class: Class) {
-  claim book.has_owner(owner) or book.credit(owner, class) == 0
-
-  if book.current is some(season) { gain_needs_land(season, owner, class) }
-}
-
-fn Book.check_rename(self, from: Name, to: Name) fails BookError {
-  claim succeeds == @accepts_rename(from, to)
-
-  owners = Set.of(@owners())
-  if not owners.has(from) { fail BookError.unknown_owner(from) }
-
-  // If an old book has both spellings, they're one owner, whose accounts belong together.
-  key = spelling_key(to)
-  if key == spelling_key(from) { return }
-
-  for owner in owners {
-    if owner != to and spelling_key(owner) == key { fail BookError.similar_owners(owner, to) }
-  }
-
-  if owners.has(to) { fail BookError.name_taken(to) }
-}
-
-// Returns everyone who has an earlier award or land in the open season, with repeats.
-fn Book.owners(self) -> List<Name> {
-  claim every name: Text {
-    (any owner in result { owner == name }) == @has_owner(name)
-  }
-
-  @earlier.map(award => award.owner) + if @current is some(season) { season.owners() } else { [] }
 }
 
 fn Book.last_year(self) -> Year? {

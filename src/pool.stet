@@ -1,6 +1,6 @@
 // One class's tags in one season: who earned them, and who holds them.
 
-part spread, spread_rule, proofs/pool, proofs/spread
+part spread, spread_rule, proofs/spread
 
 import json { Json }
 import ./accounts { Accounts, charge, positions_by }
@@ -9,11 +9,8 @@ import ./ledger {
   Award, Class, Credit, Ledger, OpenTurn, TagCount, Year, credit_in, dated, dated_turns_in,
 }
 import ./line { Line }
-import ./renaming { Renaming, are_in_order }
 import ./round { Round, Tally, gain_in, positions_of_group, positions_of_owner }
-import ./shares {
-  Percent, Seat, Share, earned_by_owner, follow_land, has_distinct_seats, has_seat, share_out,
-}
+import ./shares { Percent, Seat, Share, follow_land, has_distinct_seats, has_seat, share_out }
 
 pub data Quota is Json { class: Class, tags: TagCount, coveted: Bool = false }
 
@@ -37,6 +34,14 @@ pub type Pool {
     "has shares that don't add up to its tags"
 
 pub Pool is Json
+
+// Returns this pool with as many tags and as much earned, under other owners' names.
+internal fn Pool.with_owners(self, take shares: List<Share>, take tags: List<Tag>) -> Pool {
+  proved require tags.size == @tags.size
+  proved require shares.sum(share => share.earned.units) == @shares.sum(share => share.earned.units)
+
+  Pool { quota: @quota, shares, tags }
+}
 
 // Whoever holds a tag, or handed one back, has a share.
 internal spec fn Pool.has_seated_tags(self) -> Bool {
@@ -258,44 +263,6 @@ internal fn Pool.reassign(
   }
 
   taken
-}
-
-// Each tag stays with its group, and the shares are in order of the new names.
-internal spec fn Pool.is_renamed(self, before: Pool, renaming: Renaming) -> Bool {
-  @quota == before.quota
-    and are_in_order(@shares)
-    and @tags.size == before.tags.size
-    and every at, tag in @tags {
-      renaming.keeps_seat(before.tags[at].holder, tag.holder)
-        and match before.tags[at].handed_back_by {
-          some(was) => tag.handed_back_by is some(seat) and renaming.keeps_seat(was, seat)
-          none => tag.handed_back_by is none
-        }
-    }
-}
-
-internal fn Pool.renamed(self, renaming: Renaming) -> Pool {
-  claim result.is_renamed(self, renaming)
-  claim has_distinct_seats(result.shares)
-  claim every share in result.shares {
-    any was in @shares { renaming.seat(was.seat) == share.seat }
-  }
-
-  claim if @has_seated_tags() { result.has_seated_tags() }
-  claim result.open_turns() == renaming.open_turns(@open_turns())
-  claim every owner: Text, class: Class {
-    result.gain(owner, class)
-      == renaming.amount(owner, @gain(owner, class), @gain(renaming.from, class))
-  }
-
-  tags = @tags.map(tag => Tag {
-    holder: renaming.seat(tag.holder),
-    handed_back_by: tag.handed_back_by.map(seat => renaming.seat(seat)),
-  })
-
-  proof tags_are_renamed(@tags, tags, renaming)
-  proof earnings_are_moved(@shares, renaming)
-  Pool { quota: @quota, shares: renaming.shares(@shares), tags }
 }
 
 // What the owner earned here, less a whole tag for each that they hold, in millionths.

@@ -1,75 +1,198 @@
-// Changes an owner's name in each kind of record that has one.
+// Changes an owner's name in the book, and in each kind of record within it. renaming_rule.stet
+// says what has to stay as it was.
 
-import ./groups { Group }
-import ./land { Holding, Name }
-import ./ledger { Award, Credit, DatedTurn, OpenTurn, dated_turns_in }
-import ./shares { Seat, Share, has_distinct_seats, has_seat }
+part of book
 
-pub data Renaming { from: Name, to: Name }
+data Renaming { from: Name, to: Name }
 
-// What an owner is called afterward.
-pub spec fn Renaming.name_of(self, owner: Text) -> Text {
-  if owner == @from { @to } else { owner }
-}
+// Changes an owner's name wherever the book has it. Holdings and groups keep theirs.
+pub fn Book.rename(edit self, from: Name, to: Name) fails BookError {
+  claim succeeds == (old self).accepts_rename(from, to)
+  claim if fails or to == from { self == old self }
 
-pub spec fn Renaming.open_turns(self, turns: [OpenTurn]) -> [OpenTurn] {
-  turns.map(turn => OpenTurn { owner: @name_of(turn.owner) })
-}
+  // The old name is gone.
+  claim if succeeds and to != from {
+    (every award in @earlier { award.owner != from })
+      and if @current is some(season) { not is_named_in(season, from) }
+  }
 
-pub spec fn Renaming.keeps_seat(self, before: Seat, after: Seat) -> Bool {
-  after.group == before.group and after.owner == @name_of(before.owner)
-}
-
-// What's under a name afterward, if it had `own`, and the old name had `moved`.
-pub spec fn Renaming.amount(self, owner: Text, own: Int, moved: Int) -> Int {
-  (if owner == @from { 0 } else { own }) + if owner == @to { moved } else { 0 }
-}
-
-// What a share earns for the owner of this name afterward, in millionths.
-pub spec fn Renaming.earning(self, share: Share, owner: Text) -> Int {
-  if @name_of(share.seat.owner) == owner { share.earned.units } else { 0 }
-}
-
-pub spec fn Renaming.dated_turns(self, turns: [DatedTurn]) -> [DatedTurn] {
-  turns.map(turn => DatedTurn { owner: @name_of(turn.owner), year: turn.year })
-}
-
-// The groups have the same holdings, in the same order, and only their owners' names differ.
-pub spec fn Renaming.keeps_groups(self, before: [Group], after: [Group]) -> Bool {
-  after.size == before.size and every i, group in after {
-    group.holdings.size == before[i].holdings.size and every j, holding in group.holdings {
-      holding.owner == @name_of(before[i].holdings[j].owner)
-        and holding == Holding { ..before[i].holdings[j], owner: holding.owner }
+  // The awards, the groups and the tags differ in nothing but that name.
+  claim if succeeds {
+    @earlier.size == (old @earlier).size and every at, award in @earlier {
+      award.owner == Renaming { from, to }.name_of((old @earlier)[at].owner)
+        and award == Award { ..(old @earlier)[at], owner: award.owner }
     }
+  }
+
+  claim if succeeds and to != from {
+    match old @current {
+      some(before) => @current is some(after) and Renaming { from, to }.keeps_season(before, after)
+      none => @current is none
+    }
+  }
+
+  // Nobody is given another owner's land or awards: owners who end up with one name were already
+  // spellings of one.
+  claim if succeeds {
+    every first: Text, second: Text {
+      if (old self).has_owner(first)
+          and (old self).has_owner(second)
+          and Renaming { from, to }.name_of(first) == Renaming { from, to }.name_of(second) {
+        spelling_key(first) == spelling_key(second)
+      }
+    }
+  }
+
+  // The new name has the old one's credit and turns, and nobody else's change.
+  claim if succeeds {
+    every owner: Text, class: Class {
+      @credit(owner, class) == Renaming { from, to }.amount(
+        owner,
+        (old self).credit(owner, class),
+        (old self).credit(from, class),
+      )
+    }
+  }
+
+  claim if succeeds {
+    @all_dated_turns() == Renaming { from, to }.dated_turns((old self).all_dated_turns())
+  }
+
+  // No owner gains or loses by a rename, unless it joins two spellings of their own name.
+  claim if succeeds and not ((old self).has_owner(to) and spelling_key(to) == spelling_key(from)) {
+    every owner: Text, class: Class {
+      if (old self).has_owner(owner) {
+        @credit(if owner == from { to } else { owner }, class) == (old self).credit(owner, class)
+      }
+    }
+  }
+
+  @check_rename(from, to)
+  if to == from { return }
+
+  renaming = Renaming { from, to }
+  proof turns_are_renamed(@earlier, renaming)
+  prove every class: Class {
+    if not @has_owner(to) { @credit(to, class) == 0 }
+  } by {
+    credit_needs_owner(self, to, class)
+  }
+
+  self = Book {
+    earlier: @earlier.map(award => renaming.award(award)),
+    current: @current.map(season => renaming.season(season)),
   }
 }
 
-pub fn Renaming.owner(self, owner: Name) -> Name {
+fn Book.check_rename(self, from: Name, to: Name) fails BookError {
+  claim succeeds == @accepts_rename(from, to)
+
+  owners = Set.of(@owners())
+  if not owners.has(from) { fail BookError.unknown_owner(from) }
+
+  // If an old book has both spellings, they're one owner, whose accounts belong together.
+  key = spelling_key(to)
+  if key == spelling_key(from) { return }
+
+  for owner in owners {
+    if owner != to and spelling_key(owner) == key { fail BookError.similar_owners(owner, to) }
+  }
+
+  if owners.has(to) { fail BookError.name_taken(to) }
+}
+
+// Returns everyone who has an earlier award or land in the open season, with repeats.
+fn Book.owners(self) -> List<Name> {
+  claim every name: Text {
+    (any owner in result { owner == name }) == @has_owner(name)
+  }
+
+  @earlier.map(award => award.owner)
+    + if @current is some(season) { landowners(season) } else { [] }
+}
+
+// Returns the owner of each holding, even one that's below the minimum.
+fn landowners(season: Allocation) -> List<Name> {
+  claim every name: Text {
+    (any owner in result { owner == name }) == has_land(season, name)
+  }
+
+  (season.grouping.qualified + season.grouping.too_small).flat_map(
+    group => group.holdings.map(holding => holding.owner)
+  )
+}
+
+fn Renaming.owner(self, owner: Name) -> Name {
   if owner == @from { @to } else { owner }
 }
 
-pub fn Renaming.award(self, award: Award) -> Award { Award { ..award, owner: @owner(award.owner) } }
+fn Renaming.award(self, award: Award) -> Award { Award { ..award, owner: @owner(award.owner) } }
 
-pub proof fn turns_are_renamed(awards: [Award], renaming: Renaming) {
-  claim dated_turns_in(awards.map(award => renaming.award(award)))
-    == renaming.dated_turns(dated_turns_in(awards))
-
-  if awards.size > 0 { turns_are_renamed(awards[..awards.size - 1], renaming) }
-}
-
-pub fn Renaming.group(self, group: Group) -> Group {
+fn Renaming.group(self, group: Group) -> Group {
   Group {
     holdings: group.holdings.map(holding => Holding { ..holding, owner: @owner(holding.owner) }),
   }
 }
 
-pub fn Renaming.seat(self, seat: Seat) -> Seat { Seat { ..seat, owner: @owner(seat.owner) } }
+fn Renaming.seat(self, seat: Seat) -> Seat { Seat { ..seat, owner: @owner(seat.owner) } }
 
-pub spec fn are_in_order(shares: [Share]) -> Bool {
-  shares.map(share => (share.seat.group, share.seat.owner)).is_sorted()
+fn Renaming.season(self, season: Allocation) -> Allocation {
+  proved require season.is_sound()
+
+  claim @keeps_season(season, result)
+  claim result.is_sound()
+  claim @to == @from or not is_named_in(result, @from)
+  claim open_turns_in(result.pools) == @open_turns(open_turns_in(season.pools))
+  claim every owner: Text, class: Class {
+    result.gain(owner, class)
+      == @amount(owner, season.gain(owner, class), season.gain(@from, class))
+  }
+
+  grouping = Grouping {
+    qualified: season.grouping.qualified.map(group => @group(group)),
+    too_small: season.grouping.too_small.map(group => @group(group)),
+  }
+
+  pools = season.pools.map(pool => @pool(pool))
+  prove every pool in season.pools {
+    every share in pool.shares { is_seat_in(grouping.qualified, @seat(share.seat)) }
+  }
+
+  proof pools_are_renamed(season.pools, pools, self)
+  prove every owner: Text, class: Class {
+    pools.sum(pool => pool.gain(owner, class))
+      == @amount(owner, season.gain(owner, class), season.gain(@from, class))
+  } by {
+    gains_are_moved(season.pools, pools, owner, class, self)
+  }
+
+  season.with_owners(grouping, pools)
 }
 
-pub fn Renaming.shares(self, shares: [Share]) -> List<Share> {
+fn Renaming.pool(self, pool: Pool) -> Pool {
+  claim @keeps_pool(pool, result)
+  claim has_distinct_seats(result.shares)
+  claim every share in result.shares {
+    any was in pool.shares { @seat(was.seat) == share.seat }
+  }
+
+  claim if pool.has_seated_tags() { result.has_seated_tags() }
+  claim result.open_turns() == @open_turns(pool.open_turns())
+  claim every owner: Text, class: Class {
+    result.gain(owner, class) == @amount(owner, pool.gain(owner, class), pool.gain(@from, class))
+  }
+
+  tags = pool.tags.map(tag => Tag {
+    holder: @seat(tag.holder),
+    handed_back_by: tag.handed_back_by.map(seat => @seat(seat)),
+  })
+
+  proof tags_are_renamed(pool.tags, tags, self)
+  proof earnings_are_moved(pool.shares, self)
+  pool.with_owners(@shares(pool.shares), tags)
+}
+
+fn Renaming.shares(self, shares: [Share]) -> List<Share> {
   claim has_distinct_seats(result), are_in_order(result)
   claim every share in shares { has_seat(result, @seat(share.seat)) }
   claim every share in result {

@@ -46,80 +46,25 @@ proof fn report_is_marked(after: Allocation, before: Allocation, report: Report,
   prove after.pools[at].tags[tag.number - 1].handed_back_by is not none
 }
 
-proof fn holdings_keep_names(before: [Group], after: [Group], renaming: Renaming) {
-  require renaming.keeps_groups(before, after)
+proof fn holdings_keep_names(before: [Group], after: [Group]) {
+  require have_same_land(before, after)
   claim after.flat_map(group => group.holdings).map(holding => holding.name)
     == before.flat_map(group => group.holdings).map(holding => holding.name)
 
   if before.size > 0 {
     last = before.size - 1
-    holdings_keep_names(before[..last], after[..last], renaming)
+    holdings_keep_names(before[..last], after[..last])
     prove after[last].holdings.map(holding => holding.name)
       == before[last].holdings.map(holding => holding.name)
   }
 }
 
-proof fn renaming_counts_once(before: Grouping, after: Grouping, renaming: Renaming) {
+proof fn same_land_counts_once(before: Grouping, after: Grouping) {
   require counts_once(before)
-  require renaming.keeps_groups(before.qualified, after.qualified)
-  require renaming.keeps_groups(before.too_small, after.too_small)
+  require have_same_land(before.qualified, after.qualified)
+  require have_same_land(before.too_small, after.too_small)
   claim counts_once(after)
 
-  holdings_keep_names(
-    before.qualified + before.too_small,
-    after.qualified + after.too_small,
-    renaming,
-  )
+  holdings_keep_names(before.qualified + before.too_small, after.qualified + after.too_small)
   prove every at, holding in holdings_of(after) { holding.name == holdings_of(before)[at].name }
-}
-
-proof fn pools_are_renamed(before: [Pool], after: [Pool], renaming: Renaming) {
-  require after.size == before.size
-  require every at, pool in after {
-    pool.open_turns() == renaming.open_turns(before[at].open_turns())
-  }
-
-  claim open_turns_in(after) == renaming.open_turns(open_turns_in(before))
-
-  if before.size > 0 {
-    pools_are_renamed(before[..before.size - 1], after[..before.size - 1], renaming)
-  }
-}
-
-proof fn gains_are_moved(
-  before: [Pool],
-  after: [Pool],
-  owner: Text,
-  class: Class,
-  renaming: Renaming,
-) {
-  require after.size == before.size
-  require every at, pool in after {
-    pool.gain(owner, class) == renaming.amount(
-      owner,
-      before[at].gain(owner, class),
-      before[at].gain(renaming.from, class),
-    )
-  }
-
-  claim after.sum(pool => pool.gain(owner, class)) == renaming.amount(
-    owner,
-    before.sum(pool => pool.gain(owner, class)),
-    before.sum(pool => pool.gain(renaming.from, class)),
-  )
-
-  if before.size > 0 {
-    gains_are_moved(before[..before.size - 1], after[..before.size - 1], owner, class, renaming)
-  }
-}
-
-// Only those who have land gain or lose anything in a season.
-internal proof fn gain_needs_land(season: Allocation, owner: Text, class: Class) {
-  require season.is_sound()
-  claim season.has_land(owner) or season.gain(owner, class) == 0
-
-  if season.has_land(owner) { return }
-  prove every pool in season.pools {
-    every share in pool.shares { share.seat.owner != owner }
-  }
 }

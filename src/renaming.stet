@@ -9,69 +9,21 @@ data Renaming { from: Name, to: Name }
 pub fn Book.rename(edit self, from: Name, to: Name) fails BookError {
   claim succeeds == (old self).accepts_rename(from, to)
   claim if fails or to == from { self == old self }
-
-  // The old name is gone.
   claim if succeeds and to != from {
-    (every award in @earlier { award.owner != from })
-      and if @current is some(season) { not is_named_in(season, from) }
+    renaming = Renaming { from, to }
+    renaming.keeps_records(old self, self) and renaming.moves_account(old self, self)
   }
 
-  // The awards, the groups and the tags differ in nothing but that name.
-  claim if succeeds {
-    @earlier.size == (old @earlier).size and every at, award in @earlier {
-      award.owner == Renaming { from, to }.name_of((old @earlier)[at].owner)
-        and award == Award { ..(old @earlier)[at], owner: award.owner }
-    }
-  }
-
-  claim if succeeds and to != from {
-    match old @current {
-      some(before) => @current is some(after) and Renaming { from, to }.keeps_season(before, after)
-      none => @current is none
-    }
-  }
-
-  // Nobody is given another owner's land or awards: owners who end up with one name were already
-  // spellings of one.
-  claim if succeeds {
-    every first: Text, second: Text {
-      if (old self).has_owner(first)
-          and (old self).has_owner(second)
-          and Renaming { from, to }.name_of(first) == Renaming { from, to }.name_of(second) {
-        spelling_key(first) == spelling_key(second)
-      }
-    }
-  }
-
-  // The new name has the old one's credit and turns, and nobody else's change.
-  claim if succeeds {
-    every owner: Text, class: Class {
-      @credit(owner, class) == Renaming { from, to }.amount(
-        owner,
-        (old self).credit(owner, class),
-        (old self).credit(from, class),
-      )
-    }
-  }
-
-  claim if succeeds {
-    @all_dated_turns() == Renaming { from, to }.dated_turns((old self).all_dated_turns())
-  }
-
-  // No owner gains or loses by a rename, unless it joins two spellings of their own name.
-  claim if succeeds and not ((old self).has_owner(to) and spelling_key(to) == spelling_key(from)) {
-    every owner: Text, class: Class {
-      if (old self).has_owner(owner) {
-        @credit(if owner == from { to } else { owner }, class) == (old self).credit(owner, class)
-      }
-    }
-  }
+  // The old name is gone, and nobody is given what's another owner's.
+  claim if succeeds and to != from { not @names(from) }
+  claim if succeeds { Renaming { from, to }.wrongs_nobody(old self, self) }
 
   @check_rename(from, to)
   if to == from { return }
 
   renaming = Renaming { from, to }
   proof turns_are_renamed(@earlier, renaming)
+  proof credit_is_moved(@earlier, renaming)
   prove every class: Class {
     if not @has_owner(to) { @credit(to, class) == 0 }
   } by {
@@ -121,20 +73,6 @@ fn landowners(season: Allocation) -> List<Name> {
     group => group.holdings.map(holding => holding.owner)
   )
 }
-
-fn Renaming.owner(self, owner: Name) -> Name {
-  if owner == @from { @to } else { owner }
-}
-
-fn Renaming.award(self, award: Award) -> Award { Award { ..award, owner: @owner(award.owner) } }
-
-fn Renaming.group(self, group: Group) -> Group {
-  Group {
-    holdings: group.holdings.map(holding => Holding { ..holding, owner: @owner(holding.owner) }),
-  }
-}
-
-fn Renaming.seat(self, seat: Seat) -> Seat { Seat { ..seat, owner: @owner(seat.owner) } }
 
 fn Renaming.season(self, season: Allocation) -> Allocation {
   proved require season.is_sound()
@@ -234,3 +172,17 @@ fn Renaming.shares(self, shares: [Share]) -> List<Share> {
   // A tie at midseason goes to the earlier share, so the new name has to take its place in order.
   joined.sorted_by(share => (share.seat.group[..], share.seat.owner[..]))
 }
+
+fn Renaming.owner(self, owner: Name) -> Name {
+  if owner == @from { @to } else { owner }
+}
+
+fn Renaming.award(self, award: Award) -> Award { Award { ..award, owner: @owner(award.owner) } }
+
+fn Renaming.group(self, group: Group) -> Group {
+  Group {
+    holdings: group.holdings.map(holding => Holding { ..holding, owner: @owner(holding.owner) }),
+  }
+}
+
+fn Renaming.seat(self, seat: Seat) -> Seat { Seat { ..seat, owner: @owner(seat.owner) } }

@@ -9,6 +9,16 @@ proof fn turns_are_renamed(awards: [Award], renaming: Renaming) {
   if awards.size > 0 { turns_are_renamed(awards[..awards.size - 1], renaming) }
 }
 
+proof fn credit_is_moved(awards: [Award], renaming: Renaming) {
+  claim every owner: Text, class: Class {
+    credit_in(awards.map(award => renaming.award(award)), owner, class) == renaming.amount(
+      owner,
+      credit_in(awards, owner, class),
+      credit_in(awards, renaming.from, class),
+    )
+  }
+}
+
 spec fn held_by(tags: [Tag], owner: Text) -> Int {
   tags.sum(tag => if tag.holder.owner == owner { 1_000_000 } else { 0 })
 }

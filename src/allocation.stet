@@ -16,7 +16,8 @@ import ./pool {
   Pool, Quota, are_dealt_together, deal_together, holders_in, max_quota, takers, totals_in,
 }
 import ./shares {
-  Percent, Seat, earned_by_group, follow_land, has_distinct_seats, has_seat, is_seat_in, share_out,
+  Percent, Seat, Share, earned_by_group, follow_land, has_distinct_seats, has_seat, is_seat_in,
+  share_out,
 }
 
 pub data Season is Json {

@@ -61,9 +61,9 @@ fn Allocation.reassign_pools(edit self, report: Report, take ledger: Ledger) {
   claim @follows(old self, report), @is_sound()
   claim @is_reassigned_in_turn(old self, report, old ledger.awards)
 
-  // These make up the totals. Whoever hands a tag back stays among the holders, so it counts
-  // against them until all are dealt.
-  earnings = @pools.flat_map(pool => pool.shares)
+  // These make up a spread season's totals. Whoever hands a tag back stays among the holders, so it
+  // counts against them until all are dealt.
+  earnings: List<Share> = if @is_spread { @pools.flat_map(pool => pool.shares) } else { [] }
   var holders = @pools.flat_map(pool => pool.tags.map(tag => tag.holder))
 
   spec before = self

@@ -22,19 +22,17 @@
 
 ## Other rules
 ### Land and credit
-- Each season lists all of its land and damage afresh.
-- A hectare of damaged young trees counts twice, unless the season sets another bonus. Damage never
-  counts toward the minimum area.
 - A partnership takes a holding away from its owner's adjoining land, even if the partners don't
   adjoin, which can leave both parts too small.
 - Credit or debt never expires, and stays with the owner if their land is sold or stops qualifying.
-- If no group qualifies, no tag is issued and nobody earns, but a quota over 10,000 is still refused.
+- If no group qualifies, no tag is issued and nobody earns, but a quota over 10,000 is still
+  refused.
 
 ### Turns
 - Coveted quotas are dealt in the order listed, so list the most coveted first.
 - A coveted tag that's given as a whole tag is a turn too.
-- Of those in the rotation who have waited equally long, the one who's owed most goes first, and then
-  the earlier name. If the rotation takes in nobody, the least debt wins.
+- Of those in the rotation who have waited equally long, the one who's owed most goes first, and
+  then the earlier name. If the rotation takes in nobody, the least debt wins.
 - Earlier awards needn't add up, and one counts in the rotation only if it says `had_turn`.
 
 ### Names
@@ -55,7 +53,7 @@
 - An old book whose midseason went on an empty report refuses another that season. To mend it by
   hand, set its `is_reassigned` to false.
 - A repeated border, or a tag that's listed twice in a report, counts once.
-- An unknown field in an input is refused, and `start` never replaces a file.
+- An unknown field in an input is refused.
 - "Tags by group" lists a qualifying group even if the season has no quotas, and "Totals to carry
   forward" lists an owner even if their rows cancel out. The library gives both for any season.
 - So that sums stay exact in 64 bits, these are refused: an area finer than a square metre, over ten

@@ -1,20 +1,129 @@
 # Woodland Deer Tag Shares
 
-Shares an association's deer tags among small woodland owners. It combines adjoining holdings into
-groups, gives out the tags, rotates the coveted kinds, reassigns unused ones at midseason, and
-carries each owner's fraction of a tag to the next season. It's a Stet library with a small command.
+A woodland association is given a few deer permits each year, called *tags*, and most of its members
+own too little land to earn a whole one. This program shares the tags among them. It combines
+adjoining holdings into groups, gives out the tags, and reassigns unused ones at midseason. An owner
+who gets less than they earned carries the difference to the next season as credit, and one who gets
+more carries a debt. It's a Stet library with a small command.
 
-## The command
-Build it with `stet build`, which writes tmp/main. The association's record is one JSON file, the book.
+Each tag is for one *class* of deer: `adult_male`, `adult_female`, `yearling_male`,
+`yearling_female`, `male_calf` or `female_calf`. A *quota* is the number of tags in a class for one
+season. A season may mark a quota as *coveted*, if everyone wants those tags. Coveted tags rotate,
+so that having waited for one counts as well as credit. The rest are *ordinary*. On this page, a
+stag is a coveted `adult_male`, and a hind is an ordinary `adult_female`.
 
+## Running a season
+Run these commands from this folder. The first builds the program as tmp/main. The second starts the
+*book*, which is the JSON file that holds the association's whole record.
+
+    stet build
     tmp/main start tmp/book.json examples/earlier.json
-    tmp/main allocate tmp/book.json examples/season.json --dry-run
-    tmp/main allocate tmp/book.json examples/season.json
-    tmp/main reassign tmp/book.json examples/midseason.json
-    tmp/main show tmp/book.json
-    tmp/main rename tmp/book.json Ed Ted
 
-Each prints the groups, the tags, and the credit that each owner carries forward:
+`start` never replaces a file, so remove tmp/book.json to try the example again. Its second file is
+optional, and lists what was awarded before there was a book. In examples/earlier.json, Ann earned
+0.6 of a stag in 2026 and had her turn at a whole one, so she starts 0.4 in debt:
+
+    [
+      {"year": 2026, "owner": "Ann", "class": "adult_male", "earned": 0.6, "tags": 1, "had_turn": true},
+      {"year": 2026, "owner": "Bo", "class": "adult_male", "earned": 0.15},
+      {"year": 2026, "owner": "Di", "class": "adult_male", "earned": 0.25}
+    ]
+
+Each year, write a season file that lists the quotas and all of the land. This is
+examples/season.json, which shows every field:
+
+    {
+      "year": 2027,
+      "minimum_hectares": 20,
+      "damage_bonus_percent": 100,
+      "spread": false,
+      "quotas": [
+        {"class": "adult_male", "tags": 1, "coveted": true},
+        {"class": "adult_female", "tags": 3}
+      ],
+      "land": {
+        "holdings": [
+          {"name": "Ash Hill", "owner": "Ann", "hectares": 45},
+          {"name": "Birch Bank", "owner": "Bo", "hectares": 14.5, "damaged_hectares": 5},
+          {"name": "Cedar Copse", "owner": "Cy", "hectares": 10.5},
+          {"name": "Dell Wood", "owner": "Di", "hectares": 25},
+          {"name": "Elm Corner", "owner": "Ed", "hectares": 5}
+        ],
+        "borders": [
+          ["Ash Hill", "Birch Bank"],
+          ["Birch Bank", "Cedar Copse"],
+          ["Cedar Copse", "Dell Wood"],
+          ["Dell Wood", "Elm Corner"]
+        ],
+        "partnerships": [["Birch Bank", "Cedar Copse"]]
+      }
+    }
+
+A group needs `minimum_hectares` to qualify for tags. Bo and Cy each have too little, but their
+holdings adjoin and they have agreed to be partners. `damaged_hectares` is the part of a holding
+where deer have damaged young trees. It counts twice toward what the owner earns, unless
+`damage_bonus_percent` sets a bonus other than 100, but it adds nothing toward the minimum. You may
+leave out those two fields, and `spread`, `coveted`, `borders` and `partnerships`. "Spreading a
+season" explains `spread`.
+
+`allocate` opens the season, gives out its tags and saves the book:
+
+    tmp/main allocate tmp/book.json examples/season.json
+
+It prints the groups, the tags, and each owner's account in each class. What an owner carries
+forward is what they brought from earlier seasons, plus what they earned, less the tags that they
+hold.
+
+    Season 2027
+
+    Qualifying groups
+    group       hectares  holding      owner
+    Ash Hill          45  Ash Hill     Ann
+    Birch Bank        25  Birch Bank   Bo
+                          Cedar Copse  Cy
+    Dell Wood         25  Dell Wood    Di
+
+    Below the minimum area
+    group       hectares  holding     owner
+    Elm Corner         5  Elm Corner  Ed
+
+    Tags for adult_male (coveted): 1 of 1 issued
+    number  group      holder
+         1  Dell Wood  Di
+
+    Tags for adult_female: 3 of 3 issued
+    number  group       holder
+         1  Ash Hill    Ann
+         2  Birch Bank  Bo
+         3  Dell Wood   Di
+
+    Credit to carry forward
+    owner  class           brought    earned  tags    carried
+    Ann    adult_male    -0.400000  0.450000     0   0.050000
+    Ann    adult_female   0.000000  1.350000     1   0.350000
+    Bo     adult_male     0.150000  0.195000     0   0.345000
+    Bo     adult_female   0.000000  0.585000     1  -0.415000
+    Cy     adult_male     0.000000  0.105000     0   0.105000
+    Cy     adult_female   0.000000  0.315000     0   0.315000
+    Di     adult_male     0.250000  0.250000     1  -0.500000
+    Di     adult_female   0.000000  0.750000     1  -0.250000
+
+## Running its midseason
+Once a season, a report hands back the tags that won't be used, and may name groups that want no
+more. In examples/midseason.json, Ann hands back her hind, and Dell Wood declines:
+
+    {
+      "year": 2027,
+      "unused": [{"class": "adult_female", "number": 1}],
+      "declined": ["Dell Wood"]
+    }
+
+`reassign` passes those tags on:
+
+    tmp/main reassign tmp/book.json examples/midseason.json
+
+It prints the whole season again. The table of hinds now shows that Cy has Ann's tag, and he's
+charged for it in her place:
 
     Tags for adult_female: 3 of 3 issued
     number  group       holder
@@ -22,32 +131,32 @@ Each prints the groups, the tags, and the credit that each owner carries forward
          2  Birch Bank  Bo
          3  Dell Wood   Di
 
-    Credit to carry forward
-    owner  class           brought    earned  tags    carried
-    Ann    adult_male    -0.400000  0.450000     0   0.050000
-    Ann    adult_female   0.000000  1.350000     0   1.350000
+Next year, run `allocate` on the same book with a new season file. That closes this season.
 
-The three files in examples/ show every field. The earlier awards are optional. The classes are
-`adult_male`, `adult_female`, `yearling_male`, `yearling_female`, `male_calf` and `female_calf`.
-A saved season or midseason is final, so look at it with `--dry-run` first. To catch slips, a season
-is refused if it's more than 10 years after the book's last year, or has a quota over 10,000 tags. A
-book that was saved beyond those limits still opens.
+## More about the command
+`show BOOK` prints the book again, and `rename BOOK OLD NEW` changes an owner's name.
 
-It exits with 1 if the rules refuse the input, 2 for a bad command line or a file that can't be
-read, parsed or saved, and 3 if the command worked but its output was lost.
+A saved season or midseason is final, so add `--dry-run` first, which prints the result and saves
+nothing. To catch slips, a season is refused if it's more than 10 years after the book's last year,
+or has a quota over 10,000 tags. A book that was saved beyond those limits still opens.
+
+The command exits with 1 if the rules refuse the input, with 2 for a bad command line or a file that
+can't be read, parsed or saved, and with 3 if it worked but its output was lost.
 
 ## The library
 Add it to a Stet project with `stet add DIR woodland/deer_tags`, where DIR is this folder, and write
 `import woodland/deer_tags { Book, Season }`. deer_tags.stet lists all that you can import.
 
-Start from `Book`: `Book(earlier_awards)`, `open_season(season)`, `reassign(report)`,
-`rename(from, to)` and `statement()`, which `totals()` adds up for each owner. Its `current` field
-has the season's groups and tags, and their `tags_by_group()`. The library does no input or output.
-examples/demo.stet is a short program that uses it.
+Start from `Book(earlier_awards)`. Its methods `open_season(season)`, `reassign(report)` and
+`rename(from, to)` do what the commands do. `statement()` returns each owner's account in each
+class, and `totals()` adds those up for each owner. Its `current` field has the season's groups and
+tags, and their `tags_by_group()`. The library does no input or output. examples/demo.stet is a
+short program that uses it.
 
 ## How tags are shared
 - **Groups.** Adjoining holdings join if they're in the same partnership, or if they have the same
-  owner and neither is in a partnership. Each connected piece qualifies if it meets the minimum area.
+  owner and neither is in a partnership. Each connected piece qualifies if it meets the minimum
+  area.
 - **Earning.** Each class's quota is divided among the owners of qualifying land, by area plus a
   bonus for damaged young trees. Each owner's earnings are rounded once, on all that land, to a
   millionth of a tag. Leftover millionths go to the largest remainders, and in a tie to the earlier
@@ -59,12 +168,11 @@ examples/demo.stet is a short program that uses it.
   to each group, divided as their earnings are, which gives what they're *owed* there. They are *in
   line* if any of their groups may take the tag.
 - **Whole tags first.** If anyone in line has a balance of a whole tag or more, the largest balance
-  gets the tag, coveted or not, for the group in line where that owner is owed most. Credit is kept
-  for owners and not for woods, so an owner's tags may fall on the same woods each year.
-- **Dealing.** Otherwise the tag goes to the group whose owners are owed most, and is charged to the
-  owner there who is owed most. Owners with a balance of zero or less are skipped, and so are groups
-  that have only such owners, unless that would skip everyone in line. A group still counts all its
-  owners. Ties go to the earlier name.
+  gets the tag, coveted or not, for the group in line where that owner is owed most.
+- **Dealing.** Otherwise the tag goes to the group whose owners are owed most, and all of it is
+  charged to the owner there who is owed most. Owners with a balance of zero or less are skipped,
+  and so are groups that have only such owners, unless that would skip everyone in line. A group
+  still counts all its owners. Ties go to the earlier name.
 - **Rotation.** In that choice, a coveted tag goes to the group that has waited longest, among those
   that are owed something, and no more than half a tag less than the one that's owed most. Skipped
   groups don't count. Within the group it goes to an owner by the same rule. All coveted classes
@@ -77,6 +185,11 @@ examples/demo.stet is a short program that uses it.
   class, though the holder's other groups may. A tag that nobody can take stays with its holder,
   and the report still counts as the midseason. A report that hands back no tag is refused, even if
   groups decline in it.
+
+Credit is kept for owners and not for woods, so a qualifying wood may never get a tag. Say that Ann
+has 20 hectares and Bo 60 in one partnership, that they have 20 each in another, and that there are
+three hinds a year. Ann earns one whole tag and Bo two, and they take them all in the first
+partnership. In 20 seasons the second earns 20 tags and gets none, though both owners get their due.
 
 ## Spreading a season
 Dealt one class at a time, tags can bunch: of six equal owners, the first by name gets the one tag
@@ -101,15 +214,9 @@ other, and credit is still earned and recorded for each class.
   follow by totals, in the quotas' order and then by number. A tag that's handed back counts in its
   holder's total until the tags of every class are dealt.
 
-The heading says that the season is spread, and two more tables follow the credit:
-
-    Tags by group
-    group    earned  tags
-    Ash    1.000000     1
-
-    Totals to carry forward
-    owner   brought    earned  tags   carried
-    Ann    0.000000  1.000000     1  0.000000
+The printed heading says that the season is spread, and two more tables follow the credit. "Tags by
+group" has what each group earned and the tags that it holds. "Totals to carry forward" adds up each
+owner's accounts in all classes.
 
 ## Changing an owner's name
 `rename BOOK OLD NEW` works at any time, and takes `--dry-run`. OLD is spelled exactly as in the
@@ -137,8 +244,8 @@ characters or how an accent is encoded, as "Ann" and "ann " do. Spotting those i
 lookalikes, such as "O’Neil" for "O'Neil", aren't caught.
 
 *The rules say who gets the next tag, and not that tags even out over the years.* A qualifying wood
-may never get one, if its owners have other woods, and REVIEWS.md has an example. If every season is
-spread, an owner may never get a tag of one class, as "Spreading a season" says.
+may never get one, as in the example under "How tags are shared". If every season is spread, an
+owner may never get a tag of one class, as "Spreading a season" says.
 
 - **Quotas.** No class has more tags than its quota, before or after midseason, and the whole quota
   is issued if any group qualifies. In each class, a season's owners earn exactly as many tags as it
@@ -181,7 +288,7 @@ spread, an owner may never get a tag of one class, as "Spreading a season" says.
   owner's balance changes, except that two spellings of one owner in an old book are added up. No
   other two owners ever end up with one name, so nobody is given another's land or awards. A rename
   is refused just as "Changing an owner's name" says. One that's refused, or is to the same name,
-  changes nothing.
+  changes nothing. src/renaming_rule.stet states the rule.
 - **Refusals.** A season or a midseason report is always refused in these cases, and in no others. A
   refusal changes nothing.
   - The season isn't later than the book's last year, or is more than 10 years later.
@@ -212,19 +319,21 @@ their next season. Other edits by hand go unnoticed, such as changing the earlie
 the saved minimum, or passing a tag to another owner who has a share.
 
 ## What's only tested
-- Against a slow model, on generated histories of both kinds of season, with and without earlier
-  awards: which owner or group wins a tie, who gets a leftover millionth, the groups' names, the
-  statement's count of tags, and the order of the totals. The histories have renames too, which
-  tests that later ties go by the new name, and that an owner's shares stay with their groups.
-- On generated seasons: that spreading doesn't change who takes a coveted tag at midseason.
-- On generated land: that an owner earns the very same whether their woods adjoin or not, and that
+- A slow model is run beside the library on generated histories of both kinds of season, with and
+  without earlier awards. That tests which owner or group wins a tie, who gets a leftover millionth,
+  the groups' names, the statement's count of tags, and the order of the totals. The histories have
+  renames too, which tests that later ties go by the new name, and that an owner's shares stay with
+  their groups.
+- Generated seasons test that spreading doesn't change who takes a coveted tag at midseason.
+- Generated land tests that an owner earns the very same whether their woods adjoin or not, and that
   coveted tags go round equal owners in order, through a midseason.
-- On generated names: which ones count as the same.
-- By examples: the mix of classes over many spread seasons, which reason a refusal gives, refusing a
-  malformed file, the statement's order, the printed text, an association of 100,000 holdings, the
-  largest quotas, and that books from before the limits, spreading or rounding by owner still open.
-- That the command saves and prints what the library worked out, and that a saved book reads back
-  the same.
-- That another project can add the library and call it.
-- By simulation: the book survives a crash or a power cut while a season, a report or a rename is
-  saved, and commands that run at once take turns.
+- Generated names test which ones count as the same.
+- Examples test the mix of classes over many spread seasons, which reason a refusal gives, the
+  refusal of a malformed file, the statement's order and the printed text. They also cover an
+  association of 100,000 holdings, the largest quotas, and books that were saved before the limits,
+  spreading or rounding by owner.
+- Tests of the command check that it saves and prints what the library worked out, that a saved book
+  reads back the same, and that the example on this page runs as shown.
+- A script checks that another project can add the library and call it.
+- Simulations test that the book survives a crash or a power cut while a season, a report or a
+  rename is saved, and that commands that run at once take turns.

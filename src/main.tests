@@ -45,6 +45,25 @@ test "the command saves and prints what the library works out" with scenarios {
   })
 }
 
+const readme: Str = embed "../README.md"
+
+fn is_in_readme(block: Str) -> Bool {
+  indented = block.lines().map(line => if line.is_empty() { "" } else { "    {line}" })
+  readme.contains("\n{indented.join("\n")}\n")
+}
+
+test "the example in README.md runs as shown" with scenarios {
+  for file in [earlier_json, season_json, report_json] { expect is_in_readme(file) }
+  with_open_season(() => {
+    expect is_in_readme(run_command("show book").stdout)
+
+    printed = run_command("reassign book report").stdout
+    hinds =
+      printed.split_text("\n\n").first_where(part => part.starts_with("Tags for adult_female"))
+    expect hinds is some(shown) and is_in_readme(shown)
+  })
+}
+
 test "damage counts twice if the season sets no bonus" with scenarios {
   with_open_season(() => {
     season = season_json.replace("2027", "2028")

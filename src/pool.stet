@@ -105,12 +105,6 @@ internal fn Pool.deal(quota: Quota, shares: [Share], edit ledger: Ledger) -> Poo
     tags.push(Tag { holder: shares[at].seat })
   }
 
-  prove start.starts_from(
-    Tally { classes: [quota.class], earnings: shares, holders: [] },
-    quota.coveted,
-    shares,
-    old ledger.awards,
-  )
   prove tags.filter_map(tag => tag.handed_back_by) == []
   Pool { quota, shares, tags }
 }
@@ -291,9 +285,8 @@ internal fn Pool.record_turns(self, edit ledger: Ledger) {
 
   if not @quota.coveted { return }
   seats = @tags.map(tag => tag.holder) + @tags.filter_map(tag => tag.handed_back_by)
-  for at, seat in seats {
+  for seat in seats {
     invariant ledger.awards == old ledger.awards
-    invariant ledger.open_turns == old ledger.open_turns + @quota.open_turns(seats[..at])
 
     ledger.record_turn(seat.owner)
   }

@@ -273,10 +273,13 @@ fn largest_sum(waiting: Map<Int, List<Int>>, stocks: [Stock]) -> Candidate? {
     for seat_index, queue in waiting {
       invariant is_candidate_or_none(best, waiting, stocks),
         if best is some(other) { other.quota_index <= quota_index }
+
+      // No seat had a better right to an earlier stock.
       invariant every at, done in stocks[..quota_index] {
         every other, own in waiting { not done.has_left() or yields(other, own, at, done, best) }
       }
 
+      // Nor has any so far to this one.
       invariant every other, own in waiting {
         _rest.has(other) or yields(other, own, quota_index, stock, best)
       }
